@@ -1,0 +1,126 @@
+// What a user declares about a language, and the checked form of it that the scanner searches.
+
+// A pair of brackets, and how the list between them is written.
+pub data Brackets { open: Text, close: Text, separators: List<Text> = [","] }
+
+// How far a string may run.
+pub type Reach = one_line | many_lines
+
+// A kind of string. The character after `escape` never closes it.
+pub data Quotes { open: Text, close: Text, escape: Text? = `\`, reach: Reach = :one_line }
+
+pub data BlockComment { open: Text, close: Text, nests: Bool = false }
+
+pub data Notation {
+  brackets: List<Brackets>,
+  strings: List<Quotes> = [],
+  line_comments: List<Text> = [],
+  block_comments: List<BlockComment> = [],
+  // Outside strings, each of these makes the next character ordinary, as the \ of a shell does.
+  escapes: List<Text> = [],
+  // Text that holds a marker but is just code, such as -> where > closes a list.
+  ordinary: List<Text> = [],
+}
+
+pub type NotationError = empty_marker | space_in_marker(Text) | two_meanings(Text)
+
+NotationError is Shown {
+  fn text(self) -> Text {
+    match self {
+      :empty_marker => "a bracket, separator, quote, comment marker or escape is empty"
+      :space_in_marker(marker) => "the marker \"{marker}\" has white space in it"
+      :two_meanings(marker) => "the marker \"{marker}\" is declared with two meanings"
+    }
+  }
+}
+
+internal type Meaning =
+  | opener(Brackets)
+  | closer
+  | separator
+  | string(Quotes)
+  | line_comment
+  | block_comment(BlockComment)
+  | escape
+  | ordinary
+
+// Text that means something where it appears in code.
+internal data Marker { text: Text, meaning: Meaning }
+
+pub const white_space = ascii_set(" \t\r\n")
+
+// A notation that has been checked. Make one for each language, and keep it.
+pub type Syntax {
+  // Longest first, so that """ is found before ".
+  internal readonly markers: List<Marker>,
+  first_bytes: [Bool; 256],
+}
+
+pub fn Syntax.new(notation: Notation) -> Syntax fails NotationError {
+  var markers = List<Marker>()
+  for pair in notation.brackets {
+    declare(edit markers, pair.open, :opener(pair))
+    declare(edit markers, pair.close, :closer)
+    for separator in pair.separators { declare(edit markers, separator, :separator) }
+  }
+
+  for quotes in notation.strings {
+    declare(edit markers, quotes.open, :string(quotes))
+    check_marker(quotes.close)
+    if quotes.escape is some(escape) { check_marker(escape) }
+  }
+
+  for comment in notation.block_comments {
+    declare(edit markers, comment.open, :block_comment(comment))
+    check_marker(comment.close)
+  }
+
+  for text in notation.line_comments { declare(edit markers, text, :line_comment) }
+  for text in notation.escapes { declare(edit markers, text, :escape) }
+  for text in notation.ordinary { declare(edit markers, text, :ordinary) }
+
+  markers.sort_by(marker => -marker.text.size)
+  var first_bytes = [false; 256]
+  for marker in markers { first_bytes[marker.text[0]] = true }
+  Syntax { markers, first_bytes }
+}
+
+// Several kinds of brackets may share a closer or a separator.
+fn declare(edit markers: List<Marker>, text: Str, take meaning: Meaning) fails NotationError {
+  check_marker(text)
+  if markers.first_where(marker => marker.text == text) is some(known) {
+    if known.meaning != meaning { fail :two_meanings(text) }
+    return
+  }
+
+  markers.push(Marker { text, meaning })
+}
+
+// White space is rewritten, so a marker that held any could be made or broken by a rewrite.
+fn check_marker(text: Str) fails NotationError {
+  if text.is_empty() { fail :empty_marker }
+  if text.bytes.find_in(white_space) is not none { fail :space_in_marker(text) }
+}
+
+// Returns the longest marker that begins at a position.
+internal fn Syntax.marker_at(self, text: [u8], at: Size) -> read Marker? {
+  if not @first_bytes[try text.get(at)] { return none }
+  @markers.first_where(marker => stands_at(text, at, marker.text))
+}
+
+// A marker never matches a part of a word, so the bracket `end` isn't found in `send`.
+pub fn stands_at(text: [u8], at: Size, marker: [u8]) -> Bool {
+  is_at(text, at, marker)
+    and not is_inside_word(text, at)
+    and not is_inside_word(text, at + marker.size)
+}
+
+pub fn is_at(text: [u8], at: Int, part: [u8]) -> Bool {
+  0 <= at <= text.size and text[at..].starts_with(part)
+}
+
+fn is_inside_word(text: [u8], at: Int) -> Bool {
+  0 < at < text.size and is_word_byte(text[at - 1]) and is_word_byte(text[at])
+}
+
+pub fn is_word_byte(byte: u8) -> Bool { byte.is_letter() or byte.is_digit() or byte == '_' }
