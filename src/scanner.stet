@@ -1,0 +1,130 @@
+// Cuts text into tokens, and keeps track of which brackets are open. It knows no grammar.
+
+import ./notation {
+  BlockComment, Brackets, Quotes, Syntax, is_at, is_word_byte, stands_at, white_space,
+}
+
+internal type Kind =
+  | code
+  | opener
+  | closer
+  | separator
+  | line_comment
+  | block_comment
+  // A string or a block comment that never ends.
+  | unclosed
+  // A closing bracket that doesn't match the last opening one.
+  | mismatched
+
+internal data Token { kind: Kind, start: Size, end: Size }
+
+internal data OpenBracket { start: Size, pair: read Brackets }
+
+internal type Scanner {
+  syntax: read Syntax,
+  text: [u8],
+  internal readonly at: Size,
+  // Innermost last.
+  internal readonly open: List<OpenBracket> = [],
+}
+
+// The position has to be outside any string or comment.
+internal fn Scanner.new(syntax: Syntax, text: [u8], at: Size) -> Scanner {
+  Scanner { syntax, text, at }
+}
+
+// Returns the next token, after any white space.
+internal fn Scanner.next(edit self) -> Token? {
+  start = @text.skip(@at, white_space)
+  if start == @text.size { return none }
+  (kind, end) = @read_token(start)
+  @at = end
+  Token { kind, start, end }
+}
+
+fn Scanner.read_token(edit self, start: Size) -> (Kind, Size) {
+  marker = @syntax.marker_at(@text, start) else return (:code, @plain_end(start))
+  after = start + marker.text.size
+  match marker.meaning {
+    :opener(pair) => {
+      @open.push(OpenBracket { start, pair })
+      (:opener, after)
+    }
+    // The expected closer wins over a longer one, or a[b[1]] couldn't be read beside [[ and ]].
+    :closer => if @open.pop() is some(bracket) and stands_at(@text, start, bracket.pair.close) {
+      (:closer, start + bracket.pair.close.size)
+    } else {
+      (:mismatched, after)
+    }
+    :separator => (if @is_separator_here(marker.text) { :separator } else { :code }, after)
+    :string(quotes) => string_token(@text, after, quotes)
+    :line_comment => (:line_comment, line_comment_end(@text, after))
+    :block_comment(comment) => block_comment_token(@text, after, comment)
+    :escape => (:code, character_end(@text, after))
+    :ordinary => (:code, after)
+  }
+}
+
+fn Scanner.is_separator_here(self, text: Str) -> Bool {
+  @open.last() is some(bracket) and bracket.pair.separators.any(separator => separator == text)
+}
+
+// Plain code runs up to white space or a marker.
+fn Scanner.plain_end(self, start: Size) -> Size {
+  for at in start + 1..@text.size {
+    if white_space.has(@text[at]) or @syntax.marker_at(@text, at) is not none { return at }
+  }
+
+  @text.size
+}
+
+// A one-line string that isn't closed ends with its line, so that a stray quote early in a file
+// doesn't hide the lists below it.
+fn string_token(text: [u8], inside: Size, quotes: Quotes) -> (Kind, Size) {
+  var at = inside
+  while at < text.size {
+    if quotes.escape is some(escape) and escape != quotes.close and is_at(text, at, escape) {
+      at = character_end(text, at + escape.size)
+    } else if is_at(text, at, quotes.close) {
+      return (:code, at + quotes.close.size)
+    } else if text[at] == '\n' and quotes.reach is not :many_lines {
+      break
+    } else {
+      at += 1
+    }
+  }
+
+  (:unclosed, at)
+}
+
+// The comment keeps any spaces at its end, but not its line ending.
+fn line_comment_end(text: [u8], inside: Size) -> Size {
+  var end = inside + text[inside..].find_or_end('\n')
+  while end > inside and text[end - 1] == '\r' { end -= 1 }
+  end
+}
+
+fn block_comment_token(text: [u8], inside: Size, comment: BlockComment) -> (Kind, Size) {
+  var at = inside, depth = 1
+  while at < text.size {
+    if is_at(text, at, comment.close) {
+      at += comment.close.size
+      depth -= 1
+      if depth == 0 { return (:block_comment, at) }
+    } else if comment.nests and is_at(text, at, comment.open) {
+      at += comment.open.size
+      depth += 1
+    } else {
+      at += 1
+    }
+  }
+
+  (:unclosed, at)
+}
+
+// CR LF counts as one character, so that an escape covers all of a line ending.
+fn character_end(text: [u8], at: Size) -> Size {
+  if is_at(text, at, "\r\n") { return at + 2 }
+  (_, size) = text.decode_char(at) else return at
+  at + size
+}

@@ -1,0 +1,57 @@
+import ./notation { Notation }
+
+const sample = Notation {
+  brackets: [
+    Brackets { open: "(", close: ")" },
+    Brackets { open: "[", close: "]", separators: [";"] },
+    Brackets { open: "[[", close: "]]" },
+    Brackets { open: "<", close: ">" },
+  ],
+  strings: [
+    Quotes { open: "'", close: "'" },
+    Quotes { open: "'''", close: "'''", reach: :many_lines },
+    Quotes { open: "r'", close: "'", escape: none },
+    Quotes { open: "$", close: "$", escape: "$" },
+  ],
+  line_comments: ["//"],
+  block_comments: [
+    BlockComment { open: "/*", close: "*/" },
+    BlockComment { open: "#|", close: "|#", nests: true },
+  ],
+  escapes: [`\`],
+  ordinary: ["->"],
+}
+
+// Lists the tokens, each with its kind unless it's code.
+fn tokens(text: Str) -> Text {
+  syntax = Syntax(sample)
+  var scanner = Scanner(syntax, text, 0), shown = List<Text>()
+  while scanner.next() is some(token) {
+    kind = if token.kind is :code { "" } else { "{token.kind.name}:" }
+    shown.push("{kind}{text[token.start..token.end]}")
+  }
+
+  shown.join(" · ")
+}
+
+test tokens {
+  " \n"             => ""
+  "f(é+1, b)"       => "f · opener:( · é+1 · separator:, · b · closer:)"
+  "[a,b;]"          => "opener:[ · a · , · b · separator:; · closer:]"
+  "[a[b]]"          => "opener:[ · a · opener:[ · b · closer:] · closer:]"
+  "[[a]]"           => "opener:[[ · a · closer:]]"
+  "(])"             => "opener:( · mismatched:] · mismatched:)"
+  "<a->b>"          => "opener:< · a · -> · b · closer:>"
+  `'(\', //' a`     => `'(\', //' · a`
+  `r'\' for'\''`    => `r'\' · for · '\''`
+  "$a$$b$"          => "$a$ · $b$"
+  "'a\nb"           => "unclosed:'a · b"
+  "'a\\\r\nb'"      => "'a\\\r\nb'"
+  "'''a\n')'''"     => "'''a\n')'''"
+  "'''a\\"          => "unclosed:'''a\\"
+  "a// (' \r\nb"    => "a · line_comment:// ('  · b"
+  "/* /* */ a"      => "block_comment:/* /* */ · a"
+  "#| #| |# ( |# a" => "block_comment:#| #| |# ( |# · a"
+  "/*/"             => "unclosed:/*/"
+  `\( \é \`         => `\( · \é · \`
+}
