@@ -1,0 +1,91 @@
+// Finds the list at a cursor, and says what part each of its tokens plays in it.
+
+import ./notation { Brackets, Syntax }
+import ./refusal { Refusal }
+import ./scanner { Kind, Scanner, Token }
+
+internal type Role =
+  | opener
+  // The first token of an item.
+  | item
+  | separator
+  // These two are comments between items. One that's inside an item is `continued`.
+  | line_comment
+  | block_comment
+  // Any later token of an item, including all those of its nested lists.
+  | continued
+  | closer
+
+// A token, and the white space before it. That space belongs to the list, which may rewrite it,
+// unless the role is `continued`.
+internal data Piece { role: Role, kind: Kind, space: [u8], text: [u8], start: Size, end: Size }
+
+// A list's pieces, from its opening bracket to its closing one.
+internal data Outline { pair: read Brackets, start: Size, end: Size, pieces: List<Piece> }
+
+// Returns the innermost list that holds the character at the cursor. A list holds its own brackets.
+internal fn find_list(syntax: Syntax, text: [u8], cursor: Size) -> Outline fails Refusal {
+  start = enclosing_opener(syntax, text, cursor) else fail :no_list
+  read_list(syntax, text, start)
+}
+
+// Only a scan from the top can tell whether a bracket is in a string or a comment. It passes over
+// mistakes, since those outside the list do no harm, and read_list refuses those inside it.
+fn enclosing_opener(syntax: Syntax, text: [u8], cursor: Size) -> Size? {
+  var scanner = Scanner(syntax, text, 0), innermost: Size? = none
+  while scanner.next() is some(token) and token.start <= cursor {
+    if cursor < token.end and token.kind is :closer | :mismatched { break }
+    innermost = scanner.open.last()?.start
+  }
+
+  innermost
+}
+
+fn read_list(syntax: Syntax, text: [u8], start: Size) -> Outline fails Refusal {
+  var scanner = Scanner(syntax, text, start), pieces = List<Piece>()
+  opener = scanner.next() else panic("a list begins with its opening bracket")
+  pair = scanner.open[0].pair
+  pieces.push(piece_of(text, start, opener, :opener))
+
+  // Where the latest code of the item that's being read is among the pieces.
+  var item_end: Size? = none
+  loop {
+    space_start = scanner.at
+    is_nested = scanner.open.size > 1
+    token = scanner.next() else fail :unclosed(scanner.open[scanner.open.size - 1].start)
+    role: Role = match token.kind {
+      :unclosed => fail :unclosed(token.start)
+      :mismatched => fail :mismatched(token.start)
+      _ if is_nested => :continued
+      :code | :opener => if item_end is none { :item } else { :continued }
+      :separator => :separator
+      :line_comment => :line_comment
+      :block_comment => :block_comment
+      :closer => :closer
+    }
+
+    if role is :item | :continued {
+      // The comments since the item's last code turn out to be inside it.
+      if item_end is some(last) {
+        for edit comment in pieces[last + 1..] { comment.role = :continued }
+      }
+
+      item_end = pieces.size
+    }
+
+    if role is :separator { item_end = none }
+    pieces.push(piece_of(text, space_start, token, role))
+    if role is :closer { return Outline { pair, start, end: token.end, pieces } }
+  }
+}
+
+fn piece_of(text: [u8], space_start: Size, token: Token, role: Role) -> Piece {
+  Piece {
+    role,
+    kind: token.kind,
+    space: text[space_start..token.start],
+    text: text[token.start..token.end],
+    start: token.start,
+    end: token.end,
+  }
+}

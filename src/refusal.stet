@@ -1,0 +1,20 @@
+// Why a list was left as it is. Each position is a byte offset in the text.
+pub type Refusal =
+  // The cursor is outside the text, or in the middle of a character.
+  | bad_cursor
+  | no_list
+  // The list, or a list, string or comment inside it, begins here and never ends.
+  | unclosed(Size)
+  // This closing bracket isn't the one that was expected.
+  | mismatched(Size)
+
+Refusal is Shown {
+  fn text(self) -> Text {
+    match self {
+      :bad_cursor => "the cursor isn't at a character of the text"
+      :no_list => "the cursor isn't in a list"
+      :unclosed(at) => "the bracket, string or comment at byte {at} is never closed"
+      :mismatched(at) => "the closing bracket at byte {at} doesn't match its opening one"
+    }
+  }
+}
