@@ -1,8 +1,15 @@
 // Switches the bracketed list at a cursor between one line and one item per line.
+//
+// Declare a Notation, make a Syntax from it, and pass that to toggle, split or join. Every position
+// is a byte offset in the UTF-8 text.
 
 pub module
 
+import ./src/layout { lay_out, shape_of }
 import ./src/notation
+import ./src/outline { find_list }
+import ./src/refusal
+import ./src/writer { style_at, write_list }
 
 pub type Notation = notation.Notation
 pub type Brackets = notation.Brackets
@@ -11,3 +18,47 @@ pub type Reach = notation.Reach
 pub type BlockComment = notation.BlockComment
 pub type NotationError = notation.NotationError
 pub type Syntax = notation.Syntax
+pub type Shape = layout.Shape
+pub type Refusal = refusal.Refusal
+
+// One level of indentation.
+pub type Indent = Text where it.bytes.all(byte => byte is ' ' | '\t')
+
+// The change to make. The bytes from `start` up to `end` are the list with its brackets, and
+// `replacement` is that list in its new `shape`.
+pub data Edit { start: Size, end: Size, replacement: Text, shape: Shape }
+
+// Returns the text after the change. It has to be the text that the Edit was made for.
+pub fn Edit.apply(self, text: Str) -> Text {
+  require @start <= @end, text.is_boundary(@start), text.is_boundary(@end)
+
+  text[..@start] + @replacement + text[@end..]
+}
+
+// Joins the list at the cursor if each of its items has its own line, and otherwise splits it.
+pub fn toggle(syntax: Syntax, text: Str, cursor: Int, indent: Indent = "    ") -> Edit
+    fails Refusal {
+  reshape(syntax, text, cursor, none, indent)
+}
+
+// Gives each item of the list at the cursor its own line.
+pub fn split(syntax: Syntax, text: Str, cursor: Int, indent: Indent = "    ") -> Edit
+    fails Refusal {
+  reshape(syntax, text, cursor, :split, indent)
+}
+
+// Takes out the line breaks between the items of the list at the cursor. Those inside an item stay.
+pub fn join(syntax: Syntax, text: Str, cursor: Int) -> Edit fails Refusal {
+  reshape(syntax, text, cursor, :joined, "")
+}
+
+fn reshape(syntax: Syntax, text: Str, cursor: Int, wanted: Shape?, indent: Str) -> Edit
+    fails Refusal {
+  if not text.is_boundary(cursor) { fail :bad_cursor }
+  list = find_list(syntax, text, cursor)
+  shape = wanted else if shape_of(list.pieces) is :split { :joined } else { :split }
+  gaps = lay_out(list.pieces, list.pair, shape)
+  written = write_list(list.pieces, gaps, style_at(text, list.start, indent))
+  replacement = written.into_text() else panic("tokens begin and end between characters")
+  Edit { start: list.start, end: list.end, replacement, shape }
+}

@@ -1,7 +1,13 @@
 // What a user declares about a language, and the checked form of it that the scanner searches.
 
 // A pair of brackets, and how the list between them is written.
-pub data Brackets { open: Text, close: Text, separators: List<Text> = [","] }
+pub data Brackets {
+  open: Text,
+  close: Text,
+  separators: List<Text> = [","],
+  // Whether a joined list has a space inside each bracket, as in { a, b }.
+  is_padded: Bool = false,
+}
 
 // How far a string may run.
 pub type Reach = one_line | many_lines

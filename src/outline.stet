@@ -4,7 +4,7 @@ import ./notation { Brackets, Syntax }
 import ./refusal { Refusal }
 import ./scanner { Kind, Scanner, Token }
 
-internal type Role =
+pub type Role =
   | opener
   // The first token of an item.
   | item
@@ -18,13 +18,15 @@ internal type Role =
 
 // A token, and the white space before it. That space belongs to the list, which may rewrite it,
 // unless the role is `continued`.
-internal data Piece { role: Role, kind: Kind, space: [u8], text: [u8], start: Size, end: Size }
+pub data Piece { role: Role, kind: Kind, space: [u8], text: [u8], start: Size, end: Size }
+
+pub fn Piece.starts_line(self) -> Bool { @space.has('\n') }
 
 // A list's pieces, from its opening bracket to its closing one.
-internal data Outline { pair: read Brackets, start: Size, end: Size, pieces: List<Piece> }
+pub data Outline { pair: read Brackets, start: Size, end: Size, pieces: List<Piece> }
 
 // Returns the innermost list that holds the character at the cursor. A list holds its own brackets.
-internal fn find_list(syntax: Syntax, text: [u8], cursor: Size) -> Outline fails Refusal {
+pub fn find_list(syntax: Syntax, text: [u8], cursor: Size) -> Outline fails Refusal {
   start = enclosing_opener(syntax, text, cursor) else fail :no_list
   read_list(syntax, text, start)
 }

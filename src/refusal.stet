@@ -7,6 +7,8 @@ pub type Refusal =
   | unclosed(Size)
   // This closing bracket isn't the one that was expected.
   | mismatched(Size)
+  // A join would put what follows the line comment that begins here into that comment.
+  | comment_in_the_way(Size)
 
 Refusal is Shown {
   fn text(self) -> Text {
@@ -15,6 +17,7 @@ Refusal is Shown {
       :no_list => "the cursor isn't in a list"
       :unclosed(at) => "the bracket, string or comment at byte {at} is never closed"
       :mismatched(at) => "the closing bracket at byte {at} doesn't match its opening one"
+      :comment_in_the_way(at) => "the line comment at byte {at} would swallow the code after it"
     }
   }
 }

@@ -4,7 +4,7 @@ import ./notation {
   BlockComment, Brackets, Quotes, Syntax, is_at, is_word_byte, stands_at, white_space,
 }
 
-internal type Kind =
+pub type Kind =
   | code
   | opener
   | closer
@@ -16,25 +16,23 @@ internal type Kind =
   // A closing bracket that doesn't match the last opening one.
   | mismatched
 
-internal data Token { kind: Kind, start: Size, end: Size }
+pub data Token { kind: Kind, start: Size, end: Size }
 
-internal data OpenBracket { start: Size, pair: read Brackets }
+pub data OpenBracket { start: Size, pair: read Brackets }
 
-internal type Scanner {
+pub type Scanner {
   syntax: read Syntax,
   text: [u8],
-  internal readonly at: Size,
+  pub readonly at: Size,
   // Innermost last.
-  internal readonly open: List<OpenBracket> = [],
+  pub readonly open: List<OpenBracket> = [],
 }
 
 // The position has to be outside any string or comment.
-internal fn Scanner.new(syntax: Syntax, text: [u8], at: Size) -> Scanner {
-  Scanner { syntax, text, at }
-}
+pub fn Scanner.new(syntax: Syntax, text: [u8], at: Size) -> Scanner { Scanner { syntax, text, at } }
 
 // Returns the next token, after any white space.
-internal fn Scanner.next(edit self) -> Token? {
+pub fn Scanner.next(edit self) -> Token? {
   start = @text.skip(@at, white_space)
   if start == @text.size { return none }
   (kind, end) = @read_token(start)

@@ -1,0 +1,90 @@
+const c_like = Notation {
+  brackets: [
+    Brackets { open: "(", close: ")" },
+    Brackets { open: "[", close: "]", separators: [",", "|"] },
+    Brackets { open: "<", close: ">", is_padded: true },
+  ],
+  strings: [Quotes { open: "'", close: "'" }, Quotes { open: "`", close: "`", reach: :many_lines }],
+  line_comments: ["//"],
+  block_comments: [BlockComment { open: "/*", close: "*/" }],
+}
+
+// Changes the first list in a text. With no shape, it toggles.
+fn changed(text: Str, shape: Shape?, declared: Notation = c_like) -> Text {
+  syntax = Syntax(declared)
+  cursor = text.bytes.find_in(ascii_set("([<")) else 0
+  change = match shape {
+    none => toggle(syntax, text, cursor, indent: "  ")
+    some(:split) => split(syntax, text, cursor, indent: "  ")
+    some(:joined) => join(syntax, text, cursor)
+  }
+
+  change.apply(text)
+}
+
+fn switches(one_line: Str, lines: Str, declared: Notation = c_like) {
+  expect changed(one_line, none, declared) == lines
+  expect changed(lines, none, declared) == one_line
+  expect changed(one_line, :joined, declared) == one_line
+  expect changed(lines, :split, declared) == lines
+}
+
+test "a list switches between its two shapes" {
+  switches("x = f(a, b + c) + 1", "x = f(\n  a,\n  b + c\n) + 1")
+  switches("f(g(a, b), 'é, )')", "f(\n  g(a, b),\n  'é, )'\n)")
+  switches("< a, b >", "<\n  a,\n  b\n>")
+  switches("[a | b, c]", "[\n  a |\n  b,\n  c\n]")
+  switches("f(a,)", "f(\n  a,\n)")
+  switches("<>", "<\n>")
+}
+
+test "empty items are kept" { switches("[, a, , b]", "[\n  ,\n  a,\n  ,\n  b\n]") }
+
+test "the edit covers just the list" {
+  expect toggle(Syntax(c_like), "é(a) b", 3, indent: "\t")
+    == Edit { start: 2, end: 5, replacement: "(\n\ta\n)", shape: :split }
+}
+
+test "the margin and the line ending come from the list's line" {
+  switches("x\n\t f(a)\n", "x\n\t f(\n\t   a\n\t )\n")
+  switches("f(a)\r\n", "f(\r\n  a\r\n)\r\n")
+  switches("x\r\nf(a)", "x\r\nf(\r\n  a\r\n)")
+}
+
+test "a half-wrapped list is split if two items share a line, and otherwise joined" {
+  expect changed("f(a, b,\n  c)", none) == "f(\n  a,\n  b,\n  c\n)"
+  expect changed("f(a,\n  b)", none) == "f(a, b)"
+  expect changed("[ a\n, b\n]", none) == "[a, b]"
+}
+
+test "a split keeps blank lines between items, and a join drops them" {
+  expect changed("f(a, b, \n\n c)", :split) == "f(\n  a,\n  b,\n\n  c\n)"
+  expect changed("f(\n  a,\n\n  b\n)", :joined) == "f(a, b)"
+}
+
+test "a block comment stays beside its item" {
+  switches("f(/* x */ a /* y */, /* z */ b)", "f(\n  /* x */ a /* y */,\n  /* z */ b\n)")
+  expect changed("f(a, /* x */ /* y */\nb)", :split) == "f(\n  a, /* x */ /* y */\n  b\n)"
+}
+
+test "a split leaves a line comment at the end of its line" {
+  expect changed("f( // x\na, b, // y\n// z\nc // w\n)", :split)
+    == "f( // x\n  a,\n  b, // y\n  // z\n  c // w\n)"
+  expect changed("[ a // x\n, b\n]", :split) == "[\n  a // x\n  , b\n]"
+}
+
+test "a join is refused if a line comment would swallow code" {
+  expect changed("f(\na, // x\nb\n)", each(none, some(Shape.joined))) fails :comment_in_the_way(6)
+  expect changed("f(\na // x\n)", :joined) fails :comment_in_the_way(5)
+  expect changed("f(a // x\n, b)", :joined) fails :comment_in_the_way(4)
+  expect changed("f(// x\n)", :joined) fails :comment_in_the_way(2)
+}
+
+test "a line comment inside an item keeps its line break, so it doesn't stop a join" {
+  expect changed("f(\na + // x\nb,\n[c // y\n]\n)", :joined) == "f(a + // x\nb, [c // y\n])"
+}
+
+test "a cursor has to be at a character of the text" {
+  expect toggle(Syntax(c_like), "(é)", each(-1, 2, 5, Int.max_value())) fails :bad_cursor
+  expect toggle(Syntax(c_like), "(é)", 4) fails :no_list
+}

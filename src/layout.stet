@@ -1,0 +1,94 @@
+// Decides what goes before each token of a list, in either shape.
+
+import ./notation { Brackets }
+import ./outline { Piece }
+import ./refusal { Refusal }
+
+pub type Shape = split | joined
+
+pub type Gap = kept | nothing | one_space | new_line
+
+// A list is split if it has a line break of its own, and no two of its items share a line. Line
+// breaks inside an item don't count.
+pub fn shape_of(pieces: [Piece]) -> Shape {
+  var shape = Shape.joined, line_has_item = false
+  for piece in pieces {
+    if piece.role is not :continued and piece.starts_line() {
+      shape = :split
+      line_has_item = false
+    }
+
+    if piece.role is :item {
+      if line_has_item { return :joined }
+      line_has_item = true
+    }
+  }
+
+  shape
+}
+
+// Returns the gap before each piece.
+pub fn lay_out(pieces: [Piece], pair: Brackets, shape: Shape) -> List<Gap> fails Refusal {
+  var gaps = List<Gap>()
+  for at, piece in pieces {
+    gaps.push(
+      if at == 0 or piece.role is :continued {
+        :kept
+      } else if shape is :split {
+        split_gap(pieces, at)
+      } else {
+        joined_gap(pieces[at - 1], piece, pair)
+      }
+    )
+  }
+
+  gaps
+}
+
+fn joined_gap(previous: Piece, piece: Piece, pair: Brackets) -> Gap fails Refusal {
+  match (previous.role, piece.role) {
+    (:line_comment, _) => fail :comment_in_the_way(previous.start)
+    (:opener, :closer) => :nothing
+    (:opener, _) | (_, :closer) => if pair.is_padded { :one_space } else { :nothing }
+    (:separator, _) => :one_space
+    (_, :separator) => gap_before_separator(piece)
+    _ => :one_space
+  }
+}
+
+fn split_gap(pieces: [Piece], at: Size) -> Gap {
+  require 0 < at < pieces.size
+
+  previous = pieces[at - 1]
+  piece = pieces[at]
+  match (previous.role, piece.role) {
+    (:line_comment, _) | (_, :closer) => :new_line
+    // An empty item gets a line too.
+    (:opener | :separator, :separator) => :new_line
+    (_, :separator) => gap_before_separator(piece)
+    _ if piece.starts_line() => :new_line
+    _ if previous.kind is :block_comment or is_end_of_line_comment(pieces, at) => :kept
+    // A separator that a line comment keeps from its own item leads the next one.
+    (:separator, _) if at >= 2 and pieces[at - 2].role is :line_comment => :kept
+    (:opener | :separator, _) => :new_line
+    _ => :kept
+  }
+}
+
+// The space in `a | b` is its author's style, so it's kept.
+fn gap_before_separator(separator: Piece) -> Gap {
+  if separator.starts_line() { :nothing } else { :kept }
+}
+
+// A comment with only comments after it on its line is about what came before it, and stays there.
+fn is_end_of_line_comment(pieces: [Piece], at: Size) -> Bool {
+  require at < pieces.size
+
+  if pieces[at].role is not :line_comment | :block_comment { return false }
+  for piece in pieces[at + 1..] {
+    if piece.role is not :continued and piece.starts_line() { return true }
+    if piece.kind is not :line_comment | :block_comment { return false }
+  }
+
+  false
+}

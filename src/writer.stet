@@ -1,0 +1,51 @@
+// Writes a list's tokens with the gaps that were chosen for them.
+
+import ./layout { Gap }
+import ./outline { Piece }
+
+const indentation = ascii_set(" \t")
+
+// `margin` is the indentation of the line that the list opens on, and `step` is one more level.
+pub data Style { margin: [u8], step: [u8], line_ending: [u8] }
+
+// Takes the margin and the line ending from the line that holds a position.
+pub fn style_at(text: [u8], at: Size, step: [u8]) -> Style {
+  require at <= text.size
+
+  line_break = text[..at].find_last('\n')
+  line_start = if line_break is some(before) { before + 1 } else { 0 }
+
+  // The last line may have no ending, and then the one above it decides.
+  ending = text[at..].find('\n').map(offset => at + offset) else line_break
+  is_crlf = ending is some(feed) and feed > 0 and text[feed - 1] == '\r'
+  Style {
+    margin: text[line_start..text.skip(line_start, indentation)],
+    step,
+    line_ending: if is_crlf { "\r\n" } else { "\n" },
+  }
+}
+
+pub fn write_list(pieces: [Piece], gaps: [Gap], style: Style) -> List<u8> {
+  require gaps.size == pieces.size
+
+  var out = List<u8>()
+  for at, piece in pieces {
+    match gaps[at] {
+      :kept => out.extend(piece.space)
+      :nothing => {}
+      :one_space => out.push(' ')
+      :new_line => write_new_line(edit out, piece, style)
+    }
+
+    out.extend(piece.text)
+  }
+
+  out
+}
+
+// Blank lines between items are kept.
+fn write_new_line(edit out: List<u8>, piece: Piece, style: Style) {
+  for _ in 0..max(1, piece.space.count(byte => byte == '\n')) { out.extend(style.line_ending) }
+  out.extend(style.margin)
+  if piece.role is not :closer { out.extend(style.step) }
+}
