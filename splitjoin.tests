@@ -88,3 +88,25 @@ test "a cursor has to be at a character of the text" {
   expect toggle(Syntax(c_like), "(é)", each(-1, 2, 5, Int.max_value())) fails :bad_cursor
   expect toggle(Syntax(c_like), "(é)", 4) fails :no_list
 }
+
+test "an item that spans lines moves as a whole" {
+  switches(
+    " f(a, [\n   b\n ], [\n   c\n ])",
+    " f(\n   a,\n   [\n     b\n   ],\n   [\n     c\n   ]\n )",
+  )
+  switches("f(a +\r\n  b, c)", "f(\r\n  a +\r\n    b,\r\n  c\r\n)")
+  expect changed("f(a,\n\t\t[\n\t\t\tb\n\t\t])", :joined) == "f(a, [\n\tb\n])"
+}
+
+test "blank lines, and lines to the left of their item, don't move" {
+  switches(" f([\n\n#if\n   a\n ])", " f(\n   [\n\n#if\n     a\n   ]\n )")
+}
+
+test "the lines of a string never move" {
+  switches("f(`a\n  b\n`, [\n])", "f(\n  `a\n  b\n`,\n  [\n  ]\n)")
+  switches("f('a\\\n  b')", "f(\n  'a\\\n  b'\n)")
+}
+
+test "the lines of a block comment move together" {
+  switches("f(/* x \n\n * y\n */ a, b)", "f(\n  /* x \n\n   * y\n   */ a,\n  b\n)")
+}

@@ -1,6 +1,6 @@
 // Finds the list at a cursor, and says what part each of its tokens plays in it.
 
-import ./notation { Brackets, Syntax }
+import ./notation { Brackets, Syntax, white_space }
 import ./refusal { Refusal }
 import ./scanner { Kind, Scanner, Token }
 
@@ -12,7 +12,8 @@ pub type Role =
   // These two are comments between items. One that's inside an item is `continued`.
   | line_comment
   | block_comment
-  // Any later token of an item, including all those of its nested lists.
+  // Any later token of an item, including all those of its nested lists, or a later line of a block
+  // comment.
   | continued
   | closer
 
@@ -49,7 +50,7 @@ fn read_list(syntax: Syntax, text: [u8], start: Size) -> Outline fails Refusal {
   pair = scanner.open[0].pair
   pieces.push(piece_of(text, start, opener, :opener))
 
-  // Where the latest code of the item that's being read is among the pieces.
+  // How many pieces there were after the latest code of the item that's being read.
   var item_end: Size? = none
   loop {
     space_start = scanner.at
@@ -66,18 +67,44 @@ fn read_list(syntax: Syntax, text: [u8], start: Size) -> Outline fails Refusal {
       :closer => :closer
     }
 
-    if role is :item | :continued {
-      // The comments since the item's last code turn out to be inside it.
-      if item_end is some(last) {
-        for edit comment in pieces[last + 1..] { comment.role = :continued }
-      }
-
-      item_end = pieces.size
+    // The comments since the item's last code turn out to be inside it.
+    if role is :continued and item_end is some(end) {
+      for edit comment in pieces[end..] { comment.role = :continued }
     }
 
+    if token.kind is :block_comment {
+      push_comment_lines(edit pieces, text, space_start, token, role)
+    } else {
+      pieces.push(piece_of(text, space_start, token, role))
+    }
+
+    if role is :item | :continued { item_end = pieces.size }
     if role is :separator { item_end = none }
-    pieces.push(piece_of(text, space_start, token, role))
     if role is :closer { return Outline { pair, start, end: token.end, pieces } }
+  }
+}
+
+// Each line of a block comment is a piece, so that its indentation is space and can be shifted. A
+// string is always one piece, so nothing in it can change.
+fn push_comment_lines(
+  edit pieces: List<Piece>,
+  text: [u8],
+  space_start: Size,
+  comment: Token,
+  role: Role,
+) {
+  from text
+
+  var previous_end = space_start, start = comment.start
+  while start < comment.end {
+    rest = text[start..comment.end]
+    end = start + rest[..rest.find_or_end('\n')].trim_end_chars(white_space).size
+    line = Token { kind: :block_comment, start, end }
+    pieces.push(
+      piece_of(text, previous_end, line, if start == comment.start { role } else { :continued })
+    )
+    previous_end = end
+    start = text.skip(end, white_space)
   }
 }
 

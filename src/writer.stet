@@ -25,13 +25,19 @@ pub fn style_at(text: [u8], at: Size, step: [u8]) -> Style {
   }
 }
 
+// How the lines of an item move. It began on a line of the list that was indented by `from`, and
+// now begins on one at the margin, or one step deeper.
+data Shift { from: [u8], is_deeper: Bool }
+
 pub fn write_list(pieces: [Piece], gaps: [Gap], style: Style) -> List<u8> {
   require gaps.size == pieces.size
 
-  var out = List<u8>()
+  var out = List<u8>(), shift = Shift { from: style.margin, is_deeper: false }
   for at, piece in pieces {
+    if piece.role is not :continued and last_line(piece.space) is some(line) { shift.from = line }
+    if gaps[at] is :new_line { shift.is_deeper = true }
     match gaps[at] {
-      :kept => out.extend(piece.space)
+      :kept => write_shifted(edit out, piece.space, shift, style)
       :nothing => {}
       :one_space => out.push(' ')
       :new_line => write_new_line(edit out, piece, style)
@@ -49,3 +55,18 @@ fn write_new_line(edit out: List<u8>, piece: Piece, style: Style) {
   out.extend(style.margin)
   if piece.role is not :closer { out.extend(style.step) }
 }
+
+// Blank lines don't move. Nor does a line that's further left than its item, such as an #ifdef.
+fn write_shifted(edit out: List<u8>, space: [u8], shift: Shift, style: Style) {
+  if last_line(space) is some(line) and line.strip_prefix(shift.from) is some(extra) {
+    out.extend(space[..space.size - line.size])
+    out.extend(style.margin)
+    if shift.is_deeper { out.extend(style.step) }
+    out.extend(extra)
+  } else {
+    out.extend(space)
+  }
+}
+
+// Returns what follows the last line break, if there is one.
+fn last_line(space: [u8]) -> [u8]? { space.cut_last('\n').1 }
