@@ -9,10 +9,12 @@ import ./src/layout { lay_out, shape_of }
 import ./src/notation
 import ./src/outline { find_list }
 import ./src/refusal
+import ./src/trailing { settle_trailing_separator }
 import ./src/writer { style_at, write_list }
 
 pub type Notation = notation.Notation
 pub type Brackets = notation.Brackets
+pub type Trailing = notation.Trailing
 pub type Quotes = notation.Quotes
 pub type Reach = notation.Reach
 pub type BlockComment = notation.BlockComment
@@ -55,8 +57,9 @@ pub fn join(syntax: Syntax, text: Str, cursor: Int) -> Edit fails Refusal {
 fn reshape(syntax: Syntax, text: Str, cursor: Int, wanted: Shape?, indent: Str) -> Edit
     fails Refusal {
   if not text.is_boundary(cursor) { fail :bad_cursor }
-  list = find_list(syntax, text, cursor)
+  var list = find_list(syntax, text, cursor)
   shape = wanted else if shape_of(list.pieces) is :split { :joined } else { :split }
+  settle_trailing_separator(edit list.pieces, list.pair, shape)
   gaps = lay_out(list.pieces, list.pair, shape)
   written = write_list(list.pieces, gaps, style_at(text, list.start, indent))
   replacement = written.into_text() else panic("tokens begin and end between characters")

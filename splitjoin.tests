@@ -110,3 +110,56 @@ test "the lines of a string never move" {
 test "the lines of a block comment move together" {
   switches("f(/* x \n\n * y\n */ a, b)", "f(\n  /* x \n\n   * y\n   */ a,\n  b\n)")
 }
+
+fn with_trailing(trailing: Trailing) -> Notation {
+  Notation {
+    ..c_like,
+    brackets: [
+      Brackets { open: "(", close: ")", trailing, is_lone_trailing_meaningful: true },
+      Brackets { open: "[", close: "]", trailing, separators: [",", ";"] },
+    ],
+  }
+}
+
+test "a trailing comma can come and go with the line breaks" {
+  declared = with_trailing(:when_split)
+  switches("(a, b)", "(\n  a,\n  b,\n)", declared)
+  switches("[a]", "[\n  a,\n]", declared)
+  switches("[[a,]]", "[\n  [a,],\n]", declared)
+  switches("[]", "[\n]", declared)
+  expect changed("(a, b,)", :split, declared) == "(\n  a,\n  b,\n)"
+}
+
+test "a trailing comma can be removed from both shapes" {
+  declared = with_trailing(:never_written)
+  expect changed("(a, b ,)", :split, declared) == "(\n  a,\n  b\n)"
+  expect changed("(\na,\nb,\n)", :joined, declared) == "(a, b)"
+  expect changed("[a // x\n, /* y */]", :split, declared) == "[\n  a // x\n  /* y */\n]"
+}
+
+test "a one-item list's meaningful comma is never added or removed" {
+  declared = with_trailing(each(Trailing.all))
+  switches("(a,)", "(\n  a,\n)", declared)
+  switches("(a)", "(\n  a\n)", declared)
+  switches("(f(a, b) /* , */)", "(\n  f(a, b) /* , */\n)", declared)
+  expect changed("(\n/* x */\na, /* y */\n)", :joined, declared) == "(/* x */ a, /* y */)"
+}
+
+test "an added comma goes after a block comment, and before a line comment" {
+  declared = with_trailing(:when_split)
+  switches("[a /* x */]", "[\n  a /* x */,\n]", declared)
+  expect changed("[a // x\n]", :split, declared) == "[\n  a, // x\n]"
+  expect changed("[a\n/* x */]", :split, declared) == "[\n  a,\n  /* x */\n]"
+}
+
+test "the comma of an empty last item stays" {
+  declared = with_trailing(each(Trailing.all))
+  switches("[a, ,]", "[\n  a,\n  ,\n]", declared)
+  switches("[,]", "[\n  ,\n]", declared)
+}
+
+test "a list with another separator keeps its ending" {
+  declared = with_trailing(each(Trailing.all))
+  switches("[0; 16]", "[\n  0;\n  16\n]", declared)
+  switches("[a; b;]", "[\n  a;\n  b;\n]", declared)
+}

@@ -87,7 +87,7 @@ fn is_end_of_line_comment(pieces: [Piece], at: Size) -> Bool {
   if pieces[at].role is not :line_comment | :block_comment { return false }
   for piece in pieces[at + 1..] {
     if piece.role is not :continued and piece.starts_line() { return true }
-    if piece.kind is not :line_comment | :block_comment { return false }
+    if not piece.is_comment() { return false }
   }
 
   false

@@ -1,10 +1,22 @@
 // What a user declares about a language, and the checked form of it that the scanner searches.
 
+// What happens to the separator after a list's last item.
+pub type Trailing =
+  | keep
+  // A split adds it, and a join removes it.
+  | when_split
+  // Both remove it.
+  | never_written
+
 // A pair of brackets, and how the list between them is written.
 pub data Brackets {
   open: Text,
   close: Text,
+  // Only the first of these is ever added or removed.
   separators: List<Text> = [","],
+  trailing: Trailing = :keep,
+  // Whether (a,) means something other than (a). If so, a one-item list stays whichever it is.
+  is_lone_trailing_meaningful: Bool = false,
   // Whether a joined list has a space inside each bracket, as in { a, b }.
   is_padded: Bool = false,
 }

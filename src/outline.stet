@@ -23,6 +23,10 @@ pub data Piece { role: Role, kind: Kind, space: [u8], text: [u8], start: Size, e
 
 pub fn Piece.starts_line(self) -> Bool { @space.has('\n') }
 
+pub fn Piece.is_comment(self) -> Bool { @kind is :line_comment | :block_comment }
+
+pub fn Piece.is_item_code(self) -> Bool { @role is :item | :continued and not @is_comment() }
+
 // A list's pieces, from its opening bracket to its closing one.
 pub data Outline { pair: read Brackets, start: Size, end: Size, pieces: List<Piece> }
 
