@@ -5,6 +5,7 @@
 
 pub module
 
+import ./src/cursor_move { moved_cursor }
 import ./src/layout { lay_out, shape_of }
 import ./src/notation
 import ./src/outline { find_list }
@@ -27,8 +28,8 @@ pub type Refusal = refusal.Refusal
 pub type Indent = Text where it.bytes.all(byte => byte is ' ' | '\t')
 
 // The change to make. The bytes from `start` up to `end` are the list with its brackets, and
-// `replacement` is that list in its new `shape`.
-pub data Edit { start: Size, end: Size, replacement: Text, shape: Shape }
+// `replacement` is that list in its new `shape`. `cursor` is a position in the changed text.
+pub data Edit { start: Size, end: Size, replacement: Text, shape: Shape, cursor: Size }
 
 // Returns the text after the change. It has to be the text that the Edit was made for.
 pub fn Edit.apply(self, text: Str) -> Text {
@@ -62,6 +63,7 @@ fn reshape(syntax: Syntax, text: Str, cursor: Int, wanted: Shape?, indent: Str) 
   settle_trailing_separator(edit list.pieces, list.pair, shape)
   gaps = lay_out(list.pieces, list.pair, shape)
   written = write_list(list.pieces, gaps, style_at(text, list.start, indent))
-  replacement = written.into_text() else panic("tokens begin and end between characters")
-  Edit { start: list.start, end: list.end, replacement, shape }
+  new_cursor = list.start + moved_cursor(list.pieces, written, cursor)
+  replacement = written.bytes.utf8() else panic("tokens begin and end between characters")
+  Edit { start: list.start, end: list.end, replacement, shape, cursor: new_cursor }
 }

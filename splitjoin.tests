@@ -42,7 +42,7 @@ test "empty items are kept" { switches("[, a, , b]", "[\n  ,\n  a,\n  ,\n  b\n]"
 
 test "the edit covers just the list" {
   expect toggle(Syntax(c_like), "é(a) b", 3, indent: "\t")
-    == Edit { start: 2, end: 5, replacement: "(\n\ta\n)", shape: :split }
+    == Edit { start: 2, end: 5, replacement: "(\n\ta\n)", shape: :split, cursor: 5 }
 }
 
 test "the margin and the line ending come from the list's line" {
@@ -162,4 +162,37 @@ test "a list with another separator keeps its ending" {
   declared = with_trailing(each(Trailing.all))
   switches("[0; 16]", "[\n  0;\n  16\n]", declared)
   switches("[a; b;]", "[\n  a;\n  b;\n]", declared)
+}
+
+// Toggles the list at the ^, and marks the new cursor in the same way.
+fn toggled_at(marked: Str) -> Text {
+  text = marked.replace("^", "")
+  syntax = Syntax(with_trailing(:when_split))
+  change = toggle(syntax, text, marked.bytes.find_or_end('^'), indent: "  ")
+  var after = change.apply(text)
+  after.insert(change.cursor, "^")
+  after
+}
+
+test "the cursor stays on its token" {
+  expect toggled_at("f^(a, b)") == "f^(\n  a,\n  b,\n)"
+  expect toggled_at("f(a^, b)") == "f(\n  a^,\n  b,\n)"
+  expect toggled_at("f(a, 'é ^é')") == "f(\n  a,\n  'é ^é',\n)"
+  expect toggled_at("f(a, b^)") == "f(\n  a,\n  b,\n^)"
+  expect toggled_at("f(\n  /* x\n   ^y */\n  a,\n  b,\n)") == "f(/* x\n ^y */ a, b)"
+}
+
+test "a cursor in space that changes goes to the end of the token before it" {
+  expect toggled_at("f(a,  ^ b)") == "f(\n  a,^\n  b,\n)"
+  expect toggled_at("f(\n ^ a,\n  b,\n)") == "f(^a, b)"
+  expect toggled_at("f(a  ^ + b)") == "f(\n  a  ^ + b\n)"
+}
+
+test "a cursor on a comma that's removed stays where the comma was" {
+  expect toggled_at("f(\n  a,\n  b^,\n)") == "f(a, b^)"
+}
+
+test "the cursor doesn't move onto a nested list" {
+  expect toggled_at("f(\n ^ [a],\n  [b],\n)") == "f^([a], [b])"
+  expect toggled_at("f(\n  [a],\n ^ [b],\n)") == "f([a],^ [b])"
 }

@@ -29,10 +29,14 @@ pub fn style_at(text: [u8], at: Size, step: [u8]) -> Style {
 // now begins on one at the margin, or one step deeper.
 data Shift { from: [u8], is_deeper: Bool }
 
-pub fn write_list(pieces: [Piece], gaps: [Gap], style: Style) -> List<u8> {
+// `starts` says where each piece's token is in `bytes`.
+pub data Written { bytes: List<u8>, starts: List<Size> }
+
+pub fn write_list(pieces: [Piece], gaps: [Gap], style: Style) -> Written {
   require gaps.size == pieces.size
 
-  var out = List<u8>(), shift = Shift { from: style.margin, is_deeper: false }
+  var out = List<u8>(), starts = List<Size>()
+  var shift = Shift { from: style.margin, is_deeper: false }
   for at, piece in pieces {
     if piece.role is not :continued and last_line(piece.space) is some(line) { shift.from = line }
     if gaps[at] is :new_line { shift.is_deeper = true }
@@ -43,10 +47,11 @@ pub fn write_list(pieces: [Piece], gaps: [Gap], style: Style) -> List<u8> {
       :new_line => write_new_line(edit out, piece, style)
     }
 
+    starts.push(out.size)
     out.extend(piece.text)
   }
 
-  out
+  Written { bytes: out, starts }
 }
 
 // Blank lines between items are kept.
