@@ -8,7 +8,7 @@ pub module
 import ./src/cursor_move { moved_cursor }
 import ./src/layout { lay_out, shape_of }
 import ./src/notation
-import ./src/outline { find_list }
+import ./src/outline { find_list, reads_as }
 import ./src/refusal
 import ./src/trailing { settle_trailing_separator }
 import ./src/writer { style_at, write_list }
@@ -61,9 +61,16 @@ fn reshape(syntax: Syntax, text: Str, cursor: Int, wanted: Shape?, indent: Str) 
   var list = find_list(syntax, text, cursor)
   shape = wanted else if shape_of(list.pieces) is :split { :joined } else { :split }
   settle_trailing_separator(edit list.pieces, list.pair, shape)
-  gaps = lay_out(list.pieces, list.pair, shape)
+  gaps = lay_out(syntax, list.pieces, list.pair, shape)
   written = write_list(list.pieces, gaps, style_at(text, list.start, indent))
   new_cursor = list.start + moved_cursor(list.pieces, written, cursor)
   replacement = written.bytes.utf8() else panic("tokens begin and end between characters")
-  Edit { start: list.start, end: list.end, replacement, shape, cursor: new_cursor }
+  change = Edit { start: list.start, end: list.end, replacement, shape, cursor: new_cursor }
+
+  // The layout keeps pairs of tokens apart, but a marker can also form from three or more.
+  if not reads_as(syntax, change.apply(text), new_cursor, list.start, list.pieces) {
+    fail :would_change_tokens
+  }
+
+  change
 }

@@ -196,3 +196,27 @@ test "the cursor doesn't move onto a nested list" {
   expect toggled_at("f(\n ^ [a],\n  [b],\n)") == "f^([a], [b])"
   expect toggled_at("f(\n  [a],\n ^ [b],\n)") == "f([a],^ [b])"
 }
+
+const fusing = Notation {
+  brackets: [
+    Brackets { open: "(", close: ")" },
+    Brackets { open: "[", close: "]" },
+    Brackets { open: "<do", close: "end", separators: ["and"], trailing: :when_split },
+  ],
+  strings: [Quotes { open: "[[", close: "]]" }, Quotes { open: "[=[", close: "]=]" }],
+  block_comments: [BlockComment { open: "(*", close: "*)" }],
+}
+
+test "a join leaves a space where two tokens would make a marker" {
+  switches("( *a, b)", "(\n  *a,\n  b\n)", fusing)
+  switches("[ [a], b]", "[\n  [a],\n  b\n]", fusing)
+}
+
+test "words that are brackets or separators are kept apart from other words" {
+  switches("<do a and bé end", "<do\n  a and\n  bé and\nend", fusing)
+  expect changed("<do a\nand b end", :joined, fusing) == "<do a and b end"
+}
+
+test "a change that would still be read differently is refused" {
+  expect changed("[\n=[a]]\n", :joined, fusing) fails :would_change_tokens
+}

@@ -1,6 +1,6 @@
 // Decides what goes before each token of a list, in either shape.
 
-import ./notation { Brackets }
+import ./notation { Brackets, Syntax }
 import ./outline { Piece }
 import ./refusal { Refusal }
 
@@ -28,21 +28,28 @@ pub fn shape_of(pieces: [Piece]) -> Shape {
 }
 
 // Returns the gap before each piece.
-pub fn lay_out(pieces: [Piece], pair: Brackets, shape: Shape) -> List<Gap> fails Refusal {
+pub fn lay_out(syntax: Syntax, pieces: [Piece], pair: Brackets, shape: Shape) -> List<Gap>
+    fails Refusal {
   var gaps = List<Gap>()
   for at, piece in pieces {
-    gaps.push(
-      if at == 0 or piece.role is :continued {
-        :kept
-      } else if shape is :split {
-        split_gap(pieces, at)
-      } else {
-        joined_gap(pieces[at - 1], piece, pair)
-      }
-    )
+    if at == 0 or piece.role is :continued {
+      gaps.push(:kept)
+      continue
+    }
+
+    previous = pieces[at - 1]
+    gap = if shape is :split { split_gap(pieces, at) } else { joined_gap(previous, piece, pair) }
+    is_tight = gap is :nothing or (gap is :kept and piece.space.is_empty())
+    gaps.push(if is_tight and must_stay_apart(syntax, previous, piece) { :one_space } else { gap })
   }
 
   gaps
+}
+
+// Tokens that already touched were read correctly that way.
+fn must_stay_apart(syntax: Syntax, previous: Piece, piece: Piece) -> Bool {
+  touched = previous.end == piece.start and not previous.is_added() and not piece.is_added()
+  not touched and syntax.would_fuse(previous.text, piece.text)
 }
 
 fn joined_gap(previous: Piece, piece: Piece, pair: Brackets) -> Gap fails Refusal {

@@ -1,5 +1,7 @@
 // What a user declares about a language, and the checked form of it that the scanner searches.
 
+import unicode
+
 // What happens to the separator after a list's last item.
 pub type Trailing =
   | keep
@@ -138,7 +140,28 @@ pub fn is_at(text: [u8], at: Int, part: [u8]) -> Bool {
 }
 
 fn is_inside_word(text: [u8], at: Int) -> Bool {
-  0 < at < text.size and is_word_byte(text[at - 1]) and is_word_byte(text[at])
+  0 <= at <= text.size and is_one_word(text[..at], text[at..])
 }
 
-pub fn is_word_byte(byte: u8) -> Bool { byte.is_letter() or byte.is_digit() or byte == '_' }
+// Whether a word would run across the place where two texts meet.
+fn is_one_word(left: [u8], right: [u8]) -> Bool {
+  last_start = left.find_last_where(byte => byte is not 0x80..=0xbf) else return false
+  is_word_character(right, 0) and is_word_character(left, last_start)
+}
+
+fn is_word_character(text: [u8], at: Int) -> Bool {
+  text.decode_char(at) is some((c, _)) and (c == '_' or unicode.is_letter(c) or unicode.is_digit(c))
+}
+
+// Whether two tokens with no space between them would make one word, or a marker such as (*.
+internal fn Syntax.would_fuse(self, left: [u8], right: [u8]) -> Bool {
+  is_one_word(left, right) or @markers.any(marker => straddles(marker.text, left, right))
+}
+
+fn straddles(marker: [u8], left: [u8], right: [u8]) -> Bool {
+  for cut in 1..marker.size {
+    if left.ends_with(marker[..cut]) and right.starts_with(marker[cut..]) { return true }
+  }
+
+  false
+}

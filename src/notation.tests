@@ -22,6 +22,8 @@ test "a marker isn't found in a part of a word" {
   notation = Notation { brackets: [Brackets { open: "do", close: "end" }] }
   expect found(notation, "a end.", 2) == "end"
   expect found(notation, "send", 1) is none
+  expect found(notation, "éend", 2) is none
+  expect found(notation, "«end»", 2) == "end"
   expect found(notation, "end_", 0) is none
 }
 

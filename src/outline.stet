@@ -23,6 +23,9 @@ pub data Piece { role: Role, kind: Kind, space: [u8], text: [u8], start: Size, e
 
 pub fn Piece.starts_line(self) -> Bool { @space.has('\n') }
 
+// A separator that's being added takes up none of the original text.
+pub fn Piece.is_added(self) -> Bool { @start == @end }
+
 pub fn Piece.is_comment(self) -> Bool { @kind is :line_comment | :block_comment }
 
 pub fn Piece.is_item_code(self) -> Bool { @role is :item | :continued and not @is_comment() }
@@ -34,6 +37,14 @@ pub data Outline { pair: read Brackets, start: Size, end: Size, pieces: List<Pie
 pub fn find_list(syntax: Syntax, text: [u8], cursor: Size) -> Outline fails Refusal {
   start = enclosing_opener(syntax, text, cursor) else fail :no_list
   read_list(syntax, text, start)
+}
+
+// Whether the list at a cursor begins at `start`, and has just these tokens in these roles.
+pub fn reads_as(syntax: Syntax, text: [u8], cursor: Size, start: Size, pieces: [Piece]) -> Bool {
+  list = find_list(syntax, text, cursor) catch _ { return false }
+  list.start == start and list.pieces.size == pieces.size and every at in 0..pieces.size {
+    list.pieces[at].role == pieces[at].role and list.pieces[at].text == pieces[at].text
+  }
 }
 
 // Only a scan from the top can tell whether a bracket is in a string or a comment. It passes over

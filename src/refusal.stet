@@ -9,6 +9,8 @@ pub type Refusal =
   | mismatched(Size)
   // A join would put what follows the line comment that begins here into that comment.
   | comment_in_the_way(Size)
+  // In the new shape, some of the list's tokens would run together and be read as something else.
+  | would_change_tokens
 
 Refusal is Shown {
   fn text(self) -> Text {
@@ -18,6 +20,7 @@ Refusal is Shown {
       :unclosed(at) => "the bracket, string or comment at byte {at} is never closed"
       :mismatched(at) => "the closing bracket at byte {at} doesn't match its opening one"
       :comment_in_the_way(at) => "the line comment at byte {at} would swallow the code after it"
+      :would_change_tokens => "the list would be read differently in its new shape"
     }
   }
 }

@@ -1,8 +1,6 @@
 // Cuts text into tokens, and keeps track of which brackets are open. It knows no grammar.
 
-import ./notation {
-  BlockComment, Brackets, Quotes, Syntax, is_at, is_word_byte, stands_at, white_space,
-}
+import ./notation { BlockComment, Brackets, Quotes, Syntax, is_at, stands_at, white_space }
 
 pub type Kind =
   | code

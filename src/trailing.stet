@@ -45,7 +45,6 @@ fn end_of_attached_comments(pieces: [Piece], from: Size) -> Size {
     }) else panic("a list ends with its closing bracket"))
 }
 
-// It takes up none of the original text.
 fn added_separator(text: [u8], at: Size) -> Piece {
   Piece { role: :separator, kind: :separator, space: "", text, start: at, end: at }
 }
