@@ -220,3 +220,17 @@ test "words that are brackets or separators are kept apart from other words" {
 test "a change that would still be read differently is refused" {
   expect changed("[\n=[a]]\n", :joined, fusing) fails :would_change_tokens
 }
+
+test "white space separates the items of a list that has no separator" {
+  lisp = Notation {
+    brackets: [Brackets { open: "(", close: ")", separators: [], trailing: :when_split }],
+    line_comments: [";"],
+    block_comments: [BlockComment { open: "#|", close: "|#", nests: true }],
+    escapes: [`#\`],
+  }
+
+  switches(`(f '(a b) #\) ,c)`, "(\n  f\n  '(a b)\n  #\\)\n  ,c\n)", lisp)
+  switches("(a #| x |# b)", "(\n  a\n  #| x |# b\n)", lisp)
+  expect changed("(a b ; x\n c)", none, lisp) == "(\n  a\n  b ; x\n  c\n)"
+  expect changed("(a ; x\n c)", none, lisp) fails :comment_in_the_way(3)
+}

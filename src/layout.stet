@@ -38,7 +38,12 @@ pub fn lay_out(syntax: Syntax, pieces: [Piece], pair: Brackets, shape: Shape) ->
     }
 
     previous = pieces[at - 1]
-    gap = if shape is :split { split_gap(pieces, at) } else { joined_gap(previous, piece, pair) }
+    gap = if shape is :split {
+      split_gap(pieces, at, pair)
+    } else {
+      joined_gap(previous, piece, pair)
+    }
+
     is_tight = gap is :nothing or (gap is :kept and piece.space.is_empty())
     gaps.push(if is_tight and must_stay_apart(syntax, previous, piece) { :one_space } else { gap })
   }
@@ -63,7 +68,7 @@ fn joined_gap(previous: Piece, piece: Piece, pair: Brackets) -> Gap fails Refusa
   }
 }
 
-fn split_gap(pieces: [Piece], at: Size) -> Gap {
+fn split_gap(pieces: [Piece], at: Size, pair: Brackets) -> Gap {
   require 0 < at < pieces.size
 
   previous = pieces[at - 1]
@@ -78,7 +83,7 @@ fn split_gap(pieces: [Piece], at: Size) -> Gap {
     // A separator that a line comment keeps from its own item leads the next one.
     (:separator, _) if at >= 2 and pieces[at - 2].role is :line_comment => :kept
     (:opener | :separator, _) => :new_line
-    _ => :kept
+    _ => if pair.separators.is_empty() { :new_line } else { :kept }
   }
 }
 

@@ -14,7 +14,8 @@ pub type Trailing =
 pub data Brackets {
   open: Text,
   close: Text,
-  // Only the first of these is ever added or removed.
+  // Only the first of these is ever added or removed. If there are none, white space separates
+  // the items, as in Lisp.
   separators: List<Text> = [","],
   trailing: Trailing = :keep,
   // Whether (a,) means something other than (a). If so, a one-item list stays whichever it is.

@@ -71,11 +71,13 @@ fn read_list(syntax: Syntax, text: [u8], start: Size) -> Outline fails Refusal {
     space_start = scanner.at
     is_nested = scanner.open.size > 1
     token = scanner.next() else fail :unclosed(scanner.open[scanner.open.size - 1].start)
+    touches_item = item_end == pieces.size and token.start == space_start
+    continues_item = if pair.separators.is_empty() { touches_item } else { item_end is not none }
     role: Role = match token.kind {
       :unclosed => fail :unclosed(token.start)
       :mismatched => fail :mismatched(token.start)
       _ if is_nested => :continued
-      :code | :opener => if item_end is none { :item } else { :continued }
+      :code | :opener => if continues_item { :continued } else { :item }
       :separator => :separator
       :line_comment => :line_comment
       :block_comment => :block_comment
