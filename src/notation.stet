@@ -25,7 +25,11 @@ pub data Brackets {
 }
 
 // How far a string may run.
-pub type Reach = one_line | many_lines
+pub type Reach =
+  // One character, or one escape. If there's more, the quote is just code, as in Rust's &'a str.
+  | one_character
+  | one_line
+  | many_lines
 
 // A kind of string. The character after `escape` never closes it.
 pub data Quotes { open: Text, close: Text, escape: Text? = `\`, reach: Reach = :one_line }

@@ -53,6 +53,8 @@ fn Scanner.read_token(edit self, start: Size) -> (Kind, Size) {
       (:mismatched, after)
     }
     :separator => (if @is_separator_here(marker.text) { :separator } else { :code }, after)
+    :string(quotes) if quotes.reach is :one_character =>
+      (:code, character_literal_end(@text, after, quotes) else after)
     :string(quotes) => string_token(@text, after, quotes)
     :line_comment => (:line_comment, line_comment_end(@text, after))
     :block_comment(comment) => block_comment_token(@text, after, comment)
@@ -74,13 +76,35 @@ fn Scanner.plain_end(self, start: Size) -> Size {
   @text.size
 }
 
+// What can follow the first character of an escape, as in \x41 and \u{e9}.
+const escape_tail = ascii_set_where(c => c.is_letter() or c.is_digit() or c is '{' | '}')
+
+fn character_literal_end(text: [u8], inside: Size, quotes: Quotes) -> Size? {
+  end = if after_escape(text, inside, quotes) is some(after) {
+    text.skip(after, escape_tail)
+  } else {
+    character_end(text, inside)
+  }
+
+  is_closed = is_at(text, end, quotes.close) and not text[inside..end].has('\n')
+  if is_closed { end + quotes.close.size } else { none }
+}
+
+// If there's an escape at a position, returns the end of the character that it covers. A quote
+// that's escaped by doubling needs nothing, since 'a''b' reads as two strings that touch.
+fn after_escape(text: [u8], at: Size, quotes: Quotes) -> Size? {
+  escape = try quotes.escape
+  if escape == quotes.close or not is_at(text, at, escape) { return none }
+  character_end(text, at + escape.size)
+}
+
 // A one-line string that isn't closed ends with its line, so that a stray quote early in a file
 // doesn't hide the lists below it.
 fn string_token(text: [u8], inside: Size, quotes: Quotes) -> (Kind, Size) {
   var at = inside
   while at < text.size {
-    if quotes.escape is some(escape) and escape != quotes.close and is_at(text, at, escape) {
-      at = character_end(text, at + escape.size)
+    if after_escape(text, at, quotes) is some(after) {
+      at = after
     } else if is_at(text, at, quotes.close) {
       return (:code, at + quotes.close.size)
     } else if text[at] == '\n' and quotes.reach is not :many_lines {

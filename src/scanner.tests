@@ -23,8 +23,8 @@ const sample = Notation {
 }
 
 // Lists the tokens, each with its kind unless it's code.
-fn tokens(text: Str) -> Text {
-  syntax = Syntax(sample)
+fn tokens(text: Str, declared: Notation = sample) -> Text {
+  syntax = Syntax(declared)
   var scanner = Scanner(syntax, text, 0), shown = List<Text>()
   while scanner.next() is some(token) {
     kind = if token.kind is :code { "" } else { "{token.kind.name}:" }
@@ -54,4 +54,15 @@ test tokens {
   "#| #| |# ( |# a" => "block_comment:#| #| |# ( |# · a"
   "/*/"             => "unclosed:/*/"
   `\( \é \`         => `\( · \é · \`
+}
+
+test "a quote that doesn't hold one character is just code" {
+  rust = Notation {
+    brackets: [Brackets { open: "(", close: ")" }],
+    strings: [Quotes { open: "'", close: "'", reach: :one_character }],
+  }
+
+  expect tokens(`'(' 'é' ' ' '\'' '\u{2c}'`, rust) == `'(' · 'é' · ' ' · '\'' · '\u{2c}'`
+  expect tokens("('a,'b)", rust) == "opener:( · ' · a · separator:, · ' · b · closer:)"
+  expect tokens("'\n'", rust) == "' · '"
 }
