@@ -17,6 +17,7 @@ pub type Notation = notation.Notation
 pub type Brackets = notation.Brackets
 pub type Trailing = notation.Trailing
 pub type Quotes = notation.Quotes
+pub type Interpolation = notation.Interpolation
 pub type Reach = notation.Reach
 pub type BlockComment = notation.BlockComment
 pub type NotationError = notation.NotationError

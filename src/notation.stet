@@ -32,7 +32,16 @@ pub type Reach =
   | many_lines
 
 // A kind of string. The character after `escape` never closes it.
-pub data Quotes { open: Text, close: Text, escape: Text? = `\`, reach: Reach = :one_line }
+pub data Quotes {
+  open: Text,
+  close: Text,
+  escape: Text? = `\`,
+  reach: Reach = :one_line,
+  interpolation: Interpolation? = none,
+}
+
+// The markers around code in a string, such as ${ and }. Quotes in that code don't end the string.
+pub data Interpolation { open: Text, close: Text }
 
 pub data BlockComment { open: Text, close: Text, nests: Bool = false }
 
@@ -93,6 +102,10 @@ pub fn Syntax.new(notation: Notation) -> Syntax fails NotationError {
     declare(edit markers, quotes.open, :string(quotes))
     check_marker(quotes.close)
     if quotes.escape is some(escape) { check_marker(escape) }
+    if quotes.interpolation is some(hole) {
+      check_marker(hole.open)
+      check_marker(hole.close)
+    }
   }
 
   for comment in notation.block_comments {

@@ -55,7 +55,7 @@ fn Scanner.read_token(edit self, start: Size) -> (Kind, Size) {
     :separator => (if @is_separator_here(marker.text) { :separator } else { :code }, after)
     :string(quotes) if quotes.reach is :one_character =>
       (:code, character_literal_end(@text, after, quotes) else after)
-    :string(quotes) => string_token(@text, after, quotes)
+    :string(quotes) => string_token(@syntax, @text, after, quotes)
     :line_comment => (:line_comment, line_comment_end(@text, after))
     :block_comment(comment) => block_comment_token(@text, after, comment)
     :escape => (:code, character_end(@text, after))
@@ -98,23 +98,58 @@ fn after_escape(text: [u8], at: Size, quotes: Quotes) -> Size? {
   character_end(text, at + escape.size)
 }
 
-// A one-line string that isn't closed ends with its line, so that a stray quote early in a file
-// doesn't hide the lists below it.
-fn string_token(text: [u8], inside: Size, quotes: Quotes) -> (Kind, Size) {
-  var at = inside
+// Where a scan of a string has got to: its text, or code inside it that ends at a closing marker.
+type Within = text(read Quotes) | code(Str)
+
+// What a scan of a string finds at one position.
+type Step = pass | enter(Within) | leave
+
+// A string is one token, together with any code and strings inside it. A one-line string that isn't
+// closed ends with its line, so that a stray quote early in a file doesn't hide the lists below it.
+fn string_token(syntax: Syntax, text: [u8], inside: Size, quotes: Quotes) -> (Kind, Size) {
+  var at = inside, within = Within.text(quotes), outer = List<Within>()
   while at < text.size {
-    if after_escape(text, at, quotes) is some(after) {
-      at = after
-    } else if is_at(text, at, quotes.close) {
-      return (:code, at + quotes.close.size)
-    } else if text[at] == '\n' and quotes.reach is not :many_lines {
-      break
-    } else {
-      at += 1
+    if text[at] == '\n' and quotes.reach is not :many_lines { break }
+    (step, end) = match within {
+      :text(current) => step_in_text(text, at, current)
+      :code(close) => step_in_code(syntax, text, at, close)
+    }
+
+    at = end
+    match step {
+      :pass => {}
+      :enter(inner) => outer.push(replace(edit within, inner))
+      :leave => within = outer.pop() else return (:code, at)
     }
   }
 
   (:unclosed, at)
+}
+
+fn step_in_text(text: [u8], at: Size, quotes: Quotes) -> (Step, Size) {
+  // This comes first since it may begin with the escape, as Swift's \( does.
+  if quotes.interpolation is some(hole) and is_at(text, at, hole.open) {
+    return (:enter(:code(hole.close)), at + hole.open.size)
+  }
+
+  if after_escape(text, at, quotes) is some(after) { return (:pass, after) }
+  if is_at(text, at, quotes.close) { (:leave, at + quotes.close.size) } else { (:pass, at + 1) }
+}
+
+// Line comments aren't looked for, since the # in a format such as {n:#x} isn't one.
+fn step_in_code(syntax: Syntax, text: [u8], at: Size, close: Str) -> (Step, Size) {
+  if stands_at(text, at, close) { return (:leave, at + close.size) }
+  marker = syntax.marker_at(text, at) else return (:pass, at + 1)
+  after = at + marker.text.size
+  match marker.meaning {
+    :opener(pair) => (:enter(:code(pair.close)), after)
+    :string(quotes) if quotes.reach is :one_character =>
+      (:pass, character_literal_end(text, after, quotes) else after)
+    :string(quotes) => (:enter(:text(quotes)), after)
+    :block_comment(comment) => (:pass, block_comment_token(text, after, comment).1)
+    :escape => (:pass, character_end(text, after))
+    :closer | :separator | :line_comment | :ordinary => (:pass, after)
+  }
 }
 
 // The comment keeps any spaces at its end, but not its line ending.

@@ -1,4 +1,4 @@
-import ./notation { Notation }
+import ./notation { Interpolation, Notation }
 
 const sample = Notation {
   brackets: [
@@ -65,4 +65,24 @@ test "a quote that doesn't hold one character is just code" {
   expect tokens(`'(' 'é' ' ' '\'' '\u{2c}'`, rust) == `'(' · 'é' · ' ' · '\'' · '\u{2c}'`
   expect tokens("('a,'b)", rust) == "opener:( · ' · a · separator:, · ' · b · closer:)"
   expect tokens("'\n'", rust) == "' · '"
+}
+
+const interpolating = Notation {
+  ..sample,
+  strings: [
+    Quotes { open: "$", close: "$", interpolation: Interpolation { open: `\(`, close: ")" } },
+    Quotes { open: "'", close: "'", reach: :one_character },
+  ],
+}
+
+test "a string holds the code and the strings that are interpolated in it" {
+  string = each(`$a \(f($, \($)$)$) + 1), b$`, `$\(')' /* ) */ \) $,$ // )$`, `$\\($`)
+
+  expect tokens(string + " x", interpolating) == string + " · x"
+  expect tokens("$\\(a$\nx", interpolating) == "unclosed:$\\(a$ · x"
+}
+
+test "strings can be nested to any depth" {
+  string = `$\(`.repeat(50_000) + ")$".repeat(50_000)
+  expect tokens(string, interpolating) == string
 }
