@@ -51,6 +51,12 @@ test "the margin and the line ending come from the list's line" {
   switches("x\r\nf(a)", "x\r\nf(\r\n  a\r\n)")
 }
 
+test "a line that begins in a string or a comment doesn't give the margin" {
+  switches(" `\n   ` + f(a)", " `\n   ` + f(\n   a\n )")
+  switches("/*\n */ f(a)", "/*\n */ f(\n  a\n)")
+  switches("x \\\n f(a)", "x \\\n f(\n   a\n )", Notation { ..c_like, escapes: [`\`] })
+}
+
 test "a half-wrapped list is split if two items share a line, and otherwise joined" {
   expect changed("f(a, b,\n  c)", none) == "f(\n  a,\n  b,\n  c\n)"
   expect changed("f(a,\n  b)", none) == "f(a, b)"

@@ -2,7 +2,7 @@
 
 import ./notation { Brackets, Syntax, white_space }
 import ./refusal { Refusal }
-import ./scanner { Kind, Scanner, Token }
+import ./scanner { Kind, OpenBracket, Scanner, Token }
 
 pub type Role =
   | opener
@@ -31,12 +31,18 @@ pub fn Piece.is_comment(self) -> Bool { @kind is :line_comment | :block_comment 
 pub fn Piece.is_item_code(self) -> Bool { @role is :item | :continued and not @is_comment() }
 
 // A list's pieces, from its opening bracket to its closing one.
-pub data Outline { pair: read Brackets, start: Size, end: Size, pieces: List<Piece> }
+pub data Outline {
+  pair: read Brackets,
+  line_start: Size,
+  start: Size,
+  end: Size,
+  pieces: List<Piece>,
+}
 
 // Returns the innermost list that holds the character at the cursor. A list holds its own brackets.
 pub fn find_list(syntax: Syntax, text: [u8], cursor: Size) -> Outline fails Refusal {
-  start = enclosing_opener(syntax, text, cursor) else fail :no_list
-  read_list(syntax, text, start)
+  bracket = enclosing_bracket(syntax, text, cursor) else fail :no_list
+  read_list(syntax, text, bracket)
 }
 
 // Whether the list at a cursor begins at `start`, and has just these tokens in these roles.
@@ -49,20 +55,20 @@ pub fn reads_as(syntax: Syntax, text: [u8], cursor: Size, start: Size, pieces: [
 
 // Only a scan from the top can tell whether a bracket is in a string or a comment. It passes over
 // mistakes, since those outside the list do no harm, and read_list refuses those inside it.
-fn enclosing_opener(syntax: Syntax, text: [u8], cursor: Size) -> Size? {
-  var scanner = Scanner(syntax, text, 0), innermost: Size? = none
+fn enclosing_bracket(syntax: Syntax, text: [u8], cursor: Size) -> OpenBracket? {
+  var scanner = Scanner(syntax, text, 0), innermost: OpenBracket? = none
   while scanner.next() is some(token) and token.start <= cursor {
     if cursor < token.end and token.kind is :closer | :mismatched { break }
-    innermost = scanner.open.last()?.start
+    innermost = scanner.open.last()
   }
 
   innermost
 }
 
-fn read_list(syntax: Syntax, text: [u8], start: Size) -> Outline fails Refusal {
+fn read_list(syntax: Syntax, text: [u8], bracket: OpenBracket) -> Outline fails Refusal {
+  OpenBracket { start, line_start, pair } = bracket
   var scanner = Scanner(syntax, text, start), pieces = List<Piece>()
   opener = scanner.next() else panic("a list begins with its opening bracket")
-  pair = scanner.open[0].pair
   pieces.push(piece_of(text, start, opener, :opener))
 
   // How many pieces there were after the latest code of the item that's being read.
@@ -97,7 +103,9 @@ fn read_list(syntax: Syntax, text: [u8], start: Size) -> Outline fails Refusal {
 
     if role is :item | :continued { item_end = pieces.size }
     if role is :separator { item_end = none }
-    if role is :closer { return Outline { pair, start, end: token.end, pieces } }
+    if role is :closer {
+      return Outline { pair, line_start, start, end: token.end, pieces }
+    }
   }
 }
 

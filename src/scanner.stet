@@ -16,12 +16,14 @@ pub type Kind =
 
 pub data Token { kind: Kind, start: Size, end: Size }
 
-pub data OpenBracket { start: Size, pair: read Brackets }
+pub data OpenBracket { start: Size, line_start: Size, pair: read Brackets }
 
 pub type Scanner {
   syntax: read Syntax,
   text: [u8],
   pub readonly at: Size,
+  // A line that begins inside a string or a comment doesn't count, as its indentation isn't code's.
+  line_start: Size = 0,
   // Innermost last.
   pub readonly open: List<OpenBracket> = [],
 }
@@ -33,6 +35,10 @@ pub fn Scanner.new(syntax: Syntax, text: [u8], at: Size) -> Scanner { Scanner { 
 pub fn Scanner.next(edit self) -> Token? {
   start = @text.skip(@at, white_space)
   if start == @text.size { return none }
+
+  // The token before ends with a line break only if it's an escaped one.
+  from = max(@at - 1, 0)
+  if @text[from..start].find_last('\n') is some(offset) { @line_start = from + offset + 1 }
   (kind, end) = @read_token(start)
   @at = end
   Token { kind, start, end }
@@ -43,7 +49,7 @@ fn Scanner.read_token(edit self, start: Size) -> (Kind, Size) {
   after = start + marker.text.size
   match marker.meaning {
     :opener(pair) => {
-      @open.push(OpenBracket { start, pair })
+      @open.push(OpenBracket { start, line_start: @line_start, pair })
       (:opener, after)
     }
     // The expected closer wins over a longer one, or a[b[1]] couldn't be read beside [[ and ]].

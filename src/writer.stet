@@ -8,15 +8,13 @@ const indentation = ascii_set(" \t")
 // `margin` is the indentation of the line that the list opens on, and `step` is one more level.
 pub data Style { margin: [u8], step: [u8], line_ending: [u8] }
 
-// Takes the margin and the line ending from the line that holds a position.
-pub fn style_at(text: [u8], at: Size, step: [u8]) -> Style {
-  require at <= text.size
-
-  line_break = text[..at].find_last('\n')
-  line_start = if line_break is some(before) { before + 1 } else { 0 }
+// Takes the margin and the line ending from the line that begins at a position.
+pub fn style_at(text: [u8], line_start: Size, step: [u8]) -> Style {
+  require line_start <= text.size
 
   // The last line may have no ending, and then the one above it decides.
-  ending = text[at..].find('\n').map(offset => at + offset) else line_break
+  ending =
+    text[line_start..].find('\n').map(offset => line_start + offset) else text.find_last('\n')
   is_crlf = ending is some(feed) and feed > 0 and text[feed - 1] == '\r'
   Style {
     margin: text[line_start..text.skip(line_start, indentation)],
