@@ -1,0 +1,84 @@
+// Compares the package with a printer of trees. Switching a list in the printed text has to give
+// the same text as switching it in the tree and printing that.
+import random
+import splitjoin { Brackets, Notation, Quotes, Syntax, toggle }
+
+const declared = Notation {
+  brackets: [
+    Brackets { open: "(", close: ")", trailing: :when_split, is_lone_trailing_meaningful: true },
+    Brackets { open: "[", close: "]", trailing: :when_split },
+    Brackets { open: "\{", close: "}", is_padded: true },
+  ],
+  strings: [Quotes { open: "'", close: "'", reach: :many_lines }],
+}
+
+// A tuple of one item has a comma, and a group doesn't.
+type Style = tuple | group | array | record
+type Node = atom(Text) | list(Branch)
+data Branch { id: Int, style: Style, is_split: Bool, items: List<Node> }
+
+const atoms: List<Text> = ["a", "b + é", "',)'", "'x\n  y\n'"]
+
+fn random_list(edit rng: random.Rng, depth: Int, edit count: Int) -> Node {
+  id = count
+  count += 1
+  style = Style.all[rng.below(4)]
+  var items = List<Node>()
+  for _ in 0..if style is :group { 1 } else { rng.below(4) } {
+    is_list = depth > 0 and rng.below(2) == 0
+    items.push(
+      if is_list {
+        random_list(edit rng, depth - 1, edit count)
+      } else {
+        :atom(atoms[rng.below(atoms.size)])
+      }
+    )
+  }
+
+  is_split = rng.below(2) == 0
+  :list(Branch { id, style, is_split, items })
+}
+
+// Prints the tree, with the list `chosen` marked by a ^ and perhaps in its other shape.
+fn printed(node: Node, margin: Str, chosen: Int, is_switched: Bool) -> Text {
+  branch = match node {
+    :atom(text) => return text
+    :list(branch) => branch
+  }
+
+  is_split = branch.is_split != (is_switched and branch.id == chosen)
+  inner = if is_split { margin + "\t" } else { Text(margin) }
+  items = branch.items.map(item => printed(item, inner, chosen, is_switched))
+  (open, close, has_comma) = match branch.style {
+    :tuple => ("(", ")", is_split or items.size == 1)
+    :group => ("(", ")", false)
+    :array => ("[", "]", is_split)
+    :record => ("\{", "}", false)
+  }
+
+  comma = if has_comma { "," } else { "" }
+  padding = if branch.style is :record { " " } else { "" }
+  body = if items.is_empty() {
+    if is_split { "\n{margin}" } else { "" }
+  } else if is_split {
+    "\n{inner}{items.join(",\n{inner}")}{comma}\n{margin}"
+  } else {
+    "{padding}{items.join(", ")}{comma}{padding}"
+  }
+
+  "{if branch.id == chosen { "^" } else { "" }}{open}{body}{close}"
+}
+
+test "switching any list of a tree agrees with the printer" (seed: u32) {
+  syntax = Syntax(declared)
+  var rng = random.new(seed), count = 0
+  tree = random_list(edit rng, 3, edit count)
+  for chosen in 0..count {
+    before = "x\n  f" + printed(tree, "  ", chosen, false) + ";\n"
+    after = "x\n  f" + printed(tree, "  ", chosen, true) + ";\n"
+    text = before.replace("^", "")
+    change = toggle(syntax, text, before.bytes.find_or_end('^'), indent: "\t")
+    expect change.apply(text) == after.replace("^", "")
+    expect change.cursor == after.bytes.find_or_end('^')
+  }
+}
