@@ -73,6 +73,10 @@ test "a block comment stays beside its item" {
   expect changed("f(a, /* x */ /* y */\nb)", :split) == "f(\n  a, /* x */ /* y */\n  b\n)"
 }
 
+test "an empty item's comment gets its line" {
+  expect changed("f(/* x */\n,)", :split) == "f(\n  /* x */,\n)"
+}
+
 test "a split leaves a line comment at the end of its line" {
   expect changed("f( // x\na, b, // y\n// z\nc // w\n)", :split)
     == "f( // x\n  a,\n  b, // y\n  // z\n  c // w\n)"

@@ -96,10 +96,14 @@ fn gap_before_separator(separator: Piece) -> Gap {
 fn is_end_of_line_comment(pieces: [Piece], at: Size) -> Bool {
   require at < pieces.size
 
-  if pieces[at].role is not :line_comment | :block_comment { return false }
-  for piece in pieces[at + 1..] {
-    if piece.role is not :continued and piece.starts_line() { return true }
-    if not piece.is_comment() { return false }
+  if not pieces[at].is_comment() { return false }
+  for offset, piece in pieces[at..] {
+    // A separator moves up to the line before it, so its line break doesn't count.
+    if offset > 0 and piece.role is not :continued | :separator and piece.starts_line() {
+      return true
+    }
+
+    if piece.kind is not :block_comment { return piece.kind is :line_comment }
   }
 
   false
