@@ -1,0 +1,31 @@
+// Times the package on large texts, and on shapes of text that could make it slow.
+import splitjoin { BlockComment, Brackets, Notation, Quotes, Syntax, toggle }
+
+const declared = Notation {
+  brackets: [
+    Brackets { open: "(", close: ")", trailing: :when_split },
+    Brackets { open: "[", close: "]" },
+  ],
+  strings: [Quotes { open: `"`, close: `"` }],
+  line_comments: ["//"],
+  block_comments: [BlockComment { open: "/*", close: "*/" }],
+}
+
+fn time_toggle(name: Str, text: Str, cursor: Int) {
+  syntax = Syntax(declared)
+  start = Clock.monotonic()
+  change = toggle(syntax, text, cursor)
+  elapsed = Clock.monotonic() - start
+  Console.print(
+    "{name}: {elapsed} to write {change.replacement.size} bytes of a text of {text.size}"
+  )
+}
+
+fn main() {
+  file = "  total = add(prices[i], \"a, b\") // in cents\n".repeat(250_000) + "f(a, b)"
+  time_toggle("a short list at the end of a file", file, file.size - 1)
+  time_toggle("a million items", "(" + "item, ".repeat(1_000_000) + ")", 0)
+  time_toggle("a million levels", "(".repeat(1_000_000) + ")".repeat(1_000_000), 0)
+  time_toggle("a million comments", "(a, " + "/**/ ".repeat(1_000_000) + "b)", 0)
+  time_toggle("a comment of a million lines", "(/*" + "x\n".repeat(1_000_000) + "*/ a)", 0)
+}
