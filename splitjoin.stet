@@ -36,6 +36,9 @@ pub data Edit { start: Size, end: Size, replacement: Text, shape: Shape, cursor:
 pub fn Edit.apply(self, text: Str) -> Text {
   require @start <= @end, text.is_boundary(@start), text.is_boundary(@end)
 
+  // The text on both sides of the list is unchanged.
+  claim result.bytes == text.bytes[..@start] + @replacement.bytes + text.bytes[@end..]
+
   text[..@start] + @replacement + text[@end..]
 }
 

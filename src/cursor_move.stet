@@ -5,6 +5,14 @@ import ./writer { Written }
 
 // Takes a position in the original text, and returns one in the written list.
 pub fn moved_cursor(pieces: [Piece], written: Written, cursor: Size) -> Size {
+  // A cursor on a token stays the same distance into it. Pieces are in the order of the text.
+  claim every at, piece in pieces {
+    if piece.start <= cursor < piece.end
+        and pieces[..at].all(earlier => earlier.end <= piece.start) {
+      result == written.starts[at] + (cursor - piece.start)
+    }
+  }
+
   at = pieces.find_where(piece => cursor < piece.end) else panic("the cursor is in the list")
   piece = pieces[at]
   start = written.starts[at]

@@ -30,6 +30,28 @@ pub fn shape_of(pieces: [Piece]) -> Shape {
 // Returns the gap before each piece.
 pub fn lay_out(syntax: Syntax, pieces: [Piece], pair: Brackets, shape: Shape) -> List<Gap>
     fails Refusal {
+  // What follows a line comment is never put on the comment's line.
+  claim if succeeds {
+    result.size == pieces.size and every at in 1..pieces.size {
+      if pieces[at - 1].role is :line_comment {
+        result[at] is :new_line or pieces[at].role is :continued
+      }
+    }
+  }
+
+  // The space inside an item is never the layout's to change.
+  claim if succeeds {
+    every at in 0..pieces.size {
+      if pieces[at].role is :continued { result[at] is :kept }
+    }
+  }
+
+  // A join is refused just when it would take a line comment's line break, and a split never is.
+  claim fails
+    == (shape is :joined and any at in 1..pieces.size {
+      pieces[at - 1].role is :line_comment and pieces[at].role is not :continued
+    })
+
   var gaps = List<Gap>()
   for at, piece in pieces {
     if at == 0 or piece.role is :continued {

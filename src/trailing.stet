@@ -14,6 +14,16 @@ table wants_separator(trailing: Trailing, shape: Shape) -> Bool? {
 pub fn settle_trailing_separator(edit pieces: List<Piece>, pair: Brackets, shape: Shape) {
   from pair
 
+  // A one-item list's meaningful separator is never added or removed.
+  claim if pair.is_lone_trailing_meaningful
+      and (old pieces).count(piece => piece.role is :item) == 1 {
+    identical(pieces, old pieces)
+  }
+
+  // Nothing but a separator ever comes or goes, and only one.
+  claim identical(without_separators(pieces), without_separators(old pieces))
+  claim (old pieces).size - 1 <= pieces.size <= (old pieces).size + 1
+
   if pair.is_lone_trailing_meaningful and pieces.count(piece => piece.role is :item) == 1 { return }
   is_wanted = wants_separator(pair.trailing, shape) else return
   separator = pair.separators.first() else return
@@ -47,4 +57,8 @@ fn end_of_attached_comments(pieces: [Piece], from: Size) -> Size {
 
 fn added_separator(text: [u8], at: Size) -> Piece {
   Piece { role: :separator, kind: :separator, space: "", text, start: at, end: at }
+}
+
+spec fn without_separators(pieces: [Piece]) -> [Piece] {
+  pieces.filter(piece => piece.role is not :separator)
 }

@@ -33,6 +33,13 @@ pub data Written { bytes: List<u8>, starts: List<Size> }
 pub fn write_list(pieces: [Piece], gaps: [Gap], style: Style) -> Written {
   require gaps.size == pieces.size
 
+  // Every token is written as it was, and they're in their order.
+  claim result.starts.size == pieces.size
+  claim every at in 0..pieces.size { holds_at(result.bytes, result.starts[at], pieces[at].text) }
+  claim every at in 1..pieces.size {
+    result.starts[at - 1] + pieces[at - 1].text.size <= result.starts[at]
+  }
+
   var out = List<u8>(), starts = List<Size>()
   var shift = Shift { from: style.margin, is_deeper: false }
   for at, piece in pieces {
@@ -73,3 +80,7 @@ fn write_shifted(edit out: List<u8>, space: [u8], shift: Shift, style: Style) {
 
 // Returns what follows the last line break, if there is one.
 fn last_line(space: [u8]) -> [u8]? { space.cut_last('\n').1 }
+
+pub spec fn holds_at(bytes: [u8], start: Int, part: [u8]) -> Bool {
+  0 <= start and start + part.size <= bytes.size and bytes[start..start + part.size] == part
+}
