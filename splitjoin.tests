@@ -168,6 +168,11 @@ test "the comma of an empty last item stays" {
   switches("[,]", "[\n  ,\n]", declared)
 }
 
+test "no comma is added after an escaped line break" {
+  declared = Notation { ..with_trailing(:when_split), escapes: [`\`] }
+  switches("(a, \\\n)", "(\n  a,\n  \\\n\n)", declared)
+}
+
 test "a list with another separator keeps its ending" {
   declared = with_trailing(each(Trailing.all))
   switches("[0; 16]", "[\n  0;\n  16\n]", declared)

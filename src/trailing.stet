@@ -32,6 +32,9 @@ pub fn settle_trailing_separator(edit pieces: List<Piece>, pair: Brackets, shape
   if pieces.any(piece => piece.role is :separator and piece.text != separator.bytes) { return }
 
   last = code_before(pieces, pieces.size - 1)
+
+  // An escaped line break is no item, so a separator after it would make an empty one.
+  if pieces[last].text.ends_with("\n") { return }
   if is_wanted and pieces[last].is_item_code() {
     at = end_of_attached_comments(pieces, last + 1)
     pieces.insert(at, added_separator(separator, pieces[at - 1].end))
