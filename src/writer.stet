@@ -40,9 +40,18 @@ pub fn write_list(pieces: [Piece], gaps: [Gap], style: Style) -> Written {
     result.starts[at - 1] + pieces[at - 1].text.size <= result.starts[at]
   }
 
+  // Apart from those tokens, it writes only white space.
+  claim if is_blank_style(style) and pieces.all(piece => is_blank(piece.space)) {
+    visible(result.bytes) == pieces.flat_map(piece => visible(piece.text))
+  }
+
   var out = List<u8>(), starts = List<Size>()
   var shift = Shift { from: style.margin, is_deeper: false }
   for at, piece in pieces {
+    invariant if is_blank_style(style) and pieces.all(each => is_blank(each.space)) {
+      visible(out) == pieces[..at].flat_map(done => visible(done.text))
+    }
+
     if piece.role is not :continued and last_line(piece.space) is some(line) { shift.from = line }
     if gaps[at] is :new_line { shift.is_deeper = true }
     match gaps[at] {
@@ -61,6 +70,8 @@ pub fn write_list(pieces: [Piece], gaps: [Gap], style: Style) -> Written {
 
 // Blank lines between items are kept.
 fn write_new_line(edit out: List<u8>, piece: Piece, style: Style) {
+  claim if is_blank_style(style) { visible(out) == visible(old out) }
+
   for _ in 0..max(1, piece.space.count(byte => byte == '\n')) { out.extend(style.line_ending) }
   out.extend(style.margin)
   if piece.role is not :closer { out.extend(style.step) }
@@ -68,6 +79,8 @@ fn write_new_line(edit out: List<u8>, piece: Piece, style: Style) {
 
 // Blank lines don't move. Nor does a line that's further left than its item, such as an #ifdef.
 fn write_shifted(edit out: List<u8>, space: [u8], shift: Shift, style: Style) {
+  claim if is_blank_style(style) and is_blank(space) { visible(out) == visible(old out) }
+
   if last_line(space) is some(line) and line.strip_prefix(shift.from) is some(extra) {
     out.extend(space[..space.size - line.size])
     out.extend(style.margin)
@@ -83,4 +96,14 @@ fn last_line(space: [u8]) -> [u8]? { space.cut_last('\n').1 }
 
 pub spec fn holds_at(bytes: [u8], start: Int, part: [u8]) -> Bool {
   0 <= start and start + part.size <= bytes.size and bytes[start..start + part.size] == part
+}
+
+spec fn visible(bytes: [u8]) -> [u8] { bytes.filter(byte => byte is not ' ' | '\t' | '\r' | '\n') }
+
+spec fn is_blank(bytes: [u8]) -> Bool {
+  every byte in bytes { byte is ' ' | '\t' | '\r' | '\n' }
+}
+
+spec fn is_blank_style(style: Style) -> Bool {
+  is_blank(style.margin) and is_blank(style.step) and is_blank(style.line_ending)
 }
