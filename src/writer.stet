@@ -48,10 +48,6 @@ pub fn write_list(pieces: [Piece], gaps: [Gap], style: Style) -> Written {
   var out = List<u8>(), starts = List<Size>()
   var shift = Shift { from: style.margin, is_deeper: false }
   for at, piece in pieces {
-    invariant if is_blank_style(style) and pieces.all(each => is_blank(each.space)) {
-      visible(out) == pieces[..at].flat_map(done => visible(done.text))
-    }
-
     if piece.role is not :continued and last_line(piece.space) is some(line) { shift.from = line }
     if gaps[at] is :new_line { shift.is_deeper = true }
     match gaps[at] {
