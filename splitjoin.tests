@@ -45,6 +45,11 @@ test "the edit covers just the list" {
     == Edit { start: 2, end: 5, replacement: "(\n\ta\n)", shape: :split, cursor: 5 }
 }
 
+test "an indent is made of spaces and tabs" {
+  expect Indent.of(each("", "  ", "\t ")) is not none
+  expect Indent.of(each("x", " #", "\n", "\r", "\u{a0}")) is none
+}
+
 test "the margin and the line ending come from the list's line" {
   switches("x\n\t f(a)\n", "x\n\t f(\n\t   a\n\t )\n")
   switches("f(a)\r\n", "f(\r\n  a\r\n)\r\n")

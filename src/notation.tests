@@ -24,7 +24,8 @@ test "a marker isn't found in a part of a word" {
   expect found(notation, "send", 1) is none
   expect found(notation, "éend", 2) is none
   expect found(notation, "«end»", 2) == "end"
-  expect found(notation, "end_", 0) is none
+  expect found(notation, each("end_", "end2", "end٣"), 0) is none
+  expect found(notation, "2end", 1) is none
 }
 
 test "brackets may share a closer and a separator" {
@@ -52,4 +53,41 @@ test "a marker can't be empty or hold white space" {
   expect Syntax(Notation { brackets: [round], line_comments: ["-- "] }) fails :space_in_marker(
     "-- "
   )
+}
+
+// Each of these notations has the marker in a different field.
+fn notations_with(marker: Str) -> List<Notation> {
+  plain = Notation { brackets: [round] }
+  quotes = Quotes { open: "'", close: "'" }
+  hole = Interpolation { open: "<", close: ">" }
+  [
+    Notation { brackets: [Brackets { ..round, open: marker }] },
+    Notation { brackets: [Brackets { ..round, close: marker }] },
+    Notation { brackets: [Brackets { ..round, separators: [",", marker] }] },
+    Notation { ..plain, strings: [Quotes { ..quotes, open: marker }] },
+    Notation { ..plain, strings: [Quotes { ..quotes, close: marker }] },
+    Notation { ..plain, strings: [Quotes { ..quotes, escape: Text(marker) }] },
+    Notation {
+      ..plain,
+      strings: [Quotes { ..quotes, interpolation: Interpolation { ..hole, open: marker } }],
+    },
+    Notation {
+      ..plain,
+      strings: [Quotes { ..quotes, interpolation: Interpolation { ..hole, close: marker } }],
+    },
+    Notation { ..plain, block_comments: [BlockComment { open: marker, close: "*/" }] },
+    Notation { ..plain, block_comments: [BlockComment { open: "/*", close: marker }] },
+    Notation { ..plain, line_comments: [marker] },
+    Notation { ..plain, escapes: [marker] },
+    Notation { ..plain, ordinary: [marker] },
+  ]
+}
+
+test "every marker of a notation is checked" {
+  for notation in notations_with("%%") { expect Syntax(notation) succeeds }
+  for notation in notations_with("") { expect Syntax(notation) fails :empty_marker }
+  spaced = each("% %", "%\t", "\n%", "%\r")
+  for notation in notations_with(spaced) {
+    expect Syntax(notation) fails :space_in_marker(marker) and marker == spaced
+  }
 }

@@ -49,3 +49,26 @@ test "mistakes inside the list are refused" {
   expect outlined(each("f(^a]", "f(a^]")) fails :mismatched(3)
   expect outlined("f([a), ^b)") fails :mismatched(4)
 }
+
+// Whether the list at the cursor of a text reads as the one that the original text begins with.
+fn reads_like(original: Str, text: Str, cursor: Size) -> Bool {
+  syntax = Syntax(sample)
+  reads_as(syntax, text, cursor, 0, find_list(syntax, original, 0).pieces)
+}
+
+test "a list reads the same whatever its white space" {
+  expect reads_like("(a, b)", "(\n  a,\n  b\n) c", each(0, 4, 11))
+}
+
+test "a list doesn't read the same if one thing about it differs" {
+  // A token's text, the number of tokens, where the list starts, and whether there is one.
+  expect not reads_like("(a, b)", each("(a, c)", "[a, b]", "(a, b c)", "(a)"), 0)
+  expect not reads_like("(a, b)", each(" (a, b)", "((a, b))", "(a, b", "a, b"), 1)
+}
+
+test "a list doesn't read the same if a token's role differs" {
+  syntax = Syntax(Notation { brackets: [Brackets { open: "(", close: ")", separators: [] }] })
+  two_items = find_list(syntax, "(f (a))", 0).pieces
+  expect reads_as(syntax, "(f\n(a))", 0, 0, two_items)
+  expect not reads_as(syntax, "(f(a))", 0, 0, two_items)
+}

@@ -82,6 +82,18 @@ test "a string holds the code and the strings that are interpolated in it" {
   expect tokens("$\\(a$\nx", interpolating) == "unclosed:$\\(a$ · x"
 }
 
+test "interpolated code doesn't end in a part of a word" {
+  worded = Notation {
+    brackets: [Brackets { open: "do", close: "end" }],
+    strings: [
+      Quotes { open: "'", close: "'", interpolation: Interpolation { open: "%", close: "end" } },
+    ],
+  }
+
+  string = each("'% send ' ' end'", "'% ends ' ' end'", "'% do send end ' ' end'")
+  expect tokens(string + " x", worded) == string + " · x"
+}
+
 test "strings can be nested to any depth" {
   string = `$\(`.repeat(50_000) + ")$".repeat(50_000)
   expect tokens(string, interpolating) == string
