@@ -1,0 +1,230 @@
+// A slow reader of any notation, written from README.md and NOTES.md. It shares no code with the
+// package, and has to stay that way.
+import splitjoin { BlockComment, Brackets, Notation, Quotes, Refusal }
+import unicode
+
+pub type Sort = code | opener | closer | separator | line_comment | block_comment | mistake(Refusal)
+
+// `owner` is where the innermost list around the token opens. A list owns its own brackets.
+pub data Token { sort: Sort, start: Int, end: Int, owner: Int? }
+
+// `owners` has the owner of each position, including the one at the end of the text.
+pub data Reading { tokens: List<Token>, owners: List<Int?>, pairs: Map<Int, Brackets> }
+
+pub fn read_text(notation: Notation, text: Str) -> Reading {
+  var reading = Reading { tokens: [], owners: [], pairs: Map() }, open = List<Int>()
+  while reading.owners.size < text.size {
+    start = reading.owners.size
+    if text[start].is_space() {
+      reading.owners.push(open.last())
+      continue
+    }
+
+    around = open.last().map(at => reading.pairs.get(at) else panic("it was opened"))
+    (sort, end) = token_at(notation, text, start, around)
+    if sort is :opener {
+      open.push(start)
+      reading.pairs[start] = pair_opened_by(notation, text[start..end]) else panic("it's an opener")
+    }
+
+    reading.tokens.push(Token { sort, start, end, owner: open.last() })
+    reading.owners.grow_to(end, open.last())
+    if sort is :closer | :mistake(:mismatched(_)) { _ = open.pop() }
+  }
+
+  reading.owners.push(open.last())
+  reading
+}
+
+fn token_at(notation: Notation, text: Str, start: Int, around: Brackets?) -> (Sort, Int) {
+  marker = longest_marker(notation, text, start) else {
+    var end = start + 1
+    while end < text.size
+        and not text[end].is_space()
+        and longest_marker(notation, text, end) is none {
+      end += 1
+    }
+
+    return (:code, end)
+  }
+
+  after = start + marker.size
+  if pair_opened_by(notation, marker) is not none { return (:opener, after) }
+  if notation.brackets.any(pair => pair.close == marker) {
+    if around is some(pair) and has_marker(text, start, pair.close) {
+      return (:closer, start + pair.close.size)
+    }
+
+    return (:mistake(:mismatched(start)), after)
+  }
+
+  if around is some(pair) and pair.separators.has(marker) { return (:separator, after) }
+  if notation.line_comments.has(marker) {
+    return (:line_comment, after + text[after..].cut('\n').0.trim_end_chars("\r").size)
+  }
+
+  (is_closed, end) = skip(notation, text, after, marker, has_lines: none)
+  if not is_closed { return (:mistake(:unclosed(start)), end) }
+  is_comment = notation.block_comments.any(comment => comment.open == marker)
+  (if is_comment { :block_comment } else { :code }, end)
+}
+
+// Passes over the string, block comment or escape that a marker begins, and says if it was closed.
+// Inside a string, `has_lines` is whether the outermost one may hold line breaks.
+fn skip(notation: Notation, text: Str, after: Int, marker: Text, has_lines: Bool?) -> (Bool, Int) {
+  if notation.escapes.has(marker) { return (true, after_character(text, after)) }
+  if notation.block_comments.first_where(comment => comment.open == marker) is some(comment) {
+    return skip_comment(text, after, comment)
+  }
+
+  quotes = notation.strings.first_where(each => each.open == marker) else return (true, after)
+  if quotes.reach is :one_character { return (true, skip_character(text, after, quotes)) }
+  skip_string(notation, text, after, quotes, has_lines else (quotes.reach is :many_lines))
+}
+
+fn skip_comment(text: Str, from: Int, comment: BlockComment) -> (Bool, Int) {
+  var at = from
+  while at < text.size {
+    if has(text, at, comment.close) { return (true, at + comment.close.size) }
+    is_nested = comment.nests and has(text, at, comment.open)
+    at = if is_nested { skip_comment(text, at + comment.open.size, comment).1 } else { at + 1 }
+  }
+
+  (false, at)
+}
+
+fn skip_character(text: Str, from: Int, quotes: Quotes) -> Int {
+  var at = after_character(text, from)
+  if escape_at(text, from, quotes) is some(escape) {
+    at = after_character(text, from + escape.size)
+    while text.get(at) is some('a'..='z' | 'A'..='Z' | '0'..='9' | '{' | '}') { at += 1 }
+  }
+
+  is_closed = has(text, at, quotes.close) and not text[from..at].has('\n')
+  if is_closed { at + quotes.close.size } else { from }
+}
+
+fn skip_string(
+  notation: Notation,
+  text: Str,
+  from: Int,
+  quotes: Quotes,
+  has_lines: Bool,
+) -> (Bool, Int) {
+  var at = from
+  while at < text.size and (has_lines or text[at] != '\n') {
+    if quotes.interpolation is some(hole) and has(text, at, hole.open) {
+      at = skip_code(notation, text, at + hole.open.size, hole.close, has_lines)
+    } else if escape_at(text, at, quotes) is some(escape) {
+      at = after_character(text, at + escape.size)
+    } else if has(text, at, quotes.close) {
+      return (true, at + quotes.close.size)
+    } else {
+      at += 1
+    }
+  }
+
+  (false, at)
+}
+
+// Passes over interpolated code. If that isn't closed, it stops where its string has to end.
+fn skip_code(notation: Notation, text: Str, from: Int, close: Str, has_lines: Bool) -> Int {
+  var at = from
+  while at < text.size and (has_lines or text[at] != '\n') {
+    if has_marker(text, at, close) { return at + close.size }
+    at = match longest_marker(notation, text, at) {
+      none => at + 1
+      some(marker) => match pair_opened_by(notation, marker) {
+        some(pair) => skip_code(notation, text, at + marker.size, pair.close, has_lines)
+        none => skip(notation, text, at + marker.size, marker, has_lines).1
+      }
+    }
+  }
+
+  at
+}
+
+fn pair_opened_by(notation: Notation, marker: Str) -> Brackets? {
+  notation.brackets.first_where(pair => pair.open == marker)
+}
+
+fn escape_at(text: Str, at: Int, quotes: Quotes) -> Text? {
+  escape = try quotes.escape
+  if escape != quotes.close and has(text, at, escape) { escape } else { none }
+}
+
+fn longest_marker(notation: Notation, text: Str, at: Int) -> Text? {
+  var found = List<Text>()
+  for pair in notation.brackets {
+    if has_marker(text, at, pair.open) { found.push(pair.open) }
+    if has_marker(text, at, pair.close) { found.push(pair.close) }
+    for marker in pair.separators {
+      if has_marker(text, at, marker) { found.push(marker) }
+    }
+  }
+
+  for quotes in notation.strings {
+    if has_marker(text, at, quotes.open) { found.push(quotes.open) }
+  }
+
+  for comment in notation.block_comments {
+    if has_marker(text, at, comment.open) { found.push(comment.open) }
+  }
+
+  for marker in notation.line_comments + notation.escapes + notation.ordinary {
+    if has_marker(text, at, marker) { found.push(marker) }
+  }
+
+  found.max_by(marker => marker.size)
+}
+
+fn has(text: Str, at: Int, part: Str) -> Bool { text.bytes[at..].starts_with(part) }
+
+fn has_marker(text: Str, at: Int, marker: Str) -> Bool {
+  has(text, at, marker) and not cuts_word(text, at) and not cuts_word(text, at + marker.size)
+}
+
+fn cuts_word(text: Str, at: Int) -> Bool {
+  [text[..at].char_list().last(), text[at..].char_list().first()].all(side => {
+    side is some(c) and (c == '_' or unicode.is_letter(c) or unicode.is_digit(c))
+  })
+}
+
+fn after_character(text: Str, at: Int) -> Int {
+  if has(text, at, "\r\n") { return at + 2 }
+  at + (text[at..].char_list().first().map(c => c.utf8_size()) else 0)
+}
+
+// One of a list's own brackets, separators or comments, or a whole item, whose sort is `code`.
+pub data Part { sort: Sort, start: Int, end: Int }
+
+pub data PlainList { pair: Brackets, start: Int, end: Int, parts: List<Part> }
+
+pub fn Reading.list_at(self, cursor: Int) -> PlainList fails Refusal {
+  start = @owners[cursor] else fail :no_list
+  pair = @pairs.get(start) else panic("it was opened")
+  var parts = List<Part>(), depth = 0
+  for token in @tokens.filter(token => token.start >= start) {
+    if token.sort is :mistake(refusal) { fail refusal }
+    sort = if token.owner == start { token.sort } else { Sort.code }
+    var part = Part { sort, start: token.start, end: token.end }
+
+    // Code belongs to the item before it, along with any comments between them.
+    if sort is :code
+        and parts.find_last_where(each => not each.is_comment()) is some(last)
+        and parts[last].sort is :code
+        and (depth > 1 or not pair.separators.is_empty() or parts[last].end == token.start) {
+      part.start = parts[last].start
+      parts.truncate(last)
+    }
+
+    parts.push(part)
+    if sort is :closer { return PlainList { pair, start, end: token.end, parts } }
+    if token.sort is :opener { depth += 1 }
+    if token.sort is :closer { depth -= 1 }
+  }
+
+  fail :unclosed(@owners[@owners.size - 1] else panic("the list is still open"))
+}
+
+pub fn Part.is_comment(self) -> Bool { @sort is :line_comment | :block_comment }
