@@ -178,6 +178,11 @@ test "no comma is added after an escaped line break" {
   switches("(a, \\\n)", "(\n  a,\n  \\\n\n)", declared)
 }
 
+test "a comma after an escaped line break stays" {
+  declared = Notation { ..with_trailing(each(Trailing.all)), escapes: [`\`] }
+  switches("[a, \\\n,]", "[\n  a,\n  \\\n,\n]", declared)
+}
+
 test "a list with another separator keeps its ending" {
   declared = with_trailing(each(Trailing.all))
   switches("[0; 16]", "[\n  0;\n  16\n]", declared)

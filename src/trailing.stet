@@ -32,16 +32,18 @@ pub fn settle_trailing_separator(edit pieces: List<Piece>, pair: Brackets, shape
   if pieces.any(piece => piece.role is :separator and piece.text != separator.bytes) { return }
 
   last = code_before(pieces, pieces.size - 1)
-
-  // An escaped line break is no item, so a separator after it would make an empty one.
-  if pieces[last].text.ends_with("\n") { return }
-  if is_wanted and pieces[last].is_item_code() {
+  if is_wanted and can_precede_trailing(pieces[last]) {
     at = end_of_attached_comments(pieces, last + 1)
     pieces.insert(at, added_separator(separator, pieces[at - 1].end))
   } else if not is_wanted and pieces[last].role is :separator {
-    // In [a,,] the last separator is all that shows the empty item.
-    if pieces[code_before(pieces, last)].is_item_code() { _ = pieces.remove(last) }
+    if can_precede_trailing(pieces[code_before(pieces, last)]) { _ = pieces.remove(last) }
   }
+}
+
+// In [a,,] the last separator is all that shows the empty item. An escaped line break is no item
+// either, so a separator after one may do the same.
+fn can_precede_trailing(piece: Piece) -> Bool {
+  piece.is_item_code() and not piece.text.ends_with("\n")
 }
 
 // Returns the last piece before a position that isn't a comment.

@@ -1,0 +1,169 @@
+// Checks the rules in NOTES.md in rich and random notations, by reading the text before and after a
+// change with a plain reader.
+import random
+import splitjoin { Edit, Notation, Shape, Syntax, Trailing, join, split, toggle }
+import ./plain_reader { Part, PlainList, Reading, Sort, read_text }
+import ./random_text { random_notation, random_text, rich_notation }
+
+// A text, and one list in it.
+data Found { text: Text, reading: Reading, list: PlainList }
+
+// Where a part's bytes are, apart from the indentation of its later lines. A string has none.
+fn Found.positions(self, part: Part) -> List<Int> {
+  var positions = List<Int>(), starts_line = false
+  for at in part.start..part.end {
+    is_indentation = starts_line and @text[at] is ' ' | '\t' | '\r' and not @is_verbatim(at)
+    if not is_indentation { positions.push(at) }
+    starts_line = is_indentation or @text[at] == '\n'
+  }
+
+  positions
+}
+
+// Whether a byte is in a token that can't change at all, which is any but a block comment.
+fn Found.is_verbatim(self, at: Int) -> Bool {
+  @reading.tokens.any(token => token.start <= at < token.end and token.sort is not :block_comment)
+}
+
+fn Found.contents(self, parts: [Part]) -> List<(Sort, List<u8>)> {
+  parts.map(part => (part.sort, @positions(part).map(at => @text[at])))
+}
+
+fn Found.text_of(self, part: Part) -> Str { @text[part.start..part.end] }
+
+// The list's items, in a group for each of its own lines.
+fn Found.lines(self) -> List<List<Part>> {
+  var lines: List<List<Part>> = [[]]
+  for at, part in @list.parts {
+    if at > 0 and @text[@list.parts[at - 1].end..part.start].has('\n') { lines.push([]) }
+    if part.sort is :code { lines[lines.size - 1].push(part) }
+  }
+
+  lines
+}
+
+fn Found.is_split(self) -> Bool { @lines().size > 1 and @lines().all(line => line.size <= 1) }
+
+// If the list's ending is free to change, returns its last item and the separators after that.
+fn Found.free_ending(self) -> List<Part>? {
+  pair = @list.pair
+  code = @list.parts.filter(part => part.sort is :code | :separator)
+  ending = code[(try code.find_last_where(part => part.sort is :code))..]
+  is_free = pair.trailing is not :keep
+    and not pair.separators.is_empty()
+    and code.all(part => part.sort is :code or @text_of(part) == pair.separators[0])
+    and not (pair.is_lone_trailing_meaningful and code.count(part => part.sort is :code) == 1)
+    and ending.size <= 2
+    and not @text_of(ending[0]).ends_with("\n")
+  if is_free { copy ending } else { none }
+}
+
+fn Found.parts_that_stay(self) -> List<Part> {
+  ending = @free_ending() else return @list.parts
+  @list.parts.filter(part => not ending[1..].has(part))
+}
+
+fn expect_rules(notation: Notation, before: Found, cursor: Int, change: Edit) {
+  // The cursor is in the same list, and nothing outside that has changed.
+  text = change.apply(before.text)
+  reading = read_text(notation, text)
+  after = Found { text, list: reading.list_at(change.cursor), reading }
+  expect text[..after.list.start] == before.text[..before.list.start]
+  expect text[after.list.end..] == before.text[before.list.end..]
+
+  // Every item, separator and comment is still there, so no comment has swallowed anything.
+  old_parts = before.parts_that_stay()
+  new_parts = after.parts_that_stay()
+  expect after.contents(new_parts) == before.contents(old_parts)
+  if after.free_ending() is some(ending) {
+    expect (ending.size == 2)
+      == (change.shape is :split and after.list.pair.trailing is :when_split)
+  }
+
+  // The cursor is on the same byte of its token.
+  if before.is_verbatim(cursor) or not before.text[cursor].is_space() {
+    if old_parts.flat_map(part => before.positions(part)).find(cursor) is some(index) {
+      expect new_parts.flat_map(part => after.positions(part))[index] == change.cursor
+    }
+  }
+
+  expect if change.shape is :split { after.is_split() } else { after.lines().size == 1 }
+}
+
+// Tries all three commands at each cursor that's in a list. Only if `may_refuse` is true can one
+// say that the new shape would be read differently.
+fn expect_rules_at(notation: Notation, text: Str, cursors: [Int], may_refuse: Bool) {
+  syntax = Syntax(notation)
+  reading = read_text(notation, text)
+  for cursor in cursors.filter(at => text.is_boundary(at)) {
+    before = Found { text, list: reading.list_at(cursor) catch _ { continue }, reading }
+    comment = before.list.parts.first_where(part => part.sort is :line_comment)
+    for wanted in [some(Shape.split), some(Shape.joined), none] {
+      shape = wanted else if before.is_split() { Shape.joined } else { Shape.split }
+      if shape is :joined and comment is some(part) {
+        expect reshaped(syntax, text, cursor, wanted) fails :comment_in_the_way(at)
+          and at == part.start
+        continue
+      }
+
+      change = reshaped(syntax, text, cursor, wanted) catch :would_change_tokens {
+        expect may_refuse
+        continue
+      }
+
+      expect change.shape == shape
+      expect_rules(notation, before, cursor, change)
+    }
+  }
+}
+
+fn reshaped(syntax: Syntax, text: Str, cursor: Int, wanted: Shape?) -> Edit {
+  match wanted {
+    some(:split) => split(syntax, text, cursor)
+    some(:joined) => join(syntax, text, cursor)
+    none => toggle(syntax, text, cursor)
+  }
+}
+
+fn random_cursors(edit rng: random.Rng, text: Str) -> List<Int> {
+  List.filled_by(4, _ => rng.below(text.size))
+}
+
+// A lone quote may become a character literal, and an escaped CR may take in the LF after it.
+fn has_fragile_token(notation: Notation, text: Str) -> Bool {
+  read_text(notation, text).tokens.any(token => {
+    text[token.start..token.end] == "'" or text[token.end - 1] == '\r'
+  })
+}
+
+test "the rules hold in a notation with every kind of marker" (seed: u32, trailing: Trailing) {
+  set_time_limit(120s)
+  var rng = random.new(seed)
+  notation = rich_notation(trailing)
+  for _ in 0..8 {
+    text = random_text(edit rng, notation)
+    may_refuse = has_fragile_token(notation, text)
+    expect_rules_at(notation, text, random_cursors(edit rng, text), may_refuse)
+  }
+}
+
+test "the rules hold in random notations" (seed: u32, trailing: Trailing) {
+  set_time_limit(120s)
+  var rng = random.new(seed)
+  for _ in 0..8 {
+    notation = random_notation(edit rng, trailing)
+    text = random_text(edit rng, notation)
+    expect_rules_at(notation, text, random_cursors(edit rng, text), may_refuse: true)
+  }
+}
+
+test "the rules hold for every short ending of a list" {
+  set_time_limit(120s)
+  notation = rich_notation(each(Trailing.when_split, :never_written))
+  (open, close) = each(("(", ")"), ("[", "]"), ("do ", "end"), ("[x,", "]"))
+  parts = ["", "x ", ",", "::", " and ", "\n", "\\\n", "rem\n", "/*\n*/"]
+  for code in 0..parts.size.pow(3) {
+    inside = [0, 1, 2].map(digit => parts[code / parts.size.pow(digit) % parts.size]).join("")
+    expect_rules_at(notation, open + inside + close, [0], may_refuse: false)
+  }
+}
