@@ -24,6 +24,9 @@ pub fn settle_trailing_separator(edit pieces: List<Piece>, pair: Brackets, shape
   claim identical(without_separators(pieces), without_separators(old pieces))
   claim (old pieces).size - 1 <= pieces.size <= (old pieces).size + 1
 
+  // That's the trailing one, and it comes or goes only as the notation asks.
+  claim is_settled_from(pieces, old pieces, pair, shape)
+
   if pair.is_lone_trailing_meaningful and pieces.count(piece => piece.role is :item) == 1 { return }
   is_wanted = wants_separator(pair.trailing, shape) else return
   separator = pair.separators.first() else return
@@ -66,4 +69,44 @@ fn added_separator(text: [u8], at: Size) -> Piece {
 
 spec fn without_separators(pieces: [Piece]) -> [Piece] {
   pieces.filter(piece => piece.role is not :separator)
+}
+
+// Whether two lists are the same, or differ by a trailing separator that's allowed to come or go.
+pub spec fn is_settled_from(after: [Piece], before: [Piece], pair: Brackets, shape: Shape) -> Bool {
+  if identical(after, before) { return true }
+  if pair.trailing is :keep { return false }
+  if pair.is_lone_trailing_meaningful and before.count(piece => piece.role is :item) == 1 {
+    return false
+  }
+
+  if pair.trailing is :when_split and shape is :split {
+    any at in 0..after.size {
+      is_trailing(after, at, pair) and identical(after.without(at), before)
+    }
+  } else {
+    any at in 0..before.size {
+      is_trailing(before, at, pair) and identical(before.without(at), after)
+    }
+  }
+}
+
+// A trailing separator has only comments between it and an item on one side, and the list's last
+// piece on the other.
+spec fn is_trailing(pieces: [Piece], at: Int, pair: Brackets) -> Bool {
+  0 < at < pieces.size - 1
+    and pieces[at].role is :separator
+    and pair.separators.size > 0
+    and pieces[at].text == pair.separators[0].bytes
+    and are_comments(pieces, at + 1, pieces.size - 1)
+    and any item in 0..at {
+      pieces[item].role is :item | :continued
+        and not are_comments(pieces, item, item + 1)
+        and are_comments(pieces, item + 1, at)
+    }
+}
+
+spec fn are_comments(pieces: [Piece], from: Int, to: Int) -> Bool {
+  every at, piece in pieces {
+    if from <= at < to { piece.kind is :line_comment | :block_comment }
+  }
 }
