@@ -83,11 +83,25 @@ internal data Marker { text: Text, meaning: Meaning }
 
 pub const white_space = ascii_set(" \t\r\n")
 
+pub spec fn is_blank(bytes: [u8]) -> Bool {
+  every byte in bytes { byte is ' ' | '\t' | '\r' | '\n' }
+}
+
 // A notation that has been checked. Make one for each language, and keep it.
 pub type Syntax {
   // Longest first, so that """ is found before ".
   internal readonly markers: List<Marker>,
   first_bytes: [Bool; 256],
+}
+  claim every marker in @markers { is_sound(marker) }
+
+// No token can be empty, and an opening bracket is its pair's own.
+spec fn is_sound(marker: Marker) -> Bool {
+  if marker.meaning is :opener(pair) and (marker.text != pair.open or pair.close.size == 0) {
+    return false
+  }
+
+  marker.text.size > 0
 }
 
 pub fn Syntax.new(notation: Notation) -> Syntax fails NotationError {

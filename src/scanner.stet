@@ -1,6 +1,8 @@
 // Cuts text into tokens, and keeps track of which brackets are open. It knows no grammar.
 
-import ./notation { BlockComment, Brackets, Quotes, Syntax, is_at, stands_at, white_space }
+import ./notation {
+  BlockComment, Brackets, Quotes, Syntax, is_at, is_blank, stands_at, white_space,
+}
 
 pub type Kind =
   | code
@@ -19,20 +21,49 @@ pub data Token { kind: Kind, start: Size, end: Size }
 pub data OpenBracket { start: Size, line_start: Size, pair: read Brackets }
 
 pub type Scanner {
-  syntax: read Syntax,
-  text: [u8],
+  pub readonly syntax: read Syntax,
+  pub readonly text: [u8],
   pub readonly at: Size,
   // A line that begins inside a string or a comment doesn't count, as its indentation isn't code's.
   line_start: Size = 0,
   // Innermost last.
   pub readonly open: List<OpenBracket> = [],
 }
+  claim every bracket in @open {
+    bracket.pair.close.size > 0 and opens_at(@syntax, @text, bracket.start, bracket.pair)
+  }
 
 // The position has to be outside any string or comment.
 pub fn Scanner.new(syntax: Syntax, text: [u8], at: Size) -> Scanner { Scanner { syntax, text, at } }
 
 // Returns the next token, after any white space.
 pub fn Scanner.next(edit self) -> Token? {
+  claim @text == old @text and identical(@syntax, old @syntax)
+
+  // Nothing but white space is passed over.
+  claim if result is some(token) {
+    old @at <= token.start < token.end <= @text.size
+      and @at == token.end
+      and is_blank(@text[old @at..token.start])
+  }
+
+  // A line comment runs to the end of its line.
+  claim if result is some(token) and token.kind is :line_comment { ends_line(@text, token.end) }
+
+  // Brackets are the declared ones, and each closing bracket belongs to the last one that's open.
+  claim if result is some(token) { tracks_brackets(@text, token, old @open, @open) }
+
+  // A scan that begins at an opening bracket finds it again.
+  claim every pair: Brackets {
+    if opens_at(@syntax, @text, old @at, pair) {
+      result is some(token)
+        and token.kind is :opener
+        and token.start == old @at
+        and @open.last() is some(bracket)
+        and identical(bracket.pair, pair)
+    }
+  }
+
   start = @text.skip(@at, white_space)
   if start == @text.size { return none }
 
@@ -45,6 +76,8 @@ pub fn Scanner.next(edit self) -> Token? {
 }
 
 fn Scanner.read_token(edit self, start: Size) -> (Kind, Size) {
+  proved require start < @text.size and not white_space.has(@text[start])
+
   marker = @syntax.marker_at(@text, start) else return (:code, @plain_end(start))
   after = start + marker.text.size
   match marker.meaning {
@@ -113,6 +146,9 @@ type Step = pass | enter(Within) | leave
 // A string is one token, together with any code and strings inside it. A one-line string that isn't
 // closed ends with its line, so that a stray quote early in a file doesn't hide the lists below it.
 fn string_token(syntax: Syntax, text: [u8], inside: Size, quotes: Quotes) -> (Kind, Size) {
+  claim result.0 is :code | :unclosed
+  claim if inside <= text.size { inside <= result.1 <= text.size }
+
   var at = inside, within = Within.text(quotes), outer = List<Within>()
   while at < text.size {
     if text[at] == '\n' and quotes.reach is not :many_lines { break }
@@ -160,12 +196,17 @@ fn step_in_code(syntax: Syntax, text: [u8], at: Size, close: Str) -> (Step, Size
 
 // The comment keeps any spaces at its end, but not its line ending.
 fn line_comment_end(text: [u8], inside: Size) -> Size {
+  claim inside <= result <= text.size and ends_line(text, result)
+
   var end = inside + text[inside..].find_or_end('\n')
   while end > inside and text[end - 1] == '\r' { end -= 1 }
   end
 }
 
 fn block_comment_token(text: [u8], inside: Size, comment: BlockComment) -> (Kind, Size) {
+  claim result.0 is :block_comment | :unclosed
+  claim if inside <= text.size { inside <= result.1 <= text.size }
+
   var at = inside, depth = 1
   while at < text.size {
     if is_at(text, at, comment.close) {
@@ -188,4 +229,40 @@ fn character_end(text: [u8], at: Size) -> Size {
   if is_at(text, at, "\r\n") { return at + 2 }
   (_, size) = text.decode_char(at) else return at
   at + size
+}
+
+// Whether no token begins between a position and the next line break.
+pub spec fn ends_line(text: [u8], at: Int) -> Bool {
+  every end in at..text.size {
+    if 0 <= at and text[end] is not ' ' | '\t' | '\r' | '\n' { text[at..end].has('\n') }
+  }
+}
+
+// How a token changes the brackets that are open.
+pub spec fn tracks_brackets(
+  text: [u8],
+  token: Token,
+  before: [OpenBracket],
+  after: [OpenBracket],
+) -> Bool {
+  if not token.start <= token.end <= text.size { return false }
+  match token.kind {
+    :opener => after.size == before.size + 1
+      and identical(after[..before.size], before)
+      and after[before.size].start == token.start
+      and text[token.start..token.end] == after[before.size].pair.open.bytes
+    :closer => before.size == after.size + 1
+      and identical(before[..after.size], after)
+      and text[token.start..token.end] == before[after.size].pair.close.bytes
+    :mismatched => identical(after, before[..max(before.size - 1, 0)])
+    _ => identical(after, before)
+  }
+}
+
+pub spec fn opens_at(syntax: Syntax, text: [u8], at: Size, pair: Brackets) -> Bool {
+  at < text.size
+    and text[at] is not ' ' | '\t' | '\r' | '\n'
+    and syntax.marker_at(text, at) is some(marker)
+    and marker.meaning is :opener(declared)
+    and identical(declared, pair)
 }

@@ -1,6 +1,7 @@
 // Writes a list's tokens with the gaps that were chosen for them.
 
 import ./layout { Gap }
+import ./notation { is_blank }
 import ./outline { Piece }
 
 const indentation = ascii_set(" \t")
@@ -95,10 +96,6 @@ pub spec fn holds_at(bytes: [u8], start: Int, part: [u8]) -> Bool {
 }
 
 spec fn visible(bytes: [u8]) -> [u8] { bytes.filter(byte => byte is not ' ' | '\t' | '\r' | '\n') }
-
-spec fn is_blank(bytes: [u8]) -> Bool {
-  every byte in bytes { byte is ' ' | '\t' | '\r' | '\n' }
-}
 
 spec fn is_blank_style(style: Style) -> Bool {
   is_blank(style.margin) and is_blank(style.step) and is_blank(style.line_ending)
