@@ -83,8 +83,10 @@ internal data Marker { text: Text, meaning: Meaning }
 
 pub const white_space = ascii_set(" \t\r\n")
 
+pub spec fn is_white(byte: u8) -> Bool { byte is ' ' | '\t' | '\r' | '\n' }
+
 pub spec fn is_blank(bytes: [u8]) -> Bool {
-  every byte in bytes { byte is ' ' | '\t' | '\r' | '\n' }
+  every byte in bytes { is_white(byte) }
 }
 
 // A notation that has been checked. Make one for each language, and keep it.
@@ -95,13 +97,18 @@ pub type Syntax {
 }
   claim every marker in @markers { is_sound(marker) }
 
-// No token can be empty, and an opening bracket is its pair's own.
+// No token can be empty, a block comment can't end in white space, and an opening bracket is its
+// pair's own.
 spec fn is_sound(marker: Marker) -> Bool {
-  if marker.meaning is :opener(pair) and (marker.text != pair.open or pair.close.size == 0) {
-    return false
+  marker.text.size > 0 and match marker.meaning {
+    :opener(pair) => marker.text == pair.open and pair.close.size > 0
+    :block_comment(comment) => ends_visibly(comment.close.bytes)
+    _ => true
   }
+}
 
-  marker.text.size > 0
+pub spec fn ends_visibly(bytes: [u8]) -> Bool {
+  bytes.size > 0 and not is_white(bytes[bytes.size - 1])
 }
 
 pub fn Syntax.new(notation: Notation) -> Syntax fails NotationError {

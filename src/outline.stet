@@ -1,8 +1,8 @@
 // Finds the list at a cursor, and says what part each of its tokens plays in it.
 
-import ./notation { Brackets, Syntax, white_space }
+import ./notation { Brackets, Syntax, is_blank, is_white, white_space }
 import ./refusal { Refusal }
-import ./scanner { Kind, OpenBracket, Scanner, Token }
+import ./scanner { Kind, OpenBracket, Scanner, Token, ends_line, opens_at }
 
 pub type Role =
   | opener
@@ -41,6 +41,10 @@ pub data Outline {
 
 // Returns the innermost list that holds the character at the cursor. A list holds its own brackets.
 pub fn find_list(syntax: Syntax, text: [u8], cursor: Size) -> Outline fails Refusal {
+  // Whatever it returns is a whole list, and misses none of that list's text.
+  claim if succeeds { is_list_in(text, result) and result.start <= cursor }
+  claim if fails refusal { refusal is :no_list | :unclosed(_) | :mismatched(_) }
+
   bracket = enclosing_bracket(syntax, text, cursor) else fail :no_list
   read_list(syntax, text, bracket)
 }
@@ -56,6 +60,10 @@ pub fn reads_as(syntax: Syntax, text: [u8], cursor: Size, start: Size, pieces: [
 // Only a scan from the top can tell whether a bracket is in a string or a comment. It passes over
 // mistakes, since those outside the list do no harm, and read_list refuses those inside it.
 fn enclosing_bracket(syntax: Syntax, text: [u8], cursor: Size) -> OpenBracket? {
+  claim if result is some(bracket) {
+    bracket.start <= cursor and opens_at(syntax, text, bracket.start, bracket.pair)
+  }
+
   var scanner = Scanner(syntax, text, 0), innermost: OpenBracket? = none
   while scanner.next() is some(token) and token.start <= cursor {
     if cursor < token.end and token.kind is :closer | :mismatched { break }
@@ -66,6 +74,10 @@ fn enclosing_bracket(syntax: Syntax, text: [u8], cursor: Size) -> OpenBracket? {
 }
 
 fn read_list(syntax: Syntax, text: [u8], bracket: OpenBracket) -> Outline fails Refusal {
+  proved require opens_at(syntax, text, bracket.start, bracket.pair)
+  claim if succeeds { is_list_in(text, result) and result.start == bracket.start }
+  claim if fails refusal { refusal is :unclosed(_) | :mismatched(_) }
+
   OpenBracket { start, line_start, pair } = bracket
   var scanner = Scanner(syntax, text, start), pieces = List<Piece>()
   opener = scanner.next() else panic("a list begins with its opening bracket")
@@ -74,6 +86,11 @@ fn read_list(syntax: Syntax, text: [u8], bracket: OpenBracket) -> Outline fails 
   // How many pieces there were after the latest code of the item that's being read.
   var item_end: Size? = none
   loop {
+    invariant scanner.text == text and scanner.open.size > 0
+    invariant identical(scanner.open[0].pair, pair)
+    invariant begins_list(text, pieces, pair) and pieces[0].start == start
+    invariant can_go_on(pieces, scanner, item_end)
+
     space_start = scanner.at
     is_nested = scanner.open.size > 1
     token = scanner.next() else fail :unclosed(scanner.open[scanner.open.size - 1].start)
@@ -91,9 +108,7 @@ fn read_list(syntax: Syntax, text: [u8], bracket: OpenBracket) -> Outline fails 
     }
 
     // The comments since the item's last code turn out to be inside it.
-    if role is :continued and item_end is some(end) {
-      for edit comment in pieces[end..] { comment.role = :continued }
-    }
+    if role is :continued and item_end is some(end) { take_into_item(edit pieces, end) }
 
     if token.kind is :block_comment {
       push_comment_lines(edit pieces, text, space_start, token, role)
@@ -109,6 +124,19 @@ fn read_list(syntax: Syntax, text: [u8], bracket: OpenBracket) -> Outline fails 
   }
 }
 
+fn take_into_item(edit pieces: List<Piece>, first: Size) {
+  require first <= pieces.size
+
+  claim pieces.size == (old pieces).size
+  claim every at, piece in old pieces {
+    identical(pieces[at], if at < first { piece } else { Piece { ..piece, role: :continued } })
+  }
+
+  claim every count in 0..=pieces.size { depth(pieces[..count]) == depth((old pieces)[..count]) }
+
+  for edit comment in pieces[first..] { comment.role = :continued }
+}
+
 // Each line of a block comment is a piece, so that its indentation is space and can be shifted. A
 // string is always one piece, so nothing in it can change.
 fn push_comment_lines(
@@ -120,8 +148,25 @@ fn push_comment_lines(
 ) {
   from text
 
+  proved require space_start <= comment.start < comment.end <= text.size
+  proved require is_blank(text[space_start..comment.start])
+  proved require not is_white(text[comment.start]) and not is_white(text[comment.end - 1])
+  proved require pieces.size > 0 and pieces[pieces.size - 1].end == space_start
+  proved require are_cut_from(text, pieces)
+
+  claim pieces.size > old pieces.size and adds_lines(old pieces, pieces, comment.start, role)
+  claim are_cut_from(text, pieces) and pieces[pieces.size - 1].end == comment.end
+
   var previous_end = space_start, start = comment.start
   while start < comment.end {
+    invariant adds_lines(old pieces, pieces, comment.start, role)
+    invariant are_cut_from(text, pieces) and pieces[pieces.size - 1].end == previous_end
+    invariant previous_end <= min(start, comment.end) and start <= text.size
+    invariant is_blank(text[previous_end..start])
+      and (start == text.size or not is_white(text[start]))
+    invariant comment.start <= start
+      and (start == comment.start) == (pieces.size == old pieces.size)
+
     rest = text[start..comment.end]
     end = start + rest[..rest.find_or_end('\n')].trim_end_chars(white_space).size
     line = Token { kind: :block_comment, start, end }
@@ -142,4 +187,89 @@ fn piece_of(text: [u8], space_start: Size, token: Token, role: Role) -> Piece {
     start: token.start,
     end: token.end,
   }
+}
+
+// An outline is all of the text from an opening bracket to the closing one that matches it.
+pub spec fn is_list_in(text: [u8], list: Outline) -> Bool {
+  if not begins_list(text, list.pieces, list.pair) { return false }
+  last = list.pieces[list.pieces.size - 1]
+  list.start == list.pieces[0].start
+    and list.end == last.end
+    and last.role is :closer
+    and last.text == list.pair.close.bytes
+    and depth(list.pieces) == 0
+}
+
+// The pieces begin with an opening bracket, and none before the last one closes it.
+spec fn begins_list(text: [u8], pieces: [Piece], pair: Brackets) -> Bool {
+  pieces.size > 0
+    and pieces[0].role is :opener
+    and pieces[0].text == pair.open.bytes
+    and pieces[0].space.size == 0
+    and (every count in 1..pieces.size { depth(pieces[..count]) > 0 })
+    and are_cut_from(text, pieces)
+    and are_in_sequence(pieces)
+}
+
+// What read_list has to know of the pieces so far, to add the scanner's next token to them.
+spec fn can_go_on(pieces: [Piece], scanner: Scanner, item_end: Size?) -> Bool {
+  last = pieces.last() else return false
+  is_nested = scanner.open.size > 1
+  if last.end != scanner.at or depth(pieces) != scanner.open.size { return false }
+  if is_nested and item_end != pieces.size { return false }
+  if item_end is some(end) {
+    if not (0 < end <= pieces.size and pieces[end - 1].role is :item | :continued) { return false }
+    if last.role is :separator { return false }
+  }
+
+  if last.kind is not :line_comment { return last.role is not :line_comment }
+  ends_line(scanner.text, scanner.at) and (last.role is :line_comment or is_nested)
+}
+
+// How many brackets these pieces leave open.
+spec fn depth(pieces: [Piece]) -> Int {
+  pieces.sum(piece => match piece.kind {
+    :opener => 1
+    :closer => -1
+    _ => 0
+  })
+}
+
+// The pieces are the text's own, in its order, and only white space lies between them.
+spec fn are_cut_from(text: [u8], pieces: [Piece]) -> Bool {
+  every at, piece in pieces {
+    piece.start < piece.end <= text.size
+      and piece.text == text[piece.start..piece.end]
+      and is_blank(piece.space)
+      and (at == 0
+        or (pieces[at - 1].end <= piece.start
+          and piece.space == text[pieces[at - 1].end..piece.start]))
+  }
+}
+
+spec fn are_in_sequence(pieces: [Piece]) -> Bool {
+  every at in 1..pieces.size { can_follow(pieces[at - 1], pieces[at]) }
+}
+
+// A line comment is followed by a line break. It's either between items or inside one, and then
+// that item goes on.
+spec fn can_follow(previous: Piece, piece: Piece) -> Bool {
+  if piece.role is :continued and previous.role is :separator | :line_comment { return false }
+  if previous.kind is not :line_comment { return previous.role is not :line_comment }
+  piece.space.has('\n') and (previous.role is :line_comment or piece.role is :continued)
+}
+
+// All that's been added are the lines of a block comment that begins at `start`.
+spec fn adds_lines(before: [Piece], after: [Piece], start: Int, role: Role) -> Bool {
+  after.size >= before.size
+    and identical(after[..before.size], before)
+    and (every count in before.size..=after.size { depth(after[..count]) == depth(before) })
+    and every at in before.size..after.size {
+      after[at].kind is :block_comment
+        and if at == before.size {
+          after[at].role == role and after[at].start == start
+        } else {
+          after[at].role is :continued
+        }
+    }
 }

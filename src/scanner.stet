@@ -1,7 +1,8 @@
 // Cuts text into tokens, and keeps track of which brackets are open. It knows no grammar.
 
 import ./notation {
-  BlockComment, Brackets, Quotes, Syntax, is_at, is_blank, stands_at, white_space,
+  BlockComment, Brackets, Quotes, Syntax, ends_visibly, is_at, is_blank, is_white, stands_at,
+  white_space,
 }
 
 pub type Kind =
@@ -45,10 +46,14 @@ pub fn Scanner.next(edit self) -> Token? {
     old @at <= token.start < token.end <= @text.size
       and @at == token.end
       and is_blank(@text[old @at..token.start])
+      and not is_white(@text[token.start])
   }
 
-  // A line comment runs to the end of its line.
+  // A line comment runs to the end of its line, and a block comment doesn't end in white space.
   claim if result is some(token) and token.kind is :line_comment { ends_line(@text, token.end) }
+  claim if result is some(token) and token.kind is :block_comment {
+    not is_white(@text[token.end - 1])
+  }
 
   // Brackets are the declared ones, and each closing bracket belongs to the last one that's open.
   claim if result is some(token) { tracks_brackets(@text, token, old @open, @open) }
@@ -76,7 +81,7 @@ pub fn Scanner.next(edit self) -> Token? {
 }
 
 fn Scanner.read_token(edit self, start: Size) -> (Kind, Size) {
-  proved require start < @text.size and not white_space.has(@text[start])
+  proved require start < @text.size and not is_white(@text[start])
 
   marker = @syntax.marker_at(@text, start) else return (:code, @plain_end(start))
   after = start + marker.text.size
@@ -206,6 +211,9 @@ fn line_comment_end(text: [u8], inside: Size) -> Size {
 fn block_comment_token(text: [u8], inside: Size, comment: BlockComment) -> (Kind, Size) {
   claim result.0 is :block_comment | :unclosed
   claim if inside <= text.size { inside <= result.1 <= text.size }
+  claim if result.0 is :block_comment and ends_visibly(comment.close.bytes) {
+    0 < result.1 <= text.size and not is_white(text[result.1 - 1])
+  }
 
   var at = inside, depth = 1
   while at < text.size {
@@ -234,7 +242,7 @@ fn character_end(text: [u8], at: Size) -> Size {
 // Whether no token begins between a position and the next line break.
 pub spec fn ends_line(text: [u8], at: Int) -> Bool {
   every end in at..text.size {
-    if 0 <= at and text[end] is not ' ' | '\t' | '\r' | '\n' { text[at..end].has('\n') }
+    if 0 <= at and not is_white(text[end]) { text[at..end].has('\n') }
   }
 }
 
@@ -261,7 +269,7 @@ pub spec fn tracks_brackets(
 
 pub spec fn opens_at(syntax: Syntax, text: [u8], at: Size, pair: Brackets) -> Bool {
   at < text.size
-    and text[at] is not ' ' | '\t' | '\r' | '\n'
+    and not is_white(text[at])
     and syntax.marker_at(text, at) is some(marker)
     and marker.meaning is :opener(declared)
     and identical(declared, pair)
