@@ -13,6 +13,9 @@ pub data Style { margin: [u8], step: [u8], line_ending: [u8] }
 pub fn style_at(text: [u8], line_start: Size, step: [u8]) -> Style {
   require line_start <= text.size
 
+  claim if is_blank(step) { is_blank_style(result) }
+  claim result.line_ending.has('\n')
+
   // The last line may have no ending, and then the one above it decides.
   ending =
     text[line_start..].find('\n').map(offset => line_start + offset) else text.find_last('\n')
@@ -46,6 +49,22 @@ pub fn write_list(pieces: [Piece], gaps: [Gap], style: Style) -> Written {
     visible(result.bytes) == pieces.flat_map(piece => visible(piece.text))
   }
 
+  // That white space is what the gaps ask for, and none follows the last token.
+  claim result.bytes.size == end_of(pieces, result.starts, pieces.size)
+  claim if is_blank_style(style)
+      and style.line_ending.has('\n')
+      and pieces.all(piece => is_blank(piece.space)) {
+    every at in 0..pieces.size {
+      fills_gap(
+        result.bytes,
+        end_of(pieces, result.starts, at),
+        result.starts[at],
+        pieces[at],
+        gaps[at],
+      )
+    }
+  }
+
   var out = List<u8>(), starts = List<Size>()
   var shift = Shift { from: style.margin, is_deeper: false }
   for at, piece in pieces {
@@ -68,8 +87,19 @@ pub fn write_list(pieces: [Piece], gaps: [Gap], style: Style) -> Written {
 // Blank lines between items are kept.
 fn write_new_line(edit out: List<u8>, piece: Piece, style: Style) {
   claim if is_blank_style(style) { visible(out) == visible(old out) }
+  claim (old out).is_prefix_of(out)
+  claim if is_blank_style(style) and style.line_ending.has('\n') {
+    fills_gap(out, old out.size, out.size, piece, :new_line)
+  }
 
-  for _ in 0..max(1, piece.space.count(byte => byte == '\n')) { out.extend(style.line_ending) }
+  for line in 0..max(1, piece.space.count(byte => byte == '\n')) {
+    invariant (old out).is_prefix_of(out)
+    invariant if is_blank_style(style) { is_blank(out[old out.size..]) }
+    invariant if line > 0 and style.line_ending.has('\n') { out[old out.size..].has('\n') }
+
+    out.extend(style.line_ending)
+  }
+
   out.extend(style.margin)
   if piece.role is not :closer { out.extend(style.step) }
 }
@@ -77,6 +107,8 @@ fn write_new_line(edit out: List<u8>, piece: Piece, style: Style) {
 // Blank lines don't move. Nor does a line that's further left than its item, such as an #ifdef.
 fn write_shifted(edit out: List<u8>, space: [u8], shift: Shift, style: Style) {
   claim if is_blank_style(style) and is_blank(space) { visible(out) == visible(old out) }
+  claim (old out).is_prefix_of(out)
+  claim if is_blank_style(style) and is_blank(space) { is_shifted(out[old out.size..], space) }
 
   if last_line(space) is some(line) and line.strip_prefix(shift.from) is some(extra) {
     out.extend(space[..space.size - line.size])
@@ -93,6 +125,32 @@ fn last_line(space: [u8]) -> [u8]? { space.cut_last('\n').1 }
 
 pub spec fn holds_at(bytes: [u8], start: Int, part: [u8]) -> Bool {
   0 <= start and start + part.size <= bytes.size and bytes[start..start + part.size] == part
+}
+
+// Where the first `count` tokens end.
+pub spec fn end_of(pieces: [Piece], starts: [Size], count: Int) -> Int {
+  if 0 < count <= min(pieces.size, starts.size) {
+    starts[count - 1] + pieces[count - 1].text.size
+  } else {
+    0
+  }
+}
+
+// Whether the bytes from `start` up to `end` are the gap that was chosen for a piece.
+spec fn fills_gap(bytes: [u8], start: Int, end: Int, piece: Piece, gap: Gap) -> Bool {
+  if not 0 <= start <= end <= bytes.size { return false }
+  space = bytes[start..end]
+  match gap {
+    :kept => is_shifted(space, piece.space)
+    :nothing => space.size == 0
+    :one_space => space == [' ']
+    :new_line => is_blank(space) and space.has('\n')
+  }
+}
+
+// White space that's kept doesn't change within a line, and never loses its line break.
+pub spec fn is_shifted(after: [u8], before: [u8]) -> Bool {
+  is_blank(after) and if before.has('\n') { after.has('\n') } else { after == before }
 }
 
 spec fn visible(bytes: [u8]) -> [u8] { bytes.filter(byte => byte is not ' ' | '\t' | '\r' | '\n') }
