@@ -7,11 +7,12 @@ pub module
 
 import ./src/cursor_move { moved_cursor }
 import ./src/layout { lay_out, shape_of }
-import ./src/notation
+import ./src/notation { is_blank }
 import ./src/outline { find_list, reads_as }
 import ./src/refusal
+import ./src/rules { Rewrite, is_faithful, keeps_rules }
 import ./src/trailing { settle_trailing_separator }
-import ./src/writer { style_at, write_list }
+import ./src/writer { end_of, style_at, write_list }
 
 pub type Notation = notation.Notation
 pub type Brackets = notation.Brackets
@@ -45,24 +46,40 @@ pub fn Edit.apply(self, text: Str) -> Text {
 // Joins the list at the cursor if each of its items has its own line, and otherwise splits it.
 pub fn toggle(syntax: Syntax, text: Str, cursor: Int, indent: Indent = "    ") -> Edit
     fails Refusal {
+  claim if succeeds { keeps_rules(syntax, text, cursor, result) }
+
   reshape(syntax, text, cursor, none, indent)
 }
 
 // Gives each item of the list at the cursor its own line.
 pub fn split(syntax: Syntax, text: Str, cursor: Int, indent: Indent = "    ") -> Edit
     fails Refusal {
+  claim if succeeds {
+    keeps_rules(syntax, text, cursor, result) and result.shape is :split
+  }
+
   reshape(syntax, text, cursor, :split, indent)
 }
 
 // Takes out the line breaks between the items of the list at the cursor. Those inside an item stay.
 pub fn join(syntax: Syntax, text: Str, cursor: Int) -> Edit fails Refusal {
+  claim if succeeds {
+    keeps_rules(syntax, text, cursor, result) and result.shape is :joined
+  }
+
   reshape(syntax, text, cursor, :joined, "")
 }
 
 fn reshape(syntax: Syntax, text: Str, cursor: Int, wanted: Shape?, indent: Str) -> Edit
     fails Refusal {
+  proved require is_blank(indent)
+
+  claim if succeeds { keeps_rules(syntax, text, cursor, result) }
+  claim if succeeds and wanted is some(asked) { result.shape == asked }
+
   if not text.is_boundary(cursor) { fail :bad_cursor }
   var list = find_list(syntax, text, cursor)
+  spec found = list
   shape = wanted else if shape_of(list.pieces) is :split { :joined } else { :split }
   settle_trailing_separator(edit list.pieces, list.pair, shape)
   gaps = lay_out(syntax, list.pieces, list.pair, shape)
@@ -70,6 +87,11 @@ fn reshape(syntax: Syntax, text: Str, cursor: Int, wanted: Shape?, indent: Str) 
   new_cursor = list.start + moved_cursor(list.pieces, written, cursor)
   replacement = written.bytes.utf8() else panic("tokens begin and end between characters")
   change = Edit { start: list.start, end: list.end, replacement, shape, cursor: new_cursor }
+  prove end_of(list.pieces, written.starts, 0) == 0
+    and list.pieces[0].space.size == 0
+    and gaps[0] is :kept
+  prove written.starts[0] == 0
+  prove is_faithful(Rewrite { pieces: list.pieces, starts: written.starts }, found, cursor, change)
 
   // The layout keeps pairs of tokens apart, but a marker can also form from three or more.
   if not reads_as(syntax, change.apply(text), new_cursor, list.start, list.pieces) {

@@ -46,6 +46,18 @@ pub fn lay_out(syntax: Syntax, pieces: [Piece], pair: Brackets, shape: Shape) ->
     }
   }
 
+  // A join leaves the list no line break of its own.
+  claim if succeeds and shape is :joined {
+    every at in 1..pieces.size {
+      if pieces[at].role is not :continued {
+        result[at] is :nothing | :one_space
+          or (result[at] is :kept and not pieces[at].space.has('\n'))
+      }
+    }
+  }
+
+  claim if succeeds and pieces.size > 0 { result[0] is :kept }
+
   // A join is refused just when it would take a line comment's line break, and a split never is.
   claim fails
     == (shape is :joined and any at in 1..pieces.size {

@@ -43,6 +43,7 @@ pub data Outline {
 pub fn find_list(syntax: Syntax, text: [u8], cursor: Size) -> Outline fails Refusal {
   // Whatever it returns is a whole list, and misses none of that list's text.
   claim if succeeds { is_list_in(text, result) and result.start <= cursor }
+  claim if succeeds { is_ready_to_write(result.pieces) }
   claim if fails refusal { refusal is :no_list | :unclosed(_) | :mismatched(_) }
 
   bracket = enclosing_bracket(syntax, text, cursor) else fail :no_list
@@ -247,7 +248,7 @@ spec fn are_cut_from(text: [u8], pieces: [Piece]) -> Bool {
   }
 }
 
-spec fn are_in_sequence(pieces: [Piece]) -> Bool {
+pub spec fn are_in_sequence(pieces: [Piece]) -> Bool {
   every at in 1..pieces.size { can_follow(pieces[at - 1], pieces[at]) }
 }
 
@@ -272,4 +273,27 @@ spec fn adds_lines(before: [Piece], after: [Piece], start: Int, role: Role) -> B
           after[at].role is :continued
         }
     }
+}
+
+// What the layout, the writer and the cursor's move rely on. Unlike is_list_in, it still holds once
+// a trailing separator has come or gone.
+pub spec fn is_ready_to_write(pieces: [Piece]) -> Bool {
+  pieces.size > 0
+    and pieces[0].space.size == 0
+    and pieces[pieces.size - 1].role is :closer
+    and (every piece in pieces { is_blank(piece.space) and piece.start <= piece.end })
+    and (every at, piece in pieces {
+      every earlier in 0..at { pieces[earlier].end <= piece.start }
+    })
+    and every at in 1..pieces.size { keeps_comment_closed(pieces[at - 1], pieces[at]) }
+}
+
+// The line break after a line comment is either in an item, or the layout's to write.
+spec fn keeps_comment_closed(previous: Piece, piece: Piece) -> Bool {
+  if piece.role is :continued {
+    previous.role is not :line_comment
+      and (previous.kind is not :line_comment or piece.space.has('\n'))
+  } else {
+    (previous.kind is :line_comment) == (previous.role is :line_comment)
+  }
 }

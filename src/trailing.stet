@@ -2,7 +2,7 @@
 
 import ./layout { Shape }
 import ./notation { Brackets, Trailing }
-import ./outline { Piece }
+import ./outline { Piece, are_in_sequence, is_ready_to_write }
 
 table wants_separator(trailing: Trailing, shape: Shape) -> Bool? {
   :keep          | _       => none
@@ -26,6 +26,12 @@ pub fn settle_trailing_separator(edit pieces: List<Piece>, pair: Brackets, shape
 
   // That's the trailing one, and it comes or goes only as the notation asks.
   claim is_settled_from(pieces, old pieces, pair, shape)
+
+  // The steps after this one can still rely on what they need.
+  claim if is_ready_to_write(old pieces) and are_in_sequence(old pieces) {
+    is_ready_to_write(pieces)
+      and pieces[pieces.size - 1].end == (old pieces)[old pieces.size - 1].end
+  }
 
   if pair.is_lone_trailing_meaningful and pieces.count(piece => piece.role is :item) == 1 { return }
   is_wanted = wants_separator(pair.trailing, shape) else return

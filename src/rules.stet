@@ -1,0 +1,68 @@
+// The rules in NOTES.md, in the form in which toggle, split and join claim them. None of this runs.
+
+import /splitjoin { Edit }
+import ./notation { Syntax, is_blank }
+import ./outline { Outline, Piece, find_list, is_list_in }
+import ./trailing { is_settled_from }
+import ./writer { end_of, holds_at, is_shifted }
+
+// A list's tokens after a change, and where each begins in the replacement. A piece's own `start`,
+// `end` and `space` are still those that it had in the original text.
+pub spec data Rewrite { pieces: [Piece], starts: [Size] }
+
+pub spec fn keeps_rules(syntax: Syntax, text: [u8], cursor: Int, change: Edit) -> Bool {
+  0 <= cursor < text.size
+    and find_list(syntax, text, cursor) returns list
+    and covers_just(list, text, cursor, change)
+    and any rewrite: Rewrite { is_faithful(rewrite, list, cursor, change) }
+}
+
+// Rule 2. The edit runs from an opening bracket to the one that matches it, around the cursor.
+spec fn covers_just(list: Outline, text: [u8], cursor: Int, change: Edit) -> Bool {
+  is_list_in(text, list)
+    and change.start == list.start
+    and change.end == list.end
+    and change.start <= cursor < change.end
+}
+
+pub spec fn is_faithful(rewrite: Rewrite, list: Outline, cursor: Int, change: Edit) -> Bool {
+  // Rules 1 and 4. The tokens are the old ones, but for a trailing separator that may come or go.
+  is_settled_from(rewrite.pieces, list.pieces, list.pair, change.shape)
+    and spells(rewrite, change.replacement.bytes)
+    and (every at in 1..rewrite.pieces.size { is_well_spaced(rewrite, at, change) })
+    and keeps_cursor(rewrite, cursor, change)
+}
+
+// The replacement begins with the first token and ends with the last, and has each of them whole.
+spec fn spells(rewrite: Rewrite, bytes: [u8]) -> Bool {
+  Rewrite { pieces, starts } = rewrite
+  starts.size == pieces.size > 0
+    and starts[0] == 0
+    and end_of(pieces, starts, pieces.size) == bytes.size
+    and every at, piece in pieces { holds_at(bytes, starts[at], piece.text) }
+}
+
+// What the replacement has between a token and the one before it.
+spec fn is_well_spaced(rewrite: Rewrite, at: Int, change: Edit) -> Bool {
+  Rewrite { pieces, starts } = rewrite
+  if not 0 < at < pieces.size == starts.size { return false }
+  previous_end = end_of(pieces, starts, at)
+  if not 0 <= previous_end <= starts[at] <= change.replacement.size { return false }
+  space = change.replacement.bytes[previous_end..starts[at]]
+
+  // Rule 3. Every line comment keeps a line break, even one that's inside an item.
+  if pieces[at - 1].kind is :line_comment and not space.has('\n') { return false }
+
+  // Rule 1. Inside an item, only white space that has a line break can change, and it keeps one.
+  if pieces[at].role is :continued { return is_shifted(space, pieces[at].space) }
+  is_blank(space) and not (change.shape is :joined and space.has('\n'))
+}
+
+// Rule 5. A cursor on a token stays the same distance into it.
+spec fn keeps_cursor(rewrite: Rewrite, cursor: Int, change: Edit) -> Bool {
+  rewrite.starts.size == rewrite.pieces.size and every at, piece in rewrite.pieces {
+    if piece.start <= cursor < piece.end {
+      change.cursor == change.start + rewrite.starts[at] + (cursor - piece.start)
+    }
+  }
+}
