@@ -10,9 +10,11 @@ import ./src/layout { lay_out, shape_of }
 import ./src/notation { is_blank }
 import ./src/outline { find_list, reads_as }
 import ./src/refusal
-import ./src/rules { Rewrite, is_faithful, keeps_rules }
+import ./src/rules {
+  Rewrite, has_own_line_comment, has_reason, is_faithful, keeps_rules, reads_back,
+}
 import ./src/trailing { settle_trailing_separator }
-import ./src/writer { end_of, style_at, write_list }
+import ./src/writer { style_at, write_list }
 
 pub type Notation = notation.Notation
 pub type Brackets = notation.Brackets
@@ -46,7 +48,8 @@ pub fn Edit.apply(self, text: Str) -> Text {
 // Joins the list at the cursor if each of its items has its own line, and otherwise splits it.
 pub fn toggle(syntax: Syntax, text: Str, cursor: Int, indent: Indent = "    ") -> Edit
     fails Refusal {
-  claim if succeeds { keeps_rules(syntax, text, cursor, result) }
+  claim if succeeds { keeps_rules(syntax, text, cursor, none, result) }
+  claim if fails refusal { has_reason(syntax, text, cursor, none, refusal) }
 
   reshape(syntax, text, cursor, none, indent)
 }
@@ -54,18 +57,16 @@ pub fn toggle(syntax: Syntax, text: Str, cursor: Int, indent: Indent = "    ") -
 // Gives each item of the list at the cursor its own line.
 pub fn split(syntax: Syntax, text: Str, cursor: Int, indent: Indent = "    ") -> Edit
     fails Refusal {
-  claim if succeeds {
-    keeps_rules(syntax, text, cursor, result) and result.shape is :split
-  }
+  claim if succeeds { keeps_rules(syntax, text, cursor, :split, result) }
+  claim if fails refusal { has_reason(syntax, text, cursor, :split, refusal) }
 
   reshape(syntax, text, cursor, :split, indent)
 }
 
 // Takes out the line breaks between the items of the list at the cursor. Those inside an item stay.
 pub fn join(syntax: Syntax, text: Str, cursor: Int) -> Edit fails Refusal {
-  claim if succeeds {
-    keeps_rules(syntax, text, cursor, result) and result.shape is :joined
-  }
+  claim if succeeds { keeps_rules(syntax, text, cursor, :joined, result) }
+  claim if fails refusal { has_reason(syntax, text, cursor, :joined, refusal) }
 
   reshape(syntax, text, cursor, :joined, "")
 }
@@ -74,23 +75,20 @@ fn reshape(syntax: Syntax, text: Str, cursor: Int, wanted: Shape?, indent: Str) 
     fails Refusal {
   proved require is_blank(indent)
 
-  claim if succeeds { keeps_rules(syntax, text, cursor, result) }
-  claim if succeeds and wanted is some(asked) { result.shape == asked }
+  claim if succeeds { keeps_rules(syntax, text, cursor, wanted, result) }
+  claim if fails refusal { has_reason(syntax, text, cursor, wanted, refusal) }
 
   if not text.is_boundary(cursor) { fail :bad_cursor }
   var list = find_list(syntax, text, cursor)
   spec found = list
   shape = wanted else if shape_of(list.pieces) is :split { :joined } else { :split }
   settle_trailing_separator(edit list.pieces, list.pair, shape)
+  prove has_own_line_comment(list.pieces) == has_own_line_comment(found.pieces)
   gaps = lay_out(syntax, list.pieces, list.pair, shape)
   written = write_list(list.pieces, gaps, style_at(text, list.line_start, indent))
   new_cursor = list.start + moved_cursor(list.pieces, written, cursor)
   replacement = written.bytes.utf8() else panic("tokens begin and end between characters")
   change = Edit { start: list.start, end: list.end, replacement, shape, cursor: new_cursor }
-  prove end_of(list.pieces, written.starts, 0) == 0
-    and list.pieces[0].space.size == 0
-    and gaps[0] is :kept
-  prove written.starts[0] == 0
   prove is_faithful(Rewrite { pieces: list.pieces, starts: written.starts }, found, cursor, change)
 
   // The layout keeps pairs of tokens apart, but a marker can also form from three or more.
@@ -98,5 +96,6 @@ fn reshape(syntax: Syntax, text: Str, cursor: Int, wanted: Shape?, indent: Str) 
     fail :would_change_tokens
   }
 
+  prove reads_back(syntax, text, change, Rewrite { pieces: list.pieces, starts: written.starts })
   change
 }

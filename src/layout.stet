@@ -64,6 +64,8 @@ pub fn lay_out(syntax: Syntax, pieces: [Piece], pair: Brackets, shape: Shape) ->
       pieces[at - 1].role is :line_comment and pieces[at].role is not :continued
     })
 
+  claim if fails refusal { refusal is :comment_in_the_way(_) }
+
   var gaps = List<Gap>()
   for at, piece in pieces {
     if at == 0 or piece.role is :continued {

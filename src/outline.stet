@@ -52,6 +52,12 @@ pub fn find_list(syntax: Syntax, text: [u8], cursor: Size) -> Outline fails Refu
 
 // Whether the list at a cursor begins at `start`, and has just these tokens in these roles.
 pub fn reads_as(syntax: Syntax, text: [u8], cursor: Size, start: Size, pieces: [Piece]) -> Bool {
+  claim if result {
+    find_list(syntax, text, cursor) returns found
+      and found.start == start
+      and has_same_tokens(found.pieces, pieces)
+  }
+
   list = find_list(syntax, text, cursor) catch _ { return false }
   list.start == start and list.pieces.size == pieces.size and every at in 0..pieces.size {
     list.pieces[at].role == pieces[at].role and list.pieces[at].text == pieces[at].text
@@ -295,5 +301,11 @@ spec fn keeps_comment_closed(previous: Piece, piece: Piece) -> Bool {
       and (previous.kind is not :line_comment or piece.space.has('\n'))
   } else {
     (previous.kind is :line_comment) == (previous.role is :line_comment)
+  }
+}
+
+pub spec fn has_same_tokens(left: [Piece], right: [Piece]) -> Bool {
+  left.size == right.size and every at, piece in left {
+    piece.role == right[at].role and piece.text == right[at].text
   }
 }

@@ -1,8 +1,10 @@
 // The rules in NOTES.md, in the form in which toggle, split and join claim them. None of this runs.
 
 import /splitjoin { Edit }
+import ./layout { Shape, shape_of }
 import ./notation { Syntax, is_blank }
-import ./outline { Outline, Piece, find_list, is_list_in }
+import ./outline { Outline, Piece, find_list, has_same_tokens, is_list_in }
+import ./refusal { Refusal }
 import ./trailing { is_settled_from }
 import ./writer { end_of, holds_at, is_shifted }
 
@@ -10,11 +12,60 @@ import ./writer { end_of, holds_at, is_shifted }
 // `end` and `space` are still those that it had in the original text.
 pub spec data Rewrite { pieces: [Piece], starts: [Size] }
 
-pub spec fn keeps_rules(syntax: Syntax, text: [u8], cursor: Int, change: Edit) -> Bool {
-  0 <= cursor < text.size
+// `wanted` is none for a toggle.
+pub spec fn keeps_rules(
+  syntax: Syntax,
+  text: Str,
+  cursor: Int,
+  wanted: Shape?,
+  change: Edit,
+) -> Bool {
+  0 <= cursor <= text.size
+    and text.is_boundary(cursor)
     and find_list(syntax, text, cursor) returns list
+    and change.shape == shape_for(list, wanted)
+    and not (change.shape is :joined and has_own_line_comment(list.pieces))
     and covers_just(list, text, cursor, change)
-    and any rewrite: Rewrite { is_faithful(rewrite, list, cursor, change) }
+    and any rewrite: Rewrite {
+      is_faithful(rewrite, list, cursor, change) and reads_back(syntax, text, change, rewrite)
+    }
+}
+
+// Rules 3 and 6. Each refusal has its reason. The last is the one that nothing here limits.
+pub spec fn has_reason(
+  syntax: Syntax,
+  text: Str,
+  cursor: Int,
+  wanted: Shape?,
+  refusal: Refusal,
+) -> Bool {
+  if not (0 <= cursor <= text.size and text.is_boundary(cursor)) { return refusal is :bad_cursor }
+  list = find_list(syntax, text, cursor) catch reason { return refusal == reason }
+  if shape_for(list, wanted) is :joined and has_own_line_comment(list.pieces) {
+    refusal is :comment_in_the_way(_)
+  } else {
+    refusal is :would_change_tokens
+  }
+}
+
+spec fn shape_for(list: Outline, wanted: Shape?) -> Shape {
+  wanted else if shape_of(list.pieces) is :split { :joined } else { :split }
+}
+
+pub spec fn has_own_line_comment(pieces: [Piece]) -> Bool {
+  any piece in pieces { piece.role is :line_comment }
+}
+
+// Rules 1 and 5. At the new cursor, the changed text has the same list, with these tokens in their
+// roles. This holds because every call checks it.
+pub spec fn reads_back(syntax: Syntax, text: Str, change: Edit, rewrite: Rewrite) -> Bool {
+  change.start <= change.end
+    and text.is_boundary(change.start)
+    and text.is_boundary(change.end)
+    and change.apply(text) returns _
+    and find_list(syntax, change.apply(text), change.cursor) returns again
+    and again.start == change.start
+    and has_same_tokens(again.pieces, rewrite.pieces)
 }
 
 // Rule 2. The edit runs from an opening bracket to the one that matches it, around the cursor.

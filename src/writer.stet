@@ -65,6 +65,10 @@ pub fn write_list(pieces: [Piece], gaps: [Gap], style: Style) -> Written {
     }
   }
 
+  claim if pieces.size > 0 and gaps[0] is :kept and pieces[0].space.size == 0 {
+    result.starts[0] == 0
+  }
+
   var out = List<u8>(), starts = List<Size>()
   var shift = Shift { from: style.margin, is_deeper: false }
   for at, piece in pieces {
