@@ -50,6 +50,7 @@ pub fn toggle(syntax: Syntax, text: Str, cursor: Int, indent: Indent = "    ") -
     fails Refusal {
   claim if succeeds { keeps_rules(syntax, text, cursor, none, result) }
   claim if fails refusal { has_reason(syntax, text, cursor, none, refusal) }
+  claim terminates
 
   reshape(syntax, text, cursor, none, indent)
 }
@@ -59,6 +60,7 @@ pub fn split(syntax: Syntax, text: Str, cursor: Int, indent: Indent = "    ") ->
     fails Refusal {
   claim if succeeds { keeps_rules(syntax, text, cursor, :split, result) }
   claim if fails refusal { has_reason(syntax, text, cursor, :split, refusal) }
+  claim terminates
 
   reshape(syntax, text, cursor, :split, indent)
 }
@@ -67,6 +69,7 @@ pub fn split(syntax: Syntax, text: Str, cursor: Int, indent: Indent = "    ") ->
 pub fn join(syntax: Syntax, text: Str, cursor: Int) -> Edit fails Refusal {
   claim if succeeds { keeps_rules(syntax, text, cursor, :joined, result) }
   claim if fails refusal { has_reason(syntax, text, cursor, :joined, refusal) }
+  claim terminates
 
   reshape(syntax, text, cursor, :joined, "")
 }
@@ -77,6 +80,7 @@ fn reshape(syntax: Syntax, text: Str, cursor: Int, wanted: Shape?, indent: Str) 
 
   claim if succeeds { keeps_rules(syntax, text, cursor, wanted, result) }
   claim if fails refusal { has_reason(syntax, text, cursor, wanted, refusal) }
+  claim terminates
 
   if not text.is_boundary(cursor) { fail :bad_cursor }
   var list = find_list(syntax, text, cursor)

@@ -102,9 +102,19 @@ pub type Syntax {
 spec fn is_sound(marker: Marker) -> Bool {
   marker.text.size > 0 and match marker.meaning {
     :opener(pair) => marker.text == pair.open and pair.close.size > 0
-    :block_comment(comment) => ends_visibly(comment.close.bytes)
+    :string(quotes) => has_no_empty_marker(quotes)
+    :block_comment(comment) => comment.open.size > 0 and ends_visibly(comment.close.bytes)
     _ => true
   }
+}
+
+pub spec fn has_no_empty_marker(quotes: Quotes) -> Bool {
+  if quotes.escape is some(escape) and escape.size == 0 { return false }
+  if quotes.interpolation is some(hole) and (hole.open.size == 0 or hole.close.size == 0) {
+    return false
+  }
+
+  quotes.close.size > 0
 }
 
 pub spec fn ends_visibly(bytes: [u8]) -> Bool {

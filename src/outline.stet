@@ -73,6 +73,8 @@ fn enclosing_bracket(syntax: Syntax, text: [u8], cursor: Size) -> OpenBracket? {
 
   var scanner = Scanner(syntax, text, 0), innermost: OpenBracket? = none
   while scanner.next() is some(token) and token.start <= cursor {
+    decreases scanner.text.size - scanner.at
+
     if cursor < token.end and token.kind is :closer | :mismatched { break }
     innermost = scanner.open.last()
   }
@@ -93,6 +95,7 @@ fn read_list(syntax: Syntax, text: [u8], bracket: OpenBracket) -> Outline fails 
   // How many pieces there were after the latest code of the item that's being read.
   var item_end: Size? = none
   loop {
+    decreases text.size - scanner.at
     invariant scanner.text == text and scanner.open.size > 0
     invariant identical(scanner.open[0].pair, pair)
     invariant begins_list(text, pieces, pair) and pieces[0].start == start
@@ -166,6 +169,7 @@ fn push_comment_lines(
 
   var previous_end = space_start, start = comment.start
   while start < comment.end {
+    decreases text.size - start
     invariant adds_lines(old pieces, pieces, comment.start, role)
     invariant are_cut_from(text, pieces) and pieces[pieces.size - 1].end == previous_end
     invariant previous_end <= min(start, comment.end) and start <= text.size

@@ -1,8 +1,8 @@
 // Cuts text into tokens, and keeps track of which brackets are open. It knows no grammar.
 
 import ./notation {
-  BlockComment, Brackets, Quotes, Syntax, ends_visibly, is_at, is_blank, is_white, stands_at,
-  white_space,
+  BlockComment, Brackets, Quotes, Syntax, ends_visibly, has_no_empty_marker, is_at, is_blank,
+  is_white, stands_at, white_space,
 }
 
 pub type Kind =
@@ -151,11 +151,16 @@ type Step = pass | enter(Within) | leave
 // A string is one token, together with any code and strings inside it. A one-line string that isn't
 // closed ends with its line, so that a stray quote early in a file doesn't hide the lists below it.
 fn string_token(syntax: Syntax, text: [u8], inside: Size, quotes: Quotes) -> (Kind, Size) {
+  proved require has_no_empty_marker(quotes)
+
   claim result.0 is :code | :unclosed
   claim if inside <= text.size { inside <= result.1 <= text.size }
 
   var at = inside, within = Within.text(quotes), outer = List<Within>()
   while at < text.size {
+    decreases text.size - at
+    invariant can_advance(within) and outer.all(each => can_advance(each))
+
     if text[at] == '\n' and quotes.reach is not :many_lines { break }
     (step, end) = match within {
       :text(current) => step_in_text(text, at, current)
@@ -209,14 +214,18 @@ fn line_comment_end(text: [u8], inside: Size) -> Size {
 }
 
 fn block_comment_token(text: [u8], inside: Size, comment: BlockComment) -> (Kind, Size) {
+  proved require comment.open.size > 0 and ends_visibly(comment.close.bytes)
+
   claim result.0 is :block_comment | :unclosed
   claim if inside <= text.size { inside <= result.1 <= text.size }
-  claim if result.0 is :block_comment and ends_visibly(comment.close.bytes) {
+  claim if result.0 is :block_comment {
     0 < result.1 <= text.size and not is_white(text[result.1 - 1])
   }
 
   var at = inside, depth = 1
   while at < text.size {
+    decreases text.size - at
+
     if is_at(text, at, comment.close) {
       at += comment.close.size
       depth -= 1
@@ -273,4 +282,12 @@ pub spec fn opens_at(syntax: Syntax, text: [u8], at: Size, pair: Brackets) -> Bo
     and syntax.marker_at(text, at) is some(marker)
     and marker.meaning is :opener(declared)
     and identical(declared, pair)
+}
+
+// An empty marker would be found at the same place forever.
+spec fn can_advance(within: Within) -> Bool {
+  match within {
+    :text(quotes) => has_no_empty_marker(quotes)
+    :code(close) => close.size > 0
+  }
 }
