@@ -78,6 +78,11 @@ test "a block comment stays beside its item" {
   expect changed("f(a, /* x */ /* y */\nb)", :split) == "f(\n  a, /* x */ /* y */\n  b\n)"
 }
 
+test "a split keeps the space between tokens that stay on one line" {
+  expect changed("f(a  /* x */, b)", :split) == "f(\n  a  /* x */,\n  b\n)"
+  expect changed("f(a // x\n,  b)", :split) == "f(\n  a // x\n  ,  b\n)"
+}
+
 test "an empty item's comment gets its line" {
   expect changed("f(/* x */\n,)", :split) == "f(\n  /* x */,\n)"
 }
@@ -239,6 +244,7 @@ test "a join leaves a space where two tokens would make a marker" {
 
 test "words that are brackets or separators are kept apart from other words" {
   switches("<do a and bé end", "<do\n  a and\n  bé and\nend", fusing)
+  expect changed("<do (a)end", :split, fusing) == "<do\n  (a)and\nend"
   expect changed("<do a\nand b end", :joined, fusing) == "<do a and b end"
 }
 

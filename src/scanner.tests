@@ -56,6 +56,14 @@ test tokens {
   `\( \é \`         => `\( · \é · \`
 }
 
+test "the expected closing bracket isn't found in a part of a longer one" {
+  worded = Notation {
+    brackets: [Brackets { open: "do", close: "end" }, Brackets { open: "if", close: "endif" }],
+  }
+
+  expect tokens("do endif", worded) == "opener:do · mismatched:endif"
+}
+
 test "a quote that doesn't hold one character is just code" {
   rust = Notation {
     brackets: [Brackets { open: "(", close: ")" }],

@@ -87,7 +87,13 @@ fn expect_rules(notation: Notation, before: Found, cursor: Int, change: Edit) {
     }
   }
 
-  expect if change.shape is :split { after.is_split() } else { after.lines().size == 1 }
+  if change.shape is :joined {
+    expect after.lines().size == 1
+  } else {
+    // No item shares a line with another, or with a bracket.
+    lines = after.lines()
+    expect after.is_split() and lines[0].is_empty() and lines[lines.size - 1].is_empty()
+  }
 }
 
 // Tries all three commands at each cursor that's in a list. Only if `may_refuse` is true can one
