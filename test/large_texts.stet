@@ -1,0 +1,39 @@
+// Checks the answers for very large texts. If a step took quadratic time, or recursed into nested
+// lists, this would never finish or would run out of stack.
+import splitjoin { BlockComment, Brackets, Notation, Quotes, Syntax, toggle }
+
+const count = 500_000
+
+const declared = Notation {
+  brackets: [Brackets { open: "(", close: ")", trailing: :when_split }],
+  strings: [Quotes { open: `"`, close: `"` }],
+  line_comments: ["//"],
+  block_comments: [BlockComment { open: "/*", close: "*/" }],
+}
+
+// Toggles the list that ends the text, and then toggles it back.
+fn check_round_trip(name: Str, one_line: Str, lines: Str) {
+  syntax = Syntax(declared)
+  there = toggle(syntax, one_line, one_line.size - 1, indent: " ")
+  if there.apply(one_line) != lines { panic("{name}: the split is wrong") }
+  if toggle(syntax, lines, there.cursor).apply(lines) != one_line {
+    panic("{name}: the join is wrong")
+  }
+}
+
+fn main() {
+  above = "add(prices, \"a, b\") // (\n".repeat(count)
+  check_round_trip("a long file", "{above}(a, b)", "{above}(\n a,\n b,\n)")
+  check_round_trip("items", "({"a, ".repeat(count)}b)", "(\n{" a,\n".repeat(count)} b,\n)")
+
+  nested = "(".repeat(count) + ")".repeat(count)
+  check_round_trip("levels", "({nested})", "(\n {nested},\n)")
+
+  comments = "/**/ ".repeat(count)
+  check_round_trip("comments", "(a, {comments}b)", "(\n a,\n {comments}b,\n)")
+  check_round_trip(
+    "a long comment",
+    "(/*{"x\n".repeat(count)}*/ a)",
+    "(\n /*{"x\n ".repeat(count)}*/ a,\n)",
+  )
+}
