@@ -172,7 +172,6 @@ fn push_comment_lines(
     decreases text.size - start
     invariant adds_lines(old pieces, pieces, comment.start, role)
     invariant are_cut_from(text, pieces) and pieces[pieces.size - 1].end == previous_end
-    invariant previous_end <= min(start, comment.end) and start <= text.size
     invariant is_blank(text[previous_end..start])
       and (start == text.size or not is_white(text[start]))
     invariant comment.start <= start

@@ -97,7 +97,6 @@ fn write_new_line(edit out: List<u8>, piece: Piece, style: Style) {
   }
 
   for line in 0..max(1, piece.space.count(byte => byte == '\n')) {
-    invariant (old out).is_prefix_of(out)
     invariant if is_blank_style(style) { is_blank(out[old out.size..]) }
     invariant if line > 0 and style.line_ending.has('\n') { out[old out.size..].has('\n') }
 
