@@ -130,7 +130,7 @@ fn character_literal_end(text: [u8], inside: Size, quotes: Quotes) -> Size? {
     character_end(text, inside)
   }
 
-  is_closed = is_at(text, end, quotes.close) and not text[inside..end].has('\n')
+  is_closed = stands_at(text, end, quotes.close) and not text[inside..end].has('\n')
   if is_closed { end + quotes.close.size } else { none }
 }
 
@@ -138,7 +138,7 @@ fn character_literal_end(text: [u8], inside: Size, quotes: Quotes) -> Size? {
 // that's escaped by doubling needs nothing, since 'a''b' reads as two strings that touch.
 fn after_escape(text: [u8], at: Size, quotes: Quotes) -> Size? {
   escape = try quotes.escape
-  if escape == quotes.close or not is_at(text, at, escape) { return none }
+  if escape == quotes.close or not stands_at(text, at, escape) { return none }
   character_end(text, at + escape.size)
 }
 
@@ -180,12 +180,12 @@ fn string_token(syntax: Syntax, text: [u8], inside: Size, quotes: Quotes) -> (Ki
 
 fn step_in_text(text: [u8], at: Size, quotes: Quotes) -> (Step, Size) {
   // This comes first since it may begin with the escape, as Swift's \( does.
-  if quotes.interpolation is some(hole) and is_at(text, at, hole.open) {
+  if quotes.interpolation is some(hole) and stands_at(text, at, hole.open) {
     return (:enter(:code(hole.close)), at + hole.open.size)
   }
 
   if after_escape(text, at, quotes) is some(after) { return (:pass, after) }
-  if is_at(text, at, quotes.close) { (:leave, at + quotes.close.size) } else { (:pass, at + 1) }
+  if stands_at(text, at, quotes.close) { (:leave, at + quotes.close.size) } else { (:pass, at + 1) }
 }
 
 // Line comments aren't looked for, since the # in a format such as {n:#x} isn't one.
@@ -226,11 +226,11 @@ fn block_comment_token(text: [u8], inside: Size, comment: BlockComment) -> (Kind
   while at < text.size {
     decreases text.size - at
 
-    if is_at(text, at, comment.close) {
+    if stands_at(text, at, comment.close) {
       at += comment.close.size
       depth -= 1
       if depth == 0 { return (:block_comment, at) }
-    } else if comment.nests and is_at(text, at, comment.open) {
+    } else if comment.nests and stands_at(text, at, comment.open) {
       at += comment.open.size
       depth += 1
     } else {

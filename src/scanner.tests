@@ -102,6 +102,26 @@ test "interpolated code doesn't end in a part of a word" {
   expect tokens(string + " x", worded) == string + " · x"
 }
 
+test "no marker inside a string or a block comment is found in a part of a word" {
+  worded = Notation {
+    brackets: [],
+    strings: [
+      Quotes {
+        open: "say",
+        close: "end",
+        interpolation: Interpolation { open: "do", close: "od" },
+      },
+      Quotes { open: "'", close: "'", escape: "not" },
+    ],
+    block_comments: [BlockComment { open: "=pod", close: "=cut", nests: true }],
+  }
+
+  string = each("say send ends end", "say undo done end", "'not''", "'knot'")
+  expect tokens(string + " x", worded) == string + " · x"
+  comment = each("=pod =cutlery =cut", "=pod =podium =cut")
+  expect tokens(comment + " x", worded) == "block_comment:{comment} · x"
+}
+
 test "strings can be nested to any depth" {
   string = `$\(`.repeat(50_000) + ")$".repeat(50_000)
   expect tokens(string, interpolating) == string

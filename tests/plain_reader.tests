@@ -85,8 +85,8 @@ fn skip(notation: Notation, text: Str, after: Int, marker: Text, has_lines: Bool
 fn skip_comment(text: Str, from: Int, comment: BlockComment) -> (Bool, Int) {
   var at = from
   while at < text.size {
-    if has(text, at, comment.close) { return (true, at + comment.close.size) }
-    is_nested = comment.nests and has(text, at, comment.open)
+    if has_marker(text, at, comment.close) { return (true, at + comment.close.size) }
+    is_nested = comment.nests and has_marker(text, at, comment.open)
     at = if is_nested { skip_comment(text, at + comment.open.size, comment).1 } else { at + 1 }
   }
 
@@ -100,7 +100,7 @@ fn skip_character(text: Str, from: Int, quotes: Quotes) -> Int {
     while text.get(at) is some('a'..='z' | 'A'..='Z' | '0'..='9' | '{' | '}') { at += 1 }
   }
 
-  is_closed = has(text, at, quotes.close) and not text[from..at].has('\n')
+  is_closed = has_marker(text, at, quotes.close) and not text[from..at].has('\n')
   if is_closed { at + quotes.close.size } else { from }
 }
 
@@ -113,11 +113,11 @@ fn skip_string(
 ) -> (Bool, Int) {
   var at = from
   while at < text.size and (has_lines or text[at] != '\n') {
-    if quotes.interpolation is some(hole) and has(text, at, hole.open) {
+    if quotes.interpolation is some(hole) and has_marker(text, at, hole.open) {
       at = skip_code(notation, text, at + hole.open.size, hole.close, has_lines)
     } else if escape_at(text, at, quotes) is some(escape) {
       at = after_character(text, at + escape.size)
-    } else if has(text, at, quotes.close) {
+    } else if has_marker(text, at, quotes.close) {
       return (true, at + quotes.close.size)
     } else {
       at += 1
@@ -150,7 +150,7 @@ fn pair_opened_by(notation: Notation, marker: Str) -> Brackets? {
 
 fn escape_at(text: Str, at: Int, quotes: Quotes) -> Text? {
   escape = try quotes.escape
-  if escape != quotes.close and has(text, at, escape) { escape } else { none }
+  if escape != quotes.close and has_marker(text, at, escape) { escape } else { none }
 }
 
 fn longest_marker(notation: Notation, text: Str, at: Int) -> Text? {
