@@ -68,13 +68,20 @@ It knows only what you declare. A regular expression literal or a here-document 
 A call takes time in proportion to the text and its replacement. In bench/main.stet, a list at the end of an 11 MB file takes about 0.4 s, and one of a million items about 0.5 s.
 
 ## How it's checked
-**Proved,** each for one step, given the tokens and items that were found:
-- The list's tokens are written whole and in order, and nothing else is written but white space, as long as the indentation and the space between tokens were white space.
-- The trailing comma's step touches nothing but separators. It changes nothing in a one-item list whose comma is declared meaningful.
-- The layout refuses a join exactly when one of the list's own gaps follows a line comment. It never refuses a split, and puts a line break in each such gap.
-- A cursor on a token ends up on the same byte of that token, unless that's a comma that was removed.
-- `apply` leaves the text before `start` and after `end` as it was.
+**Proved** of `toggle`, `split` and `join`, for any notation, text and cursor. src/rules.stet has the exact words. The proofs start from the scanner's view of the text: what's a token, a string, a comment or an item, and which list the cursor chooses, is only tested.
+- An edit runs from an opening bracket to the closing one that matches it, with nothing but that list's tokens and white space between them. `apply` leaves the text on both sides as it was.
+- The replacement is those tokens, whole and in order, with only white space between them. A string is one token, and each line of a block comment is one.
+- The one exception is a separator after the last item, with only comments around it. It can be added only by a split under `:when_split`, and removed only by a join under that, or under `:never_written`. It never comes or goes in a one-item list where it's declared meaningful.
+- Inside an item, white space changes only if it has a line break, and then it still has one.
+- Every line comment in the replacement is followed by a line break, even inside an item. A join leaves the list no line break of its own.
+- A cursor on a token ends up on the same byte of it, unless that's a separator that was removed.
+- A list that was read is refused with `comment_in_the_way` exactly when it's to be joined and has a line comment outside its items. Its only other refusal is `would_change_tokens`.
+- Every call comes to an end. It isn't proved that none panics.
 
-**Checked on every call:** the changed text is scanned again. The call is refused unless the new cursor is in the same list, with the same tokens and items, apart from the trailing comma. Some indexes are checked at run time too, where only a bug in the package could fail.
+**Checked on every call:** the changed text is scanned again. The call is refused with `would_change_tokens` unless the new cursor is in a list that starts at the same place and has the tokens that were written, in the same items. It's proved that no edit is returned without passing that check. That the list reaches as far as the cursor, that the replacement is UTF-8, and some indexes are checked at run time too, where only a bug in the package could fail.
 
-**Only tested:** scanning, finding the list and its items, indentation, and how the steps fit together. Besides examples, the tests compare the package with a printer of random trees, and check the rules in NOTES.md on random and broken text with a separate reader.
+**Only tested:**
+- Scanning, choosing the list, finding its items, and the positions in refusals. These are compared with a separate plain reader, on random and broken text, in random notations and in one that has every kind of marker.
+- Where a split puts its line breaks, which way a toggle goes, that a trailing separator does come or go when it should, and that `would_change_tokens` doesn't refuse ordinary lists. The same reader checks these.
+- Indentation, which is compared with a printer of random trees, and where a cursor in white space goes.
+- Which notations `Syntax` refuses, and that very large texts work.

@@ -1,5 +1,4 @@
-// A slow reader of any notation, written from README.md and NOTES.md. It shares no code with the
-// package, and has to stay that way.
+// A slow reader of any notation. It shares no code with the package, and has to stay that way.
 import splitjoin { BlockComment, Brackets, Notation, Quotes, Refusal }
 import unicode
 
