@@ -16,3 +16,13 @@ stet add "$package" local/splitjoin
 awk '/^```/ { is_stet = ($0 == "```stet"); next } is_stet' "$package/README.md" > src/main.stet
 stet run > ../printed
 printf 'point = (\n  x,\n  [y, z],\n)\n12\n' | diff - ../printed
+
+# The tests in tests/ use only what's public, so they have to pass for a user too.
+mkdir tests
+for file in "$package"/tests/*.tests; do
+  sed 's|^import splitjoin|import local/splitjoin|' "$file" > "tests/${file##*/}"
+done
+stet test
+
+# The claims hold of the copy that a user gets, which comes without proofs/.
+stet prove deps

@@ -1,0 +1,50 @@
+// Calls as a user writes them, in the notation of the README's example.
+import splitjoin { BlockComment, Brackets, Notation, Quotes, Shape, Syntax, join, split, toggle }
+
+const declared = Notation {
+  brackets: [
+    Brackets { open: "(", close: ")", trailing: :when_split, is_lone_trailing_meaningful: true },
+    Brackets { open: "[", close: "]", trailing: :when_split },
+  ],
+  strings: [Quotes { open: `"`, close: `"` }],
+  line_comments: ["#"],
+}
+
+// Changes the list at the ^, and marks the new cursor in the same way. With no shape, it toggles.
+fn changed(marked: Str, shape: Shape?, notation: Notation = declared) -> Text {
+  syntax = Syntax(notation)
+  text = marked.replace("^", "")
+  cursor = marked.bytes.find_or_end('^')
+  change = match shape {
+    none => toggle(syntax, text, cursor, indent: "  ")
+    some(:split) => split(syntax, text, cursor, indent: "  ")
+    some(:joined) => join(syntax, text, cursor)
+  }
+
+  var after = change.apply(text)
+  after.insert(change.cursor, "^")
+  after
+}
+
+test "the README's split list toggles back" {
+  expect changed("point = (\n  ^x,\n  [y, z],\n)", none) == "point = (^x, [y, z])"
+}
+
+test "a caller can tell which refusal it got, and where" {
+  expect changed("f(\n  ^a, # one\n  b,\n)", :joined) fails :comment_in_the_way(8)
+}
+
+test "a join leaves the lists inside its items in their shapes" {
+  expect changed("f(\n  ^a,\n  [\n    b,\n  ],\n)", :joined) == "f(^a, [\n  b,\n])"
+}
+
+test "a toggle joins a half-wrapped list unless two items share a line" {
+  expect changed("f(^a,\n  b)", none) == "f(^a, b)"
+  expect changed("f(^a, b,\n  c)", none) == "f(\n  ^a,\n  b,\n  c,\n)"
+}
+
+test "a block comment's lines move with its item" {
+  notation = Notation { ..declared, block_comments: [BlockComment { open: "/*", close: "*/" }] }
+  expect changed("f(^a /* one\n     two */, b)", :split, notation)
+    == "f(\n  ^a /* one\n       two */,\n  b,\n)"
+}
