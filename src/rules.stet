@@ -1,6 +1,6 @@
 // The rules in NOTES.md, in the form in which toggle, split and join claim them. None of this runs.
 
-import /splitjoin { Edit }
+import ../splitjoin { Edit }
 import ./layout { Shape, shape_of }
 import ./notation { Syntax, is_blank }
 import ./outline { Outline, Piece, find_list, has_same_tokens, is_list_in }
