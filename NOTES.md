@@ -1,10 +1,5 @@
 # Notes
 
-## Open questions about the spec
-- **Does a join also flatten the lists inside its items?** The spec speaks of shifting items that span lines, so it doesn't. Only the chosen list changes shape, and a joined list may still cover several lines.
-- **Which way does a half-wrapped list switch?** It's joined if no two of its items share a line, and split otherwise.
-- **Is the indentation in a block comment part of an item's contents?** It's taken not to be, so the comment's lines move with the item. A string's lines never move.
-
 ## Rules that must always hold
 1. My items keep their order and contents. Only the space between tokens changes, and the trailing comma.
 2. Nothing outside the list changes.
@@ -12,8 +7,13 @@
 4. If I declare that a one-item list's trailing comma has a meaning, it's never added or removed.
 5. My cursor stays on its token, and in the same list, so the same command switches it back.
 6. A list that can't be read, because something in it isn't closed, is refused and not guessed at.
+7. I can add the package to a program of my own as the README says, and its example runs as shown.
+8. All that the README calls proved is proved of the calls that I make.
 
 ## Other rules
+- A join changes the shape of the chosen list alone. Lists inside its items keep theirs, so a joined list may still cover several lines.
+- A toggle joins a half-wrapped list if no two of its items share a line, and otherwise splits it.
+- A block comment's lines move with its item. A string's lines never move.
 - Where two markers begin at one place, the longer wins, except that the expected closing bracket wins over a longer closing one. A marker never matches a part of a word, even in a string or a comment. Words are made of letters, digits and `_`.
 - Mistakes outside the list are passed over. There, a one-line string that isn't closed ends with its line, and any closing bracket ends the innermost open list.
 - A cursor in a string or a comment chooses the list around it. Lists in a string, even in its interpolated code, are never chosen. Line comments aren't recognized in that code.
