@@ -85,3 +85,4 @@ A call takes time in proportion to the text and its replacement. In bench/main.s
 - Where a split puts its line breaks, which way a toggle goes, that a trailing separator does come or go when it should, and that `would_change_tokens` doesn't refuse ordinary lists. The same reader checks these.
 - Indentation, which is compared with a printer of random trees, and where a cursor in white space goes.
 - Which notations `Syntax` refuses, and that very large texts work.
+- That another program can use the package. test/outside_program.sh adds it to a new one outside this folder, runs the example above and the tests in tests/, and proves the claims again there.
