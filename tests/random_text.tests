@@ -143,7 +143,7 @@ pub fn random_markers(edit rng: Rng, notation: Notation, count: Int) -> Text {
   text
 }
 
-fn pick(edit rng: Rng, choices: [Text]) -> Text { choices[rng.below(choices.size)] }
+pub fn pick(edit rng: Rng, choices: [Text]) -> Text { choices[rng.below(choices.size)] }
 
 // A list with a few stray markers before it and after it, and sometimes one inside it.
 pub fn random_text(edit rng: Rng, notation: Notation) -> Text {

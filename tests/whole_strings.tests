@@ -1,6 +1,8 @@
 // Writes strings by their declared rules, and checks that each comes through a change whole. This
 // needs no reader, so it can't share a reader's mistakes.
-import splitjoin { Brackets, Notation, Quotes, Syntax, toggle }
+import random { Rng }
+import splitjoin { Brackets, Notation, Quotes, Reach, Syntax, toggle }
+import ./random_text { pick }
 
 fn with_strings(quotes: Quotes) -> Notation {
   Notation { brackets: [Brackets { open: "(", close: ")" }], strings: [quotes] }
@@ -22,4 +24,42 @@ test "a closing quote that's escaped by doubling doesn't end its string" {
   )
 
   expect_two_items(with_strings(quotes), first, second)
+}
+
+fn random_quotes(edit rng: Rng) -> Quotes {
+  close = pick(edit rng, [`"`, "'", "]", "»"])
+  escapes: List<Text?> = [none, Text(`\`), close]
+  Quotes {
+    open: pick(edit rng, [`"`, "'", "[", `@"`]),
+    close,
+    escape: escapes[rng.below(escapes.size)],
+    reach: Reach.all[rng.below(3)],
+  }
+}
+
+// What a string may hold. Each is one character, or one escape.
+fn characters_in(quotes: Quotes) -> List<Text> {
+  var characters: List<Text> = [",", "(", ")", " ", "é"]
+  if quotes.reach is :many_lines { characters.push("\n") }
+  if quotes.escape is some(escape) {
+    characters.push(escape + escape)
+    characters.push(escape + quotes.close)
+  }
+
+  characters
+}
+
+fn random_string(edit rng: Rng, quotes: Quotes) -> Text {
+  count = if quotes.reach is :one_character { 1 } else { rng.below(5) }
+  inside = List.filled_by(count, _ => pick(edit rng, characters_in(quotes)))
+  quotes.open + inside.join("") + quotes.close
+}
+
+test "any string that's written as declared is one item, and doesn't change" (seed: u32) {
+  var rng = random.new(seed)
+  for _ in 0..50 {
+    quotes = random_quotes(edit rng)
+    first = random_string(edit rng, quotes)
+    expect_two_items(with_strings(quotes), first, random_string(edit rng, quotes))
+  }
 }
