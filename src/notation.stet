@@ -31,7 +31,8 @@ pub type Reach =
   | one_line
   | many_lines
 
-// A kind of string. The character after `escape` never closes it.
+// A kind of string. The character after `escape` never closes it. If the escape is the same as
+// `close`, that's escaped by doubling it.
 pub data Quotes {
   open: Text,
   close: Text,

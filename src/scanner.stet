@@ -134,12 +134,15 @@ fn character_literal_end(text: [u8], inside: Size, quotes: Quotes) -> Size? {
   if is_closed { end + quotes.close.size } else { none }
 }
 
-// If there's an escape at a position, returns the end of the character that it covers. A quote
-// that's escaped by doubling needs nothing, since 'a''b' reads as two strings that touch.
+// If there's an escape at a position, returns the end of the character that it covers.
 fn after_escape(text: [u8], at: Size, quotes: Quotes) -> Size? {
   escape = try quotes.escape
-  if escape == quotes.close or not stands_at(text, at, escape) { return none }
-  character_end(text, at + escape.size)
+  if not stands_at(text, at, escape) { return none }
+  after = at + escape.size
+  if escape != quotes.close { return character_end(text, after) }
+
+  // A closing quote escapes only a second one, as in 'it''s'.
+  if stands_at(text, after, escape) { after + escape.size } else { none }
 }
 
 // Where a scan of a string has got to: its text, or code inside it that ends at a closing marker.

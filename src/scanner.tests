@@ -44,7 +44,7 @@ test tokens {
   "<a->b>"          => "opener:< · a · -> · b · closer:>"
   `'(\', //' a`     => `'(\', //' · a`
   `r'\' for'\''`    => `r'\' · for · '\''`
-  "$a$$b$"          => "$a$ · $b$"
+  "$a$$b$"          => "$a$$b$"
   "'a\nb"           => "unclosed:'a · b"
   "'a\\\r\nb'"      => "'a\\\r\nb'"
   "'''a\n')'''"     => "'''a\n')'''"

@@ -94,8 +94,8 @@ fn skip_comment(text: Str, from: Int, comment: BlockComment) -> (Bool, Int) {
 
 fn skip_character(text: Str, from: Int, quotes: Quotes) -> Int {
   var at = after_character(text, from)
-  if escape_at(text, from, quotes) is some(escape) {
-    at = after_character(text, from + escape.size)
+  if skip_escape(text, from, quotes) is some(end) {
+    at = end
     while text.get(at) is some('a'..='z' | 'A'..='Z' | '0'..='9' | '{' | '}') { at += 1 }
   }
 
@@ -114,8 +114,8 @@ fn skip_string(
   while at < text.size and (has_lines or text[at] != '\n') {
     if quotes.interpolation is some(hole) and has_marker(text, at, hole.open) {
       at = skip_code(notation, text, at + hole.open.size, hole.close, has_lines)
-    } else if escape_at(text, at, quotes) is some(escape) {
-      at = after_character(text, at + escape.size)
+    } else if skip_escape(text, at, quotes) is some(end) {
+      at = end
     } else if has_marker(text, at, quotes.close) {
       return (true, at + quotes.close.size)
     } else {
@@ -147,9 +147,11 @@ fn pair_opened_by(notation: Notation, marker: Str) -> Brackets? {
   notation.brackets.first_where(pair => pair.open == marker)
 }
 
-fn escape_at(text: Str, at: Int, quotes: Quotes) -> Text? {
+fn skip_escape(text: Str, at: Int, quotes: Quotes) -> Int? {
   escape = try quotes.escape
-  if escape != quotes.close and has_marker(text, at, escape) { escape } else { none }
+  if not has_marker(text, at, escape) { return none }
+  if escape != quotes.close { return after_character(text, at + escape.size) }
+  if has_marker(text, at + escape.size, escape) { at + 2 * escape.size } else { none }
 }
 
 fn longest_marker(notation: Notation, text: Str, at: Int) -> Text? {
