@@ -1,7 +1,7 @@
 // Writes strings by their declared rules, and checks that each comes through a change whole. This
 // needs no reader, so it can't share a reader's mistakes.
 import random { Rng }
-import splitjoin { Brackets, Notation, Quotes, Reach, Syntax, toggle }
+import splitjoin { BlockComment, Brackets, Interpolation, Notation, Quotes, Reach, Syntax, toggle }
 import ./random_text { pick }
 
 fn with_strings(quotes: Quotes) -> Notation {
@@ -24,6 +24,32 @@ test "a closing quote that's escaped by doubling doesn't end its string" {
   )
 
   expect_two_items(with_strings(quotes), first, second)
+}
+
+test "the longer of two markers wins inside a string" {
+  hole = Interpolation { open: "%", close: ";" }
+  (quotes, string) = each(
+    (Quotes { open: `\[`, close: `\]` }, `\[a,b\]`),
+    (Quotes { open: "<%", close: "%>", interpolation: hole }, "<%a,b%>"),
+    (Quotes { open: "'", close: "'", escape: "%%", interpolation: hole }, "'a%%',b'"),
+  )
+
+  expect_two_items(with_strings(quotes), string, "c")
+}
+
+test "the longer of two markers wins inside a block comment" {
+  (open, close) = each(("#[", "#"), ("#", "#]"))
+  notation = Notation {
+    brackets: [Brackets { open: "(", close: ")" }],
+    block_comments: [BlockComment { open, close, nests: true }],
+  }
+
+  expect_two_items(notation, "a {open} {open} x {close} y,z {close}", "b")
+}
+
+test "an escape in a character literal stops at the closing quote" {
+  quotes = Quotes { open: "\{", close: "}", reach: :one_character }
+  expect_two_items(with_strings(quotes), `{\,}`, "c")
 }
 
 fn random_quotes(edit rng: Rng) -> Quotes {
