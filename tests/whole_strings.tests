@@ -52,32 +52,43 @@ test "an escape in a character literal stops at the closing quote" {
   expect_two_items(with_strings(quotes), `{\,}`, "c")
 }
 
+// One of its markers may begin another, or be what an escape such as \u{e9} ends with.
 fn random_quotes(edit rng: Rng) -> Quotes {
-  close = pick(edit rng, [`"`, "'", "]", "»"])
-  escapes: List<Text?> = [none, Text(`\`), close]
+  markers: List<Text> = [`"`, "'", "]", "»", "}", `\`, `\]`, "%", "%>", "%!"]
+  close = pick(edit rng, markers)
+  escapes: List<Text?> = [none, pick(edit rng, markers), close]
+  escape = escapes[rng.below(escapes.size)]
+  unused = markers.filter(marker => marker != close and escape != marker)
   Quotes {
     open: pick(edit rng, [`"`, "'", "[", `@"`]),
     close,
-    escape: escapes[rng.below(escapes.size)],
+    escape,
     reach: Reach.all[rng.below(3)],
+    interpolation: Interpolation { open: pick(edit rng, unused), close: ";" },
   }
 }
 
-// What a string may hold. Each is one character, or one escape.
-fn characters_in(quotes: Quotes) -> List<Text> {
-  var characters: List<Text> = [",", "(", ")", " ", "é"]
-  if quotes.reach is :many_lines { characters.push("\n") }
-  if quotes.escape is some(escape) {
-    characters.push(escape + escape)
-    characters.push(escape + quotes.close)
+// What a string may hold. Each is one character, one escape or some interpolated code.
+fn contents_of(quotes: Quotes) -> List<Text> {
+  var contents: List<Text> = [",", "(", ")", " ", "é"]
+  if quotes.reach is :many_lines { contents.push("\n") }
+  if quotes.reach is not :one_character and quotes.interpolation is some(hole) {
+    contents.push("{hole.open} (x, y) {hole.close}")
   }
 
-  characters
+  escape = quotes.escape else return contents
+  for covered in [Text(","), escape, quotes.close] {
+    if quotes.reach is not :one_character or covered.char_count() == 1 {
+      if escape != quotes.close or covered == escape { contents.push(escape + covered) }
+    }
+  }
+
+  contents
 }
 
 fn random_string(edit rng: Rng, quotes: Quotes) -> Text {
   count = if quotes.reach is :one_character { 1 } else { rng.below(5) }
-  inside = List.filled_by(count, _ => pick(edit rng, characters_in(quotes)))
+  inside = List.filled_by(count, _ => pick(edit rng, contents_of(quotes)))
   quotes.open + inside.join("") + quotes.close
 }
 
