@@ -120,12 +120,9 @@ fn Scanner.plain_end(self, start: Size) -> Size {
   @text.size
 }
 
-// What can follow the first character of an escape, as in \x41 and \u{e9}.
-const escape_tail = ascii_set_where(c => c.is_letter() or c.is_digit() or c is '{' | '}')
-
 fn character_literal_end(text: [u8], inside: Size, quotes: Quotes) -> Size? {
   end = if after_escape(text, inside, quotes) is some(after) {
-    text.skip(after, escape_tail)
+    escape_tail_end(text, after, quotes)
   } else {
     character_end(text, inside)
   }
@@ -134,10 +131,28 @@ fn character_literal_end(text: [u8], inside: Size, quotes: Quotes) -> Size? {
   if is_closed { end + quotes.close.size } else { none }
 }
 
+// What can follow the first character of an escape, as in \x41 and \u{e9}.
+const escape_tail = ascii_set_where(c => c.is_letter() or c.is_digit() or c is '{' | '}')
+
+// The string's own markers may be made of those characters too.
+fn escape_tail_end(text: [u8], start: Size, quotes: Quotes) -> Size {
+  for at in start..text.size {
+    is_marker = stands_at(text, at, quotes.close) or after_escape(text, at, quotes) is not none
+    if is_marker or not escape_tail.has(text[at]) { return at }
+  }
+
+  text.size
+}
+
+// Whether a marker stands at a position, and its rival isn't a longer one that does too.
+fn wins_at(text: [u8], at: Size, marker: Str, rival: Str) -> Bool {
+  stands_at(text, at, marker) and not (rival.size > marker.size and stands_at(text, at, rival))
+}
+
 // If there's an escape at a position, returns the end of the character that it covers.
 fn after_escape(text: [u8], at: Size, quotes: Quotes) -> Size? {
   escape = try quotes.escape
-  if not stands_at(text, at, escape) { return none }
+  if not wins_at(text, at, escape, quotes.close) { return none }
   after = at + escape.size
   if escape != quotes.close { return character_end(text, after) }
 
@@ -182,8 +197,10 @@ fn string_token(syntax: Syntax, text: [u8], inside: Size, quotes: Quotes) -> (Ki
 }
 
 fn step_in_text(text: [u8], at: Size, quotes: Quotes) -> (Step, Size) {
-  // This comes first since it may begin with the escape, as Swift's \( does.
-  if quotes.interpolation is some(hole) and stands_at(text, at, hole.open) {
+  // One of these markers may begin another, as the escape begins Swift's \(.
+  if quotes.interpolation is some(hole)
+      and wins_at(text, at, hole.open, quotes.close)
+      and not (quotes.escape is some(escape) and not wins_at(text, at, hole.open, escape)) {
     return (:enter(:code(hole.close)), at + hole.open.size)
   }
 
@@ -229,7 +246,7 @@ fn block_comment_token(text: [u8], inside: Size, comment: BlockComment) -> (Kind
   while at < text.size {
     decreases text.size - at
 
-    if stands_at(text, at, comment.close) {
+    if wins_at(text, at, comment.close, if comment.nests { comment.open[..] } else { "" }) {
       at += comment.close.size
       depth -= 1
       if depth == 0 { return (:block_comment, at) }

@@ -6,7 +6,10 @@ const count = 500_000
 
 const declared = Notation {
   brackets: [Brackets { open: "(", close: ")", trailing: :when_split }],
-  strings: [Quotes { open: `"`, close: `"` }],
+  strings: [
+    Quotes { open: `"`, close: `"` },
+    Quotes { open: "\{", close: "'", escape: "}", reach: :one_character },
+  ],
   line_comments: ["//"],
   block_comments: [BlockComment { open: "/*", close: "*/" }],
 }
@@ -28,6 +31,9 @@ fn main() {
 
   nested = "(".repeat(count) + ")".repeat(count)
   check_round_trip("levels", "({nested})", "(\n {nested},\n)")
+
+  unclosed = "\{}".repeat(4 * count)
+  check_round_trip("unclosed character literals", "({unclosed}x)", "(\n {unclosed}x,\n)")
 
   comments = "/**/ ".repeat(count)
   check_round_trip("comments", "(a, {comments}b)", "(\n a,\n {comments}b,\n)")

@@ -84,8 +84,12 @@ fn skip(notation: Notation, text: Str, after: Int, marker: Text, has_lines: Bool
 fn skip_comment(text: Str, from: Int, comment: BlockComment) -> (Bool, Int) {
   var at = from
   while at < text.size {
-    if has_marker(text, at, comment.close) { return (true, at + comment.close.size) }
     is_nested = comment.nests and has_marker(text, at, comment.open)
+    is_outdone = is_nested and comment.open.size > comment.close.size
+    if has_marker(text, at, comment.close) and not is_outdone {
+      return (true, at + comment.close.size)
+    }
+
     at = if is_nested { skip_comment(text, at + comment.open.size, comment).1 } else { at + 1 }
   }
 
@@ -96,7 +100,11 @@ fn skip_character(text: Str, from: Int, quotes: Quotes) -> Int {
   var at = after_character(text, from)
   if skip_escape(text, from, quotes) is some(end) {
     at = end
-    while text.get(at) is some('a'..='z' | 'A'..='Z' | '0'..='9' | '{' | '}') { at += 1 }
+    while text.get(at) is some('a'..='z' | 'A'..='Z' | '0'..='9' | '{' | '}')
+        and not has_marker(text, at, quotes.close)
+        and skip_escape(text, at, quotes) is none {
+      at += 1
+    }
   }
 
   is_closed = has_marker(text, at, quotes.close) and not text[from..at].has('\n')
@@ -112,7 +120,7 @@ fn skip_string(
 ) -> (Bool, Int) {
   var at = from
   while at < text.size and (has_lines or text[at] != '\n') {
-    if quotes.interpolation is some(hole) and has_marker(text, at, hole.open) {
+    if quotes.interpolation is some(hole) and longest_in_string(text, at, quotes) == hole.open {
       at = skip_code(notation, text, at + hole.open.size, hole.close, has_lines)
     } else if skip_escape(text, at, quotes) is some(end) {
       at = end
@@ -147,9 +155,18 @@ fn pair_opened_by(notation: Notation, marker: Str) -> Brackets? {
   notation.brackets.first_where(pair => pair.open == marker)
 }
 
+fn longest_in_string(text: Str, at: Int, quotes: Quotes) -> Text? {
+  var markers: List<Text> = [quotes.close]
+  if quotes.escape is some(escape) { markers.push(escape) }
+  if quotes.interpolation is some(hole) { markers.push(hole.open) }
+  markers.retain(marker => has_marker(text, at, marker))
+  markers.max_by(marker => marker.size)
+}
+
 fn skip_escape(text: Str, at: Int, quotes: Quotes) -> Int? {
   escape = try quotes.escape
   if not has_marker(text, at, escape) { return none }
+  if has_marker(text, at, quotes.close) and quotes.close.size > escape.size { return none }
   if escape != quotes.close { return after_character(text, at + escape.size) }
   if has_marker(text, at + escape.size, escape) { at + 2 * escape.size } else { none }
 }

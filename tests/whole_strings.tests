@@ -77,10 +77,12 @@ fn contents_of(quotes: Quotes) -> List<Text> {
   }
 
   escape = quotes.escape else return contents
+  if escape == quotes.close { return contents + [escape + escape] }
+
+  // An escape covers one character, unless the two spell a longer marker.
   for covered in [Text(","), escape, quotes.close] {
-    if quotes.reach is not :one_character or covered.char_count() == 1 {
-      if escape != quotes.close or covered == escape { contents.push(escape + covered) }
-    }
+    escaped = "{escape}{covered.char_list()[0]}"
+    if quotes.interpolation?.open != escaped { contents.push(escaped) }
   }
 
   contents
