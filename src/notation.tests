@@ -43,6 +43,13 @@ test "a marker can't have two meanings" {
   }) fails :two_meanings("(")
 }
 
+test "a marker can't have two meanings inside a string" {
+  open = each("'", `\`)
+  quotes = Quotes { open: "'", close: "'", interpolation: Interpolation { open, close: ";" } }
+  expect Syntax(Notation { brackets: [], strings: [quotes] }) fails :two_meanings(marker)
+    and marker == open
+}
+
 test "a marker can't be empty or hold white space" {
   expect Syntax(Notation { brackets: [round], line_comments: [""] }) fails :empty_marker
   expect Syntax(Notation {
