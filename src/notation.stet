@@ -103,7 +103,7 @@ pub type Syntax {
 spec fn is_sound(marker: Marker) -> Bool {
   marker.text.size > 0 and match marker.meaning {
     :opener(pair) => marker.text == pair.open and pair.close.size > 0
-    :string(quotes) => has_no_empty_marker(quotes)
+    :string(quotes) => has_no_empty_marker(quotes) and is_unambiguous(quotes)
     :block_comment(comment) => comment.open.size > 0 and ends_visibly(comment.close.bytes)
     _ => true
   }
@@ -116,6 +116,13 @@ pub spec fn has_no_empty_marker(quotes: Quotes) -> Bool {
   }
 
   quotes.close.size > 0
+}
+
+// Inside a string too, each marker has one meaning. A closing quote can be its own escape, as it's
+// then doubled.
+spec fn is_unambiguous(quotes: Quotes) -> Bool {
+  hole = quotes.interpolation else return true
+  hole.open != quotes.close and quotes.escape != hole.open
 }
 
 pub spec fn ends_visibly(bytes: [u8]) -> Bool {
