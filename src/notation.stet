@@ -144,6 +144,7 @@ pub fn Syntax.new(notation: Notation) -> Syntax fails NotationError {
     if quotes.interpolation is some(hole) {
       check_marker(hole.open)
       check_marker(hole.close)
+      if hole.open == quotes.close or quotes.escape == hole.open { fail :two_meanings(hole.open) }
     }
   }
 
