@@ -118,6 +118,12 @@ test "an item that spans lines moves as a whole" {
   expect changed("f(a,\n\t\t[\n\t\t\tb\n\t\t])", :joined) == "f(a, [\n\tb\n])"
 }
 
+test "an item that hangs to the left of its first line keeps its nesting" {
+  hanging = "f(a,\n    b, [\n  g(\n    c\n  )\n])"
+  expect changed(hanging, :split) == "f(\n  a,\n  b,\n  [\n    g(\n      c\n    )\n  ]\n)"
+  expect changed(hanging, :joined) == "f(a, b, [\n  g(\n    c\n  )\n])"
+}
+
 test "blank lines, and lines to the left of their item, don't move" {
   switches(" f([\n\n#if\n   a\n ])", " f(\n   [\n\n#if\n     a\n   ]\n )")
 }
