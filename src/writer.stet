@@ -27,8 +27,8 @@ pub fn style_at(text: [u8], line_start: Size, step: [u8]) -> Style {
   }
 }
 
-// How the lines of an item move. It began on a line of the list that was indented by `from`, and
-// now begins on one at the margin, or one step deeper.
+// How the lines of an item move. Its left edge was at `from`, and is now at the margin, or one step
+// deeper.
 data Shift { from: [u8], is_deeper: Bool }
 
 // `starts` says where each piece's token is in `bytes`.
@@ -70,9 +70,13 @@ pub fn write_list(pieces: [Piece], gaps: [Gap], style: Style) -> Written {
   }
 
   var out = List<u8>(), starts = List<Size>()
-  var shift = Shift { from: style.margin, is_deeper: false }
+  var shift = Shift { from: style.margin, is_deeper: false }, first_line = style.margin
   for at, piece in pieces {
-    if piece.role is not :continued and last_line(piece.space) is some(line) { shift.from = line }
+    if piece.role is not :continued and last_line(piece.space) is some(line) { first_line = line }
+    if begins_run(pieces, gaps, at) {
+      shift.from = left_edge(pieces, gaps, at, first_line, style.margin)
+    }
+
     if gaps[at] is :new_line { shift.is_deeper = true }
     match gaps[at] {
       :kept => write_shifted(edit out, piece.space, shift, style)
@@ -86,6 +90,27 @@ pub fn write_list(pieces: [Piece], gaps: [Gap], style: Style) -> Written {
   }
 
   Written { bytes: out, starts }
+}
+
+// A run is the pieces that move together. The next one begins where the list has a line break of
+// its own, in either its old shape or its new one.
+fn begins_run(pieces: [Piece], gaps: [Gap], at: Size) -> Bool {
+  pieces[at].role is not :continued and (pieces[at].starts_line() or gaps[at] is :new_line)
+}
+
+// Returns the indentation that a run's lines share. A line that's no deeper than the list's margin,
+// such as an #ifdef, has no say, unless it's a closing bracket at that margin.
+fn left_edge(pieces: [Piece], gaps: [Gap], first: Size, first_line: [u8], margin: [u8]) -> [u8] {
+  var edge = first_line
+  for at in first + 1..pieces.size {
+    if begins_run(pieces, gaps, at) { break }
+    line = last_line(pieces[at].space) else continue
+    if line.starts_with(margin) and (line.size > margin.size or pieces[at].kind is :closer) {
+      edge = edge.common_prefix(line)
+    }
+  }
+
+  edge
 }
 
 // Blank lines between items are kept.
