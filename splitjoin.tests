@@ -118,6 +118,20 @@ test "an item that spans lines moves as a whole" {
   expect changed("f(a,\n\t\t[\n\t\t\tb\n\t\t])", :joined) == "f(a, [\n\tb\n])"
 }
 
+test "an item that begins on another's last line moves as far as that line does" {
+  switches("f(a +\n    b, [\n      c\n    ])", "f(\n  a +\n      b,\n  [\n    c\n  ]\n)")
+  switches(
+    "f(a + \\\n    b, [\n      c\n    ])",
+    "f(\n  a + \\\n    b,\n  [\n    c\n  ]\n)",
+    Notation { ..c_like, escapes: [`\`] },
+  )
+}
+
+test "a comment moves with the line of a comma that's removed" {
+  expect changed("[a\n    , /* x\n       y */]", :joined, with_trailing(:when_split))
+    == "[a /* x\n   y */]"
+}
+
 test "an item that hangs to the left of its first line keeps its nesting" {
   hanging = "f(a,\n    b, [\n  g(\n    c\n  )\n])"
   expect changed(hanging, :split) == "f(\n  a,\n  b,\n  [\n    g(\n      c\n    )\n  ]\n)"
