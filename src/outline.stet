@@ -18,8 +18,16 @@ pub type Role =
   | closer
 
 // A token, and the white space before it. That space belongs to the list, which may rewrite it,
-// unless the role is `continued`.
-pub data Piece { role: Role, kind: Kind, space: [u8], text: [u8], start: Size, end: Size }
+// unless the role is `continued`. `line_start` is where the token's line of code begins.
+pub data Piece {
+  role: Role,
+  kind: Kind,
+  space: [u8],
+  text: [u8],
+  start: Size,
+  end: Size,
+  line_start: Size,
+}
 
 pub fn Piece.starts_line(self) -> Bool { @space.has('\n') }
 
@@ -88,7 +96,7 @@ fn read_list(syntax: Syntax, text: [u8], bracket: OpenBracket) -> Outline fails 
   claim if fails refusal { refusal is :unclosed(_) | :mismatched(_) }
 
   OpenBracket { start, line_start, pair } = bracket
-  var scanner = Scanner(syntax, text, start), pieces = List<Piece>()
+  var scanner = Scanner(syntax, text, start, line_start), pieces = List<Piece>()
   opener = scanner.next() else panic("a list begins with its opening bracket")
   pieces.push(piece_of(text, start, opener, :opener))
 
@@ -179,7 +187,7 @@ fn push_comment_lines(
 
     rest = text[start..comment.end]
     end = start + rest[..rest.find_or_end('\n')].trim_end_chars(white_space).size
-    line = Token { kind: :block_comment, start, end }
+    line = Token { ..comment, kind: :block_comment, start, end }
     pieces.push(
       piece_of(text, previous_end, line, if start == comment.start { role } else { :continued })
     )
@@ -196,6 +204,7 @@ fn piece_of(text: [u8], space_start: Size, token: Token, role: Role) -> Piece {
     text: text[token.start..token.end],
     start: token.start,
     end: token.end,
+    line_start: token.line_start,
   }
 }
 

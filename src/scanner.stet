@@ -17,7 +17,7 @@ pub type Kind =
   // A closing bracket that doesn't match the last opening one.
   | mismatched
 
-pub data Token { kind: Kind, start: Size, end: Size }
+pub data Token { kind: Kind, start: Size, end: Size, line_start: Size }
 
 pub data OpenBracket { start: Size, line_start: Size, pair: read Brackets }
 
@@ -26,7 +26,7 @@ pub type Scanner {
   pub readonly text: [u8],
   pub readonly at: Size,
   // A line that begins inside a string or a comment doesn't count, as its indentation isn't code's.
-  line_start: Size = 0,
+  line_start: Size,
   // Innermost last.
   pub readonly open: List<OpenBracket> = [],
 }
@@ -35,7 +35,9 @@ pub type Scanner {
   }
 
 // The position has to be outside any string or comment.
-pub fn Scanner.new(syntax: Syntax, text: [u8], at: Size) -> Scanner { Scanner { syntax, text, at } }
+pub fn Scanner.new(syntax: Syntax, text: [u8], at: Size, line_start: Size = 0) -> Scanner {
+  Scanner { syntax, text, at, line_start }
+}
 
 // Returns the next token, after any white space.
 pub fn Scanner.next(edit self) -> Token? {
@@ -77,7 +79,7 @@ pub fn Scanner.next(edit self) -> Token? {
   if @text[from..start].find_last('\n') is some(offset) { @line_start = from + offset + 1 }
   (kind, end) = @read_token(start)
   @at = end
-  Token { kind, start, end }
+  Token { kind, start, end, line_start: @line_start }
 }
 
 fn Scanner.read_token(edit self, start: Size) -> (Kind, Size) {

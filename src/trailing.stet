@@ -43,7 +43,7 @@ pub fn settle_trailing_separator(edit pieces: List<Piece>, pair: Brackets, shape
   last = code_before(pieces, pieces.size - 1)
   if is_wanted and can_precede_trailing(pieces[last]) {
     at = end_of_attached_comments(pieces, last + 1)
-    pieces.insert(at, added_separator(separator, pieces[at - 1].end))
+    pieces.insert(at, added_separator(separator, pieces[at - 1].end, pieces[at - 1].line_start))
   } else if not is_wanted and pieces[last].role is :separator {
     if can_precede_trailing(pieces[code_before(pieces, last)]) { _ = pieces.remove(last) }
   }
@@ -69,8 +69,8 @@ fn end_of_attached_comments(pieces: [Piece], from: Size) -> Size {
     }) else panic("a list ends with its closing bracket"))
 }
 
-fn added_separator(text: [u8], at: Size) -> Piece {
-  Piece { role: :separator, kind: :separator, space: "", text, start: at, end: at }
+fn added_separator(text: [u8], at: Size, line_start: Size) -> Piece {
+  Piece { role: :separator, kind: :separator, space: "", text, start: at, end: at, line_start }
 }
 
 spec fn without_separators(pieces: [Piece]) -> [Piece] {

@@ -21,20 +21,27 @@ pub fn style_at(text: [u8], line_start: Size, step: [u8]) -> Style {
     text[line_start..].find('\n').map(offset => line_start + offset) else text.find_last('\n')
   is_crlf = ending is some(feed) and feed > 0 and text[feed - 1] == '\r'
   Style {
-    margin: text[line_start..text.skip(line_start, indentation)],
+    margin: indentation_at(text, line_start),
     step,
     line_ending: if is_crlf { "\r\n" } else { "\n" },
   }
 }
 
-// How the lines of an item move. Its left edge was at `from`, and is now at the margin, or one step
-// deeper.
-data Shift { from: [u8], is_deeper: Bool }
+fn indentation_at(text: [u8], line_start: Size) -> [u8] {
+  require line_start <= text.size
+
+  claim is_blank(result)
+
+  text[line_start..text.skip(line_start, indentation)]
+}
+
+// How the lines of an item move. Its left edge was at `from`, and is now at `to`.
+data Shift { from: [u8], to: List<u8> }
 
 // `starts` says where each piece's token is in `bytes`.
 pub data Written { bytes: List<u8>, starts: List<Size> }
 
-pub fn write_list(pieces: [Piece], gaps: [Gap], style: Style) -> Written {
+pub fn write_list(text: [u8], pieces: [Piece], gaps: [Gap], style: Style) -> Written {
   require gaps.size == pieces.size
 
   // Every token is written as it was, and they're in their order.
@@ -70,19 +77,23 @@ pub fn write_list(pieces: [Piece], gaps: [Gap], style: Style) -> Written {
   }
 
   var out = List<u8>(), starts = List<Size>()
-  var shift = Shift { from: style.margin, is_deeper: false }, first_line = style.margin
-  for at, piece in pieces {
-    if piece.role is not :continued and last_line(piece.space) is some(line) { first_line = line }
-    if begins_run(pieces, gaps, at) {
-      shift.from = left_edge(pieces, gaps, at, first_line, style.margin)
-    }
+  var shift = Shift { from: style.margin, to: copy style.margin }
 
-    if gaps[at] is :new_line { shift.is_deeper = true }
+  // The indentation of the line of code that a piece was on, and of the one that it's now on.
+  var old_line = style.margin, new_line = copy style.margin
+  for at, piece in pieces {
+    gap_start = out.size
     match gaps[at] {
-      :kept => write_shifted(edit out, piece.space, shift, style)
+      :kept => write_shifted(edit out, piece.space, shift)
       :nothing => {}
       :one_space => out.push(' ')
       :new_line => write_new_line(edit out, piece, style)
+    }
+
+    if began_line(pieces, at) { old_line = indentation_at(text, piece.line_start) }
+    if will_begin_line(pieces, gaps, at) { new_line = copy indentation_after(out[gap_start..]) }
+    if begins_run(pieces, gaps, at) {
+      shift = Shift { from: left_edge(pieces, gaps, at, old_line, style.margin), to: new_line }
     }
 
     starts.push(out.size)
@@ -92,10 +103,24 @@ pub fn write_list(pieces: [Piece], gaps: [Gap], style: Style) -> Written {
   Written { bytes: out, starts }
 }
 
+// Whether a piece was the first on its line of code. The opening bracket's line doesn't count.
+fn began_line(pieces: [Piece], at: Size) -> Bool {
+  at > 0 and pieces[at].line_start != pieces[at - 1].line_start
+}
+
+// The same of the new shape, which keeps the line breaks inside items, and the escaped ones.
+fn will_begin_line(pieces: [Piece], gaps: [Gap], at: Size) -> Bool {
+  if gaps[at] is :new_line { return true }
+  began_line(pieces, at) and (pieces[at].role is :continued or pieces[at - 1].text.ends_with("\n"))
+}
+
+// After an escaped line break, a gap is all indentation.
+fn indentation_after(gap: [u8]) -> [u8] { indentation_at(last_line(gap) else gap, 0) }
+
 // A run is the pieces that move together. The next one begins where the list has a line break of
 // its own, in either its old shape or its new one.
 fn begins_run(pieces: [Piece], gaps: [Gap], at: Size) -> Bool {
-  pieces[at].role is not :continued and (pieces[at].starts_line() or gaps[at] is :new_line)
+  pieces[at].role is not :continued and (began_line(pieces, at) or gaps[at] is :new_line)
 }
 
 // Returns the indentation that a run's lines share. A line that's no deeper than the list's margin,
@@ -133,15 +158,14 @@ fn write_new_line(edit out: List<u8>, piece: Piece, style: Style) {
 }
 
 // Blank lines don't move. Nor does a line that's further left than its item, such as an #ifdef.
-fn write_shifted(edit out: List<u8>, space: [u8], shift: Shift, style: Style) {
-  claim if is_blank_style(style) and is_blank(space) { visible(out) == visible(old out) }
+fn write_shifted(edit out: List<u8>, space: [u8], shift: Shift) {
+  claim if is_blank(shift.to) and is_blank(space) { visible(out) == visible(old out) }
   claim (old out).is_prefix_of(out)
-  claim if is_blank_style(style) and is_blank(space) { is_shifted(out[old out.size..], space) }
+  claim if is_blank(shift.to) and is_blank(space) { is_shifted(out[old out.size..], space) }
 
   if last_line(space) is some(line) and line.strip_prefix(shift.from) is some(extra) {
     out.extend(space[..space.size - line.size])
-    out.extend(style.margin)
-    if shift.is_deeper { out.extend(style.step) }
+    out.extend(shift.to)
     out.extend(extra)
   } else {
     out.extend(space)
