@@ -73,6 +73,10 @@ test "a split keeps blank lines between items, and a join drops them" {
   expect changed("f(\n  a,\n\n  b\n)", :joined) == "f(a, b)"
 }
 
+test "a split keeps the blank lines before a separator that moves up" {
+  expect changed("[ a\n\n, b\n]", :split) == "[\n  a,\n\n  b\n]"
+}
+
 test "a block comment stays beside its item" {
   switches("f(/* x */ a /* y */, /* z */ b)", "f(\n  /* x */ a /* y */,\n  /* z */ b\n)")
   expect changed("f(a, /* x */ /* y */\nb)", :split) == "f(\n  a, /* x */ /* y */\n  b\n)"
