@@ -44,6 +44,18 @@ fn Found.lines(self) -> List<List<Part>> {
 
 fn Found.is_split(self) -> Bool { @lines().size > 1 and @lines().all(line => line.size <= 1) }
 
+// How many blank lines come before each item.
+fn Found.blank_lines(self) -> List<Int> {
+  var counts = List<Int>(), count = 0
+  for at in 1..@list.parts.size {
+    part = @list.parts[at]
+    count += max(@text[@list.parts[at - 1].end..part.start].count("\n") - 1, 0)
+    if part.sort is :code { counts.push(count) }
+  }
+
+  counts
+}
+
 // If the list's ending is free to change, returns its last item and the separators after that.
 fn Found.free_ending(self) -> List<Part>? {
   pair = @list.pair
@@ -93,6 +105,9 @@ fn expect_rules(notation: Notation, before: Found, cursor: Int, change: Edit) {
     // No item shares a line with another, or with a bracket.
     lines = after.lines()
     expect after.is_split() and lines[0].is_empty() and lines[lines.size - 1].is_empty()
+
+    // Blank lines stay between the same two items.
+    expect after.blank_lines() == before.blank_lines()
   }
 }
 
