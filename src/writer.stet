@@ -81,13 +81,21 @@ pub fn write_list(text: [u8], pieces: [Piece], gaps: [Gap], style: Style) -> Wri
 
   // The indentation of the line of code that a piece was on, and of the one that it's now on.
   var old_line = style.margin, new_line = copy style.margin
+
+  // Blank lines between items are kept. Those before a separator that moves up are written after
+  // it.
+  var blank_lines: Size = 0
   for at, piece in pieces {
+    if piece.role is not :continued {
+      blank_lines += max(piece.space.count(byte => byte == '\n') - 1, 0)
+    }
+
     gap_start = out.size
     match gaps[at] {
       :kept => write_shifted(edit out, piece.space, shift)
       :nothing => {}
       :one_space => out.push(' ')
-      :new_line => write_new_line(edit out, piece, style)
+      :new_line => write_new_line(edit out, piece, replace(edit blank_lines, 0), style)
     }
 
     if began_line(pieces, at) { old_line = indentation_at(text, piece.line_start) }
@@ -138,15 +146,14 @@ fn left_edge(pieces: [Piece], gaps: [Gap], first: Size, first_line: [u8], margin
   edge
 }
 
-// Blank lines between items are kept.
-fn write_new_line(edit out: List<u8>, piece: Piece, style: Style) {
+fn write_new_line(edit out: List<u8>, piece: Piece, blank_lines: Size, style: Style) {
   claim if is_blank_style(style) { visible(out) == visible(old out) }
   claim (old out).is_prefix_of(out)
   claim if is_blank_style(style) and style.line_ending.has('\n') {
     fills_gap(out, old out.size, out.size, piece, :new_line)
   }
 
-  for line in 0..max(1, piece.space.count(byte => byte == '\n')) {
+  for line in 0..blank_lines + 1 {
     invariant if is_blank_style(style) { is_blank(out[old out.size..]) }
     invariant if line > 0 and style.line_ending.has('\n') { out[old out.size..].has('\n') }
 
