@@ -87,6 +87,10 @@ test "a split keeps the space between tokens that stay on one line" {
   expect changed("f(a // x\n,  b)", :split) == "f(\n  a // x\n  ,  b\n)"
 }
 
+test "an empty item after a line comment gets its own line" {
+  expect changed("f(a, // x\n, b)", :split) == "f(\n  a, // x\n  ,\n  b\n)"
+}
+
 test "an empty item's comment gets its line" {
   expect changed("f(/* x */\n,)", :split) == "f(\n  /* x */,\n)"
 }
