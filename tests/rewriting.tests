@@ -44,6 +44,18 @@ fn Found.lines(self) -> List<List<Part>> {
 
 fn Found.is_split(self) -> Bool { @lines().size > 1 and @lines().all(line => line.size <= 1) }
 
+// An empty item is shown by a separator that follows another, or the opening bracket.
+fn Found.are_empty_items_alone(self) -> Bool {
+  parts = @list.parts.filter(part => not part.is_comment())
+  for at in 1..parts.size {
+    if parts[at].sort is not :separator or parts[at - 1].sort is :code { continue }
+    if not @text[parts[at - 1].end..parts[at].start].has('\n') { return false }
+    if not @text[parts[at].end..parts[at + 1].start].has('\n') { return false }
+  }
+
+  true
+}
+
 // How many blank lines come before each item.
 fn Found.blank_lines(self) -> List<Int> {
   var counts = List<Int>(), count = 0
@@ -105,6 +117,7 @@ fn expect_rules(notation: Notation, before: Found, cursor: Int, change: Edit) {
     // No item shares a line with another, or with a bracket.
     lines = after.lines()
     expect after.is_split() and lines[0].is_empty() and lines[lines.size - 1].is_empty()
+    expect after.are_empty_items_alone()
 
     // Blank lines stay between the same two items.
     expect after.blank_lines() == before.blank_lines()
