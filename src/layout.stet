@@ -117,10 +117,16 @@ fn split_gap(pieces: [Piece], at: Size, pair: Brackets) -> Gap {
     _ if piece.starts_line() => :new_line
     _ if previous.kind is :block_comment or is_end_of_line_comment(pieces, at) => :kept
     // A separator that a line comment keeps from its own item leads the next one.
-    (:separator, _) if at >= 2 and pieces[at - 2].role is :line_comment => :kept
+    (:separator, _) if ends_with_commented_item(pieces[..at - 1]) => :kept
     (:opener | :separator, _) => :new_line
     _ => if pair.separators.is_empty() { :new_line } else { :kept }
   }
+}
+
+fn ends_with_commented_item(pieces: [Piece]) -> Bool {
+  pieces.last()?.role == :line_comment
+    and pieces.last_where(piece => not piece.is_comment()) is some(code)
+    and code.is_item_code()
 }
 
 // The space in `a | b` is its author's style, so it's kept.
