@@ -68,6 +68,10 @@ test "a half-wrapped list is split if two items share a line, and otherwise join
   expect changed("[ a\n, b\n]", none) == "[a, b]"
 }
 
+test "two items don't share a line if a comment between them has a line break" {
+  expect changed("f(\n  a, /* x\n  */ b\n)", none) == "f(a, /* x\n*/ b)"
+}
+
 test "a split keeps blank lines between items, and a join drops them" {
   expect changed("f(a, b, \n\n c)", :split) == "f(\n  a,\n  b,\n\n  c\n)"
   expect changed("f(\n  a,\n\n  b\n)", :joined) == "f(a, b)"
