@@ -8,9 +8,9 @@ pub type Shape = split | joined
 
 pub type Gap = kept | nothing | one_space | new_line
 
-// A list is split if it has a line break of its own, and no two of its items share a line. Line
-// breaks inside an item don't count.
 pub fn shape_of(pieces: [Piece]) -> Shape {
+  claim (result is :split) == is_split(pieces)
+
   var shape = Shape.joined, line_has_item = false
   for piece in pieces {
     if piece.role is not :continued and piece.starts_line() {
@@ -149,4 +149,24 @@ fn is_end_of_line_comment(pieces: [Piece], at: Size) -> Bool {
   }
 
   false
+}
+
+// A list is split if it has a line break outside its items and comments, and no item begins on a
+// line that has an earlier item's code.
+pub spec fn is_split(pieces: [Piece]) -> Bool {
+  (any piece in pieces { piece.role is not :continued and piece.space.has('\n') })
+    and every at, piece in pieces {
+      piece.role is not :item or piece.space.has('\n') or not last_line_has_item(pieces, at)
+    }
+}
+
+// Whether the last line of the first `count` pieces has an item's code on it.
+spec fn last_line_has_item(pieces: [Piece], count: Int) -> Bool {
+  if not 0 < count <= pieces.size { return false }
+  last = pieces[count - 1]
+  if last.role is :item | :continued and last.kind is not :line_comment | :block_comment {
+    return true
+  }
+
+  not last.space.has('\n') and last_line_has_item(pieces, count - 1)
 }

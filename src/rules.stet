@@ -1,7 +1,7 @@
 // The rules in NOTES.md, in the form in which toggle, split and join claim them. None of this runs.
 
 import ../splitjoin { Edit }
-import ./layout { Shape, shape_of }
+import ./layout { Shape, is_split }
 import ./notation { Syntax, is_blank }
 import ./outline { Outline, Piece, find_list, has_same_tokens, is_list_in }
 import ./refusal { Refusal }
@@ -49,7 +49,7 @@ pub spec fn has_reason(
 }
 
 spec fn shape_for(list: Outline, wanted: Shape?) -> Shape {
-  wanted else if shape_of(list.pieces) is :split { :joined } else { :split }
+  wanted else if is_split(list.pieces) { :joined } else { :split }
 }
 
 pub spec fn has_own_line_comment(pieces: [Piece]) -> Bool {
