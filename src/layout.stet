@@ -12,16 +12,16 @@ pub fn shape_of(pieces: [Piece]) -> Shape {
   claim (result is :split) == is_split(pieces)
 
   var shape = Shape.joined, line_has_item = false
-  for piece in pieces {
-    if piece.role is not :continued and piece.starts_line() {
-      shape = :split
+  for at, piece in pieces {
+    invariant line_has_item == last_line_has_item(pieces, at)
+
+    if piece.starts_line() {
       line_has_item = false
+      if piece.role is not :continued { shape = :split }
     }
 
-    if piece.role is :item {
-      if line_has_item { return :joined }
-      line_has_item = true
-    }
+    if piece.role is :item and line_has_item { return :joined }
+    if piece.is_item_code() { line_has_item = true }
   }
 
   shape

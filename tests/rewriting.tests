@@ -42,7 +42,11 @@ fn Found.lines(self) -> List<List<Part>> {
   lines
 }
 
-fn Found.is_split(self) -> Bool { @lines().size > 1 and @lines().all(line => line.size <= 1) }
+fn Found.is_split(self) -> Bool {
+  items = @list.parts.filter(part => part.sort is :code)
+  @lines().size > 1
+    and every at in 1..items.size { @text[items[at - 1].end..items[at].start].has('\n') }
+}
 
 // An empty item is shown by a separator that follows another, or the opening bracket.
 fn Found.are_empty_items_alone(self) -> Bool {
@@ -117,6 +121,7 @@ fn expect_rules(notation: Notation, before: Found, cursor: Int, change: Edit) {
     // No item shares a line with another, or with a bracket.
     lines = after.lines()
     expect after.is_split() and lines[0].is_empty() and lines[lines.size - 1].is_empty()
+    expect lines.all(line => line.size <= 1)
     expect after.are_empty_items_alone()
 
     // Blank lines stay between the same two items.
