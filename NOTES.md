@@ -1,5 +1,14 @@
 # Notes
 
+## Open questions
+In the examples, `\n` is a line break.
+1. **Should line comments be recognized in a string's interpolated code?** They aren't, since the `#` in Python's `{n:#x}` isn't one. So after JavaScript's `${a // don't\n}` the string never ends and no list below it is found, and a `}` in such a comment can get a nested string split as code. The alternative is a new field of `Interpolation` that says whether its code has line comments.
+2. **Should regular expression literals and here-documents be declarable?** They're read as code, so a split of `f(/a,b/)` breaks the literal, and a join then gives `/a, b/`. A here-document's lines are rewritten too. Finding them needs a new kind of declaration.
+3. **Should a notation be able to say which items take no trailing comma?** Under `:when_split`, as in the demo's JavaScript, a split of `[a, ...rest] = x` adds a comma that's a syntax error. Today the only safe choice is `:keep`.
+4. **Is there more white space than space, tab, CR and LF, and does a lone CR end a line?** Today neither is so. A form feed or a no-break space after the last comma is an item, so under `:when_split` it gets a comma, even in what's otherwise a one-item list. Treating them as white space would delete them between items.
+5. **Should a line after an escaped line break move with its item?** It doesn't, since a shell's `a\` and `b` on the next line are one word. In Python that leaves the line too far left after a split. The alternative is to move it if it's already indented.
+6. **Should a bracket that's left open in interpolated code end with that code?** It doesn't. Where `<` and `>` are declared as brackets, `${a < b}` keeps its string open, and no list below it is found.
+
 ## Rules that must always hold
 1. My items keep their order and contents. Only the space between tokens changes, and the trailing comma.
 2. Nothing outside the list changes.
@@ -14,11 +23,12 @@
 - A join changes the shape of the chosen list alone. Lists inside its items keep theirs, so a joined list may still cover several lines.
 - A toggle joins a half-wrapped list if no two of its items share a line, and otherwise splits it.
 - A block comment's lines move with its item. A string's lines never move.
-- Where two markers begin at one place, the longer wins, except that the expected closing bracket wins over a longer closing one. A marker never matches a part of a word, even in a string or a comment. Words are made of letters, digits and `_`.
+- Where two markers begin at one place, the longer wins, except that the expected closing bracket wins over a longer closing one, and in interpolated code over any marker. A marker never matches a part of a word, even in a string or a comment. Words are made of letters, digits and `_`.
 - Mistakes outside the list are passed over. There, a one-line string that isn't closed ends with its line, and any closing bracket ends the innermost open list.
 - A cursor in a string or a comment chooses the list around it. Lists in a string, even in its interpolated code, are never chosen. Line comments aren't recognized in that code.
-- A split list's closing bracket lines up with the start of the line that it opened on, and its items are one indent deeper. New lines end as that line does, with LF or CR LF.
-- An item's later lines move as far as its first line's indentation does. Blank lines, lines that are left of the item, and lines after an escaped line break don't move.
+- A split list's closing bracket lines up with the start of the line that it opened on, and its items are one indent deeper. A line that begins inside a string or a comment counts as part of the one before it. New lines end as that line does, with LF or CR LF.
+- An item's later lines move as far as its first line's indentation does. If some of them are left of the first line, they all move together, so that the leftmost lines up with it.
+- Some lines of an item don't move: blank ones, those after an escaped line break, and those that are left of the rest of the item and no deeper than the list's own line, such as an `#ifdef`. A closing bracket that's level with the list's line does move.
 - A split keeps blank lines between items, and a join drops them. An empty list splits onto two lines, and an empty item gets a line of its own.
 - On a split, a comment at the end of a line stays there, and any other stays beside its item. A line comment inside an item doesn't stop a join, since it keeps its line break.
 - A separator that begins a line moves up to its item, unless a line comment is in the way. Otherwise the space before it is kept.

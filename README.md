@@ -58,22 +58,23 @@ They fail with a `Refusal`: `bad_cursor`, `no_list`, `unclosed(at)` or `mismatch
 | – `trailing` | The comma after the last item: `:keep` (the default), `:when_split` or `:never_written`. |
 | – `is_lone_trailing_meaningful` | That `(a,)` isn't `(a)`, so a one-item list stays whichever it is. |
 | – `is_padded` | That a joined list is written `{ a, b }`. |
-| `strings` | `open`, `close`, an `escape` (`\` if left out), an `interpolation` such as `${` and `}`, and a `reach`: `:one_line` (the default), `:many_lines` or `:one_character`. |
+| `strings` | `open`, `close`, an `escape` (`\` if left out, or the same as `close` if that's escaped by doubling), an `interpolation` such as `${` and `}`, and a `reach`: `:one_line` (the default), `:many_lines` or `:one_character`. |
 | `line_comments`, `block_comments` | Their markers, and whether a block comment `nests`. |
 | `escapes` | What makes the next character ordinary outside strings, such as Lisp's `#\`. |
 | `ordinary` | Code that only looks like a marker, such as `->` where `>` closes a list. |
 
-It knows only what you declare. A regular expression literal or a here-document is read as code. The commas in `lambda a, b: c`, in `[k for k, v in pairs]` or in an undeclared `Map<K, V>` are read as separators. That only costs an odd line break under `:keep`, but under `:when_split` it can add a comma where none belongs.
+It knows only what you declare. A regular expression literal or a here-document is read as code, so a change to a list that holds one can break it. The commas in `lambda a, b: c`, in `[k for k, v in pairs]` or in an undeclared `Map<K, V>` are read as separators. Those commas only cost an odd line break under `:keep`, but under `:when_split` a split can add a comma where none belongs.
 
 A call takes time in proportion to the text and its replacement. In bench/main.stet, a list at the end of an 11 MB file takes about 0.4 s, and one of a million items about 0.5 s.
 
 ## How it's checked
 **Proved** of `toggle`, `split` and `join`, for any notation, text and cursor. src/rules.stet has the exact words. The proofs start from the scanner's view of the text: what's a token, a string, a comment or an item, and which list the cursor chooses, is only tested.
 - An edit runs from an opening bracket to the closing one that matches it, with nothing but that list's tokens and white space between them. `apply` leaves the text on both sides as it was.
-- The replacement is those tokens, whole and in order, with only white space between them. A string is one token, and each line of a block comment is one.
+- The replacement is those tokens, whole and in order, with only white space between them.
 - The one exception is a separator after the last item, with only comments around it. It can be added only by a split under `:when_split`, and removed only by a join under that, or under `:never_written`. It never comes or goes in a one-item list where it's declared meaningful.
 - Inside an item, white space changes only if it has a line break, and then it still has one.
 - Every line comment in the replacement is followed by a line break, even inside an item. A join leaves the list no line break of its own.
+- A toggle joins exactly when the list has a line break outside its items and comments, and no two of its items share a line.
 - A cursor on a token ends up on the same byte of it, unless that's a separator that was removed.
 - A list that was read is refused with `comment_in_the_way` exactly when it's to be joined and has a line comment outside its items. Its only other refusal is `would_change_tokens`.
 - Every call comes to an end. It isn't proved that none panics.
@@ -82,7 +83,8 @@ A call takes time in proportion to the text and its replacement. In bench/main.s
 
 **Only tested:**
 - Scanning, choosing the list, finding its items, and the positions in refusals. These are compared with a separate plain reader, on random and broken text, in random notations and in one that has every kind of marker.
-- Where a split puts its line breaks, which way a toggle goes, that a trailing separator does come or go when it should, and that `would_change_tokens` doesn't refuse ordinary lists. The same reader checks these.
-- Indentation, which is compared with a printer of random trees, and where a cursor in white space goes.
-- Which notations `Syntax` refuses, and that very large texts work.
+- That a string is one token, so that nothing in it changes, and that each line of a block comment is one. Strings are also written from random declarations, with no reader.
+- That a split adds line breaks, where it puts them, that it keeps blank lines, that a trailing separator does come or go when it should, and that `would_change_tokens` doesn't refuse ordinary lists. The same reader checks these.
+- Indentation, which is compared with a printer of random trees, that an item's lines move together, and where a cursor in white space goes.
+- Which notations `Syntax` refuses, that it keeps what they declare, and that very large texts work.
 - That another program can use the package. test/outside_program.sh adds it to a new one outside this folder, runs the example above and the tests in tests/, and proves the claims again there.

@@ -20,7 +20,8 @@ const python = Notation {
 }
 
 // Braces may be a block and parentheses a group, so only an array gains a trailing comma. One item
-// in square brackets may be an index, as in x[i], where a comma would be an error.
+// in square brackets may be an index, as in x[i], where a comma would be an error. So is the one
+// that's added to [a, ...rest] = x. Leave out `trailing` if your code has such patterns.
 const javascript = Notation {
   brackets: [
     Brackets { open: "(", close: ")" },
