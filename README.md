@@ -71,7 +71,7 @@ A call takes time in proportion to the text and its replacement. In bench/main.s
 **Proved** of `toggle`, `split` and `join`, for any notation, text and cursor. src/rules.stet has the exact words. The proofs start from the scanner's view of the text: what's a token, a string, a comment or an item, and which list the cursor chooses, is only tested.
 - An edit runs from an opening bracket to the closing one that matches it, with nothing but that list's tokens and white space between them. `apply` leaves the text on both sides as it was.
 - The replacement is those tokens, whole and in order, with only white space between them.
-- The one exception is a separator after the last item, with only comments around it. It can be added only by a split under `:when_split`, and removed only by a join under that, or under `:never_written`. It never comes or goes in a one-item list where it's declared meaningful.
+- The one exception is a separator after the last item, with only comments around it. It can be added only by a split under `:when_split`, and removed only by a join under that, or under `:never_written`. It never comes or goes in a one-item list where it's declared meaningful. These settings are those of a declared pair with that list's brackets.
 - Inside an item, white space changes only if it has a line break, and then it still has one.
 - Every line comment in the replacement is followed by a line break, even inside an item. A join leaves the list no line break of its own.
 - A toggle joins exactly when the list has a line break outside its items and comments, and no two of its items share a line.
@@ -86,5 +86,5 @@ A call takes time in proportion to the text and its replacement. In bench/main.s
 - That a string is one token, so that nothing in it changes, and that each line of a block comment is one. Strings are also written from random declarations, with no reader.
 - That a split adds line breaks, where it puts them, that it keeps blank lines, that a trailing separator does come or go when it should, and that `would_change_tokens` doesn't refuse ordinary lists. The same reader checks these.
 - Indentation, which is compared with a printer of random trees, that an item's lines move together, and where a cursor in white space goes.
-- Which notations `Syntax` refuses, that it keeps what they declare, and that very large texts work.
+- Which notations `Syntax` refuses, that it keeps all that they declare, and that very large texts work.
 - That another program can use the package. test/outside_program.sh adds it to a new one outside this folder, runs the example above and the tests in tests/, and proves the claims again there.

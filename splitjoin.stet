@@ -89,6 +89,7 @@ fn reshape(syntax: Syntax, text: Str, cursor: Int, wanted: Shape?, indent: Str) 
   settle_trailing_separator(edit list.pieces, list.pair, shape)
   prove has_own_line_comment(list.pieces) == has_own_line_comment(found.pieces)
   gaps = lay_out(syntax, list.pieces, list.pair, shape)
+  prove not (shape is :joined and has_own_line_comment(found.pieces))
   written = write_list(text, list.pieces, gaps, style_at(text, list.line_start, indent))
   new_cursor = list.start + moved_cursor(list.pieces, written, cursor)
   replacement = written.bytes.utf8() else panic("tokens begin and end between characters")

@@ -129,7 +129,17 @@ pub spec fn ends_visibly(bytes: [u8]) -> Bool {
   bytes.size > 0 and not is_white(bytes[bytes.size - 1])
 }
 
+spec fn is_from(notation: Notation, meaning: Meaning) -> Bool {
+  :opener(pair) = meaning else return true
+  any declared in notation.brackets { identical(declared, pair) }
+}
+
 pub fn Syntax.new(notation: Notation) -> Syntax fails NotationError {
+  // Each list's rules, such as those for its trailing separator, are ones that the user declared.
+  claim if succeeds {
+    every marker in result.markers { is_from(notation, marker.meaning) }
+  }
+
   var markers = List<Marker>()
   for pair in notation.brackets {
     declare(edit markers, pair.open, :opener(pair))

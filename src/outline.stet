@@ -51,6 +51,7 @@ pub data Outline {
 pub fn find_list(syntax: Syntax, text: [u8], cursor: Size) -> Outline fails Refusal {
   // Whatever it returns is a whole list, and misses none of that list's text.
   claim if succeeds { is_list_in(text, result) and result.start <= cursor }
+  claim if succeeds { opens_at(syntax, text, result.start, result.pair) }
   claim if succeeds { is_ready_to_write(result.pieces) }
   claim if fails refusal { refusal is :no_list | :unclosed(_) | :mismatched(_) }
 
@@ -93,6 +94,7 @@ fn enclosing_bracket(syntax: Syntax, text: [u8], cursor: Size) -> OpenBracket? {
 fn read_list(syntax: Syntax, text: [u8], bracket: OpenBracket) -> Outline fails Refusal {
   proved require opens_at(syntax, text, bracket.start, bracket.pair)
   claim if succeeds { is_list_in(text, result) and result.start == bracket.start }
+  claim if succeeds { identical(result.pair, bracket.pair) }
   claim if fails refusal { refusal is :unclosed(_) | :mismatched(_) }
 
   OpenBracket { start, line_start, pair } = bracket

@@ -5,6 +5,7 @@ import ./layout { Shape, is_split }
 import ./notation { Syntax, is_blank }
 import ./outline { Outline, Piece, find_list, has_same_tokens, is_list_in }
 import ./refusal { Refusal }
+import ./scanner { opens_at }
 import ./trailing { is_settled_from }
 import ./writer { end_of, holds_at, is_shifted }
 
@@ -23,6 +24,7 @@ pub spec fn keeps_rules(
   0 <= cursor <= text.size
     and text.is_boundary(cursor)
     and find_list(syntax, text, cursor) returns list
+    and opens_at(syntax, text, list.start, list.pair)
     and change.shape == shape_for(list, wanted)
     and not (change.shape is :joined and has_own_line_comment(list.pieces))
     and covers_just(list, text, cursor, change)
