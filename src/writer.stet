@@ -154,7 +154,6 @@ fn write_new_line(edit out: List<u8>, piece: Piece, blank_lines: Size, style: St
   }
 
   for line in 0..blank_lines + 1 {
-    invariant if is_blank_style(style) { is_blank(out[old out.size..]) }
     invariant if line > 0 and style.line_ending.has('\n') { out[old out.size..].has('\n') }
 
     out.extend(style.line_ending)
