@@ -150,6 +150,11 @@ test "an item that hangs to the left of its first line keeps its nesting" {
   expect changed(hanging, :joined) == "f(a, b, [\n  g(\n    c\n  )\n])"
 }
 
+test "an item that's already in its place doesn't move" {
+  lines = each("f(\n  a +\n b\n)", "f(\n  [\nb],/* x\n y */\n)")
+  expect changed(lines, :split) == lines
+}
+
 test "blank lines, and lines to the left of their item, don't move" {
   switches(" f([\n\n#if\n   a\n ])", " f(\n   [\n\n#if\n     a\n   ]\n )")
 }
