@@ -53,7 +53,10 @@ fn Found.are_empty_items_alone(self) -> Bool {
   parts = @list.parts.filter(part => not part.is_comment())
   for at in 1..parts.size {
     if parts[at].sort is not :separator or parts[at - 1].sort is :code { continue }
-    if not @text[parts[at - 1].end..parts[at].start].has('\n') { return false }
+
+    // The separator of the item before may lead this line, if a line comment is in its way.
+    previous = if at >= 2 and parts[at - 2].sort is :code { parts[at - 2] } else { parts[at - 1] }
+    if not @text[previous.end..parts[at].start].has('\n') { return false }
     if not @text[parts[at].end..parts[at + 1].start].has('\n') { return false }
   }
 
