@@ -28,7 +28,7 @@ In the examples, `\n` is a line break.
 - Mistakes outside the list are passed over. There, a one-line string that isn't closed ends with its line, and any closing bracket ends the innermost open list.
 - A cursor in a string or a comment chooses the list around it. Lists in a string, even in its interpolated code, are never chosen. Line comments aren't recognized in that code.
 - A split list's closing bracket lines up with the start of the line that it opened on, and its items are one indent deeper. A line that begins inside a string or a comment counts as part of the one before it. New lines end as that line does, with LF or CR LF.
-- An item's later lines move as far as its first line's indentation does. If some of them are left of the first line, they all move together, so that the leftmost lines up with it.
+- An item's later lines move as far as its first line's indentation does. If some of them are left of the first line, they all move together, so that the leftmost lines up with it. An item that already begins its line at the right depth is left alone.
 - Some lines of an item don't move: blank ones, those after an escaped line break, and those that are left of the rest of the item and no deeper than the list's own line, such as an `#ifdef`. A closing bracket that's level with the list's line does move.
 - A split keeps blank lines between items, and a join drops them. An empty list splits onto two lines, and an empty item gets a line of its own.
 - On a split, a comment at the end of a line stays there, and any other stays beside its item. A line comment inside an item doesn't stop a join, since it keeps its line break.

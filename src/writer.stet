@@ -101,7 +101,9 @@ pub fn write_list(text: [u8], pieces: [Piece], gaps: [Gap], style: Style) -> Wri
     if began_line(pieces, at) { old_line = indentation_at(text, piece.line_start) }
     if will_begin_line(pieces, gaps, at) { new_line = copy indentation_after(out[gap_start..]) }
     if begins_run(pieces, gaps, at) {
-      shift = Shift { from: left_edge(pieces, gaps, at, old_line, style.margin), to: new_line }
+      stays = began_line(pieces, at) and will_begin_line(pieces, gaps, at) and old_line == new_line
+      edge = if stays { old_line } else { left_edge(pieces, gaps, at, old_line, style.margin) }
+      shift = Shift { from: edge, to: new_line }
     }
 
     starts.push(out.size)
