@@ -63,7 +63,7 @@ They fail with a `Refusal`: `bad_cursor`, `no_list`, `unclosed(at)` or `mismatch
 | `escapes` | What makes the next character ordinary outside strings, such as Lisp's `#\`. |
 | `ordinary` | Code that only looks like a marker, such as `->` where `>` closes a list. |
 
-It knows only what you declare. A regular expression literal or a here-document is read as code, so a change to a list that holds one can break it. The commas in `lambda a, b: c`, in `[k for k, v in pairs]` or in an undeclared `Map<K, V>` are read as separators. Those commas only cost an odd line break under `:keep`, but under `:when_split` a split can add a comma where none belongs.
+It knows only what you declare, and doesn't look for line comments in a string's interpolated code. A regular expression literal or a here-document is read as code, so a change to a list that holds one can break it. The commas in `lambda a, b: c`, in `[k for k, v in pairs]` or in an undeclared `Map<K, V>` are read as separators. Those commas only cost an odd line break under `:keep`, but under `:when_split` a split can add a comma where none belongs.
 
 A call takes time in proportion to the text and its replacement. In bench/main.stet, a list at the end of an 11 MB file takes about 0.4 s, and one of a million items about 0.5 s.
 

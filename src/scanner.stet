@@ -202,7 +202,7 @@ fn step_in_text(text: [u8], at: Size, quotes: Quotes) -> (Step, Size) {
   // One of these markers may begin another, as the escape begins Swift's \(.
   if quotes.interpolation is some(hole)
       and wins_at(text, at, hole.open, quotes.close)
-      and not (quotes.escape is some(escape) and not wins_at(text, at, hole.open, escape)) {
+      and wins_at(text, at, hole.open, quotes.escape else "") {
     return (:enter(:code(hole.close)), at + hole.open.size)
   }
 
