@@ -21,6 +21,7 @@ pub type Brackets = notation.Brackets
 pub type Trailing = notation.Trailing
 pub type Quotes = notation.Quotes
 pub type Interpolation = notation.Interpolation
+pub type InnerPair = notation.InnerPair
 pub type Reach = notation.Reach
 pub type BlockComment = notation.BlockComment
 pub type NotationError = notation.NotationError

@@ -39,7 +39,14 @@ pub data Quotes {
   escape: Text? = `\`,
   reach: Reach = :one_line,
   interpolation: Interpolation? = none,
+  // If there are any of these, `open` begins a string only where the code before it ends with one,
+  // or there's no code before it. Elsewhere it's plain code, as the / of a division is.
+  only_after: List<Text> = [],
+  inner_pair: InnerPair? = none,
 }
+
+// Markers between which a string's closing quote doesn't close it, as in /[/]/. They don't nest.
+pub data InnerPair { open: Text, close: Text }
 
 // The markers around code in a string, such as ${ and }. Quotes in that code don't end the string.
 pub data Interpolation { open: Text, close: Text }
@@ -115,12 +122,22 @@ pub spec fn has_no_empty_marker(quotes: Quotes) -> Bool {
     return false
   }
 
+  if quotes.inner_pair is some(pair) and (pair.open.size == 0 or pair.close.size == 0) {
+    return false
+  }
+
   quotes.close.size > 0
 }
 
 // Inside a string too, each marker has one meaning. A closing quote can be its own escape, as it's
-// then doubled.
+// then doubled. It can also end the inner pair, where it means nothing else.
 spec fn is_unambiguous(quotes: Quotes) -> Bool {
+  if quotes.inner_pair is some(pair) {
+    if pair.open == quotes.close { return false }
+    if quotes.escape == pair.open or quotes.interpolation?.open == pair.open { return false }
+    if quotes.escape == pair.close or quotes.interpolation?.open == pair.close { return false }
+  }
+
   hole = quotes.interpolation else return true
   hole.open != quotes.close and quotes.escape != hole.open
 }
@@ -156,6 +173,13 @@ pub fn Syntax.new(notation: Notation) -> Syntax fails NotationError {
       check_marker(hole.close)
       if hole.open == quotes.close or quotes.escape == hole.open { fail :two_meanings(hole.open) }
     }
+
+    for marker in quotes.only_after { check_marker(marker) }
+    if quotes.inner_pair is some(pair) {
+      check_inner_marker(pair.open, quotes)
+      check_inner_marker(pair.close, quotes)
+      if pair.open == quotes.close { fail :two_meanings(pair.open) }
+    }
   }
 
   for comment in notation.block_comments {
@@ -188,6 +212,12 @@ fn declare(edit markers: List<Marker>, text: Str, take meaning: Meaning) fails N
 fn check_marker(text: Str) fails NotationError {
   if text.is_empty() { fail :empty_marker }
   if text.bytes.find_in(white_space) is not none { fail :space_in_marker(text) }
+}
+
+// The escape and the interpolation work both inside an inner pair and outside it.
+fn check_inner_marker(text: Text, quotes: Quotes) fails NotationError {
+  check_marker(text)
+  if quotes.escape == text or quotes.interpolation?.open == text { fail :two_meanings(text) }
 }
 
 // Returns the longest marker that begins at a position.

@@ -50,6 +50,26 @@ test "a marker can't have two meanings inside a string" {
     and marker == open
 }
 
+test "an inner pair's marker can't have another meaning in its string" {
+  (open, close, clash) =
+    each(("/", "]", "/"), (`\`, "]", `\`), ("%", "]", "%"), ("[", `\`, `\`), ("[", "%", "%"))
+
+  quotes = Quotes {
+    open: "/",
+    close: "/",
+    interpolation: Interpolation { open: "%", close: ";" },
+    inner_pair: InnerPair { open, close },
+  }
+
+  expect Syntax(Notation { brackets: [], strings: [quotes] }) fails :two_meanings(marker)
+    and marker == clash
+}
+
+test "a marker to follow may be a bracket or a separator" {
+  quotes = Quotes { open: "/", close: "/", only_after: ["(", ")", ","] }
+  expect Syntax(Notation { brackets: [round], strings: [quotes] }) succeeds
+}
+
 test "a marker can't be empty or hold white space" {
   expect Syntax(Notation { brackets: [round], line_comments: [""] }) fails :empty_marker
   expect Syntax(Notation {
@@ -67,6 +87,7 @@ fn notations_with(marker: Str) -> List<Notation> {
   plain = Notation { brackets: [round] }
   quotes = Quotes { open: "'", close: "'" }
   hole = Interpolation { open: "<", close: ">" }
+  pair = InnerPair { open: "[", close: "]" }
   [
     Notation { brackets: [Brackets { ..round, open: marker }] },
     Notation { brackets: [Brackets { ..round, close: marker }] },
@@ -81,6 +102,15 @@ fn notations_with(marker: Str) -> List<Notation> {
     Notation {
       ..plain,
       strings: [Quotes { ..quotes, interpolation: Interpolation { ..hole, close: marker } }],
+    },
+    Notation { ..plain, strings: [Quotes { ..quotes, only_after: ["=", marker] }] },
+    Notation {
+      ..plain,
+      strings: [Quotes { ..quotes, inner_pair: InnerPair { ..pair, open: marker } }],
+    },
+    Notation {
+      ..plain,
+      strings: [Quotes { ..quotes, inner_pair: InnerPair { ..pair, close: marker } }],
     },
     Notation { ..plain, block_comments: [BlockComment { open: marker, close: "*/" }] },
     Notation { ..plain, block_comments: [BlockComment { open: "/*", close: marker }] },
