@@ -11,7 +11,7 @@ const declared = Notation {
 }
 
 // Changes the list at the ^, and marks the new cursor in the same way. With no shape, it toggles.
-fn changed(marked: Str, shape: Shape?, notation: Notation = declared) -> Text {
+pub fn changed(marked: Str, shape: Shape?, notation: Notation = declared) -> Text {
   syntax = Syntax(notation)
   text = marked.replace("^", "")
   cursor = marked.bytes.find_or_end('^')
