@@ -12,15 +12,20 @@ pub data Reading { tokens: List<Token>, owners: List<Int?>, pairs: Map<Int, Brac
 
 pub fn read_text(notation: Notation, text: Str) -> Reading {
   var reading = Reading { tokens: [], owners: [], pairs: Map() }, open = List<Int>()
+
+  // The text so far, with a space for each comment.
+  var code = List<u8>()
   while reading.owners.size < text.size {
     start = reading.owners.size
     if text[start].is_space() {
       reading.owners.push(open.last())
+      code.push(' ')
       continue
     }
 
     around = open.last().map(at => reading.pairs.get(at) else panic("it was opened"))
-    (sort, end) = token_at(notation, text, start, around)
+    (sort, end) = token_at(notation, text, start, around, code)
+    code.extend(if sort is :line_comment | :block_comment { " " } else { text[start..end] })
     if sort is :opener {
       open.push(start)
       reading.pairs[start] = pair_opened_by(notation, text[start..end]) else panic("it's an opener")
@@ -35,7 +40,13 @@ pub fn read_text(notation: Notation, text: Str) -> Reading {
   reading
 }
 
-fn token_at(notation: Notation, text: Str, start: Int, around: Brackets?) -> (Sort, Int) {
+fn token_at(
+  notation: Notation,
+  text: Str,
+  start: Int,
+  around: Brackets?,
+  code: [u8],
+) -> (Sort, Int) {
   marker = longest_marker(notation, text, start) else {
     var end = start + 1
     while end < text.size
@@ -62,10 +73,20 @@ fn token_at(notation: Notation, text: Str, start: Int, around: Brackets?) -> (So
     return (:line_comment, after + text[after..].cut('\n').0.trim_end_chars("\r").size)
   }
 
+  if is_out_of_place(notation, marker, code) { return (:code, after) }
   (is_closed, end) = skip(notation, text, after, marker, has_lines: none)
   if not is_closed { return (:mistake(:unclosed(start)), end) }
   is_comment = notation.block_comments.any(comment => comment.open == marker)
   (if is_comment { :block_comment } else { :code }, end)
+}
+
+// Whether a marker is a quote that can't open its string after this code.
+fn is_out_of_place(notation: Notation, marker: Text, code: [u8]) -> Bool {
+  quotes = notation.strings.first_where(each => each.open == marker) else return false
+  before = code.trim_end_chars(ascii_set(" \t\r\n")).utf8_lossy()
+  not quotes.only_after.is_empty() and not before.is_empty() and not quotes.only_after.any(lead => {
+    before.ends_with(lead) and not cuts_word(before, before.size - lead.size)
+  })
 }
 
 // Passes over the string, block comment or escape that a marker begins, and says if it was closed.
@@ -98,7 +119,9 @@ fn skip_comment(text: Str, from: Int, comment: BlockComment) -> (Bool, Int) {
 
 fn skip_character(text: Str, from: Int, quotes: Quotes) -> Int {
   var at = after_character(text, from)
-  if skip_escape(text, from, quotes) is some(end) {
+  is_outdone =
+    has_marker(text, from, quotes.close) and quotes.close.size > (quotes.escape?.size else 0)
+  if not is_outdone and skip_escape(text, from, quotes) is some(end) {
     at = end
     while text.get(at) is some('a'..='z' | 'A'..='Z' | '0'..='9' | '{' | '}')
         and not has_marker(text, at, quotes.close)
@@ -118,13 +141,21 @@ fn skip_string(
   quotes: Quotes,
   has_lines: Bool,
 ) -> (Bool, Int) {
-  var at = from
+  var at = from, is_in_pair = false
   while at < text.size and (has_lines or text[at] != '\n') {
-    if quotes.interpolation is some(hole) and longest_in_string(text, at, quotes) == hole.open {
-      at = skip_code(notation, text, at + hole.open.size, hole.close, has_lines)
-    } else if skip_escape(text, at, quotes) is some(end) {
+    longest = longest_in_string(text, at, quotes, is_in_pair)
+    if quotes.interpolation is some(hole) and longest == hole.open {
+      var code = List<u8>()
+      at = skip_code(notation, text, at + hole.open.size, hole.close, has_lines, edit code)
+    } else if longest == quotes.escape and skip_escape(text, at, quotes) is some(end) {
       at = end
-    } else if has_marker(text, at, quotes.close) {
+    } else if quotes.inner_pair is some(pair) and not is_in_pair and longest == pair.open {
+      at += pair.open.size
+      is_in_pair = true
+    } else if quotes.inner_pair is some(pair) and is_in_pair and has_marker(text, at, pair.close) {
+      at += pair.close.size
+      is_in_pair = false
+    } else if not is_in_pair and has_marker(text, at, quotes.close) {
       return (true, at + quotes.close.size)
     } else {
       at += 1
@@ -135,17 +166,43 @@ fn skip_string(
 }
 
 // Passes over interpolated code. If that isn't closed, it stops where its string has to end.
-fn skip_code(notation: Notation, text: Str, from: Int, close: Str, has_lines: Bool) -> Int {
+fn skip_code(
+  notation: Notation,
+  text: Str,
+  from: Int,
+  close: Str,
+  has_lines: Bool,
+  edit code: List<u8>,
+) -> Int {
   var at = from
   while at < text.size and (has_lines or text[at] != '\n') {
-    if has_marker(text, at, close) { return at + close.size }
-    at = match longest_marker(notation, text, at) {
-      none => at + 1
-      some(marker) => match pair_opened_by(notation, marker) {
-        some(pair) => skip_code(notation, text, at + marker.size, pair.close, has_lines)
-        none => skip(notation, text, at + marker.size, marker, has_lines).1
-      }
+    if has_marker(text, at, close) {
+      code.extend(close)
+      return at + close.size
     }
+
+    marker = longest_marker(notation, text, at) else {
+      code.push(text[at])
+      at += 1
+      continue
+    }
+
+    after = at + marker.size
+    if pair_opened_by(notation, marker) is some(pair) {
+      code.extend(marker)
+      at = skip_code(notation, text, after, pair.close, has_lines, edit code)
+      continue
+    }
+
+    end = if is_out_of_place(notation, marker, code) {
+      after
+    } else {
+      skip(notation, text, after, marker, has_lines).1
+    }
+
+    is_comment = notation.block_comments.any(comment => comment.open == marker)
+    code.extend(if is_comment { " " } else { text[at..end] })
+    at = end
   }
 
   at
@@ -155,8 +212,12 @@ fn pair_opened_by(notation: Notation, marker: Str) -> Brackets? {
   notation.brackets.first_where(pair => pair.open == marker)
 }
 
-fn longest_in_string(text: Str, at: Int, quotes: Quotes) -> Text? {
+fn longest_in_string(text: Str, at: Int, quotes: Quotes, is_in_pair: Bool) -> Text? {
   var markers: List<Text> = [quotes.close]
+  if quotes.inner_pair is some(pair) {
+    markers = if is_in_pair { [pair.close] } else { [pair.open, quotes.close] }
+  }
+
   if quotes.escape is some(escape) { markers.push(escape) }
   if quotes.interpolation is some(hole) { markers.push(hole.open) }
   markers.retain(marker => has_marker(text, at, marker))
@@ -166,7 +227,6 @@ fn longest_in_string(text: Str, at: Int, quotes: Quotes) -> Text? {
 fn skip_escape(text: Str, at: Int, quotes: Quotes) -> Int? {
   escape = try quotes.escape
   if not has_marker(text, at, escape) { return none }
-  if has_marker(text, at, quotes.close) and quotes.close.size > escape.size { return none }
   if escape != quotes.close { return after_character(text, at + escape.size) }
   if has_marker(text, at + escape.size, escape) { at + 2 * escape.size } else { none }
 }

@@ -1,6 +1,8 @@
 // Draws notations that use every kind of marker, and text that's made from a notation's markers.
 import random { Rng }
-import splitjoin { BlockComment, Brackets, Interpolation, Notation, Quotes, Reach, Trailing }
+import splitjoin {
+  BlockComment, Brackets, InnerPair, Interpolation, Notation, Quotes, Reach, Trailing,
+}
 
 // Its markers are long, overlap, or are words.
 pub fn rich_notation(trailing: Trailing) -> Notation {
@@ -77,6 +79,29 @@ pub fn random_notation(edit rng: Rng, trailing: Trailing) -> Notation {
   }
 }
 
+// The same notation, with declarations that depend on what's around a marker. Theirs are drawn from
+// its other markers and from words, alone or two together.
+pub fn with_context(edit rng: Rng, take notation: Notation) -> Notation {
+  markers = markers_of(notation) + words
+  for edit quotes in notation.strings {
+    quotes.only_after = some_of(edit rng, markers)
+    free =
+      markers.filter(marker => quotes.escape != marker and quotes.interpolation?.open != marker)
+    if rng.below(3) > 0 {
+      open = pick(edit rng, free.filter(marker => marker != quotes.close))
+      quotes.inner_pair = InnerPair { open, close: pick(edit rng, free) }
+    }
+  }
+
+  notation
+}
+
+fn some_of(edit rng: Rng, markers: [Text]) -> List<Text> {
+  List.filled_by(rng.below(12), _ => {
+    pick(edit rng, markers) + if rng.below(3) == 0 { pick(edit rng, markers) } else { "" }
+  })
+}
+
 const spaces: List<Text> = ["", "", " ", " ", "\t", "\n", "\n    ", "\r\n ", "\n\n "]
 const words: List<Text> = ["x", "é", "2", "_", "*", "/", ":", "-"]
 
@@ -111,6 +136,8 @@ fn random_string(edit rng: Rng, notation: Notation, depth: Int) -> Text {
         escape + pick(edit rng, [quotes.close, escape, "\n", "u\{2c}"])
       1 | 2 if quotes.interpolation is some(hole) and depth > 0 =>
         "{hole.open} {random_list(edit rng, notation, depth - 1)} {hole.close}"
+      3 if quotes.inner_pair is some(pair) =>
+        pair.open + pick(edit rng, [quotes.close, pair.open, quotes.escape else ""]) + pair.close
       else => pick(edit rng, [",", ")", " ", "é", "\n  "])
     })
   }
@@ -128,9 +155,8 @@ fn random_comment(edit rng: Rng, notation: Notation) -> Text {
   comment.open + inside + comment.close
 }
 
-// Markers, words and white space in any order.
-pub fn random_markers(edit rng: Rng, notation: Notation, count: Int) -> Text {
-  var all = spaces + words + notation.line_comments + notation.escapes + notation.ordinary + ["\r"]
+fn markers_of(notation: Notation) -> List<Text> {
+  var all = notation.line_comments + notation.escapes + notation.ordinary
   for pair in notation.brackets { all.extend([pair.open, pair.close] + pair.separators) }
   for comment in notation.block_comments { all.extend([comment.open, comment.close]) }
   for quotes in notation.strings {
@@ -138,6 +164,12 @@ pub fn random_markers(edit rng: Rng, notation: Notation, count: Int) -> Text {
     if quotes.interpolation is some(hole) { all.extend([hole.open, hole.close]) }
   }
 
+  all
+}
+
+// Markers, words and white space in any order.
+pub fn random_markers(edit rng: Rng, notation: Notation, count: Int) -> Text {
+  all = spaces + words + markers_of(notation) + ["\r"]
   var text = ""
   for _ in 0..count { text.add(pick(edit rng, all)) }
   text

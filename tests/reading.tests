@@ -2,7 +2,7 @@
 import random
 import splitjoin { Notation, Syntax, split }
 import ./plain_reader { read_text }
-import ./random_text { random_markers, random_notation, random_text, rich_notation }
+import ./random_text { random_markers, random_notation, random_text, rich_notation, with_context }
 
 fn expect_same_lists(notation: Notation, text: Str) {
   syntax = Syntax(notation)
@@ -25,6 +25,18 @@ test "lists are found as a plain reader finds them" (seed: u32) {
   var rng = random.new(seed)
   for _ in 0..10 {
     for notation in [rich_notation(:keep), random_notation(edit rng, :keep)] {
+      expect_same_lists(notation, random_text(edit rng, notation))
+      expect_same_lists(notation, random_markers(edit rng, notation, 16))
+    }
+  }
+}
+
+test "lists are found as a plain reader finds them where context matters" (seed: u32) {
+  set_time_limit(120s)
+  var rng = random.new(seed)
+  for _ in 0..10 {
+    for plain in [rich_notation(:keep), random_notation(edit rng, :keep)] {
+      notation = with_context(edit rng, plain)
       expect_same_lists(notation, random_text(edit rng, notation))
       expect_same_lists(notation, random_markers(edit rng, notation, 16))
     }

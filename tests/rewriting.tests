@@ -3,7 +3,7 @@
 import random
 import splitjoin { Edit, Notation, Shape, Syntax, Trailing, join, split, toggle }
 import ./plain_reader { Part, PlainList, Reading, Sort, read_text }
-import ./random_text { random_notation, random_text, rich_notation }
+import ./random_text { random_notation, random_text, rich_notation, with_context }
 
 // A text, and one list in it.
 data Found { text: Text, reading: Reading, list: PlainList }
@@ -196,6 +196,18 @@ test "the rules hold in random notations" (seed: u32, trailing: Trailing) {
     notation = random_notation(edit rng, trailing)
     text = random_text(edit rng, notation)
     expect_rules_at(notation, text, random_cursors(edit rng, text), may_refuse: true)
+  }
+}
+
+test "the rules hold where context matters" (seed: u32, trailing: Trailing) {
+  set_time_limit(120s)
+  var rng = random.new(seed)
+  for _ in 0..8 {
+    for plain in [rich_notation(trailing), random_notation(edit rng, trailing)] {
+      notation = with_context(edit rng, plain)
+      text = random_text(edit rng, notation)
+      expect_rules_at(notation, text, random_cursors(edit rng, text), may_refuse: true)
+    }
   }
 }
 

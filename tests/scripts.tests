@@ -1,6 +1,8 @@
 // Changes lists in a notation like JavaScript's, where a / may divide or begin a literal.
+import random { Rng }
 import splitjoin { BlockComment, Brackets, InnerPair, Interpolation, Notation, Quotes }
 import ./examples { changed }
+import ./random_text { pick }
 
 const script = Notation {
   brackets: [
@@ -48,4 +50,49 @@ test "a regular expression hides no list and holds none" {
   expect toggled("t = /`/\nf(^a, b)") == "t = /`/\nf(\n  ^a,\n  b\n)"
   expect toggled("f(^`$\{s.split(/'/)}`, b)") == "f(\n  ^`$\{s.split(/'/)}`,\n  b\n)"
   expect toggled(`t = /\d{1^,3}/`) fails :no_list
+}
+
+// The rest writes code by its grammar, so it knows what each / is without reading it.
+
+fn random_gap(edit rng: Rng) -> Text { pick(edit rng, ["", " ", " /* = */ ", " /* a */ /**/ "]) }
+
+fn random_literal(edit rng: Rng) -> Text {
+  parts: List<Text> = [",", "'", "`", "(", "}", "]", "=", " ", `\/`, `\[`, "[/,]", "[[]", `[\]/]`]
+  inside = List.filled_by(1 + rng.below(3), _ => pick(edit rng, parts))
+  "/{inside.join("")}/{pick(edit rng, ["", "g"])}"
+}
+
+fn random_operand(edit rng: Rng, depth: Int) -> Text {
+  match rng.below(6) {
+    0 if depth > 0 => "g({random_code(edit rng, depth - 1)},{random_code(edit rng, depth - 1)})"
+    1 if depth > 0 => "`, $\{{random_code(edit rng, depth - 1)}{random_gap(edit rng)}}, =`"
+    2 | 3 => random_literal(edit rng)
+    else => pick(edit rng, ["a", "noreturn", "éreturn", "'='", "x[0]"])
+  }
+}
+
+fn random_code(edit rng: Rng, depth: Int) -> Text {
+  var code = random_gap(edit rng) + random_operand(edit rng, depth)
+  for _ in 0..if depth > 0 { rng.below(3) } else { 0 } {
+    code.add(random_gap(edit rng))
+    code.add(match rng.below(3) {
+      0 => "/{random_gap(edit rng)}2"
+      else => pick(edit rng, ["=", "=>", "&&", " return "]) + random_code(edit rng, depth - 1)
+    })
+  }
+
+  code
+}
+
+test "any code is one item, doesn't change, and hides no list below it" (seed: u32) {
+  var rng = random.new(seed)
+  for _ in 0..20 {
+    above = random_code(edit rng, 2).trim_start()
+    first = random_code(edit rng, 2).trim_start()
+    second = random_code(edit rng, 2).trim_start()
+    one_line = "{above}\nf^({first}, {second})"
+    lines = "{above}\nf^(\n  {first},\n  {second}\n)"
+    expect toggled(one_line) == lines
+    expect toggled(lines) == one_line
+  }
 }
