@@ -3,7 +3,7 @@
 ## Open questions
 In the examples, `\n` is a line break.
 1. **Should line comments be recognized in a string's interpolated code?** They aren't, since the `#` in Python's `{n:#x}` isn't one. So after JavaScript's `${a // don't\n}` the string never ends and no list below it is found, and a `}` in such a comment can get a nested string split as code. The alternative is a new field of `Interpolation` that says whether its code has line comments.
-2. **Should regular expression literals and here-documents be declarable?** They're read as code, so a split of `f(/a,b/)` breaks the literal, and a join then gives `/a, b/`. A here-document's lines are rewritten too. Finding them needs a new kind of declaration.
+2. **Should here-documents be declarable?** They're read as code, so their lines are rewritten.
 3. **Should a notation be able to say which items take no trailing comma?** Under `:when_split`, as in the demo's JavaScript, a split of `[a, ...rest] = x` adds a comma that's a syntax error. Today the only safe choice is `:keep`.
 4. **Is there more white space than space, tab, CR and LF, and does a lone CR end a line?** Today neither is so. A form feed or a no-break space after the last comma is an item, so under `:when_split` it gets a comma, even in what's otherwise a one-item list. Treating them as white space would delete them between items.
 5. **Should a line after an escaped line break move with its item?** It doesn't, since a shell's `a\` and `b` on the next line are one word. In Python that leaves the line too far left after a split. The alternative is to move it if it's already indented.
@@ -19,12 +19,15 @@ In the examples, `\n` is a line break.
 6. A list that can't be read, because something in it isn't closed, is refused and not guessed at.
 7. I can add the package to a program of my own as the README says, and its example runs as shown.
 8. All that the README calls proved is proved of the calls that I make.
+9. Nothing inside a string that I declared ever changes, whatever its kind.
 
 ## Other rules
 - A join changes the shape of the chosen list alone. Lists inside its items keep theirs, so a joined list may still cover several lines.
 - A toggle joins a half-wrapped list if no two of its items share a line, and otherwise splits it.
 - A block comment's lines move with its item. A string's lines never move.
 - Where two markers begin at one place, the longer wins, except that the expected closing bracket wins over a longer closing one, and in interpolated code over any marker. A marker never matches a part of a word, even in a string or a comment. Words are made of letters, digits and `_`.
+- A marker that a quote has to follow is looked for in the text, so it may cover several tokens that touch, or be a string's closing quote. An escaped line break is code, and isn't passed over.
+- Interpolation works inside a string's inner pair, and a pair that's left open leaves its string unclosed. A `:one_character` string has no inner pair. `Syntax` refuses a pair that opens with the closing quote, or has the escape or the interpolation's opening as a marker.
 - Mistakes outside the list are passed over. There, a one-line string that isn't closed ends with its line, and any closing bracket ends the innermost open list.
 - A cursor in a string or a comment chooses the list around it. Lists in a string, even in its interpolated code, are never chosen. Line comments aren't recognized in that code.
 - A split list's closing bracket lines up with the start of the line that it opened on, and its items are one indent deeper. A line that begins inside a string or a comment counts as part of the one before it. New lines end as that line does, with LF or CR LF.

@@ -233,6 +233,11 @@ pub fn stands_at(text: [u8], at: Size, marker: [u8]) -> Bool {
     and not is_inside_word(text, at + marker.size)
 }
 
+// Whether one of these markers ends at `end`, and begins no earlier than `start`.
+pub fn ends_with_any(text: [u8], start: Size, end: Size, markers: [Text]) -> Bool {
+  markers.any(marker => marker.size <= end - start and stands_at(text, end - marker.size, marker))
+}
+
 pub fn is_at(text: [u8], at: Int, part: [u8]) -> Bool {
   0 <= at <= text.size and text[at..].starts_with(part)
 }

@@ -97,8 +97,8 @@ fn read_list(syntax: Syntax, text: [u8], bracket: OpenBracket) -> Outline fails 
   claim if succeeds { identical(result.pair, bracket.pair) }
   claim if fails refusal { refusal is :unclosed(_) | :mismatched(_) }
 
-  OpenBracket { start, line_start, pair } = bracket
-  var scanner = Scanner(syntax, text, start, line_start), pieces = List<Piece>()
+  OpenBracket { start, line_start, code_before, pair } = bracket
+  var scanner = Scanner(syntax, text, start, line_start, code_before), pieces = List<Piece>()
   opener = scanner.next() else panic("a list begins with its opening bracket")
   pieces.push(piece_of(text, start, opener, :opener))
 

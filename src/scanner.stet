@@ -1,8 +1,8 @@
 // Cuts text into tokens, and keeps track of which brackets are open. It knows no grammar.
 
 import ./notation {
-  BlockComment, Brackets, Quotes, Syntax, ends_visibly, has_no_empty_marker, is_at, is_blank,
-  is_white, stands_at, white_space,
+  BlockComment, Brackets, InnerPair, Quotes, Syntax, ends_visibly, ends_with_any,
+  has_no_empty_marker, is_at, is_blank, is_white, stands_at, white_space,
 }
 
 pub type Kind =
@@ -19,7 +19,23 @@ pub type Kind =
 
 pub data Token { kind: Kind, start: Size, end: Size, line_start: Size }
 
-pub data OpenBracket { start: Size, line_start: Size, pair: read Brackets }
+// The latest code that has no white space or comment between its tokens. A marker that a quote has
+// to follow may cover several of them. It's empty until there's any code.
+pub data Stretch { start: Size = 0, end: Size = 0 }
+
+fn Stretch.add(edit self, start: Size, end: Size) {
+  if start != @end { @start = start }
+  @end = end
+}
+
+// Whether a quote that comes after this code opens its string.
+fn Stretch.can_precede(self, text: [u8], quotes: Quotes) -> Bool {
+  quotes.only_after.is_empty()
+    or @start == @end
+    or ends_with_any(text, @start, @end, quotes.only_after)
+}
+
+pub data OpenBracket { start: Size, line_start: Size, code_before: Stretch, pair: read Brackets }
 
 pub type Scanner {
   pub readonly syntax: read Syntax,
@@ -27,6 +43,7 @@ pub type Scanner {
   pub readonly at: Size,
   // A line that begins inside a string or a comment doesn't count, as its indentation isn't code's.
   line_start: Size,
+  code_before: Stretch,
   // Innermost last.
   pub readonly open: List<OpenBracket> = [],
 }
@@ -35,8 +52,14 @@ pub type Scanner {
   }
 
 // The position has to be outside any string or comment.
-pub fn Scanner.new(syntax: Syntax, text: [u8], at: Size, line_start: Size = 0) -> Scanner {
-  Scanner { syntax, text, at, line_start }
+pub fn Scanner.new(
+  syntax: Syntax,
+  text: [u8],
+  at: Size,
+  line_start: Size = 0,
+  code_before: Stretch = Stretch {},
+) -> Scanner {
+  Scanner { syntax, text, at, line_start, code_before }
 }
 
 // Returns the next token, after any white space.
@@ -78,6 +101,7 @@ pub fn Scanner.next(edit self) -> Token? {
   from = max(@at - 1, 0)
   if @text[from..start].find_last('\n') is some(offset) { @line_start = from + offset + 1 }
   (kind, end) = @read_token(start)
+  if kind is not :line_comment | :block_comment { @code_before.add(start, end) }
   @at = end
   Token { kind, start, end, line_start: @line_start }
 }
@@ -89,7 +113,7 @@ fn Scanner.read_token(edit self, start: Size) -> (Kind, Size) {
   after = start + marker.text.size
   match marker.meaning {
     :opener(pair) => {
-      @open.push(OpenBracket { start, line_start: @line_start, pair })
+      @open.push(OpenBracket { start, line_start: @line_start, code_before: @code_before, pair })
       (:opener, after)
     }
     // The expected closer wins over a longer one, or a[b[1]] couldn't be read beside [[ and ]].
@@ -99,6 +123,7 @@ fn Scanner.read_token(edit self, start: Size) -> (Kind, Size) {
       (:mismatched, after)
     }
     :separator => (if @is_separator_here(marker.text) { :separator } else { :code }, after)
+    :string(quotes) if not @code_before.can_precede(@text, quotes) => (:code, after)
     :string(quotes) if quotes.reach is :one_character =>
       (:code, character_literal_end(@text, after, quotes) else after)
     :string(quotes) => string_token(@syntax, @text, after, quotes)
@@ -123,7 +148,7 @@ fn Scanner.plain_end(self, start: Size) -> Size {
 }
 
 fn character_literal_end(text: [u8], inside: Size, quotes: Quotes) -> Size? {
-  end = if after_escape(text, inside, quotes) is some(after) {
+  end = if after_escape(text, inside, quotes, quotes.close) is some(after) {
     escape_tail_end(text, after, quotes)
   } else {
     character_end(text, inside)
@@ -139,7 +164,8 @@ const escape_tail = ascii_set_where(c => c.is_letter() or c.is_digit() or c is '
 // The string's own markers may be made of those characters too.
 fn escape_tail_end(text: [u8], start: Size, quotes: Quotes) -> Size {
   for at in start..text.size {
-    is_marker = stands_at(text, at, quotes.close) or after_escape(text, at, quotes) is not none
+    is_marker =
+      stands_at(text, at, quotes.close) or after_escape(text, at, quotes, quotes.close) is not none
     if is_marker or not escape_tail.has(text[at]) { return at }
   }
 
@@ -151,10 +177,11 @@ fn wins_at(text: [u8], at: Size, marker: Str, rival: Str) -> Bool {
   stands_at(text, at, marker) and not (rival.size > marker.size and stands_at(text, at, rival))
 }
 
-// If there's an escape at a position, returns the end of the character that it covers.
-fn after_escape(text: [u8], at: Size, quotes: Quotes) -> Size? {
+// If there's an escape at a position, returns the end of the character that it covers. `close` is
+// what would end this part of the string.
+fn after_escape(text: [u8], at: Size, quotes: Quotes, close: Str) -> Size? {
   escape = try quotes.escape
-  if not wins_at(text, at, escape, quotes.close) { return none }
+  if not wins_at(text, at, escape, close) { return none }
   after = at + escape.size
   if escape != quotes.close { return character_end(text, after) }
 
@@ -162,11 +189,12 @@ fn after_escape(text: [u8], at: Size, quotes: Quotes) -> Size? {
   if stands_at(text, after, escape) { after + escape.size } else { none }
 }
 
-// Where a scan of a string has got to: its text, or code inside it that ends at a closing marker.
-type Within = text(read Quotes) | code(Str)
+// Where a scan of a string has got to: its text, its inner pair, or code inside it. The last two
+// end at a closing marker.
+type Within = text(read Quotes) | inner_pair(read Quotes, Str) | code(Str)
 
-// What a scan of a string finds at one position.
-type Step = pass | enter(Within) | leave
+// What a scan of a string finds at one position. A gap is white space or a comment in its code.
+type Step = pass | gap | enter(Within) | leave
 
 // A string is one token, together with any code and strings inside it. A one-line string that isn't
 // closed ends with its line, so that a stray quote early in a file doesn't hide the lists below it.
@@ -177,19 +205,27 @@ fn string_token(syntax: Syntax, text: [u8], inside: Size, quotes: Quotes) -> (Ki
   claim if inside <= text.size { inside <= result.1 <= text.size }
 
   var at = inside, within = Within.text(quotes), outer = List<Within>()
+  var code_before = Stretch {}
   while at < text.size {
     decreases text.size - at
     invariant can_advance(within) and outer.all(each => can_advance(each))
 
     if text[at] == '\n' and quotes.reach is not :many_lines { break }
     (step, end) = match within {
-      :text(current) => step_in_text(text, at, current)
-      :code(close) => step_in_code(syntax, text, at, close)
+      :text(current) => step_in_text(text, at, current, current.close, current.inner_pair)
+      :inner_pair(current, close) => step_in_text(text, at, current, close, none)
+      :code(close) => step_in_code(syntax, text, at, close, code_before)
+    }
+
+    if step is :enter(:code(_)) and within is not :code(_) {
+      code_before = Stretch {}
+    } else if step is not :gap {
+      code_before.add(at, end)
     }
 
     at = end
     match step {
-      :pass => {}
+      :pass | :gap => {}
       :enter(inner) => outer.push(replace(edit within, inner))
       :leave => within = outer.pop() else return (:code, at)
     }
@@ -198,29 +234,52 @@ fn string_token(syntax: Syntax, text: [u8], inside: Size, quotes: Quotes) -> (Ki
   (:unclosed, at)
 }
 
-fn step_in_text(text: [u8], at: Size, quotes: Quotes) -> (Step, Size) {
-  // One of these markers may begin another, as the escape begins Swift's \(.
-  if quotes.interpolation is some(hole)
-      and wins_at(text, at, hole.open, quotes.close)
-      and wins_at(text, at, hole.open, quotes.escape else "") {
+// `close` ends this part of the string, and `inner_pair` can begin in it.
+fn step_in_text(
+  text: [u8],
+  at: Size,
+  quotes: Quotes,
+  close: Str,
+  inner_pair: read InnerPair?,
+) -> (Step, Size) {
+  if inner_pair is some(pair) and wins_in_text(text, at, pair.open, quotes, close) {
+    return (:enter(:inner_pair(quotes, pair.close)), at + pair.open.size)
+  }
+
+  if quotes.interpolation is some(hole) and wins_in_text(text, at, hole.open, quotes, close) {
     return (:enter(:code(hole.close)), at + hole.open.size)
   }
 
-  if after_escape(text, at, quotes) is some(after) { return (:pass, after) }
-  if stands_at(text, at, quotes.close) { (:leave, at + quotes.close.size) } else { (:pass, at + 1) }
+  if after_escape(text, at, quotes, close) is some(after) { return (:pass, after) }
+  if stands_at(text, at, close) { (:leave, at + close.size) } else { (:pass, at + 1) }
+}
+
+// One of a string's markers may begin another, as the escape begins Swift's \(.
+fn wins_in_text(text: [u8], at: Size, marker: Str, quotes: Quotes, close: Str) -> Bool {
+  wins_at(text, at, marker, close)
+    and wins_at(text, at, marker, quotes.escape else "")
+    and wins_at(text, at, marker, quotes.interpolation?.open else "")
 }
 
 // Line comments aren't looked for, since the # in a format such as {n:#x} isn't one.
-fn step_in_code(syntax: Syntax, text: [u8], at: Size, close: Str) -> (Step, Size) {
+fn step_in_code(
+  syntax: Syntax,
+  text: [u8],
+  at: Size,
+  close: Str,
+  code_before: Stretch,
+) -> (Step, Size) {
+  if white_space.has(text[at]) { return (:gap, at + 1) }
   if stands_at(text, at, close) { return (:leave, at + close.size) }
   marker = syntax.marker_at(text, at) else return (:pass, at + 1)
   after = at + marker.text.size
   match marker.meaning {
     :opener(pair) => (:enter(:code(pair.close)), after)
+    :string(quotes) if not code_before.can_precede(text, quotes) => (:pass, after)
     :string(quotes) if quotes.reach is :one_character =>
       (:pass, character_literal_end(text, after, quotes) else after)
     :string(quotes) => (:enter(:text(quotes)), after)
-    :block_comment(comment) => (:pass, block_comment_token(text, after, comment).1)
+    :block_comment(comment) => (:gap, block_comment_token(text, after, comment).1)
     :escape => (:pass, character_end(text, after))
     :closer | :separator | :line_comment | :ordinary => (:pass, after)
   }
@@ -310,6 +369,7 @@ pub spec fn opens_at(syntax: Syntax, text: [u8], at: Size, pair: Brackets) -> Bo
 spec fn can_advance(within: Within) -> Bool {
   match within {
     :text(quotes) => has_no_empty_marker(quotes)
+    :inner_pair(quotes, close) => has_no_empty_marker(quotes) and close.size > 0
     :code(close) => close.size > 0
   }
 }

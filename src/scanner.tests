@@ -126,3 +126,34 @@ test "strings can be nested to any depth" {
   string = `$\(`.repeat(50_000) + ")$".repeat(50_000)
   expect tokens(string, interpolating) == string
 }
+
+const contextual = Notation {
+  ..sample,
+  strings: [
+    Quotes {
+      open: "$",
+      close: "$",
+      interpolation: Interpolation { open: "#<", close: ">" },
+      only_after: ["=", "/-", "<-"],
+      inner_pair: InnerPair { open: "[", close: "]" },
+    },
+  ],
+}
+
+test "a marker to follow may cover several tokens, but no comment" {
+  expect tokens("<- $a b$", contextual) == "opener:< · - · $a b$"
+  expect tokens("< - $a", contextual) == "opener:< · - · $ · a"
+  expect tokens("/**/- $a", contextual) == "block_comment:/**/ · - · $ · a"
+  expect tokens("= // x\n$a b$", contextual) == "= · line_comment:// x · $a b$"
+}
+
+test "interpolated code counts from its own start" {
+  string = each("$#< /**/ $>$ >$", "$#<- $ >$", "$#<$a$ $ >$")
+  expect tokens(string + " x", contextual) == string + " · x"
+}
+
+test "an inner pair doesn't nest, may hold interpolated code, and has to be closed" {
+  string = each("$[[$]$", "$[#<[]>$]$", "$]$")
+  expect tokens(string + " x", contextual) == string + " · x"
+  expect tokens("$[$ a\nx", contextual) == "unclosed:$[$ a · x"
+}

@@ -10,22 +10,25 @@ pub data Token { sort: Sort, start: Int, end: Int, owner: Int? }
 // `owners` has the owner of each position, including the one at the end of the text.
 pub data Reading { tokens: List<Token>, owners: List<Int?>, pairs: Map<Int, Brackets> }
 
+// Stands for white space or a comment between tokens. Escaped white space is code, and isn't one.
+const gap = "\0"
+
 pub fn read_text(notation: Notation, text: Str) -> Reading {
   var reading = Reading { tokens: [], owners: [], pairs: Map() }, open = List<Int>()
 
-  // The text so far, with a space for each comment.
+  // The text so far, with its gaps.
   var code = List<u8>()
   while reading.owners.size < text.size {
     start = reading.owners.size
     if text[start].is_space() {
       reading.owners.push(open.last())
-      code.push(' ')
+      code.extend(gap)
       continue
     }
 
     around = open.last().map(at => reading.pairs.get(at) else panic("it was opened"))
     (sort, end) = token_at(notation, text, start, around, code)
-    code.extend(if sort is :line_comment | :block_comment { " " } else { text[start..end] })
+    code.extend(if sort is :line_comment | :block_comment { gap } else { text[start..end] })
     if sort is :opener {
       open.push(start)
       reading.pairs[start] = pair_opened_by(notation, text[start..end]) else panic("it's an opener")
@@ -83,7 +86,7 @@ fn token_at(
 // Whether a marker is a quote that can't open its string after this code.
 fn is_out_of_place(notation: Notation, marker: Text, code: [u8]) -> Bool {
   quotes = notation.strings.first_where(each => each.open == marker) else return false
-  before = code.trim_end_chars(ascii_set(" \t\r\n")).utf8_lossy()
+  before = code.trim_end_chars(ascii_set(gap)).utf8_lossy()
   not quotes.only_after.is_empty() and not before.is_empty() and not quotes.only_after.any(lead => {
     before.ends_with(lead) and not cuts_word(before, before.size - lead.size)
   })
@@ -182,7 +185,7 @@ fn skip_code(
     }
 
     marker = longest_marker(notation, text, at) else {
-      code.push(text[at])
+      code.extend(if text[at].is_space() { gap.bytes } else { text.bytes[at..=at] })
       at += 1
       continue
     }
@@ -201,7 +204,7 @@ fn skip_code(
     }
 
     is_comment = notation.block_comments.any(comment => comment.open == marker)
-    code.extend(if is_comment { " " } else { text[at..end] })
+    code.extend(if is_comment { gap } else { text[at..end] })
     at = end
   }
 
