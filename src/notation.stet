@@ -22,6 +22,9 @@ pub data Brackets {
   is_lone_trailing_meaningful: Bool = false,
   // Whether a joined list has a space inside each bracket, as in { a, b }.
   is_padded: Bool = false,
+  // A split adds no trailing separator if one of these is in an item, outside its nested lists,
+  // strings and comments, as ... is in [a, ...rest]. They mean nothing else.
+  trailing_barred_by: List<Text> = [],
 }
 
 // How far a string may run.
@@ -162,6 +165,7 @@ pub fn Syntax.new(notation: Notation) -> Syntax fails NotationError {
     declare(edit markers, pair.open, :opener(pair))
     declare(edit markers, pair.close, :closer)
     for separator in pair.separators { declare(edit markers, separator, :separator) }
+    for marker in pair.trailing_barred_by { check_marker(marker) }
   }
 
   for quotes in notation.strings {

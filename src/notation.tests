@@ -92,6 +92,7 @@ fn notations_with(marker: Str) -> List<Notation> {
     Notation { brackets: [Brackets { ..round, open: marker }] },
     Notation { brackets: [Brackets { ..round, close: marker }] },
     Notation { brackets: [Brackets { ..round, separators: [",", marker] }] },
+    Notation { brackets: [Brackets { ..round, trailing_barred_by: ["for", marker] }] },
     Notation { ..plain, strings: [Quotes { ..quotes, open: marker }] },
     Notation { ..plain, strings: [Quotes { ..quotes, close: marker }] },
     Notation { ..plain, strings: [Quotes { ..quotes, escape: Text(marker) }] },
