@@ -1,5 +1,7 @@
 // Calls as a user writes them, in the notation of the README's example.
-import splitjoin { BlockComment, Brackets, Notation, Quotes, Shape, Syntax, join, split, toggle }
+import splitjoin {
+  BlockComment, Brackets, Interpolation, Notation, Quotes, Shape, Syntax, join, split, toggle,
+}
 
 const declared = Notation {
   brackets: [
@@ -47,4 +49,21 @@ test "a block comment's lines move with its item" {
   notation = Notation { ..declared, block_comments: [BlockComment { open: "/*", close: "*/" }] }
   expect changed("f(^a /* one\n     two */, b)", :split, notation)
     == "f(\n  ^a /* one\n       two */,\n  b,\n)"
+}
+
+const python = Notation {
+  brackets: [
+    Brackets { open: "(", close: ")", trailing: :when_split, trailing_barred_by: ["for"] },
+    Brackets { open: "[", close: "]", trailing: :when_split, trailing_barred_by: ["for"] },
+    Brackets { open: "\{", close: "}", trailing: :when_split, trailing_barred_by: ["for"] },
+  ],
+  strings: [
+    Quotes { open: `"`, close: `"`, interpolation: Interpolation { open: "\{", close: "}" } },
+  ],
+  line_comments: ["#"],
+}
+
+test "a marker that bars a comma may be in any item, but not in a part of a word" {
+  expect changed("[^k for k, v in ps]", none, python) == "[\n  ^k for k,\n  v in ps\n]"
+  expect changed("[^format, waitfor]", none, python) == "[\n  ^format,\n  waitfor,\n]"
 }

@@ -8,7 +8,7 @@ const script = Notation {
   brackets: [
     Brackets { open: "(", close: ")" },
     Brackets { open: "\{", close: "}" },
-    Brackets { open: "[", close: "]", trailing: :when_split },
+    Brackets { open: "[", close: "]", trailing: :when_split, trailing_barred_by: ["..."] },
   ],
   strings: [
     Quotes { open: `"`, close: `"` },
@@ -50,6 +50,16 @@ test "a regular expression hides no list and holds none" {
   expect toggled("t = /`/\nf(^a, b)") == "t = /`/\nf(\n  ^a,\n  b\n)"
   expect toggled("f(^`$\{s.split(/'/)}`, b)") == "f(\n  ^`$\{s.split(/'/)}`,\n  b\n)"
   expect toggled(`t = /\d{1^,3}/`) fails :no_list
+}
+
+test "only the list's own code bars its comma, and a join still removes one" {
+  expect toggled("[^a, ...rest] = x") == "[\n  ^a,\n  ...rest\n] = x"
+  expect toggled(`[^a, f(...b), "..."]`) == "[\n  ^a,\n  f(...b),\n  \"...\",\n]"
+  expect toggled("[\n  ^...a,\n  b,\n]") == "[^...a, b]"
+}
+
+test "a split leaves a barred list the comma that it has" {
+  expect toggled("[^...a, b,]") == "[\n  ^...a,\n  b,\n]"
 }
 
 // The rest writes code by its grammar, so it knows what each / is without reading it.
