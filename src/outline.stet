@@ -120,7 +120,7 @@ fn read_list(syntax: Syntax, text: [u8], bracket: OpenBracket) -> Outline fails 
       :unclosed => fail :unclosed(token.start)
       :mismatched => fail :mismatched(token.start)
       _ if is_nested => :continued
-      :code | :opener => if continues_item { :continued } else { :item }
+      :code | :string | :opener => if continues_item { :continued } else { :item }
       :separator => :separator
       :line_comment => :line_comment
       :block_comment => :block_comment

@@ -7,6 +7,7 @@ import ./notation {
 
 pub type Kind =
   | code
+  | string
   | opener
   | closer
   | separator
@@ -124,8 +125,13 @@ fn Scanner.read_token(edit self, start: Size) -> (Kind, Size) {
     }
     :separator => (if @is_separator_here(marker.text) { :separator } else { :code }, after)
     :string(quotes) if not @code_before.can_precede(@text, quotes) => (:code, after)
-    :string(quotes) if quotes.reach is :one_character =>
-      (:code, character_literal_end(@text, after, quotes) else after)
+    :string(quotes) if quotes.reach is :one_character => if character_literal_end(
+      @text, after, quotes,
+    ) is some(end) {
+      (:string, end)
+    } else {
+      (:code, after)
+    }
     :string(quotes) => string_token(@syntax, @text, after, quotes)
     :line_comment => (:line_comment, line_comment_end(@text, after))
     :block_comment(comment) => block_comment_token(@text, after, comment)
@@ -201,7 +207,7 @@ type Step = pass | gap | enter(Within) | leave
 fn string_token(syntax: Syntax, text: [u8], inside: Size, quotes: Quotes) -> (Kind, Size) {
   proved require has_no_empty_marker(quotes)
 
-  claim result.0 is :code | :unclosed
+  claim result.0 is :string | :unclosed
   claim if inside <= text.size { inside <= result.1 <= text.size }
 
   var at = inside, within = Within.text(quotes), outer = List<Within>()
@@ -227,7 +233,7 @@ fn string_token(syntax: Syntax, text: [u8], inside: Size, quotes: Quotes) -> (Ki
     match step {
       :pass | :gap => {}
       :enter(inner) => outer.push(replace(edit within, inner))
-      :leave => within = outer.pop() else return (:code, at)
+      :leave => within = outer.pop() else return (:string, at)
     }
   }
 

@@ -22,12 +22,12 @@ const sample = Notation {
   ordinary: ["->"],
 }
 
-// Lists the tokens, each with its kind unless it's code.
+// Lists the tokens, each with its kind unless it's code or a string.
 fn tokens(text: Str, declared: Notation = sample) -> Text {
   syntax = Syntax(declared)
   var scanner = Scanner(syntax, text, 0), shown = List<Text>()
   while scanner.next() is some(token) {
-    kind = if token.kind is :code { "" } else { "{token.kind.name}:" }
+    kind = if token.kind is :code | :string { "" } else { "{token.kind.name}:" }
     shown.push("{kind}{text[token.start..token.end]}")
   }
 
