@@ -20,6 +20,7 @@ In the examples, `\n` is a line break.
 7. I can add the package to a program of my own as the README says, and its example runs as shown.
 8. All that the README calls proved is proved of the calls that I make.
 9. Nothing inside a string that I declared ever changes, whatever its kind.
+10. A split never adds a trailing separator to a list that I've barred from one.
 
 ## Other rules
 - A join changes the shape of the chosen list alone. Lists inside its items keep theirs, so a joined list may still cover several lines.

@@ -248,7 +248,7 @@ spec fn can_go_on(pieces: [Piece], scanner: Scanner, item_end: Size?) -> Bool {
 }
 
 // How many brackets these pieces leave open.
-spec fn depth(pieces: [Piece]) -> Int {
+pub spec fn depth(pieces: [Piece]) -> Int {
   pieces.sum(piece => match piece.kind {
     :opener => 1
     :closer => -1

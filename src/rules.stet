@@ -6,7 +6,7 @@ import ./notation { Syntax, is_blank }
 import ./outline { Outline, Piece, find_list, has_same_tokens, is_list_in }
 import ./refusal { Refusal }
 import ./scanner { opens_at }
-import ./trailing { is_settled_from }
+import ./trailing { is_barred, is_settled_from }
 import ./writer { end_of, holds_at, is_shifted }
 
 // A list's tokens after a change, and where each begins in the replacement. A piece's own `start`,
@@ -29,8 +29,16 @@ pub spec fn keeps_rules(
     and not (change.shape is :joined and has_own_line_comment(list.pieces))
     and covers_just(list, text, cursor, change)
     and any rewrite: Rewrite {
-      is_faithful(rewrite, list, cursor, change) and reads_back(syntax, text, change, rewrite)
+      is_faithful(rewrite, list, cursor, change)
+        and respects_bar(rewrite, list, text)
+        and reads_back(syntax, text, change, rewrite)
     }
+}
+
+// Rule 10. A list that's barred from a trailing separator gains no token.
+pub spec fn respects_bar(rewrite: Rewrite, list: Outline, text: [u8]) -> Bool {
+  not is_barred(text, list.pieces, list.pieces.size, list.pair)
+    or rewrite.pieces.size <= list.pieces.size
 }
 
 // Rules 3 and 6. Each refusal has its reason. The last is the one that nothing here limits.

@@ -1,8 +1,8 @@
 // Adds or removes the separator after a list's last item.
 
 import ./layout { Shape }
-import ./notation { Brackets, Trailing }
-import ./outline { Piece, are_in_sequence, is_ready_to_write }
+import ./notation { Brackets, Trailing, stands_at }
+import ./outline { Piece, are_in_sequence, depth, is_ready_to_write }
 
 table wants_separator(trailing: Trailing, shape: Shape) -> Bool? {
   :keep          | _       => none
@@ -71,6 +71,27 @@ fn end_of_attached_comments(pieces: [Piece], from: Size) -> Size {
 
 fn added_separator(text: [u8], at: Size, line_start: Size) -> Piece {
   Piece { role: :separator, kind: :separator, space: "", text, start: at, end: at, line_start }
+}
+
+// Whether a barring marker stands in some tokens of the list's own code, among the first `count`.
+pub spec fn is_barred(text: [u8], pieces: [Piece], count: Int, pair: Brackets) -> Bool {
+  any last in 0..min(count, pieces.size) {
+    any first in 0..=last {
+      (every at in first..=last { is_own_code(pieces, at) })
+        and has_marker(text, pieces[first].start, pieces[last].end, pair.trailing_barred_by)
+    }
+  }
+}
+
+// Whether a piece is in an item, and outside nested lists, strings and comments.
+spec fn is_own_code(pieces: [Piece], at: Int) -> Bool {
+  0 <= at < pieces.size and pieces[at].kind is :code and depth(pieces[..at]) == 1
+}
+
+spec fn has_marker(text: [u8], start: Size, end: Size, markers: [Text]) -> Bool {
+  any marker in markers {
+    any at in start..=end { at + marker.size <= end and stands_at(text, at, marker) }
+  }
 }
 
 spec fn without_separators(pieces: [Piece]) -> [Piece] {

@@ -5,7 +5,7 @@ import unicode
 pub type Sort = code | opener | closer | separator | line_comment | block_comment | mistake(Refusal)
 
 // `owner` is where the innermost list around the token opens. A list owns its own brackets.
-pub data Token { sort: Sort, start: Int, end: Int, owner: Int? }
+pub data Token { sort: Sort, start: Int, end: Int, owner: Int?, is_string: Bool }
 
 // `owners` has the owner of each position, including the one at the end of the text.
 pub data Reading { tokens: List<Token>, owners: List<Int?>, pairs: Map<Int, Brackets> }
@@ -34,7 +34,11 @@ pub fn read_text(notation: Notation, text: Str) -> Reading {
       reading.pairs[start] = pair_opened_by(notation, text[start..end]) else panic("it's an opener")
     }
 
-    reading.tokens.push(Token { sort, start, end, owner: open.last() })
+    // A quote that opens nothing is a token by itself.
+    marker = longest_marker(notation, text, start)
+    is_string =
+      notation.strings.any(quotes => marker == quotes.open and end > start + quotes.open.size)
+    reading.tokens.push(Token { sort, start, end, owner: open.last(), is_string })
     reading.owners.grow_to(end, open.last())
     if sort is :closer | :mistake(:mismatched(_)) { _ = open.pop() }
   }
@@ -274,6 +278,20 @@ fn cuts_word(text: Str, at: Int) -> Bool {
 fn after_character(text: Str, at: Int) -> Int {
   if has(text, at, "\r\n") { return at + 2 }
   at + (text[at..].char_list().first().map(c => c.utf8_size()) else 0)
+}
+
+// Whether one of a list's barring markers stands where each byte is that list's own plain code.
+pub fn Reading.is_barred(self, text: Str, list: PlainList) -> Bool {
+  own = @tokens.filter(
+    token => token.owner == list.start and token.sort is :code and not token.is_string
+  )
+  any marker in list.pair.trailing_barred_by {
+    any start in list.start..list.end {
+      has_marker(text, start, marker) and every at in start..start + marker.size {
+        own.any(token => token.start <= at < token.end)
+      }
+    }
+  }
 }
 
 // One of a list's own brackets, separators or comments, or a whole item, whose sort is `code`.

@@ -83,6 +83,7 @@ pub fn random_notation(edit rng: Rng, trailing: Trailing) -> Notation {
 // its other markers and from words, alone or two together.
 pub fn with_context(edit rng: Rng, take notation: Notation) -> Notation {
   markers = markers_of(notation) + words
+  for edit pair in notation.brackets { pair.trailing_barred_by = some_of(edit rng, markers) }
   for edit quotes in notation.strings {
     quotes.only_after = some_of(edit rng, markers)
     free =

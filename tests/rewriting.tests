@@ -107,8 +107,10 @@ fn expect_rules(notation: Notation, before: Found, cursor: Int, change: Edit) {
   new_parts = after.parts_that_stay()
   expect after.contents(new_parts) == before.contents(old_parts)
   if after.free_ending() is some(ending) {
+    had_separator = old_parts.size < before.list.parts.size
+    may_have_one = had_separator or not before.reading.is_barred(before.text, before.list)
     expect (ending.size == 2)
-      == (change.shape is :split and after.list.pair.trailing is :when_split)
+      == (change.shape is :split and after.list.pair.trailing is :when_split and may_have_one)
   }
 
   // The cursor is on the same byte of its token.
