@@ -4,11 +4,10 @@
 In the examples, `\n` is a line break.
 1. **Should line comments be recognized in a string's interpolated code?** They aren't, since the `#` in Python's `{n:#x}` isn't one. So after JavaScript's `${a // don't\n}` the string never ends and no list below it is found, and a `}` in such a comment can get a nested string split as code. The alternative is a new field of `Interpolation` that says whether its code has line comments.
 2. **Should here-documents be declarable?** They're read as code, so their lines are rewritten.
-3. **Should a notation be able to say which items take no trailing comma?** Under `:when_split`, as in the demo's JavaScript, a split of `[a, ...rest] = x` adds a comma that's a syntax error. Today the only safe choice is `:keep`.
-4. **Is there more white space than space, tab, CR and LF, and does a lone CR end a line?** Today neither is so. A form feed or a no-break space after the last comma is an item, so under `:when_split` it gets a comma, even in what's otherwise a one-item list. Treating them as white space would delete them between items.
-5. **Should a line after an escaped line break move with its item?** It doesn't, since a shell's `a\` and `b` on the next line are one word. In Python that leaves the line too far left after a split. The alternative is to move it if it's already indented.
-6. **Should a bracket that's left open in interpolated code end with that code?** It doesn't. Where `<` and `>` are declared as brackets, `${a < b}` keeps its string open, and no list below it is found.
-7. **Should an item's line move if it's no deeper than the list's own line?** One that's left of the rest of its item stays, so that an `#ifdef` or a commented-out line doesn't hold the item back. Deeper lines that belong with it still move, so its nesting can be lost. The alternative is to shift such an item less far, or not at all.
+3. **Is there more white space than space, tab, CR and LF, and does a lone CR end a line?** Today neither is so. A form feed or a no-break space after the last comma is an item, so under `:when_split` it gets a comma, even in what's otherwise a one-item list. Treating them as white space would delete them between items.
+4. **Should a line after an escaped line break move with its item?** It doesn't, since a shell's `a\` and `b` on the next line are one word. In Python that leaves the line too far left after a split. The alternative is to move it if it's already indented.
+5. **Should a bracket that's left open in interpolated code end with that code?** It doesn't. Where `<` and `>` are declared as brackets, `${a < b}` keeps its string open, and no list below it is found.
+6. **Should an item's line move if it's no deeper than the list's own line?** One that's left of the rest of its item stays, so that an `#ifdef` or a commented-out line doesn't hold the item back. Deeper lines that belong with it still move, so its nesting can be lost. The alternative is to shift such an item less far, or not at all.
 
 ## Rules that must always hold
 1. My items keep their order and contents. Only the space between tokens changes, and the trailing comma.
@@ -38,5 +37,6 @@ In the examples, `\n` is a line break.
 - On a split, a comment at the end of a line stays there, and any other stays beside its item. A line comment inside an item doesn't stop a join, since it keeps its line break.
 - A separator that begins a line moves up to its item, unless a line comment is in the way. Otherwise the space before it is kept.
 - Only a list's first declared separator is added or removed at its end, and only if the list uses no other. It's neither added nor removed after an empty item or an escaped line break. An added one goes after the block comments on its item's line, and before a line comment.
+- A marker that bars a trailing separator is looked for in the text of the list's own code, so it may cover several tokens that touch, and counts after an escape. One that's a bracket or one of that list's separators is allowed, but never found.
 - A space is left between two tokens that would otherwise make a word or a marker, as in `( *a)` where `(*` opens a comment.
 - A cursor in space that changes, or on a comma that's removed, goes to the end of the token before it. If that would be a nested list's bracket, it goes to the list's own opening bracket.

@@ -53,9 +53,10 @@ They fail with a `Refusal`: `bad_cursor`, `no_list`, `unclosed(at)` or `mismatch
 ## Declaring a notation
 | Field | What it declares |
 |-|-|
-| `brackets` | Pairs of `open` and `close`, with the next four fields. A marker may be a word, such as `end`. |
+| `brackets` | Pairs of `open` and `close`, with the next five fields. A marker may be a word, such as `end`. |
 | – `separators` | `[","]` if left out. With `[]`, white space separates items. |
 | – `trailing` | The comma after the last item: `:keep` (the default), `:when_split` or `:never_written`. |
+| – `trailing_barred_by` | Markers such as `...` or `for`. If one is in any item, outside nested lists, strings and comments, a split adds no trailing comma. One that's already there stays or goes as usual. |
 | – `is_lone_trailing_meaningful` | That `(a,)` isn't `(a)`, so a one-item list stays whichever it is. |
 | – `is_padded` | That a joined list is written `{ a, b }`. |
 | `strings` | `open`, `close`, an `escape` (`\` if left out, or the same as `close` if that's escaped by doubling), an `interpolation` such as `${` and `}`, and a `reach`: `:one_line` (the default), `:many_lines` or `:one_character`. |
@@ -65,7 +66,7 @@ They fail with a `Refusal`: `bad_cursor`, `no_list`, `unclosed(at)` or `mismatch
 | `escapes` | What makes the next character ordinary outside strings, such as Lisp's `#\`. |
 | `ordinary` | Code that only looks like a marker, such as `->` where `>` closes a list. |
 
-It knows only what you declare, and doesn't look for line comments in a string's interpolated code. A here-document is read as code, so a change to a list that holds one can break it. The commas in `lambda a, b: c`, in `[k for k, v in pairs]` or in an undeclared `Map<K, V>` are read as separators. Those commas only cost an odd line break under `:keep`, but under `:when_split` a split can add a comma where none belongs.
+It knows only what you declare, and doesn't look for line comments in a string's interpolated code. A here-document is read as code, so a change to a list that holds one can break it. The commas in `lambda a, b: c`, in `[k for k, v in pairs]` or in an undeclared `Map<K, V>` are read as separators. Those commas only cost an odd line break under `:keep`, but under `:when_split` a split can add a comma where none belongs, unless a marker such as `for` or `lambda` bars it.
 
 The rule for `/` is a guess. In `if (a) /,/.test(b)` the literal follows a `)`, so it's read as code, and a change to the list around it can break it. It also errs the other way: if `!` is a marker to follow, TypeScript's `a! / 2` opens a string. The longer marker wins, so `//` and `/*` still open comments.
 

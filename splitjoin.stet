@@ -87,7 +87,7 @@ fn reshape(syntax: Syntax, text: Str, cursor: Int, wanted: Shape?, indent: Str) 
   var list = find_list(syntax, text, cursor)
   spec found = list
   shape = wanted else if shape_of(list.pieces) is :split { :joined } else { :split }
-  settle_trailing_separator(edit list.pieces, list.pair, shape)
+  settle_trailing_separator(text, edit list.pieces, list.pair, shape)
   gaps = lay_out(syntax, list.pieces, list.pair, shape)
   prove not (shape is :joined and has_own_line_comment(found.pieces))
   written = write_list(text, list.pieces, gaps, style_at(text, list.line_start, indent))

@@ -1,7 +1,7 @@
 // Adds or removes the separator after a list's last item.
 
 import ./layout { Shape }
-import ./notation { Brackets, Trailing, stands_at }
+import ./notation { Brackets, Trailing, ends_with_any, stands_at }
 import ./outline { Piece, are_in_sequence, depth, is_ready_to_write }
 
 table wants_separator(trailing: Trailing, shape: Shape) -> Bool? {
@@ -11,7 +11,12 @@ table wants_separator(trailing: Trailing, shape: Shape) -> Bool? {
   :never_written | _       => false
 }
 
-pub fn settle_trailing_separator(edit pieces: List<Piece>, pair: Brackets, shape: Shape) {
+pub fn settle_trailing_separator(
+  text: [u8],
+  edit pieces: List<Piece>,
+  pair: Brackets,
+  shape: Shape,
+) {
   from pair
 
   // A one-item list's meaningful separator is never added or removed.
@@ -27,6 +32,11 @@ pub fn settle_trailing_separator(edit pieces: List<Piece>, pair: Brackets, shape
   // That's the trailing one, and it comes or goes only as the notation asks.
   claim is_settled_from(pieces, old pieces, pair, shape)
 
+  // A list that's barred from one doesn't gain it.
+  claim if is_ready_to_write(old pieces) and is_barred(text, old pieces, (old pieces).size, pair) {
+    pieces.size <= (old pieces).size
+  }
+
   // The steps after this one can still rely on what they need.
   claim if is_ready_to_write(old pieces) and are_in_sequence(old pieces) {
     is_ready_to_write(pieces)
@@ -41,12 +51,34 @@ pub fn settle_trailing_separator(edit pieces: List<Piece>, pair: Brackets, shape
   if pieces.any(piece => piece.role is :separator and piece.text != separator.bytes) { return }
 
   last = code_before(pieces, pieces.size - 1)
-  if is_wanted and can_precede_trailing(pieces[last]) {
+  if is_wanted
+      and can_precede_trailing(pieces[last])
+      and not has_barring_marker(text, pieces, pair) {
     at = end_of_attached_comments(pieces, last + 1)
     pieces.insert(at, added_separator(separator, pieces[at - 1].end, pieces[at - 1].line_start))
   } else if not is_wanted and pieces[last].role is :separator {
     if can_precede_trailing(pieces[code_before(pieces, last)]) { _ = pieces.remove(last) }
   }
+}
+
+// A marker may cover several tokens, so this searches the text between the pieces that don't count.
+fn has_barring_marker(text: [u8], pieces: [Piece], pair: Brackets) -> Bool {
+  if pair.trailing_barred_by.is_empty() { return false }
+  var open_count = 0, start: Size = 0
+  for piece in pieces {
+    if piece.kind is :code and open_count == 1 { continue }
+    if open_count == 1 and any end in start..=piece.start {
+      ends_with_any(text, start, end, pair.trailing_barred_by)
+    } {
+      return true
+    }
+
+    start = piece.end
+    if piece.kind is :opener { open_count += 1 }
+    if piece.kind is :closer { open_count -= 1 }
+  }
+
+  false
 }
 
 // In [a,,] the last separator is all that shows the empty item. An escaped line break is no item
