@@ -52,7 +52,12 @@ pub data Quotes {
 pub data InnerPair { open: Text, close: Text }
 
 // The markers around code in a string, such as ${ and }. Quotes in that code don't end the string.
-pub data Interpolation { open: Text, close: Text }
+pub data Interpolation {
+  open: Text,
+  close: Text,
+  // Whether the code may hold line comments. Leave it out if it can hold a format, as in {n:#x}.
+  has_line_comments: Bool = false,
+}
 
 pub data BlockComment { open: Text, close: Text, nests: Bool = false }
 

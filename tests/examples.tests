@@ -67,3 +67,14 @@ test "a marker that bars a comma may be in any item, but not in a part of a word
   expect changed("[^k for k, v in ps]", none, python) == "[\n  ^k for k,\n  v in ps\n]"
   expect changed("[^format, waitfor]", none, python) == "[\n  ^format,\n  waitfor,\n]"
 }
+
+test "the # in a format is no comment" {
+  expect changed(`f(^"{n:#x}", b)`, none, python) == "f(\n  ^\"\{n:#x}\",\n  b,\n)"
+}
+
+test "a line comment leaves a one-line string unclosed" {
+  hole = Interpolation { open: "\{", close: "}", has_line_comments: true }
+  notation = Notation { ..python, strings: [Quotes { open: `"`, close: `"`, interpolation: hole }] }
+  text = each(`f(^"{n:#x}", b)`, "f(^\"\{n # x\n}\", b)", "f(^\"\{n # x\r\n}\", b)")
+  expect changed(text, none, notation) fails :unclosed(2)
+}

@@ -17,7 +17,7 @@ const script = Notation {
       open: "`",
       close: "`",
       reach: :many_lines,
-      interpolation: Interpolation { open: "$\{", close: "}" },
+      interpolation: Interpolation { open: "$\{", close: "}", has_line_comments: true },
     },
     Quotes {
       open: "/",
@@ -60,6 +60,17 @@ test "only the list's own code bars its comma, and a join still removes one" {
 
 test "a split leaves a barred list the comma that it has" {
   expect toggled("[^...a, b,]") == "[\n  ^...a,\n  b,\n]"
+}
+
+test "a quote in an interpolated line comment hides no list" {
+  expect toggled("x = `$\{a // don't\n}`\nf(^a, b)") == "x = `$\{a // don't\n}`\nf(\n  ^a,\n  b\n)"
+}
+
+test "an interpolated line comment closes nothing, and doesn't stop a join" {
+  one_line = "f(^`$\{a // }\n + `p, q`}`, b)"
+  lines = "f(\n  ^`$\{a // }\n + `p, q`}`,\n  b\n)"
+  expect toggled(one_line) == lines
+  expect toggled(lines) == one_line
 }
 
 // The rest writes code by its grammar, so it knows what each / is without reading it.
