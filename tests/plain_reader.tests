@@ -1,5 +1,5 @@
 // A slow reader of any notation. It shares no code with the package, and has to stay that way.
-import splitjoin { BlockComment, Brackets, Notation, Quotes, Refusal }
+import splitjoin { BlockComment, Brackets, Interpolation, Notation, Quotes, Refusal }
 import unicode
 
 pub type Sort = code | opener | closer | separator | line_comment | block_comment | mistake(Refusal)
@@ -153,7 +153,7 @@ fn skip_string(
     longest = longest_in_string(text, at, quotes, is_in_pair)
     if quotes.interpolation is some(hole) and longest == hole.open {
       var code = List<u8>()
-      at = skip_code(notation, text, at + hole.open.size, hole.close, has_lines, edit code)
+      at = skip_code(notation, text, at + hole.open.size, hole, hole.close, has_lines, edit code)
     } else if longest == quotes.escape and skip_escape(text, at, quotes) is some(end) {
       at = end
     } else if quotes.inner_pair is some(pair) and not is_in_pair and longest == pair.open {
@@ -177,6 +177,7 @@ fn skip_code(
   notation: Notation,
   text: Str,
   from: Int,
+  hole: Interpolation,
   close: Str,
   has_lines: Bool,
   edit code: List<u8>,
@@ -197,7 +198,13 @@ fn skip_code(
     after = at + marker.size
     if pair_opened_by(notation, marker) is some(pair) {
       code.extend(marker)
-      at = skip_code(notation, text, after, pair.close, has_lines, edit code)
+      at = skip_code(notation, text, after, hole, pair.close, has_lines, edit code)
+      continue
+    }
+
+    if hole.has_line_comments and notation.line_comments.has(marker) {
+      code.extend(gap)
+      at = after + text[after..].cut('\n').0.size
       continue
     }
 

@@ -86,6 +86,7 @@ pub fn with_context(edit rng: Rng, take notation: Notation) -> Notation {
   for edit pair in notation.brackets { pair.trailing_barred_by = some_of(edit rng, markers) }
   for edit quotes in notation.strings {
     quotes.only_after = some_of(edit rng, markers)
+    if edit quotes.interpolation is some(hole) { hole.has_line_comments = rng.below(3) > 0 }
     free =
       markers.filter(marker => quotes.escape != marker and quotes.interpolation?.open != marker)
     if rng.below(3) > 0 {

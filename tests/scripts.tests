@@ -75,7 +75,15 @@ test "an interpolated line comment closes nothing, and doesn't stop a join" {
 
 // The rest writes code by its grammar, so it knows what each / is without reading it.
 
-fn random_gap(edit rng: Rng) -> Text { pick(edit rng, ["", " ", " /* = */ ", " /* a */ /**/ "]) }
+// The lines of a string never move, so only the code in one is given line breaks.
+fn random_gap(edit rng: Rng, is_in_string: Bool) -> Text {
+  if is_in_string and rng.below(3) == 0 {
+    comment = pick(edit rng, ["don't", "}", "`", "$\{", "(", ")", "/*", "=", `\`, ""])
+    return " // {comment}{pick(edit rng, ["\n", "\r\n  "])}"
+  }
+
+  pick(edit rng, ["", " ", " /* = */ ", " /* a */ /**/ "])
+}
 
 fn random_literal(edit rng: Rng) -> Text {
   parts: List<Text> = [",", "'", "`", "(", "}", "]", "=", " ", `\/`, `\[`, "[/,]", "[[]", `[\]/]`]
@@ -83,22 +91,27 @@ fn random_literal(edit rng: Rng) -> Text {
   "/{inside.join("")}/{pick(edit rng, ["", "g"])}"
 }
 
-fn random_operand(edit rng: Rng, depth: Int) -> Text {
+fn random_operand(edit rng: Rng, depth: Int, is_in_string: Bool) -> Text {
   match rng.below(6) {
-    0 if depth > 0 => "g({random_code(edit rng, depth - 1)},{random_code(edit rng, depth - 1)})"
-    1 if depth > 0 => "`, $\{{random_code(edit rng, depth - 1)}{random_gap(edit rng)}}, =`"
+    0 if depth > 0 => {
+      arguments = List.filled_by(2, _ => random_code(edit rng, depth - 1, is_in_string))
+      "g({arguments.join(",")})"
+    }
+    1 if depth > 0 =>
+      "`, $\{{random_code(edit rng, depth - 1, true)}{random_gap(edit rng, true)}}, =`"
     2 | 3 => random_literal(edit rng)
     else => pick(edit rng, ["a", "noreturn", "éreturn", "'='", "x[0]"])
   }
 }
 
-fn random_code(edit rng: Rng, depth: Int) -> Text {
-  var code = random_gap(edit rng) + random_operand(edit rng, depth)
+fn random_code(edit rng: Rng, depth: Int, is_in_string: Bool) -> Text {
+  var code = random_gap(edit rng, is_in_string) + random_operand(edit rng, depth, is_in_string)
   for _ in 0..if depth > 0 { rng.below(3) } else { 0 } {
-    code.add(random_gap(edit rng))
+    code.add(random_gap(edit rng, is_in_string))
     code.add(match rng.below(3) {
-      0 => "/{random_gap(edit rng)}2"
-      else => pick(edit rng, ["=", "=>", "&&", " return "]) + random_code(edit rng, depth - 1)
+      0 => "/{random_gap(edit rng, is_in_string)}2"
+      else => pick(edit rng, ["=", "=>", "&&", " return "])
+        + random_code(edit rng, depth - 1, is_in_string)
     })
   }
 
@@ -108,9 +121,9 @@ fn random_code(edit rng: Rng, depth: Int) -> Text {
 test "any code is one item, doesn't change, and hides no list below it" (seed: u32) {
   var rng = random.new(seed)
   for _ in 0..20 {
-    above = random_code(edit rng, 2).trim_start()
-    first = random_code(edit rng, 2).trim_start()
-    second = random_code(edit rng, 2).trim_start()
+    above = random_code(edit rng, 2, is_in_string: false).trim_start()
+    first = random_code(edit rng, 2, is_in_string: false).trim_start()
+    second = random_code(edit rng, 2, is_in_string: false).trim_start()
     one_line = "{above}\nf^({first}, {second})"
     lines = "{above}\nf^(\n  {first},\n  {second}\n)"
     expect toggled(one_line) == lines
