@@ -2,12 +2,11 @@
 
 ## Open questions
 In the examples, `\n` is a line break.
-1. **Should line comments be recognized in a string's interpolated code?** They aren't, since the `#` in Python's `{n:#x}` isn't one. So after JavaScript's `${a // don't\n}` the string never ends and no list below it is found, and a `}` in such a comment can get a nested string split as code. The alternative is a new field of `Interpolation` that says whether its code has line comments.
-2. **Should here-documents be declarable?** They're read as code, so their lines are rewritten.
-3. **Is there more white space than space, tab, CR and LF, and does a lone CR end a line?** Today neither is so. A form feed or a no-break space after the last comma is an item, so under `:when_split` it gets a comma, even in what's otherwise a one-item list. Treating them as white space would delete them between items.
-4. **Should a line after an escaped line break move with its item?** It doesn't, since a shell's `a\` and `b` on the next line are one word. In Python that leaves the line too far left after a split. The alternative is to move it if it's already indented.
-5. **Should a bracket that's left open in interpolated code end with that code?** It doesn't. Where `<` and `>` are declared as brackets, `${a < b}` keeps its string open, and no list below it is found.
-6. **Should an item's line move if it's no deeper than the list's own line?** One that's left of the rest of its item stays, so that an `#ifdef` or a commented-out line doesn't hold the item back. Deeper lines that belong with it still move, so its nesting can be lost. The alternative is to shift such an item less far, or not at all.
+1. **Should here-documents be declarable?** They're read as code, so their lines are rewritten.
+2. **Is there more white space than space, tab, CR and LF, and does a lone CR end a line?** Today neither is so. A form feed or a no-break space after the last comma is an item, so under `:when_split` it gets a comma, even in what's otherwise a one-item list. Treating them as white space would delete them between items.
+3. **Should a line after an escaped line break move with its item?** It doesn't, since a shell's `a\` and `b` on the next line are one word. In Python that leaves the line too far left after a split. The alternative is to move it if it's already indented.
+4. **Should a bracket that's left open in interpolated code end with that code?** It doesn't. Where `<` and `>` are declared as brackets, `${a < b}` keeps its string open, and no list below it is found.
+5. **Should an item's line move if it's no deeper than the list's own line?** One that's left of the rest of its item stays, so that an `#ifdef` or a commented-out line doesn't hold the item back. Deeper lines that belong with it still move, so its nesting can be lost. The alternative is to shift such an item less far, or not at all.
 
 ## Rules that must always hold
 1. My items keep their order and contents. Only the space between tokens changes, and the trailing comma.
@@ -29,7 +28,8 @@ In the examples, `\n` is a line break.
 - A marker that a quote has to follow is looked for in the text, so it may cover several tokens that touch, or be a string's closing quote. An escaped line break is code, and isn't passed over.
 - Interpolation works inside a string's inner pair, and a pair that's left open leaves its string unclosed. A `:one_character` string has no inner pair. `Syntax` refuses a pair that opens with the closing quote, or has the escape or the interpolation's opening as a marker.
 - Mistakes outside the list are passed over. There, a one-line string that isn't closed ends with its line, and any closing bracket ends the innermost open list.
-- A cursor in a string or a comment chooses the list around it. Lists in a string, even in its interpolated code, are never chosen. Line comments aren't recognized in that code.
+- A cursor in a string or a comment chooses the list around it. Lists in a string, even in its interpolated code, are never chosen.
+- The outermost string's reach decides whether anything in it may run over a line. So a one-line string inside a many-line one goes on after a line comment in its own interpolated code.
 - A split list's closing bracket lines up with the start of the line that it opened on, and its items are one indent deeper. A line that begins inside a string or a comment counts as part of the one before it. New lines end as that line does, with LF or CR LF.
 - An item's later lines move as far as its first line's indentation does. If some of them are left of the first line, they all move together, so that the leftmost lines up with it. An item that already begins its line at the right depth is left alone.
 - Some lines of an item don't move: blank ones, those after an escaped line break, and those that are left of the rest of the item and no deeper than the list's own line, such as an `#ifdef`. A closing bracket that's level with the list's line does move.

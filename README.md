@@ -60,13 +60,14 @@ They fail with a `Refusal`: `bad_cursor`, `no_list`, `unclosed(at)` or `mismatch
 | – `is_lone_trailing_meaningful` | That `(a,)` isn't `(a)`, so a one-item list stays whichever it is. |
 | – `is_padded` | That a joined list is written `{ a, b }`. |
 | `strings` | `open`, `close`, an `escape` (`\` if left out, or the same as `close` if that's escaped by doubling), an `interpolation` such as `${` and `}`, and a `reach`: `:one_line` (the default), `:many_lines` or `:one_character`. |
+| – `interpolation` | Its `open` and `close`, and whether its code `has_line_comments`. If so, one runs to the end of its line, and nothing in it opens or closes anything. It's still part of the string, so it never changes or stops a join, and it leaves a one-line string unclosed. |
 | – `only_after` | Markers that the quote has to follow, such as `(`, `,`, `=` and `return` for a regular expression's `/`. It then opens a string only if the code before it, passing over white space and comments, ends with one, or if there's no code before it. Elsewhere it's plain code. Interpolated code counts from its own start. |
 | – `inner_pair` | An `open` and a `close`, such as `[` and `]`, between which the closing quote doesn't close the string. The pair doesn't nest, and the escape works in it. |
 | `line_comments`, `block_comments` | Their markers, and whether a block comment `nests`. |
 | `escapes` | What makes the next character ordinary outside strings, such as Lisp's `#\`. |
 | `ordinary` | Code that only looks like a marker, such as `->` where `>` closes a list. |
 
-It knows only what you declare, and doesn't look for line comments in a string's interpolated code. A here-document is read as code, so a change to a list that holds one can break it. The commas in `lambda a, b: c`, in `[k for k, v in pairs]` or in an undeclared `Map<K, V>` are read as separators. Those commas only cost an odd line break under `:keep`, but under `:when_split` a split can add a comma where none belongs, unless a marker such as `for` or `lambda` bars it.
+It knows only what you declare. A here-document is read as code, so a change to a list that holds one can break it. The commas in `lambda a, b: c`, in `[k for k, v in pairs]` or in an undeclared `Map<K, V>` are read as separators. Those commas only cost an odd line break under `:keep`, but under `:when_split` a split can add a comma where none belongs, unless a marker such as `for` or `lambda` bars it.
 
 The rule for `/` is a guess. In `if (a) /,/.test(b)` the literal follows a `)`, so it's read as code, and a change to the list around it can break it. It also errs the other way: if `!` is a marker to follow, TypeScript's `a! / 2` opens a string. The longer marker wins, so `//` and `/*` still open comments.
 

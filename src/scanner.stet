@@ -196,8 +196,8 @@ fn after_escape(text: [u8], at: Size, quotes: Quotes, close: Str) -> Size? {
 }
 
 // Where a scan of a string has got to: its text, its inner pair, or code inside it. The last two
-// end at a closing marker.
-type Within = text(read Quotes) | inner_pair(read Quotes, Str) | code(Str)
+// end at a closing marker. Code also says whether it has line comments.
+type Within = text(read Quotes) | inner_pair(read Quotes, Str) | code(Str, Bool)
 
 // What a scan of a string finds at one position. A gap is white space or a comment in its code.
 type Step = pass | gap | enter(Within) | leave
@@ -220,10 +220,11 @@ fn string_token(syntax: Syntax, text: [u8], inside: Size, quotes: Quotes) -> (Ki
     (step, end) = match within {
       :text(current) => step_in_text(text, at, current, current.close, current.inner_pair)
       :inner_pair(current, close) => step_in_text(text, at, current, close, none)
-      :code(close) => step_in_code(syntax, text, at, close, code_before)
+      :code(close, has_line_comments) =>
+        step_in_code(syntax, text, at, close, has_line_comments, code_before)
     }
 
-    if step is :enter(:code(_)) and within is not :code(_) {
+    if step is :enter(:code(_, _)) and within is not :code(_, _) {
       code_before = Stretch {}
     } else if step is not :gap {
       code_before.add(at, end)
@@ -253,7 +254,7 @@ fn step_in_text(
   }
 
   if quotes.interpolation is some(hole) and wins_in_text(text, at, hole.open, quotes, close) {
-    return (:enter(:code(hole.close)), at + hole.open.size)
+    return (:enter(:code(hole.close, hole.has_line_comments)), at + hole.open.size)
   }
 
   if after_escape(text, at, quotes, close) is some(after) { return (:pass, after) }
@@ -267,12 +268,12 @@ fn wins_in_text(text: [u8], at: Size, marker: Str, quotes: Quotes, close: Str) -
     and wins_at(text, at, marker, quotes.interpolation?.open else "")
 }
 
-// Line comments aren't looked for, since the # in a format such as {n:#x} isn't one.
 fn step_in_code(
   syntax: Syntax,
   text: [u8],
   at: Size,
   close: Str,
+  has_line_comments: Bool,
   code_before: Stretch,
 ) -> (Step, Size) {
   if white_space.has(text[at]) { return (:gap, at + 1) }
@@ -280,11 +281,12 @@ fn step_in_code(
   marker = syntax.marker_at(text, at) else return (:pass, at + 1)
   after = at + marker.text.size
   match marker.meaning {
-    :opener(pair) => (:enter(:code(pair.close)), after)
+    :opener(pair) => (:enter(:code(pair.close, has_line_comments)), after)
     :string(quotes) if not code_before.can_precede(text, quotes) => (:pass, after)
     :string(quotes) if quotes.reach is :one_character =>
       (:pass, character_literal_end(text, after, quotes) else after)
     :string(quotes) => (:enter(:text(quotes)), after)
+    :line_comment if has_line_comments => (:gap, line_comment_end(text, after))
     :block_comment(comment) => (:gap, block_comment_token(text, after, comment).1)
     :escape => (:pass, character_end(text, after))
     :closer | :separator | :line_comment | :ordinary => (:pass, after)
@@ -376,6 +378,6 @@ spec fn can_advance(within: Within) -> Bool {
   match within {
     :text(quotes) => has_no_empty_marker(quotes)
     :inner_pair(quotes, close) => has_no_empty_marker(quotes) and close.size > 0
-    :code(close) => close.size > 0
+    :code(close, _) => close.size > 0
   }
 }

@@ -79,7 +79,7 @@ test "an interpolated line comment closes nothing, and doesn't stop a join" {
 fn random_gap(edit rng: Rng, is_in_string: Bool) -> Text {
   if is_in_string and rng.below(3) == 0 {
     comment = pick(edit rng, ["don't", "}", "`", "$\{", "(", ")", "/*", "=", `\`, ""])
-    return " // {comment}{pick(edit rng, ["\n", "\r\n  "])}"
+    return " // {comment}{pick(edit rng, ["\n", "\n  "])}"
   }
 
   pick(edit rng, ["", " ", " /* = */ ", " /* a */ /**/ "])
@@ -126,7 +126,9 @@ test "any code is one item, doesn't change, and hides no list below it" (seed: u
     second = random_code(edit rng, 2, is_in_string: false).trim_start()
     one_line = "{above}\nf^({first}, {second})"
     lines = "{above}\nf^(\n  {first},\n  {second}\n)"
-    expect toggled(one_line) == lines
-    expect toggled(lines) == one_line
+    for ending in ["\n", "\r\n"] {
+      expect toggled(one_line.replace("\n", ending)) == lines.replace("\n", ending)
+      expect toggled(lines.replace("\n", ending)) == one_line.replace("\n", ending)
+    }
   }
 }
