@@ -1,13 +1,24 @@
 // A program that uses the package. It declares three notations, and switches a list in each.
-import splitjoin { BlockComment, Brackets, Interpolation, Notation, Quotes, Syntax, toggle }
+import splitjoin {
+  BlockComment, Brackets, InnerPair, Interpolation, Notation, Quotes, Syntax, toggle,
+}
 
-// Python's (a,) and x[a,] hold tuples. Trailing commas are left alone, since the commas in
-// [k for k, v in pairs] look like a list's, and one after `pairs` would be an error.
+// The commas in [k for k, v in pairs] and [lambda a, b: c] only look like a list's.
+const python_bars: List<Text> = ["for", "lambda"]
+
+// Python's (a,) and x[a,] hold tuples. So does (lambda a, b: c,), which looks like two items, so
+// the trailing commas of parentheses are left alone.
 const python = Notation {
   brackets: [
     Brackets { open: "(", close: ")", is_lone_trailing_meaningful: true },
-    Brackets { open: "[", close: "]", is_lone_trailing_meaningful: true },
-    Brackets { open: "\{", close: "}" },
+    Brackets {
+      open: "[",
+      close: "]",
+      trailing: :when_split,
+      is_lone_trailing_meaningful: true,
+      trailing_barred_by: python_bars,
+    },
+    Brackets { open: "\{", close: "}", trailing: :when_split, trailing_barred_by: python_bars },
   ],
   strings: [
     Quotes { open: `"`, close: `"` },
@@ -20,12 +31,18 @@ const python = Notation {
 }
 
 // Braces may be a block and parentheses a group, so only an array gains a trailing comma. One item
-// in square brackets may be an index, as in x[i], where a comma would be an error. So is the one
-// that's added to [a, ...rest] = x. Leave out `trailing` if your code has such patterns.
+// in square brackets may be an index, as in x[i], where a comma would be an error. So would one
+// after the rest in [a, ...rest] = x.
 const javascript = Notation {
   brackets: [
     Brackets { open: "(", close: ")" },
-    Brackets { open: "[", close: "]", trailing: :when_split, is_lone_trailing_meaningful: true },
+    Brackets {
+      open: "[",
+      close: "]",
+      trailing: :when_split,
+      is_lone_trailing_meaningful: true,
+      trailing_barred_by: ["..."],
+    },
     Brackets { open: "\{", close: "}", separators: [",", ";"], is_padded: true },
   ],
   strings: [
@@ -35,7 +52,14 @@ const javascript = Notation {
       open: "`",
       close: "`",
       reach: :many_lines,
-      interpolation: Interpolation { open: "$\{", close: "}" },
+      interpolation: Interpolation { open: "$\{", close: "}", has_line_comments: true },
+    },
+    // A regular expression. After anything else, a / divides.
+    Quotes {
+      open: "/",
+      close: "/",
+      only_after: ["(", "[", "\{", ",", ";", "=", ":", "?", "!", "&", "|", "=>", "return"],
+      inner_pair: InnerPair { open: "[", close: "]" },
     },
   ],
   line_comments: ["//"],

@@ -10,3 +10,22 @@ test "the demo shows three changes and a refusal" {
   expect printed.contains("is refused: the line comment at byte 16 would swallow the code after it")
   expect printed.contains("becomes\n(\n  list\n  ^a\n  '(b c)\n)\n")
 }
+
+// Splits the list that ends a text.
+fn split_last(notation: Notation, text: Str) -> Text {
+  toggle(Syntax(notation), text, text.size - 1, indent: " ").replacement
+}
+
+test "the demo's JavaScript keeps literals, rest elements and interpolated comments" {
+  expect split_last(javascript, "f(/[/,]/, a / b)") == "(\n /[/,]/,\n a / b\n)"
+  expect split_last(javascript, "[a, ...rest]") == "[\n a,\n ...rest\n]"
+  expect split_last(javascript, "`$\{a // don't\n}`, [a, b]") == "[\n a,\n b,\n]"
+}
+
+test "the demo's Python adds a comma only where one belongs" {
+  expect split_last(python, "[a, b]") == "[\n a,\n b,\n]"
+  expect split_last(python, "[k for k, v in ps]") == "[\n k for k,\n v in ps\n]"
+  expect split_last(python, "\{k for k, v in ps}") == "\{\n k for k,\n v in ps\n}"
+  expect split_last(python, "(k for k, v in ps)") == "(\n k for k,\n v in ps\n)"
+  expect split_last(python, "x[lambda a, b: c]") == "[\n lambda a,\n b: c\n]"
+}
