@@ -33,7 +33,9 @@ pub fn settle_trailing_separator(
   claim is_settled_from(pieces, old pieces, pair, shape)
 
   // A list that's barred from one doesn't gain it.
-  claim if is_ready_to_write(old pieces) and is_barred(text, old pieces, (old pieces).size, pair) {
+  claim if is_ready_to_write(old pieces)
+      and depth(old pieces) == 0
+      and is_barred(text, old pieces, (old pieces).size, pair) {
     pieces.size <= (old pieces).size
   }
 
@@ -63,9 +65,26 @@ pub fn settle_trailing_separator(
 
 // A marker may cover several tokens, so this searches the text between the pieces that don't count.
 fn has_barring_marker(text: [u8], pieces: [Piece], pair: Brackets) -> Bool {
+  claim if is_ready_to_write(pieces)
+      and depth(pieces) == 0
+      and is_barred(text, pieces, pieces.size, pair) {
+    result
+  }
+
   if pair.trailing_barred_by.is_empty() { return false }
   var open_count = 0, start: Size = 0
-  for piece in pieces {
+
+  // How many pieces come before the text that's still to be searched.
+  spec var searched: Size = 0
+  for at, piece in pieces {
+    invariant open_count == depth(pieces[..at])
+    invariant searched <= at
+      and (searched == 0
+        or (start == pieces[searched - 1].end and not is_own_code(pieces, searched - 1)))
+    invariant if searched == 0 { start == 0 }
+    invariant if searched < at { open_count == 1 and pieces[at - 1].kind is :code }
+    invariant if is_ready_to_write(pieces) { not is_barred(text, pieces, searched, pair) }
+
     if piece.kind is :code and open_count == 1 { continue }
     if open_count == 1 and any end in start..=piece.start {
       ends_with_any(text, start, end, pair.trailing_barred_by)
@@ -73,7 +92,13 @@ fn has_barring_marker(text: [u8], pieces: [Piece], pair: Brackets) -> Bool {
       return true
     }
 
+    prove if open_count == 1 {
+      not has_marker(text, start, piece.start, pair.trailing_barred_by)
+    }
+
+    proof stays_unbarred(text, pieces, searched, at, start, pair)
     start = piece.end
+    spec searched = at + 1
     if piece.kind is :opener { open_count += 1 }
     if piece.kind is :closer { open_count -= 1 }
   }
@@ -167,5 +192,31 @@ spec fn is_trailing(pieces: [Piece], at: Int, pair: Brackets) -> Bool {
 spec fn are_comments(pieces: [Piece], from: Int, to: Int) -> Bool {
   every at, piece in pieces {
     if from <= at < to { piece.kind is :line_comment | :block_comment }
+  }
+}
+
+// A marker can't reach across a piece that isn't the list's own code, so the text between two such
+// pieces can be searched by itself.
+proof fn stays_unbarred(
+  text: [u8],
+  pieces: [Piece],
+  searched: Size,
+  at: Size,
+  start: Size,
+  pair: Brackets,
+) {
+  require searched <= at < pieces.size and not is_own_code(pieces, at)
+  require if searched == 0 {
+    start == 0
+  } else {
+    start == pieces[searched - 1].end and not is_own_code(pieces, searched - 1)
+  }
+
+  require if searched < at {
+    not has_marker(text, start, pieces[at].start, pair.trailing_barred_by)
+  }
+
+  claim if is_ready_to_write(pieces) and not is_barred(text, pieces, searched, pair) {
+    not is_barred(text, pieces, at + 1, pair)
   }
 }
