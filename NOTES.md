@@ -1,12 +1,7 @@
 # Notes
 
 ## Open questions
-In the examples, `\n` is a line break.
-1. **Should here-documents be declarable?** They're read as code, so their lines are rewritten.
-2. **Is there more white space than space, tab, CR and LF, and does a lone CR end a line?** Today neither is so. A form feed or a no-break space after the last comma is an item, so under `:when_split` it gets a comma, even in what's otherwise a one-item list. Treating them as white space would delete them between items.
-3. **Should a line after an escaped line break move with its item?** It doesn't, since a shell's `a\` and `b` on the next line are one word. In Python that leaves the line too far left after a split. The alternative is to move it if it's already indented.
-4. **Should a bracket that's left open in interpolated code end with that code?** It doesn't. Where `<` and `>` are declared as brackets, `${a < b}` keeps its string open, and no list below it is found.
-5. **Should an item's line move if it's no deeper than the list's own line?** One that's left of the rest of its item stays, so that an `#ifdef` or a commented-out line doesn't hold the item back. Deeper lines that belong with it still move, so its nesting can be lost. The alternative is to shift such an item less far, or not at all.
+None.
 
 ## Rules that must always hold
 1. My items keep their order and contents. Only the space between tokens changes, and the trailing comma.

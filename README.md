@@ -46,7 +46,7 @@ demo/main.stet has notations for JavaScript, Python and Lisp to start from.
 | `join(syntax, text, cursor)` | Takes out the line breaks between items. Those inside an item stay. |
 | `toggle(syntax, text, cursor, indent)` | Joins a list whose items each have a line, and splits any other. |
 
-The last three work on the innermost list that holds the character at the cursor, counting its brackets. They return an `Edit`: put its `replacement` in place of the bytes from `start` up to `end`, or call `apply`, and move to its `cursor`. All positions are byte offsets in UTF-8. Pass the text from the top of the file, or from a line that's outside any string or comment.
+The last three work on the innermost list that holds the character at the cursor, counting its brackets. They return an `Edit`: put its `replacement` in place of the bytes from `start` up to `end`, or call `apply`, and move to its `cursor`. All positions are byte offsets in UTF-8. Pass the text from the top of the file, or from a line that's outside any string or comment and doesn't begin with a division.
 
 They fail with a `Refusal`: `bad_cursor`, `no_list`, `unclosed(at)` or `mismatched(at)` for a list that can't be read, `comment_in_the_way(at)` if a line comment would swallow code, or `would_change_tokens` if the new shape would be read differently.
 
@@ -67,17 +67,27 @@ They fail with a `Refusal`: `bad_cursor`, `no_list`, `unclosed(at)` or `mismatch
 | `escapes` | What makes the next character ordinary outside strings, such as Lisp's `#\`. |
 | `ordinary` | Code that only looks like a marker, such as `->` where `>` closes a list. |
 
-It knows only what you declare. A here-document is read as code, so a change to a list that holds one can break it. The commas in `lambda a, b: c`, in `[k for k, v in pairs]` or in an undeclared `Map<K, V>` are read as separators. Those commas only cost an odd line break under `:keep`, but under `:when_split` a split can add a comma where none belongs, unless a marker such as `for` or `lambda` bars it.
+No marker matches a part of a word. One in `only_after` may also be a bracket or a separator.
+
+## Limits
+It knows only what you declare. The commas in `lambda a, b: c`, in `[k for k, v in pairs]` or in an undeclared `Map<K, V>` are read as separators. Those commas only cost an odd line break under `:keep`, but under `:when_split` a split can add a comma where none belongs, unless a marker such as `for` or `lambda` bars it.
 
 The rule for `/` is a guess. In `if (a) /,/.test(b)` the literal follows a `)`, so it's read as code, and a change to the list around it can break it. It also errs the other way: if `!` is a marker to follow, TypeScript's `a! / 2` opens a string. The longer marker wins, so `//` and `/*` still open comments.
+
+- Here-documents can't be declared. One is read as code, so a change to a list that holds it can break it.
+- White space is only space, tab, CR and LF, and a lone CR ends no line. A form feed or a no-break space is code, so it can be an item and gain a comma.
+- A line after an escaped line break doesn't move with its item.
+- A bracket that's left open in interpolated code keeps its string open. Where `<` and `>` are brackets, `${a < b}` hides the lists below it.
+- A line that's left of the rest of its item, and no deeper than the list's own line, doesn't move, unless it's a closing bracket that's level with that line. Deeper lines still do, so the item's nesting can be lost.
 
 A call takes time in proportion to the text and its replacement. In bench/main.stet, a list at the end of an 11 MB file takes about 0.4 s, and one of a million items about 0.5 s.
 
 ## How it's checked
-**Proved** of `toggle`, `split` and `join`, for any notation, text and cursor. src/rules.stet has the exact words. The proofs start from the scanner's view of the text: what's a token, a string, a comment or an item, and which list the cursor chooses, is only tested.
+**Proved** of `toggle`, `split` and `join`, for any notation, text and cursor. src/rules.stet has the exact words. The proofs start from the scanner's view of the text: what's a token, a string, a comment, a word or an item, and which list the cursor chooses, is only tested.
 - An edit runs from an opening bracket to the closing one that matches it, with nothing but that list's tokens and white space between them. `apply` leaves the text on both sides as it was.
 - The replacement is those tokens, whole and in order, with only white space between them.
 - The one exception is a separator after the last item, with only comments around it. It can be added only by a split under `:when_split`, and removed only by a join under that, or under `:never_written`. It never comes or goes in a one-item list where it's declared meaningful. These settings are those of a declared pair with that list's brackets.
+- A split adds no separator to a list that has one of its `trailing_barred_by` markers in an item, outside nested lists, strings and comments.
 - Inside an item, white space changes only if it has a line break, and then it still has one.
 - Every line comment in the replacement is followed by a line break, even inside an item. A join leaves the list no line break of its own.
 - A toggle joins exactly when the list has a line break outside its items and comments, and no two of its items share a line.
@@ -89,8 +99,8 @@ A call takes time in proportion to the text and its replacement. In bench/main.s
 
 **Only tested:**
 - Scanning, choosing the list, finding its items, and the positions in refusals. These are compared with a separate plain reader, on random and broken text, in random notations and in one that has every kind of marker.
-- That a string is one token, so that nothing in it changes, and that each line of a block comment is one. Strings are also written from random declarations, with no reader.
-- That a split adds line breaks, where it puts them, that it keeps blank lines, that a trailing separator does come or go when it should, and that `would_change_tokens` doesn't refuse ordinary lists. The same reader checks these.
+- That a string is one token, so that nothing in it changes, and that each line of a block comment is one. Strings are also written from random declarations, with no reader, and so is JavaScript-like code with regular expressions, divisions and interpolated comments.
+- That a split adds line breaks, where it puts them, that it keeps blank lines, that a trailing separator does come or go when it should, as in a list that isn't barred, and that `would_change_tokens` doesn't refuse ordinary lists. The same reader checks these.
 - Indentation, which is compared with a printer of random trees, that an item's lines move together, and where a cursor in white space goes.
 - Which notations `Syntax` refuses, that it keeps all that they declare, and that very large texts work.
 - That another program can use the package. test/outside_program.sh adds it to a new one outside this folder, runs the example above and the tests in tests/, and proves the claims again there.
