@@ -96,7 +96,6 @@ fn has_barring_marker(text: [u8], pieces: [Piece], pair: Brackets) -> Bool {
       not has_marker(text, start, piece.start, pair.trailing_barred_by)
     }
 
-    proof stays_unbarred(text, pieces, searched, at, start, pair)
     start = piece.end
     spec searched = at + 1
     if piece.kind is :opener { open_count += 1 }
@@ -192,31 +191,5 @@ spec fn is_trailing(pieces: [Piece], at: Int, pair: Brackets) -> Bool {
 spec fn are_comments(pieces: [Piece], from: Int, to: Int) -> Bool {
   every at, piece in pieces {
     if from <= at < to { piece.kind is :line_comment | :block_comment }
-  }
-}
-
-// A marker can't reach across a piece that isn't the list's own code, so the text between two such
-// pieces can be searched by itself.
-proof fn stays_unbarred(
-  text: [u8],
-  pieces: [Piece],
-  searched: Size,
-  at: Size,
-  start: Size,
-  pair: Brackets,
-) {
-  require searched <= at < pieces.size and not is_own_code(pieces, at)
-  require if searched == 0 {
-    start == 0
-  } else {
-    start == pieces[searched - 1].end and not is_own_code(pieces, searched - 1)
-  }
-
-  require if searched < at {
-    not has_marker(text, start, pieces[at].start, pair.trailing_barred_by)
-  }
-
-  claim if is_ready_to_write(pieces) and not is_barred(text, pieces, searched, pair) {
-    not is_barred(text, pieces, at + 1, pair)
   }
 }
