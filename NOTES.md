@@ -32,6 +32,6 @@ None.
 - On a split, a comment at the end of a line stays there, and any other stays beside its item. A line comment inside an item doesn't stop a join, since it keeps its line break.
 - A separator that begins a line moves up to its item, unless a line comment is in the way. Otherwise the space before it is kept.
 - Only a list's first declared separator is added or removed at its end, and only if the list uses no other. It's neither added nor removed after an empty item or an escaped line break. An added one goes after the block comments on its item's line, and before a line comment.
-- A marker that bars a trailing separator is looked for in the text of the list's own code, so it may cover several tokens that touch, and counts after an escape. One that's a bracket or one of that list's separators is allowed, but never found.
+- A marker that bars a trailing separator is looked for in the text of the list's own code, so it may cover several tokens that touch, and counts after an escape. The list's separators and any nested brackets aren't its own code.
 - A space is left between two tokens that would otherwise make a word or a marker, as in `( *a)` where `(*` opens a comment.
 - A cursor in space that changes, or on a comma that's removed, goes to the end of the token before it. If that would be a nested list's bracket, it goes to the list's own opening bracket.
