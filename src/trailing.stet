@@ -86,14 +86,12 @@ fn has_barring_marker(text: [u8], pieces: [Piece], pair: Brackets) -> Bool {
     invariant if is_ready_to_write(pieces) { not is_barred(text, pieces, searched, pair) }
 
     if piece.kind is :code and open_count == 1 { continue }
-    if open_count == 1 and any end in start..=piece.start {
-      ends_with_any(text, start, end, pair.trailing_barred_by)
-    } {
-      return true
-    }
+    if open_count == 1 {
+      for end in start..=piece.start {
+        if ends_with_any(text, start, end, pair.trailing_barred_by) { return true }
+      }
 
-    prove if open_count == 1 {
-      not has_marker(text, start, piece.start, pair.trailing_barred_by)
+      prove not has_marker(text, start, piece.start, pair.trailing_barred_by)
     }
 
     start = piece.end
