@@ -6,14 +6,18 @@ None.
 ## Rules that must always hold
 1. My items keep their order and contents. Only the space between tokens changes, and the trailing comma.
 2. Nothing outside the list changes.
-3. A join never puts code behind a line comment. It's refused instead.
+3. Code is never put behind a line comment. A join is refused instead, and a fit splits the lists around the comment.
 4. If I declare that a one-item list's trailing comma has a meaning, it's never added or removed.
 5. My cursor stays on its token, and in the same list, so the same command switches it back.
 6. A list that can't be read, because something in it isn't closed, is refused and not guessed at.
 7. I can add the package to a program of my own as the README says, and its example runs as shown.
 8. All that the README calls proved is proved of the calls that I make.
 9. Nothing inside a string that I declared ever changes, whatever its kind.
-10. A split never adds a trailing separator to a list that I've barred from one.
+10. A split or a fit never adds a trailing separator to a list that I've barred from one.
+11. A line break inside an item is never removed, unless it's by a fit and I've declared it to be only space.
+12. Fitting again at the new cursor, with the same settings, changes nothing.
+
+In a fit, the rules about items, strings, comments and separators hold of the nested lists too.
 
 ## Other rules
 - A join changes the shape of the chosen list alone. Lists inside its items keep theirs, so a joined list may still cover several lines.
@@ -35,3 +39,7 @@ None.
 - A marker that bars a trailing separator is looked for in the text of the list's own code, so it may cover several tokens that touch, and counts after an escape. The list's separators and any nested brackets aren't its own code.
 - A space is left between two tokens that would otherwise make a word or a marker, as in `( *a)` where `(*` opens a comment.
 - A cursor in space that changes, or on a comma that's removed, goes to the end of the token before it. If that would be a nested list's bracket, it goes to the list's own opening bracket.
+- To a fit, a list with only comments or separators in it, such as `[,]`, has no item.
+- In a fit, a nested list lines up with the line that it now opens on, and all new lines end as the chosen list's line does.
+- A line that a split of a nested list would leave in place, such as a label, moves with that list in a fit. It doesn't if it's left of the list's own line, or no deeper than the chosen list's.
+- Where a fit lines up an item's lines, blank ones and those after an escaped line break stay as they are, and a block comment moves with the line that it begins on.
