@@ -115,16 +115,11 @@ fn read_list(syntax: Syntax, text: [u8], bracket: OpenBracket) -> Outline fails 
     is_nested = scanner.open.size > 1
     token = scanner.next() else fail :unclosed(scanner.open[scanner.open.size - 1].start)
     touches_item = item_end == pieces.size and token.start == space_start
-    continues_item = if pair.separators.is_empty() { touches_item } else { item_end is not none }
     role: Role = match token.kind {
       :unclosed => fail :unclosed(token.start)
       :mismatched => fail :mismatched(token.start)
       _ if is_nested => :continued
-      :code | :string | :opener => if continues_item { :continued } else { :item }
-      :separator => :separator
-      :line_comment => :line_comment
-      :block_comment => :block_comment
-      :closer => :closer
+      _ => own_role(token.kind, pair, item_end is not none, touches_item)
     }
 
     // The comments since the item's last code turn out to be inside it.
@@ -141,6 +136,20 @@ fn read_list(syntax: Syntax, text: [u8], bracket: OpenBracket) -> Outline fails 
     if role is :closer {
       return Outline { pair, line_start, start, end: token.end, pieces }
     }
+  }
+}
+
+// The role of a token that's in no nested list. `is_in_item` is whether there has been an item's
+// code since the last separator.
+pub fn own_role(kind: Kind, pair: Brackets, is_in_item: Bool, touches_item: Bool) -> Role {
+  continues_item = if pair.separators.is_empty() { touches_item } else { is_in_item }
+  match kind {
+    :code | :string | :opener => if continues_item { :continued } else { :item }
+    :separator => :separator
+    :line_comment => :line_comment
+    :block_comment => :block_comment
+    :closer => :closer
+    :unclosed | :mismatched => panic("a list with a mistake in it is refused")
   }
 }
 

@@ -1,0 +1,67 @@
+// Takes a list apart into itself and the lists that are nested in it, so that each can be reshaped.
+
+import ./notation { Brackets, Syntax }
+import ./outline { Outline, Piece, Role, own_role }
+
+// One list's own pieces, in the roles that they have in it. A list inside it is there only as its
+// two brackets, with no space between them. `inner` says where those lists are among the levels.
+pub data Level { pair: read Brackets, pieces: List<Piece>, inner: List<Size> = [] }
+
+// Returns a list and all those in it, in the order in which they open.
+pub fn levels_of(syntax: Syntax, text: [u8], list: Outline) -> List<Level> {
+  var levels = List<Level>(), open = List<Size>()
+  for piece in list.pieces {
+    if open.last() is some(innermost) { levels[innermost].pieces.push(piece) }
+    if piece.kind is :opener {
+      if open.last() is some(around) { levels[around].inner.push(levels.size) }
+      open.push(levels.size)
+      pair = pair_at(syntax, text, piece.start)
+      levels.push(Level { pair, pieces: [Piece { ..piece, role: :opener, space: "" }] })
+    } else if piece.kind is :closer {
+      _ = open.pop()
+      if open.last() is some(around) { levels[around].pieces.push(Piece { ..piece, space: "" }) }
+    }
+  }
+
+  for edit level in levels { give_roles(edit level.pieces, level.pair) }
+  levels
+}
+
+fn pair_at(syntax: Syntax, text: [u8], at: Size) -> read Brackets {
+  marker = syntax.marker_at(text, at) else panic("the scanner found a marker here")
+  :opener(pair) = marker.meaning else panic("the scanner found an opening bracket here")
+  pair
+}
+
+// An outline has the roles for its outermost list alone.
+fn give_roles(edit pieces: List<Piece>, pair: Brackets) {
+  // How many pieces there are up to the latest code of the item that's being read.
+  var item_end: Size? = none
+  for at in 1..pieces.size {
+    if is_later_comment_line(pieces, at) {
+      pieces[at].role = :continued
+      continue
+    }
+
+    touches_item = item_end == at and pieces[at].space.is_empty()
+    role: Role = if pieces[at].kind is :closer and at < pieces.size - 1 {
+      :continued
+    } else {
+      own_role(pieces[at].kind, pair, item_end is not none, touches_item)
+    }
+
+    // The comments since the item's last code turn out to be inside it.
+    if role is :continued and item_end is some(end) {
+      for edit comment in pieces[end..at] { comment.role = :continued }
+    }
+
+    pieces[at].role = role
+    if role is :item | :continued { item_end = at + 1 }
+    if role is :separator { item_end = none }
+  }
+}
+
+// Whether the line break before a piece is inside a block comment, and so begins no line of code.
+pub fn is_later_comment_line(pieces: [Piece], at: Size) -> Bool {
+  at > 0 and pieces[at].starts_line() and pieces[at].line_start == pieces[at - 1].line_start
+}
