@@ -25,6 +25,9 @@ pub data Brackets {
   // A split adds no trailing separator if one of these is in an item, outside its nested lists,
   // strings and comments, as ... is in [a, ...rest]. They mean nothing else.
   trailing_barred_by: List<Text> = [],
+  // Whether a line break inside an item is only space, as in a wrapped sum, so that a fit may take
+  // it out. Otherwise it may end a statement.
+  is_break_only_space: Bool = false,
 }
 
 // How far a string may run.

@@ -27,7 +27,7 @@ pub fn style_at(text: [u8], line_start: Size, step: [u8]) -> Style {
   }
 }
 
-fn indentation_at(text: [u8], line_start: Size) -> [u8] {
+pub fn indentation_at(text: [u8], line_start: Size) -> [u8] {
   require line_start <= text.size
 
   claim is_blank(result)
@@ -36,7 +36,7 @@ fn indentation_at(text: [u8], line_start: Size) -> [u8] {
 }
 
 // How the lines of an item move. Its left edge was at `from`, and is now at `to`.
-data Shift { from: [u8], to: List<u8> }
+pub data Shift { from: [u8], to: List<u8> }
 
 // `starts` says where each piece's token is in `bytes`.
 pub data Written { bytes: List<u8>, starts: List<Size> }
@@ -86,9 +86,7 @@ pub fn write_list(text: [u8], pieces: [Piece], gaps: [Gap], style: Style) -> Wri
   // it.
   var blank_lines: Size = 0
   for at, piece in pieces {
-    if piece.role is not :continued {
-      blank_lines += max(piece.space.count(byte => byte == '\n') - 1, 0)
-    }
+    if piece.role is not :continued { blank_lines += blank_lines_before(piece) }
 
     gap_start = out.size
     match gaps[at] {
@@ -102,7 +100,8 @@ pub fn write_list(text: [u8], pieces: [Piece], gaps: [Gap], style: Style) -> Wri
     if will_begin_line(pieces, gaps, at) { new_line = copy indentation_after(out[gap_start..]) }
     if begins_run(pieces, gaps, at) {
       stays = began_line(pieces, at) and will_begin_line(pieces, gaps, at) and old_line == new_line
-      edge = if stays { old_line } else { left_edge(pieces, gaps, at, old_line, style.margin) }
+      later = pieces[at + 1..run_end(pieces, gaps, at)]
+      edge = if stays { old_line } else { left_edge(later, old_line, style.margin) }
       shift = Shift { from: edge, to: new_line }
     }
 
@@ -113,34 +112,47 @@ pub fn write_list(text: [u8], pieces: [Piece], gaps: [Gap], style: Style) -> Wri
   Written { bytes: out, starts }
 }
 
+pub fn blank_lines_before(piece: Piece) -> Size {
+  max(piece.space.count(byte => byte == '\n') - 1, 0)
+}
+
 // Whether a piece was the first on its line of code. The opening bracket's line doesn't count.
-fn began_line(pieces: [Piece], at: Size) -> Bool {
+pub fn began_line(pieces: [Piece], at: Size) -> Bool {
   at > 0 and pieces[at].line_start != pieces[at - 1].line_start
 }
 
 // The same of the new shape, which keeps the line breaks inside items, and the escaped ones.
-fn will_begin_line(pieces: [Piece], gaps: [Gap], at: Size) -> Bool {
+pub fn will_begin_line(pieces: [Piece], gaps: [Gap], at: Size) -> Bool {
   if gaps[at] is :new_line { return true }
   began_line(pieces, at) and (pieces[at].role is :continued or pieces[at - 1].text.ends_with("\n"))
 }
 
 // After an escaped line break, a gap is all indentation.
-fn indentation_after(gap: [u8]) -> [u8] { indentation_at(last_line(gap) else gap, 0) }
+pub fn indentation_after(gap: [u8]) -> [u8] { indentation_at(last_line(gap) else gap, 0) }
 
 // A run is the pieces that move together. The next one begins where the list has a line break of
 // its own, in either its old shape or its new one.
-fn begins_run(pieces: [Piece], gaps: [Gap], at: Size) -> Bool {
+pub fn begins_run(pieces: [Piece], gaps: [Gap], at: Size) -> Bool {
   pieces[at].role is not :continued and (began_line(pieces, at) or gaps[at] is :new_line)
 }
 
-// Returns the indentation that a run's lines share. A line that's no deeper than the list's margin,
-// such as an #ifdef, has no say, unless it's a closing bracket at that margin.
-fn left_edge(pieces: [Piece], gaps: [Gap], first: Size, first_line: [u8], margin: [u8]) -> [u8] {
-  var edge = first_line
+// Returns where the run that begins with a piece ends.
+pub fn run_end(pieces: [Piece], gaps: [Gap], first: Size) -> Size {
   for at in first + 1..pieces.size {
-    if begins_run(pieces, gaps, at) { break }
-    line = last_line(pieces[at].space) else continue
-    if line.starts_with(margin) and (line.size > margin.size or pieces[at].kind is :closer) {
+    if begins_run(pieces, gaps, at) { return at }
+  }
+
+  pieces.size
+}
+
+// Returns the indentation that a run's first line shares with those of its `later` pieces. A line
+// that's no deeper than the list's margin, such as an #ifdef, has no say, unless it's a closing
+// bracket at that margin.
+pub fn left_edge(later: [Piece], first_line: [u8], margin: [u8]) -> [u8] {
+  var edge = first_line
+  for piece in later {
+    line = last_line(piece.space) else continue
+    if line.starts_with(margin) and (line.size > margin.size or piece.kind is :closer) {
       edge = edge.common_prefix(line)
     }
   }
@@ -148,7 +160,7 @@ fn left_edge(pieces: [Piece], gaps: [Gap], first: Size, first_line: [u8], margin
   edge
 }
 
-fn write_new_line(edit out: List<u8>, piece: Piece, blank_lines: Size, style: Style) {
+pub fn write_new_line(edit out: List<u8>, piece: Piece, blank_lines: Size, style: Style) {
   claim if is_blank_style(style) { visible(out) == visible(old out) }
   claim (old out).is_prefix_of(out)
   claim if is_blank_style(style) and style.line_ending.has('\n') {
@@ -166,7 +178,7 @@ fn write_new_line(edit out: List<u8>, piece: Piece, blank_lines: Size, style: St
 }
 
 // Blank lines don't move. Nor does a line that's further left than its item, such as an #ifdef.
-fn write_shifted(edit out: List<u8>, space: [u8], shift: Shift) {
+pub fn write_shifted(edit out: List<u8>, space: [u8], shift: Shift) {
   claim if is_blank(shift.to) and is_blank(space) { visible(out) == visible(old out) }
   claim (old out).is_prefix_of(out)
   claim if is_blank(shift.to) and is_blank(space) { is_shifted(out[old out.size..], space) }
@@ -181,7 +193,7 @@ fn write_shifted(edit out: List<u8>, space: [u8], shift: Shift) {
 }
 
 // Returns what follows the last line break, if there is one.
-fn last_line(space: [u8]) -> [u8]? { space.cut_last('\n').1 }
+pub fn last_line(space: [u8]) -> [u8]? { space.cut_last('\n').1 }
 
 pub spec fn holds_at(bytes: [u8], start: Int, part: [u8]) -> Bool {
   0 <= start and start + part.size <= bytes.size and bytes[start..start + part.size] == part

@@ -1,0 +1,121 @@
+// Writes one level of a fit in either shape, apart from the lists inside it.
+
+import ./layout { Gap, Shape, lay_out }
+import ./nesting { Level, is_later_comment_line }
+import ./notation { Syntax }
+import ./outline { Piece }
+import ./trailing { settle_trailing_separator }
+import ./writer {
+  Shift, Style, began_line, begins_run, blank_lines_before, indentation_after, indentation_at,
+  last_line, left_edge, run_end, will_begin_line, write_new_line, write_shifted,
+}
+
+// A level's pieces in its new shape, and the white space that now goes before each.
+pub data Draft { shape: Shape, pieces: List<Piece>, spaces: List<List<u8>> }
+
+// What all the levels of a fit share. `style` is the chosen list's, and `line_starters` are its
+// pieces that follow a line break, at any depth.
+pub data Source { syntax: read Syntax, text: [u8], style: Style, line_starters: [Piece] }
+
+// Whether a level has a line comment or a line break of its own that no fit may take out.
+pub fn needs_lines(level: Level) -> Bool {
+  level.pieces.any(piece => piece.kind is :line_comment or piece.text.has('\n'))
+    or any at in 1..level.pieces.size {
+      is_break_in_item(level.pieces[at]) and not is_only_space(level, level.pieces, at)
+    }
+}
+
+fn is_break_in_item(piece: Piece) -> Bool { piece.role is :continued and piece.starts_line() }
+
+// Whether there's a line break before a piece that's inside an item, and declared to be only space.
+fn is_only_space(level: Level, pieces: [Piece], at: Size) -> Bool {
+  level.pair.is_break_only_space
+    and is_break_in_item(pieces[at])
+    and not is_later_comment_line(pieces, at)
+}
+
+pub fn joined_draft(source: Source, level: Level) -> Draft {
+  require not needs_lines(level)
+
+  (pieces, gaps) = laid_out(source, level, :joined)
+  var spaces = List<List<u8>>()
+  for at, piece in pieces {
+    spaces.push(match gaps[at] {
+      :kept if not piece.starts_line() => piece.space
+      :nothing => ""
+      _ => " "
+    })
+  }
+
+  Draft { shape: :joined, pieces, spaces }
+}
+
+// `margin` is the indentation of the line that the level now opens on. Its items' lines move as a
+// split of the original text would move them, and then as far again as that margin has.
+pub fn split_draft(source: Source, level: Level, margin: [u8]) -> Draft {
+  (pieces, gaps) = laid_out(source, level, :split)
+  style = Style { ..source.style, margin }
+  old_margin = indentation_at(source.text, pieces[0].line_start)
+  list_shift = Shift { from: old_margin, to: copy margin }
+  var spaces = List<List<u8>>(), shift = list_shift, blank_lines: Size = 0
+
+  // The indentation of the line of code that a piece was on, and of the one that it's now on.
+  var old_line = old_margin, new_line = copy margin
+  for at, piece in pieces {
+    if piece.role is not :continued { blank_lines += blank_lines_before(piece) }
+    if began_line(pieces, at) { old_line = indentation_at(source.text, piece.line_start) }
+    if is_only_space(level, pieces, at) {
+      shift = Shift { from: old_line, to: margin + style.step }
+    }
+
+    var space = List<u8>()
+    match gaps[at] {
+      :kept if is_left_behind(piece, shift, source.style) =>
+        write_shifted(edit space, piece.space, list_shift)
+      :kept => write_shifted(edit space, piece.space, shift)
+      :nothing => {}
+      :one_space => space.push(' ')
+      :new_line => write_new_line(edit space, piece, replace(edit blank_lines, 0), style)
+    }
+
+    // The only closing bracket that's continued is a nested list's, which ends at its own margin.
+    if will_begin_line(pieces, gaps, at) and piece.kind is not :closer {
+      new_line = copy indentation_after(space)
+    }
+
+    if begins_run(pieces, gaps, at) {
+      place = if gaps[at] is :new_line { old_margin + style.step } else { new_line }
+      stays = began_line(pieces, at) and will_begin_line(pieces, gaps, at) and old_line == place
+      later = source.lines_between(piece.end, pieces[run_end(pieces, gaps, at) - 1].end)
+      edge = if stays { old_line } else { left_edge(later, old_line, old_margin) }
+      shift = Shift { from: edge, to: new_line }
+    }
+
+    spaces.push(space)
+  }
+
+  Draft { shape: :split, pieces, spaces }
+}
+
+fn laid_out(source: Source, level: Level, shape: Shape) -> (List<Piece>, List<Gap>) {
+  var pieces = copy level.pieces
+  settle_trailing_separator(source.text, edit pieces, level.pair, shape)
+  gaps = lay_out(source.syntax, pieces, level.pair, shape) catch _ {
+    panic("a list with a line comment isn't joined")
+  }
+
+  (pieces, gaps)
+}
+
+// A line that's left of its item, such as a label, still moves with a nested list. One that's no
+// deeper than the chosen list, such as an #ifdef, doesn't.
+fn is_left_behind(piece: Piece, shift: Shift, chosen: Style) -> Bool {
+  last_line(piece.space) is some(line)
+    and not line.starts_with(shift.from)
+    and not chosen.margin.starts_with(line)
+}
+
+fn Source.lines_between(self, start: Size, end: Size) -> [Piece] {
+  first = @line_starters.partition_point(piece => piece.start < start)
+  @line_starters[first..@line_starters.partition_point(piece => piece.start < end)]
+}
