@@ -1,12 +1,16 @@
 // Switches the bracketed list at a cursor between one line and one item per line.
 //
-// Declare a Notation, make a Syntax from it, and pass that to toggle, split or join. Every position
-// is a byte offset in the UTF-8 text.
+// Declare a Notation, make a Syntax from it, and pass that to toggle, split, join or fit. Every
+// position is a byte offset in the UTF-8 text.
 
 pub module
 
+import ./src/assembly { assemble, reads_as_drafts }
 import ./src/cursor_move { moved_cursor }
+import ./src/draft { Source }
+import ./src/fitting { fitted_drafts }
 import ./src/layout { lay_out, shape_of }
+import ./src/nesting { levels_of }
 import ./src/notation { is_blank }
 import ./src/outline { find_list, reads_as }
 import ./src/refusal
@@ -73,6 +77,28 @@ pub fn join(syntax: Syntax, text: Str, cursor: Int) -> Edit fails Refusal {
   claim terminates
 
   reshape(syntax, text, cursor, :joined, "")
+}
+
+// Joins the list at the cursor and the lists in it, apart from those that can't be on one line.
+pub fn fit(syntax: Syntax, text: Str, cursor: Int, indent: Indent = "    ") -> Edit fails Refusal {
+  if not text.is_boundary(cursor) { fail :bad_cursor }
+  list = find_list(syntax, text, cursor)
+  levels = levels_of(syntax, text, list)
+  drafts = fitted_drafts(Source(syntax, text, list, indent), levels)
+  written = assemble(levels, drafts)
+  change = Edit {
+    start: list.start,
+    end: list.end,
+    replacement: written.bytes.utf8() else panic("tokens begin and end between characters"),
+    shape: drafts[0].shape,
+    cursor: list.start + moved_cursor(drafts[0].pieces, written, cursor),
+  }
+
+  if not reads_as_drafts(syntax, change.apply(text), change.cursor, list.start, drafts) {
+    fail :would_change_tokens
+  }
+
+  change
 }
 
 fn reshape(syntax: Syntax, text: Str, cursor: Int, wanted: Shape?, indent: Str) -> Edit

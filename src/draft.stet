@@ -3,19 +3,33 @@
 import ./layout { Gap, Shape, lay_out }
 import ./nesting { Level, is_later_comment_line }
 import ./notation { Syntax }
-import ./outline { Piece }
+import ./outline { Outline, Piece }
 import ./trailing { settle_trailing_separator }
 import ./writer {
   Shift, Style, began_line, begins_run, blank_lines_before, indentation_after, indentation_at,
-  last_line, left_edge, run_end, will_begin_line, write_new_line, write_shifted,
+  last_line, left_edge, run_end, style_at, will_begin_line, write_new_line, write_shifted,
 }
 
 // A level's pieces in its new shape, and the white space that now goes before each.
 pub data Draft { shape: Shape, pieces: List<Piece>, spaces: List<List<u8>> }
 
+// If a piece now begins a line of code, returns that line's indentation.
+pub fn Draft.indentation_before(self, at: Size) -> [u8]? {
+  require at > 0
+
+  follows_break = @spaces[at].has('\n') and not is_later_comment_line(@pieces, at)
+  is_first = follows_break or @pieces[at - 1].text.ends_with("\n")
+  if is_first { indentation_after(@spaces[at]) } else { none }
+}
+
 // What all the levels of a fit share. `style` is the chosen list's, and `line_starters` are its
 // pieces that follow a line break, at any depth.
-pub data Source { syntax: read Syntax, text: [u8], style: Style, line_starters: [Piece] }
+pub data Source { syntax: read Syntax, text: [u8], style: Style, line_starters: List<Piece> }
+
+pub fn Source.new(syntax: Syntax, text: [u8], list: Outline, indent: [u8]) -> Source {
+  line_starters = list.pieces.filter(piece => piece.starts_line())
+  Source { syntax, text, style: style_at(text, list.line_start, indent), line_starters }
+}
 
 // Whether a level has a line comment or a line break of its own that no fit may take out.
 pub fn needs_lines(level: Level) -> Bool {
@@ -53,6 +67,8 @@ pub fn joined_draft(source: Source, level: Level) -> Draft {
 // `margin` is the indentation of the line that the level now opens on. Its items' lines move as a
 // split of the original text would move them, and then as far again as that margin has.
 pub fn split_draft(source: Source, level: Level, margin: [u8]) -> Draft {
+  from level, source
+
   (pieces, gaps) = laid_out(source, level, :split)
   style = Style { ..source.style, margin }
   old_margin = indentation_at(source.text, pieces[0].line_start)

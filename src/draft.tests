@@ -4,7 +4,6 @@ import ../tests/random_text { random_list, rich_notation }
 import ./nesting { levels_of }
 import ./notation { Brackets, BlockComment, Notation, Quotes, Trailing }
 import ./outline { find_list }
-import ./writer { style_at }
 
 const sample = Notation {
   brackets: [
@@ -21,8 +20,7 @@ const sample = Notation {
 fn drafted(text: Str, shape: Shape, margin: Str = "", notation: Notation = sample) -> Text? {
   syntax = Syntax(notation)
   list = find_list(syntax, text, 0)
-  line_starters = list.pieces.filter(piece => piece.starts_line())
-  source = Source { syntax, text, style: style_at(text, 0, "  "), line_starters }
+  source = Source(syntax, text, list, "  ")
   levels = levels_of(syntax, text, list)
   if shape is :joined and needs_lines(levels[0]) { return none }
   draft = match shape {
