@@ -8,8 +8,9 @@ pub module
 import ./src/assembly { assemble, reads_as_drafts }
 import ./src/cursor_move { moved_cursor }
 import ./src/draft { Source }
-import ./src/fitting { fitted_drafts }
+import ./src/fitting { Page, fitted_drafts }
 import ./src/layout { lay_out, shape_of }
+import ./src/measure { line_after, line_before }
 import ./src/nesting { levels_of }
 import ./src/notation { is_blank }
 import ./src/outline { find_list, reads_as }
@@ -79,12 +80,22 @@ pub fn join(syntax: Syntax, text: Str, cursor: Int) -> Edit fails Refusal {
   reshape(syntax, text, cursor, :joined, "")
 }
 
-// Joins the list at the cursor and the lists in it, apart from those that can't be on one line.
-pub fn fit(syntax: Syntax, text: Str, cursor: Int, indent: Indent = "    ") -> Edit fails Refusal {
+// Joins the list at the cursor and the lists in it, and then splits those that keep a line from
+// fitting in `width` columns. Each character is one column, and a tab is `tab_width`.
+pub fn fit(
+  syntax: Syntax,
+  text: Str,
+  cursor: Int,
+  indent: Indent = "    ",
+  width: Int? = none,
+  tab_width: Size = 4,
+) -> Edit fails Refusal {
   if not text.is_boundary(cursor) { fail :bad_cursor }
   list = find_list(syntax, text, cursor)
   levels = levels_of(syntax, text, list)
-  drafts = fitted_drafts(Source(syntax, text, list, indent), levels)
+  before = line_before(text, list.start)
+  page = Page { width, tab_width, before, after: line_after(syntax, text, list.end) }
+  drafts = fitted_drafts(Source(syntax, text, list, indent), levels, page)
   written = assemble(levels, drafts)
   change = Edit {
     start: list.start,

@@ -1,39 +1,195 @@
 // Chooses the shape of each list in a fit.
+//
+// A split changes only the line that its list was on, and leaves the other lists there their
+// margin. So the lines of each split list are fitted once, after those of the list around it.
 
 import ./draft { Draft, Source, joined_draft, needs_lines, split_draft }
+import ./measure { Columns, Ruler, columns_of }
 import ./nesting { Level }
 
+// What lines are measured against. `before` and `after` share their lines with the chosen list.
+pub data Page { width: Int?, tab_width: Size, before: [u8], after: [u8] }
+
+// A joined list that could be split, and where it is on its line.
+data Candidate { id: Size, start: Columns, end: Columns }
+
+// How many columns a split list takes on the line that it opens on, and the one that it closes on.
+data Ends { head: Columns, tail: Columns }
+
+type Fitter {
+  source: read Source,
+  levels: [Level],
+  width: Int?,
+  // Both are none for a level that can't be joined, until it's split and gets a draft.
+  joined_widths: List<Columns?>,
+  drafts: List<Draft?>,
+  // The line that's being measured, and the indentation of the line of code that it's part of.
+  ruler: Ruler,
+  candidates: List<Candidate> = [],
+  margin: List<u8>,
+}
+
 // Returns each level's draft, in the shape that was chosen for it.
-pub fn fitted_drafts(source: Source, levels: [Level]) -> List<Draft> {
-  // A level comes before those inside it, so this sees them first.
-  var must_split = List.filled(levels.size, false)
-  for id, level in reverse levels {
-    must_split[id] = needs_lines(level) or level.inner.any(inner => must_split[inner])
-  }
-
-  var splits = List<Draft?>.filled(levels.size, none)
-  if must_split[0] {
-    splits[0] = split_draft(source, levels[0], source.style.margin)
-  }
-
-  var drafts = List<Draft>()
+pub fn fitted_drafts(source: Source, levels: [Level], page: Page) -> List<Draft> {
+  var fitter = Fitter(source, levels, page), drafts = List<Draft>()
+  fitter.add_text(page.before)
+  fitter.add_list(0)
+  fitter.add_text(page.after)
+  fitter.end_line()
   for id, level in levels {
-    draft = splits[id].take() else {
-      drafts.push(joined_draft(source, level))
-      continue
-    }
-
-    var margin = source.style.margin, inner_count = 0
-    for at in 1..draft.pieces.size {
-      if draft.indentation_before(at) is some(indentation) { margin = indentation }
-      if draft.pieces[at].kind is not :opener { continue }
-      inner = level.inner[inner_count]
-      inner_count += 1
-      if must_split[inner] { splits[inner] = split_draft(source, levels[inner], margin) }
-    }
-
+    draft = fitter.drafts[id].take() else panic("a list that can't be joined is in a split one")
+    if draft.shape is :split { fitter.fit_lines(draft, level.inner) }
     drafts.push(draft)
   }
 
   drafts
+}
+
+// Joins every level that can be. A level comes before those inside it, so this sees them first.
+fn Fitter.new(source: Source, levels: [Level], page: Page) -> Fitter {
+  var joined_widths = List<Columns?>.filled(levels.size, none)
+  var drafts = List<Draft?>.filled(levels.size, none)
+  for id, level in reverse levels {
+    if needs_lines(level) or level.inner.any(inner => joined_widths[inner] is none) { continue }
+    draft = joined_draft(source, level)
+    var columns = width_of(draft, draft.pieces.size, page.tab_width)
+    for inner in level.inner {
+      // The draft has the inner list's brackets too.
+      pair = levels[inner].pair
+      columns += joined_widths[inner] else panic("it's joined")
+      columns -= columns_of(pair.open, page.tab_width) + columns_of(pair.close, page.tab_width)
+    }
+
+    joined_widths[id] = columns
+    drafts[id] = draft
+  }
+
+  ruler = Ruler { tab_width: page.tab_width }
+  Fitter {
+    source,
+    levels,
+    width: page.width,
+    joined_widths,
+    drafts,
+    ruler,
+    margin: source.style.margin,
+  }
+}
+
+// Measures a draft's first few pieces, which have to be on one line.
+fn width_of(draft: Draft, count: Size, tab_width: Size) -> Columns {
+  var columns: Columns = 0
+  for at in 0..count {
+    columns += columns_of(draft.spaces[at], tab_width)
+      + columns_of(draft.pieces[at].text, tab_width)
+  }
+
+  columns
+}
+
+// Fits the lines between a split list's brackets. `inner` is the levels that are directly in it.
+fn Fitter.fit_lines(edit self, draft: Draft, inner: [Size]) {
+  var inner_count = 0
+  for at in 1..draft.pieces.size {
+    piece = draft.pieces[at]
+    @add_text(draft.spaces[at])
+    if draft.indentation_before(at) is some(indentation) { @margin = indentation }
+    match piece.kind {
+      :opener => {
+        @add_list(inner[inner_count])
+        inner_count += 1
+      }
+      :closer | :line_comment => {}
+      _ => @add_text(piece.text)
+    }
+  }
+
+  @end_line()
+}
+
+fn Fitter.add_text(edit self, bytes: [u8]) {
+  var is_first = true
+  for line in bytes.split('\n') {
+    if not is_first { @end_line() }
+    @ruler.add(line)
+    is_first = false
+  }
+}
+
+fn Fitter.add_list(edit self, id: Size) {
+  if @joined_widths[id] is some(columns) {
+    start = @ruler.column
+    @ruler.advance(columns)
+    has_item = @levels[id].pieces.any(piece => piece.role is :item)
+    if has_item {
+      @candidates.push(Candidate { id, start, end: @ruler.column })
+    }
+  } else {
+    ends = @split(id)
+    @ruler.advance(ends.head)
+    @end_line()
+    @ruler.advance(ends.tail)
+  }
+}
+
+// Splits the line's lists, widest first, until what's left of it fits. At its turn, a list is on
+// the line that runs between the nearest two that went before it, unless one of those stayed
+// joined, and then its line already fits.
+fn Fitter.end_line(edit self) {
+  lists = replace(edit @candidates, [])
+  line_end = replace(edit @ruler, Ruler { tab_width: @ruler.tab_width }).width
+  width = @width else return
+  if line_end <= width { return }
+
+  widths = lists.map(list => list.end - list.start)
+  var ends = List<Ends?>.filled(lists.size, none)
+  for turn in turns_by_width(widths) {
+    var columns = line_end
+    if turn.next is some(next) {
+      columns = lists[next].start + (ends[next] else continue).head
+    }
+
+    if turn.previous is some(previous) {
+      columns += (ends[previous] else continue).tail - lists[previous].end
+    }
+
+    if columns > width { ends[turn.at] = @split(lists[turn.at].id) }
+  }
+}
+
+// A list on a line, and the nearest on each side of it that have an earlier turn.
+data Turn { at: Size, previous: Size?, next: Size? = none }
+
+// Returns the lists' turns in order. The widest goes first, or the first of those that tie.
+fn turns_by_width(widths: [Columns]) -> List<Turn> {
+  // `waiting` is the lists that no wider one has followed yet.
+  var turns = List<Turn>(), waiting = List<Size>()
+  for at, width in widths {
+    while waiting.last() is some(last) and widths[last] < width {
+      turns[last].next = at
+      _ = waiting.pop()
+    }
+
+    turns.push(Turn { at, previous: waiting.last() })
+    waiting.push(at)
+  }
+
+  turns.sort_by(turn => -widths[turn.at])
+  turns
+}
+
+fn Fitter.split(edit self, id: Size) -> Ends {
+  draft = split_draft(@source, @levels[id], @margin)
+  tab_width = @ruler.tab_width
+
+  // Only comments share the opening bracket's line.
+  var head_size = 1
+  while not draft.spaces[head_size].has('\n') and draft.pieces[head_size].kind is :block_comment {
+    head_size += 1
+  }
+
+  head = width_of(draft, head_size, tab_width)
+  tail = columns_of(@margin, tab_width) + columns_of(@levels[id].pair.close, tab_width)
+  @drafts[id] = draft
+  Ends { head, tail }
 }

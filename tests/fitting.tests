@@ -1,5 +1,5 @@
 // Fits as a user writes them, in a notation like Python's and one like JavaScript's.
-import splitjoin { BlockComment, Brackets, Edit, Notation, Quotes, Syntax, fit }
+import splitjoin { BlockComment, Brackets, Edit, Indent, Notation, Quotes, Syntax, fit }
 
 fn wrapping(open: Str, close: Str) -> Brackets {
   Brackets {
@@ -28,12 +28,18 @@ const script = Notation {
 }
 
 // Fits the list at the ^, and marks the new cursor in the same way. A second fit has to do nothing.
-fn fitted(notation: Notation, marked: Str) -> Text {
+fn fitted(
+  notation: Notation,
+  marked: Str,
+  width: Int? = none,
+  indent: Indent = "  ",
+  tab_width: Size = 4,
+) -> Text {
   syntax = Syntax(notation)
   text = marked.replace("^", "")
-  change = fit(syntax, text, marked.bytes.find_or_end('^'), "  ")
+  change = fit(syntax, text, marked.bytes.find_or_end('^'), indent, width, tab_width)
   var after = change.apply(text)
-  expect fit(syntax, after, change.cursor, "  ")
+  expect fit(syntax, after, change.cursor, indent, width, tab_width)
     == Edit { ..change, end: change.start + change.replacement.size }
   after.insert(change.cursor, "^")
   after
@@ -94,10 +100,82 @@ test "a fit refuses as a split does" {
   expect fit(Syntax(python), "(é)", each(-1, 2, 5)) fails :bad_cursor
   expect fitted(python, "^f(a)") fails :no_list
   expect fitted(python, "f(^a, [b") fails :unclosed(5)
-  expect fitted(python, "f(^a, [b, c)") fails :mismatched(10)
+  expect fitted(python, "f(^a, [b, c)", 80) fails :mismatched(10)
 }
 
 test "a fit is refused if a nested list would be read differently" {
   lua = Notation { ..python, strings: [Quotes { open: "[=[", close: "]=]" }] }
   expect fitted(lua, "f(^a, [\n=[b]])") fails :would_change_tokens
+}
+
+test "the whole line counts, but for its comment" {
+  text = "x = f(^a, b) + 1  # a long note"
+  expect fitted(python, text, 15) == text
+  expect fitted(python, text, 14) == "x = f(\n  ^a,\n  b,\n) + 1  # a long note"
+}
+
+test "a nested list is split only if its line needs it, and the added comma counts" {
+  expect fitted(python, "f(^a, [10, 20, 30])", 15) == "f(\n  ^a,\n  [10, 20, 30],\n)"
+  expect fitted(python, "f(^a, [10, 20, 30])", 14)
+    == "f(\n  ^a,\n  [\n    10,\n    20,\n    30,\n  ],\n)"
+}
+
+test "the widest list goes first, then the first of a tie, and never one with no item" {
+  expect fitted(python, "f(^x[0].g(aa, bb).h())", 14)
+    == "f(\n  ^x[0].g(\n    aa,\n    bb,\n  ).h()\n)"
+  expect fitted(python, "[^g(a, b) + h(c, d)]", 14) == "[\n  ^g(\n    a,\n    b,\n  ) + h(c, d),\n]"
+  expect fitted(python, "f(^g(), [a])", each(0, -1, Int.min_value()))
+    == "f(\n  ^g(),\n  [\n    a,\n  ],\n)"
+}
+
+test "a chosen list with no item is joined at any width" {
+  expect fitted(python, "f^(\n)", 0) == "f^()"
+  expect fitted(python, "^[\n,\n]", 0) == "^[,]"
+}
+
+test "a split item keeps its break and lines up, and a barred list gains no comma" {
+  text = "x = [^k\n     for k in ks]"
+  expect fitted(python, text, 19) == "x = [^k for k in ks]"
+  expect fitted(python, text, 12) == "x = [\n  ^k\n  for k in ks\n]"
+}
+
+test "a tab is four columns, and any other character is one" {
+  text = each("\tf(^\"é\", b)", "\tf(^\"界\", b)")
+  expect fitted(python, text, 13, indent: "\t") == text
+  expect fit(Syntax(python), "\tf(a)", 2, width: 8).shape is :joined
+  expect fit(Syntax(python), "\tf(a)", 2, width: 7).shape is :split
+  expect fitted(python, "\tf(^\"é\", b)", 12, indent: "\t") == "\tf(\n\t\t^\"é\",\n\t\tb,\n\t)"
+}
+
+test "a tab can be given any other width" {
+  expect fitted(python, "\tf(^a)", 12, tab_width: 8) == "\tf(^a)"
+  expect fitted(python, "\tf(^a)", 11, tab_width: 8) == "\tf(\n\t  ^a\n\t)"
+  expect fitted(python, "\tf(^a)", 4, tab_width: 0) == "\tf(^a)"
+  tabs = "\t".repeat(1000)
+  expect fitted(python, "f(^a){tabs}b", Int.max_value(), tab_width: 1 << 56) == "f(\n  ^a\n){tabs}b"
+}
+
+test "white space at the end of a line doesn't count, even in a string" {
+  text = each("f(^a) \t\r\nx", "f(^a)  ")
+  expect fitted(python, text, 4) == text
+  expect fitted(script, "f(^a)`  \n long line`", 5) == "f(^a)`  \n long line`"
+}
+
+test "a comment marker in a string after the list counts, and so does a block comment" {
+  expect fitted(python, `f(^a) + "#"`, 9) == "f(\n  ^a\n) + \"#\""
+  commented = Notation { ..script, block_comments: [BlockComment { open: "/*", close: "*/" }] }
+  expect fitted(commented, "f(^a) /* // */", 12) == "f(\n  ^a\n) /* // */"
+}
+
+test "a line that begins in a string is measured from its own start" {
+  expect fitted(script, "    x = `long line\n` + f(^a)", 8) == "    x = `long line\n` + f(^a)"
+  expect fitted(script, "    x = `\n` + f(^a)", 7) == "    x = `\n` + f(\n      ^a\n    )"
+}
+
+test "a list shares its line with the brackets of a split one" {
+  text = "f(^g(a) + h(b // x\n) + k(c))"
+  expect fitted(script, text, 11) == "f(\n  ^g(a) + h(\n    b // x\n  ) + k(c)\n)"
+  expect fitted(script, text, 10) == "f(\n  ^g(\n    a\n  ) + h(\n    b // x\n  ) + k(c)\n)"
+  expect fitted(script, text, 9)
+    == "f(\n  ^g(\n    a\n  ) + h(\n    b // x\n  ) + k(\n    c\n  )\n)"
 }
