@@ -98,6 +98,12 @@ pub fn with_context(edit rng: Rng, take notation: Notation) -> Notation {
   notation
 }
 
+// The same notation, in which most pairs declare that a line break inside an item is only space.
+pub fn with_loose_breaks(edit rng: Rng, take notation: Notation) -> Notation {
+  for edit pair in notation.brackets { pair.is_break_only_space = rng.below(3) > 0 }
+  notation
+}
+
 fn some_of(edit rng: Rng, markers: [Text]) -> List<Text> {
   List.filled_by(rng.below(12), _ => {
     pick(edit rng, markers) + if rng.below(3) == 0 { pick(edit rng, markers) } else { "" }
@@ -127,6 +133,27 @@ pub fn random_list(edit rng: Rng, notation: Notation, depth: Int) -> Text {
   }
 
   text + pair.close
+}
+
+// A list whose items are chains of lists. Few of them hold anything that keeps them from being
+// joined.
+pub fn random_chains(edit rng: Rng, notation: Notation, depth: Int) -> Text {
+  pair = notation.brackets[rng.below(notation.brackets.size)]
+  var text = copy pair.open
+  for item in 0..rng.below(4) {
+    if item > 0 { text.add(" {pair.separators.first() else ""}") }
+    text.add(pick(edit rng, spaces))
+    for _ in 0..=rng.below(4) {
+      text.add(match rng.below(40) {
+        0 => random_comment(edit rng, notation)
+        1 | 2 => pick(edit rng, spaces)
+        3..=24 if depth > 0 => random_chains(edit rng, notation, depth - 1)
+        else => pick(edit rng, ["x", " é ", ".", "+"])
+      })
+    }
+  }
+
+  text + pick(edit rng, spaces) + pair.close
 }
 
 fn random_string(edit rng: Rng, notation: Notation, depth: Int) -> Text {

@@ -6,7 +6,7 @@ import ./plain_reader { Part, PlainList, Reading, Sort, read_text }
 import ./random_text { random_notation, random_text, rich_notation, with_context }
 
 // A text, and one list in it.
-data Found { text: Text, reading: Reading, list: PlainList }
+pub data Found { text: Text, reading: Reading, list: PlainList }
 
 // Where a part's bytes are, apart from the indentation of its later lines. A string has none.
 fn Found.positions(self, part: Part) -> List<Int> {
@@ -32,7 +32,7 @@ fn Found.contents(self, parts: [Part]) -> List<(Sort, List<u8>)> {
 fn Found.text_of(self, part: Part) -> Str { @text[part.start..part.end] }
 
 // The list's items, in a group for each of its own lines.
-fn Found.lines(self) -> List<List<Part>> {
+pub fn Found.lines(self) -> List<List<Part>> {
   var lines: List<List<Part>> = [[]]
   for at, part in @list.parts {
     if at > 0 and @text[@list.parts[at - 1].end..part.start].has('\n') { lines.push([]) }
@@ -89,7 +89,7 @@ fn Found.free_ending(self) -> List<Part>? {
   if is_free { copy ending } else { none }
 }
 
-fn Found.parts_that_stay(self) -> List<Part> {
+pub fn Found.parts_that_stay(self) -> List<Part> {
   ending = @free_ending() else return @list.parts
   @list.parts.filter(part => not ending[1..].has(part))
 }
@@ -106,12 +106,6 @@ fn expect_rules(notation: Notation, before: Found, cursor: Int, change: Edit) {
   old_parts = before.parts_that_stay()
   new_parts = after.parts_that_stay()
   expect after.contents(new_parts) == before.contents(old_parts)
-  if after.free_ending() is some(ending) {
-    had_separator = old_parts.size < before.list.parts.size
-    may_have_one = had_separator or not before.reading.is_barred(before.text, before.list)
-    expect (ending.size == 2)
-      == (change.shape is :split and after.list.pair.trailing is :when_split and may_have_one)
-  }
 
   // The cursor is on the same byte of its token.
   if before.is_verbatim(cursor) or not before.text[cursor].is_space() {
@@ -120,7 +114,19 @@ fn expect_rules(notation: Notation, before: Found, cursor: Int, change: Edit) {
     }
   }
 
-  if change.shape is :joined {
+  expect_shape(before, after, change.shape)
+}
+
+// Checks a list's own line breaks, and its trailing separator.
+pub fn expect_shape(before: Found, after: Found, shape: Shape) {
+  if after.free_ending() is some(ending) {
+    had_separator = before.parts_that_stay().size < before.list.parts.size
+    may_have_one = had_separator or not before.reading.is_barred(before.text, before.list)
+    expect (ending.size == 2)
+      == (shape is :split and after.list.pair.trailing is :when_split and may_have_one)
+  }
+
+  if shape is :joined {
     expect after.lines().size == 1
   } else {
     // No item shares a line with another, or with a bracket.
@@ -174,7 +180,7 @@ fn random_cursors(edit rng: random.Rng, text: Str) -> List<Int> {
 }
 
 // A lone quote may become a character literal, and an escaped CR may take in the LF after it.
-fn has_fragile_token(notation: Notation, text: Str) -> Bool {
+pub fn has_fragile_token(notation: Notation, text: Str) -> Bool {
   read_text(notation, text).tokens.any(token => {
     text[token.start..token.end] == "'" or text[token.end - 1] == '\r'
   })
