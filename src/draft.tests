@@ -65,6 +65,16 @@ test "a line after an escaped line break isn't lined up" {
   expect drafted("(a + \\\n     b)", :split) == "(\n  a + \\\n     b,\n)"
 }
 
+test "a comment between items stays with a line after an escaped line break" {
+  expect drafted("[a \\\n /* x\n  y */, b]", :split, "\t")
+    == "[\n\t  a \\\n /* x\n  y */,\n\t  b\n\t]"
+}
+
+test "a comment that moves up beside a nested list follows the line that the list now ends on" {
+  expect drafted("[(a,\n      b)\n, /* x\n   y */\nc]", :split)
+    == "[\n  (), /* x\n     y */\n  c\n]"
+}
+
 test "a list with none inside it is drafted as a split or a join writes it" (
   seed: u32,
   trailing: Trailing,

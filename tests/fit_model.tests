@@ -1,0 +1,238 @@
+// Compares a fit with a slow one that follows the README step by step. That takes each list's two
+// shapes from split and join, and writes and measures the whole text again after every choice.
+import random { Rng }
+import splitjoin { Edit, Notation, Syntax, Trailing, fit, join, split }
+import ./plain_reader { PlainList, Reading, Sort, read_text }
+import ./random_text {
+  pick, random_chains, random_list, random_markers, random_notation, rich_notation,
+  with_loose_breaks,
+}
+
+// One of a list's own tokens, or a whole nested list, whose sort is `opener`.
+data Atom { space: Text, text: Text, sort: Sort, is_in_item: Bool }
+
+fn atoms_of(text: Str, reading: Reading, list: PlainList) -> List<Atom> {
+  var atoms = List<Atom>(), end = list.start + list.pair.open.size
+  for token in reading.tokens {
+    if not end <= token.start < list.end { continue }
+    space = text[end..token.start]
+    end = if token.sort is :opener { reading.list_at(token.start).end } else { token.end }
+    is_in_item = list.parts.any(part => part.start < token.start < part.end)
+    atoms.push(Atom { space, text: text[token.start..end], sort: token.sort, is_in_item })
+  }
+
+  atoms
+}
+
+// `margin` is the indentation of the line that it opened on. `joined` is none if it has to be
+// split.
+data Node { list: PlainList, margin: Text, split: List<Atom>, joined: List<Atom>? }
+
+data Unmodeled {}
+
+fn node_at(notation: Notation, text: Str, reading: Reading, start: Int, indent: Str) -> Node {
+  syntax = Syntax(notation)
+  list = reading.list_at(start)
+  atoms = atoms_of(text, reading, list)
+  must_split = reading.tokens.any(token => {
+    inside = text[token.start..token.end]
+    start <= token.start < list.end and (token.sort is :line_comment or inside.has('\n'))
+  })
+    or reading.pairs.any((at, pair) => {
+      start <= at < list.end
+        and not pair.is_break_only_space
+        and atoms_of(text, reading, reading.list_at(at)).any(atom => is_break_in_item(atom))
+    })
+
+  // A split doesn't say how a comment moves if its first line doesn't just move with the list. That
+  // line may be lined up, follow an escaped line break, or move up beside a nested list that
+  // changes. src/draft.tests has those.
+  has_unshifted_line = atoms.any(atom => {
+    (list.pair.is_break_only_space and is_break_in_item(atom))
+      or (atom.sort is :code and atom.text.ends_with("\n"))
+      or (atom.sort is :separator and atom.space.has('\n'))
+  })
+
+  if has_unshifted_line and atoms.any(atom => atom.sort is :block_comment and atom.text.has('\n')) {
+    fail Unmodeled {}
+  }
+
+  lines = atoms_after(notation, text, split(syntax, text, start, indent))
+  one_line: List<Atom>? = if must_split {
+    none
+  } else {
+    atoms_after(notation, text, join(syntax, text, start))
+  }
+
+  margin = lines[lines.size - 1].space.cut_last('\n').1 else panic("the closer has its own line")
+  Node { list, margin, split: lines, joined: one_line }
+}
+
+fn is_break_in_item(atom: Atom) -> Bool { atom.is_in_item and atom.space.has('\n') }
+
+fn atoms_after(notation: Notation, text: Str, change: Edit) -> List<Atom> {
+  changed = change.apply(text)
+  reading = read_text(notation, changed)
+  atoms_of(changed, reading, reading.list_at(change.start))
+}
+
+// Where a joined list that has an item was written.
+data Span { id: Int, start: Int, end: Int }
+
+// `counted` is the text with tabs in place of the bytes of its line comments.
+data Sheet { text: Text = "", counted: Text = "", joined: List<Span> = [], next_id: Int = 0 }
+
+fn Sheet.add(edit self, text: Str, is_comment: Bool = false) {
+  @text.add(text)
+  @counted.add(if is_comment { "\t".repeat(text.size) } else { text })
+}
+
+data Model { nodes: List<Node>, indent: Text, chosen: Set<Int> = Set() }
+
+fn Model.write(self, edit sheet: Sheet, margin: Text) {
+  id = sheet.next_id
+  node = @nodes[id]
+  sheet.next_id += 1
+  start = sheet.text.size
+  sheet.add(node.list.pair.open)
+  is_split = node.joined is none or @chosen.has(id)
+  var line = margin, is_beside_opener = true
+  for atom in if is_split { node.split } else { node.joined else [] } {
+    var space = copy atom.space
+    if space.cut_last('\n') is (above, some(indentation)) {
+      is_beside_opener = false
+      line = if not atom.is_in_item {
+        margin + indentation[node.margin.size..]
+      } else if node.list.pair.is_break_only_space {
+        margin + @indent
+      } else {
+        @moved(indentation, node, margin)
+      }
+
+      space = if is_split { "{above}\n{line}" } else { " " }
+    } else if sheet.text.ends_with("\n") {
+      line = space
+    }
+
+    sheet.add(space)
+    if atom.sort is :opener {
+      @write(edit sheet, line)
+    } else if atom.sort is :block_comment and is_beside_opener {
+      sheet.add(with_later_lines(atom.text, later => with_margin(later, node, margin)))
+    } else if atom.sort is :block_comment {
+      sheet.add(with_later_lines(atom.text, later => @moved(later, node, margin)))
+    } else {
+      sheet.add(atom.text, is_comment: atom.sort is :line_comment)
+    }
+  }
+
+  if not is_split and node.list.parts.any(part => part.sort is :code) {
+    sheet.joined.push(Span { id, start, end: sheet.text.size })
+  }
+}
+
+// A line that a split wrote moves with its list, unless it's no deeper than the chosen one.
+fn Model.moved(self, line: Str, node: Node, margin: Str) -> Text {
+  indentation = line[..line.size - line.trim_start().size]
+  if @nodes[0].margin.starts_with(indentation) { line } else { with_margin(line, node, margin) }
+}
+
+fn with_margin(line: Str, node: Node, margin: Str) -> Text {
+  margin + (line.strip_prefix(node.margin) else return line)
+}
+
+fn with_later_lines(comment: Str, move: fn(Str) -> Text) -> Text {
+  lines = comment.split('\n').list()
+  later = lines[1..].map(line => if line.is_blank() { Text(line) } else { move(line) })
+  ([Text(lines[0])] + later).join("\n")
+}
+
+fn columns(text: Str, tab_width: Int) -> Int {
+  text.char_count() + text.count("\t") * (tab_width - 1)
+}
+
+// Returns the list to split next.
+fn Sheet.next_choice(self, width: Int, tab_width: Int) -> Int? {
+  var start = 0
+  for line in @counted.split('\n') {
+    on_line = @joined.filter(span => start <= span.start < start + line.size)
+    start += line.size + 1
+    if columns(line.trim_end(), tab_width) <= width { continue }
+    widest = on_line.min_by(span => (-columns(@text[span.start..span.end], tab_width), span.start))
+    if widest is some(span) { return span.id }
+  }
+
+  none
+}
+
+fn slow_fit(
+  notation: Notation,
+  text: Str,
+  cursor: Int,
+  indent: Str,
+  width: Int,
+  tab_width: Int,
+) -> Text {
+  reading = read_text(notation, text)
+  list = reading.list_at(cursor)
+  starts = reading.pairs.keys().filter(at => list.start <= at < list.end)
+  var model = Model {
+    nodes: starts.map(at => node_at(notation, text, reading, at, indent)),
+    indent,
+  }
+
+  loop {
+    var sheet = Sheet {}
+    sheet.add(text[..list.start])
+    model.write(edit sheet, model.nodes[0].margin)
+    comment =
+      reading.tokens.first_where(token => token.sort is :line_comment and token.start >= list.end)
+    (start, end) = comment.map(token => (token.start, token.end)) else (text.size, text.size)
+    sheet.add(text[list.end..start])
+    sheet.add(text[start..end], is_comment: true)
+    sheet.add(text[end..])
+    _ = model.chosen.add(sheet.next_choice(width, tab_width) else return sheet.text)
+  }
+}
+
+// Returns whether there was anything to compare.
+fn expect_same_fit(edit rng: Rng, notation: Notation, list: Str) -> Bool {
+  before = pick(edit rng, ["", " ", "x\n\té = "])
+  text = "{before}{list} {random_markers(edit rng, notation, rng.below(4))}"
+  indent = pick(edit rng, ["  ", "\t "])
+  width = rng.below(40)
+  tab_width = rng.below(6)
+
+  // The other tests of a fit check its refusals.
+  expected = slow_fit(notation, text, before.size, indent, width, tab_width) catch _ {
+    return false
+  }
+
+  change = fit(
+    Syntax(notation),
+    text,
+    before.size,
+    indent,
+    width,
+    tab_width,
+  ) catch :would_change_tokens {
+    return false
+  }
+
+  // A split of a nested list would end its lines as that list's own line did.
+  expect change.apply(text).replace("\r", "") == expected.replace("\r", "")
+  true
+}
+
+test "a fit agrees with a slow one" (seed: u32, trailing: Trailing) {
+  set_time_limit(120s)
+  var rng = random.new(seed), count = 0
+  while count < 6 {
+    for plain in [rich_notation(trailing), random_notation(edit rng, trailing)] {
+      notation = with_loose_breaks(edit rng, plain)
+      for list in [random_list(edit rng, notation, 2), random_chains(edit rng, notation, 2)] {
+        if expect_same_fit(edit rng, notation, list) { count += 1 }
+      }
+    }
+  }
+}
