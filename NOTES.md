@@ -43,3 +43,4 @@ In a fit, the rules about items, strings, comments and separators hold of the ne
 - In a fit, a nested list lines up with the line that it now opens on, and all new lines end as the chosen list's line does.
 - A line that a split of a nested list would leave in place, such as a label, moves with that list in a fit. It doesn't if it's left of the list's own line, or no deeper than the chosen list's.
 - Where a fit lines up an item's lines, blank ones and those after an escaped line break stay as they are, and a block comment moves with the line that it begins on.
+- When a fit looks for the widest list, it counts the space that would keep a bracket from making a marker with its neighbor, even if the two touch and get none. So where `]]` is a marker, `[y[1]]` counts as seven columns. Otherwise a second fit could choose another list.

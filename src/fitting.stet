@@ -6,12 +6,16 @@
 import ./draft { Draft, Source, joined_draft, needs_lines, split_draft }
 import ./measure { Columns, Ruler, columns_of }
 import ./nesting { Level }
+import ./notation { Syntax }
 
 // What lines are measured against. `before` and `after` share their lines with the chosen list.
 pub data Page { width: Int?, tab_width: Size, before: [u8], after: [u8] }
 
+// How wide a joined list is, and how wide it counts as when it's compared with another.
+data Extent { columns: Columns, rank: Columns }
+
 // A joined list that could be split, and where it is on its line.
-data Candidate { id: Size, start: Columns, end: Columns }
+data Candidate { id: Size, start: Columns, end: Columns, rank: Columns }
 
 // How many columns a split list takes on the line that it opens on, and the one that it closes on.
 data Ends { head: Columns, tail: Columns }
@@ -21,7 +25,7 @@ type Fitter {
   levels: [Level],
   width: Int?,
   // Both are none for a level that can't be joined, until it's split and gets a draft.
-  joined_widths: List<Columns?>,
+  extents: List<Extent?>,
   drafts: List<Draft?>,
   // The line that's being measured, and the indentation of the line of code that it's part of.
   ruler: Ruler,
@@ -47,33 +51,43 @@ pub fn fitted_drafts(source: Source, levels: [Level], page: Page) -> List<Draft>
 
 // Joins every level that can be. A level comes before those inside it, so this sees them first.
 fn Fitter.new(source: Source, levels: [Level], page: Page) -> Fitter {
-  var joined_widths = List<Columns?>.filled(levels.size, none)
+  var extents = List<Extent?>.filled(levels.size, none)
   var drafts = List<Draft?>.filled(levels.size, none)
   for id, level in reverse levels {
-    if needs_lines(level) or level.inner.any(inner => joined_widths[inner] is none) { continue }
+    if needs_lines(level) or level.inner.any(inner => extents[inner] is none) { continue }
     draft = joined_draft(source, level)
-    var columns = width_of(draft, draft.pieces.size, page.tab_width)
+    columns = width_of(draft, draft.pieces.size, page.tab_width)
+    var extent = Extent { columns, rank: columns + spaces_saved(source.syntax, draft) }
     for inner in level.inner {
       // The draft has the inner list's brackets too.
       pair = levels[inner].pair
-      columns += joined_widths[inner] else panic("it's joined")
-      columns -= columns_of(pair.open, page.tab_width) + columns_of(pair.close, page.tab_width)
+      brackets = columns_of(pair.open, page.tab_width) + columns_of(pair.close, page.tab_width)
+      inner_extent = extents[inner] else panic("it's joined")
+      extent.columns += inner_extent.columns - brackets
+      extent.rank += inner_extent.rank - brackets
     }
 
-    joined_widths[id] = columns
+    extents[id] = extent
     drafts[id] = draft
   }
 
   ruler = Ruler { tab_width: page.tab_width }
-  Fitter {
-    source,
-    levels,
-    width: page.width,
-    joined_widths,
-    drafts,
-    ruler,
-    margin: source.style.margin,
+  Fitter { source, levels, width: page.width, extents, drafts, ruler, margin: source.style.margin }
+}
+
+// A join spaces out x[y[1] ] where ]] is a marker, unless the two already touch. They won't after a
+// split, so a list has to rank as if they didn't, or a second fit could choose another.
+fn spaces_saved(syntax: Syntax, draft: Draft) -> Int {
+  var count = 0
+  for at in 1..draft.pieces.size {
+    (left, right) = (draft.pieces[at - 1], draft.pieces[at])
+    is_at_bracket = left.role is :opener or right.role is :closer
+    if is_at_bracket and draft.spaces[at].is_empty() and syntax.would_fuse(left.text, right.text) {
+      count += 1
+    }
   }
+
+  count
 }
 
 // Measures a draft's first few pieces, which have to be on one line.
@@ -117,12 +131,12 @@ fn Fitter.add_text(edit self, bytes: [u8]) {
 }
 
 fn Fitter.add_list(edit self, id: Size) {
-  if @joined_widths[id] is some(columns) {
+  if @extents[id] is some(Extent { columns, rank }) {
     start = @ruler.column
     @ruler.advance(columns)
     has_item = @levels[id].pieces.any(piece => piece.role is :item)
     if has_item {
-      @candidates.push(Candidate { id, start, end: @ruler.column })
+      @candidates.push(Candidate { id, start, end: @ruler.column, rank })
     }
   } else {
     ends = @split(id)
@@ -141,9 +155,8 @@ fn Fitter.end_line(edit self) {
   width = @width else return
   if line_end <= width { return }
 
-  widths = lists.map(list => list.end - list.start)
   var ends = List<Ends?>.filled(lists.size, none)
-  for turn in turns_by_width(widths) {
+  for turn in turns_by_width(lists.map(list => list.rank)) {
     var columns = line_end
     if turn.next is some(next) {
       columns = lists[next].start + (ends[next] else continue).head

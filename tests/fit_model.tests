@@ -25,8 +25,8 @@ fn atoms_of(text: Str, reading: Reading, list: PlainList) -> List<Atom> {
 }
 
 // `margin` is the indentation of the line that it opened on. `joined` is none if it has to be
-// split.
-data Node { list: PlainList, margin: Text, split: List<Atom>, joined: List<Atom>? }
+// split. `growth` is how many more spaces a join would give it if it were split first.
+data Node { list: PlainList, margin: Text, split: List<Atom>, joined: List<Atom>?, growth: Int }
 
 data Unmodeled {}
 
@@ -57,15 +57,19 @@ fn node_at(notation: Notation, text: Str, reading: Reading, start: Int, indent: 
     fail Unmodeled {}
   }
 
-  lines = atoms_after(notation, text, split(syntax, text, start, indent))
-  one_line: List<Atom>? = if must_split {
-    none
-  } else {
-    atoms_after(notation, text, join(syntax, text, start))
+  change = split(syntax, text, start, indent)
+  lines = atoms_after(notation, text, change)
+  margin = lines[lines.size - 1].space.cut_last('\n').1 else panic("the closer has its own line")
+  if must_split {
+    return Node { list, margin, split: lines, joined: none, growth: 0 }
   }
 
-  margin = lines[lines.size - 1].space.cut_last('\n').1 else panic("the closer has its own line")
-  Node { list, margin, split: lines, joined: one_line }
+  one_line = atoms_after(notation, text, join(syntax, text, start))
+  changed = change.apply(text)
+  again = atoms_after(notation, changed, join(syntax, changed, start))
+  growth =
+    one_line.count(atom => atom.space.is_empty()) - again.count(atom => atom.space.is_empty())
+  Node { list, margin, split: lines, joined: one_line, growth }
 }
 
 fn is_break_in_item(atom: Atom) -> Bool { atom.is_in_item and atom.space.has('\n') }
@@ -77,7 +81,7 @@ fn atoms_after(notation: Notation, text: Str, change: Edit) -> List<Atom> {
 }
 
 // Where a joined list that has an item was written.
-data Span { id: Int, start: Int, end: Int }
+data Span { id: Int, start: Int, end: Int, growth: Int }
 
 // `counted` is the text with tabs in place of the bytes of its line comments.
 data Sheet { text: Text = "", counted: Text = "", joined: List<Span> = [], next_id: Int = 0 }
@@ -127,7 +131,8 @@ fn Model.write(self, edit sheet: Sheet, margin: Text) {
   }
 
   if not is_split and node.list.parts.any(part => part.sort is :code) {
-    sheet.joined.push(Span { id, start, end: sheet.text.size })
+    growth = @nodes[id..sheet.next_id].sum(each => each.growth)
+    sheet.joined.push(Span { id, start, end: sheet.text.size, growth })
   }
 }
 
@@ -158,7 +163,9 @@ fn Sheet.next_choice(self, width: Int, tab_width: Int) -> Int? {
     on_line = @joined.filter(span => start <= span.start < start + line.size)
     start += line.size + 1
     if columns(line.trim_end(), tab_width) <= width { continue }
-    widest = on_line.min_by(span => (-columns(@text[span.start..span.end], tab_width), span.start))
+    widest = on_line.min_by(
+      span => (-columns(@text[span.start..span.end], tab_width) - span.growth, span.start)
+    )
     if widest is some(span) { return span.id }
   }
 

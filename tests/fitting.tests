@@ -179,3 +179,14 @@ test "a list shares its line with the brackets of a split one" {
   expect fitted(script, text, 9)
     == "f(\n  ^g(\n    a\n  ) + h(\n    b // x\n  ) + k(\n    c\n  )\n)"
 }
+
+test "a second fit chooses the same lists, though a split has parted two brackets that touched" {
+  doubled = Notation { ..python, brackets: python.brackets + [wrapping("[[", "]]")] }
+  expect fitted(doubled, "f(^x[y[1]])", 10) == "f(^x[y[1]])"
+  expect fitted(doubled, "f(^g(aaaa) + x[y[1]].size)", 14)
+    == "f(\n  ^g(aaaa) + x[\n    y[1],\n  ].size\n)"
+}
+
+test "nested lists end their lines as the chosen one does" {
+  expect fitted(python, "f(\r\n^g(\na))", 0) == "f(\r\n  ^g(\r\n    a\r\n  )\r\n)"
+}
