@@ -105,7 +105,14 @@ pub fn fit(
     cursor: list.start + moved_cursor(drafts[0].pieces, written, cursor),
   }
 
-  if not reads_as_drafts(syntax, change.apply(text), change.cursor, list.start, drafts) {
+  changed = change.apply(text)
+  if not reads_as_drafts(syntax, changed, change.cursor, list.start, drafts) {
+    fail :would_change_tokens
+  }
+
+  // A marker that a quote has to follow can reach into the list, and so decide what's a comment.
+  if width is not none
+      and line_after(syntax, changed, list.start + written.bytes.size) != page.after {
     fail :would_change_tokens
   }
 

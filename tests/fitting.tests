@@ -190,3 +190,9 @@ test "a second fit chooses the same lists, though a split has parted two bracket
 test "nested lists end their lines as the chosen one does" {
   expect fitted(python, "f(\r\n^g(\na))", 0) == "f(\r\n  ^g(\r\n    a\r\n  )\r\n)"
 }
+
+test "a fit is refused if its new shape would change what's a comment after the list" {
+  slash = Quotes { open: "/", close: "/", only_after: ["a)"] }
+  notation = Notation { ..python, strings: [slash] }
+  expect fitted(notation, "f(^a) /#/", 7) fails :would_change_tokens
+}
