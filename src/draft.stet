@@ -100,8 +100,13 @@ pub fn split_draft(source: Source, level: Level, margin: [u8]) -> Draft {
     }
 
     if begins_run(pieces, gaps, at) {
-      place = if gaps[at] is :new_line { old_margin + style.step } else { new_line }
-      stays = began_line(pieces, at) and will_begin_line(pieces, gaps, at) and old_line == place
+      was_in_place = if gaps[at] is :new_line {
+        old_line == old_margin + style.step
+      } else {
+        old_line == new_line
+      }
+
+      stays = began_line(pieces, at) and will_begin_line(pieces, gaps, at) and was_in_place
       later = source.lines_between(piece.end, pieces[run_end(pieces, gaps, at) - 1].end)
       edge = if stays { old_line } else { left_edge(later, old_line, old_margin) }
       shift = Shift { from: edge, to: new_line }

@@ -1,7 +1,7 @@
 // Checks the answers for very large texts. If a step took quadratic time, or recursed into nested
 // lists, this would never finish or would run out of stack.
 import splitjoin {
-  BlockComment, Brackets, InnerPair, Interpolation, Notation, Quotes, Syntax, toggle,
+  BlockComment, Brackets, InnerPair, Interpolation, Notation, Quotes, Syntax, fit, toggle,
 }
 
 const count = 500_000
@@ -47,6 +47,51 @@ fn check_round_trip(name: Str, one_line: Str, lines: Str, notation: Notation = d
   }
 }
 
+// Fits the list that begins a text, and then fits it again.
+fn check_fit(name: Str, text: Str, width: Int?, expected: Str) {
+  syntax = Syntax(contextual)
+  if fit(syntax, text, 0, " ", width).replacement != expected { panic("{name}: the fit is wrong") }
+  if fit(syntax, expected, 0, " ", width).replacement != expected {
+    panic("{name}: the second fit is wrong")
+  }
+}
+
+// Lists that are each split inside the last, around one line.
+fn staircase(depth: Int, step: Str, innermost: Str) -> Text {
+  down = List.filled_by(depth, level => "{step.repeat(level)}(\n")
+  up = List.filled_by(depth, level => "\n{step.repeat(level)})").reversed()
+  "{down.join("")}{step.repeat(depth)}{innermost}{up.join(",")}"
+}
+
+fn check_fits() {
+  lists = 100_000
+  one_line = "({"(a, b), ".repeat(lists)}c)"
+  lines = "(\n{" (a, b),\n".repeat(lists)} c,\n)"
+  check_fit("separate lists", one_line, 79, lines)
+  check_fit("separate lists with no width", lines, none, one_line)
+
+  // These all tie, so each in turn is the first of the widest, until the last two fit.
+  check_fit(
+    "a chain",
+    "(x{".f(a)".repeat(lists + 2)})",
+    13,
+    "(\n x{".f(\n  a,\n )".repeat(lists)}.f(a).f(a),\n)",
+  )
+
+  deep = "{"(".repeat(1000)}a{")".repeat(1000)}"
+  check_fit("levels", deep, 79, staircase(1000, " ", "a,"))
+  check_fit("levels with no width", staircase(1000, " ", "a,"), none, deep)
+  check_fit(
+    "levels around a comment",
+    staircase(1000, "    ", "a, // x"),
+    none,
+    staircase(1000, " ", "a, // x"),
+  )
+
+  nested = "(".repeat(count) + ")".repeat(count)
+  check_fit("very many levels", nested, none, nested)
+}
+
 fn main() {
   above = "add(prices, \"a, b\") // (\n".repeat(count)
   check_round_trip("a long file", "{above}(a, b)", "{above}(\n a,\n b,\n)")
@@ -78,4 +123,6 @@ fn main() {
 
   string = "`<{"// >'\n".repeat(count)}/>/>`"
   check_round_trip("interpolated comments", "({string})", "(\n {string},\n)", contextual)
+
+  check_fits()
 }
