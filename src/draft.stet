@@ -1,10 +1,10 @@
 // Writes one level of a fit in either shape, apart from the lists inside it.
 
 import ./layout { Gap, Shape, lay_out }
-import ./nesting { Level, is_later_comment_line }
-import ./notation { Syntax }
-import ./outline { Outline, Piece }
-import ./trailing { settle_trailing_separator }
+import ./nesting { Level, is_later_comment_line, is_whole }
+import ./notation { Brackets, Syntax }
+import ./outline { Outline, Piece, are_in_order }
+import ./trailing { is_barred, is_settled_from, settle_trailing_separator }
 import ./writer {
   Shift, Style, began_line, begins_run, blank_lines_before, indentation_after, indentation_at,
   last_line, left_edge, run_end, style_at, will_begin_line, write_new_line, write_shifted,
@@ -34,7 +34,7 @@ pub fn Source.new(syntax: Syntax, text: [u8], list: Outline, indent: [u8]) -> So
 // Whether a level has a line comment or a line break of its own that no fit may take out.
 pub fn needs_lines(level: Level) -> Bool {
   level.pieces.any(piece => piece.kind is :line_comment or piece.text.has('\n'))
-    or any at in 1..level.pieces.size {
+    or any at in 0..level.pieces.size {
       is_break_in_item(level.pieces[at]) and not is_only_space(level, level.pieces, at)
     }
 }
@@ -51,9 +51,17 @@ fn is_only_space(level: Level, pieces: [Piece], at: Size) -> Bool {
 pub fn joined_draft(source: Source, level: Level) -> Draft {
   require not needs_lines(level)
 
+  claim is_draft_of(result, level, source.text)
+
   (pieces, gaps) = laid_out(source, level, :joined)
+  prove every piece in pieces {
+    level.pair.is_break_only_space or not is_break_in_item(piece)
+  }
+
   var spaces = List<List<u8>>()
   for at, piece in pieces {
+    invariant are_well_spaced(pieces[..at], spaces, level.pair, :joined)
+
     spaces.push(match gaps[at] {
       :kept if not piece.starts_line() => piece.space
       :nothing => ""
@@ -69,6 +77,8 @@ pub fn joined_draft(source: Source, level: Level) -> Draft {
 pub fn split_draft(source: Source, level: Level, margin: [u8]) -> Draft {
   from level, source
 
+  claim is_draft_of(result, level, source.text)
+
   (pieces, gaps) = laid_out(source, level, :split)
   style = Style { ..source.style, margin }
   old_margin = indentation_at(source.text, pieces[0].line_start)
@@ -78,6 +88,8 @@ pub fn split_draft(source: Source, level: Level, margin: [u8]) -> Draft {
   // The indentation of the line of code that a piece was on, and of the one that it's now on.
   var old_line = old_margin, new_line = copy margin
   for at, piece in pieces {
+    invariant are_well_spaced(pieces[..at], spaces, level.pair, :split)
+
     if piece.role is not :continued { blank_lines += blank_lines_before(piece) }
     if began_line(pieces, at) { old_line = indentation_at(source.text, piece.line_start) }
     if is_only_space(level, pieces, at) {
@@ -139,4 +151,31 @@ fn is_left_behind(piece: Piece, shift: Shift, chosen: Style) -> Bool {
 fn Source.lines_between(self, start: Size, end: Size) -> [Piece] {
   first = @line_starters.partition_point(piece => piece.start < start)
   @line_starters[first..@line_starters.partition_point(piece => piece.start < end)]
+}
+
+// What a fit may do to one list, whichever shape it chooses.
+pub spec fn is_draft_of(draft: Draft, level: Level, text: [u8]) -> Bool {
+  Draft { shape, pieces, spaces } = draft
+  is_settled_from(pieces, level.pieces, level.pair, shape)
+    and are_well_spaced(pieces, spaces, level.pair, shape)
+    and if is_whole(level) {
+      are_in_order(pieces)
+        and (not is_barred(text, level.pieces, level.pieces.size, level.pair)
+          or pieces.size <= level.pieces.size)
+    }
+}
+
+spec fn are_well_spaced(pieces: [Piece], spaces: [List<u8>], pair: Brackets, shape: Shape) -> Bool {
+  spaces.size == pieces.size
+    and every at, piece in pieces { may_become(piece, spaces[at], pair, shape) }
+}
+
+// Whether the white space before a piece may change to this.
+spec fn may_become(piece: Piece, space: [u8], pair: Brackets, shape: Shape) -> Bool {
+  if shape is :joined and space.has('\n') { return false }
+  if piece.role is not :continued { return true }
+
+  // Inside an item, only a line break can change, and it goes only if it's declared to be space.
+  if not piece.space.has('\n') { return space == piece.space }
+  if shape is :joined { pair.is_break_only_space and space == [' '] } else { space.has('\n') }
 }

@@ -310,11 +310,15 @@ pub spec fn is_ready_to_write(pieces: [Piece]) -> Bool {
   pieces.size > 0
     and pieces[0].space.size == 0
     and pieces[pieces.size - 1].role is :closer
-    and (every piece in pieces { is_blank(piece.space) and piece.start <= piece.end })
-    and (every at, piece in pieces {
-      every earlier in 0..at { pieces[earlier].end <= piece.start }
-    })
+    and (every piece in pieces { is_blank(piece.space) })
+    and are_in_order(pieces)
     and every at in 1..pieces.size { keeps_comment_closed(pieces[at - 1], pieces[at]) }
+}
+
+pub spec fn are_in_order(pieces: [Piece]) -> Bool {
+  every at, piece in pieces {
+    piece.start <= piece.end and every earlier in 0..at { pieces[earlier].end <= piece.start }
+  }
 }
 
 // The line break after a line comment is either in an item, or the layout's to write.

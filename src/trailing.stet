@@ -2,7 +2,7 @@
 
 import ./layout { Shape }
 import ./notation { Brackets, Trailing, ends_with_any, stands_at }
-import ./outline { Piece, are_in_sequence, depth, is_ready_to_write }
+import ./outline { Piece, are_in_order, are_in_sequence, depth, is_ready_to_write }
 
 table wants_separator(trailing: Trailing, shape: Shape) -> Bool? {
   :keep          | _       => none
@@ -33,13 +33,14 @@ pub fn settle_trailing_separator(
   claim is_settled_from(pieces, old pieces, pair, shape)
 
   // A list that's barred from one doesn't gain it.
-  claim if is_ready_to_write(old pieces)
+  claim if are_in_order(old pieces)
       and depth(old pieces) == 0
       and is_barred(text, old pieces, (old pieces).size, pair) {
     pieces.size <= (old pieces).size
   }
 
   // The steps after this one can still rely on what they need.
+  claim if are_in_order(old pieces) { are_in_order(pieces) }
   claim if is_ready_to_write(old pieces) and are_in_sequence(old pieces) {
     is_ready_to_write(pieces)
       and pieces[pieces.size - 1].end == (old pieces)[old pieces.size - 1].end
@@ -65,7 +66,7 @@ pub fn settle_trailing_separator(
 
 // A marker may cover several tokens, so this searches the text between the pieces that don't count.
 fn has_barring_marker(text: [u8], pieces: [Piece], pair: Brackets) -> Bool {
-  claim if is_ready_to_write(pieces)
+  claim if are_in_order(pieces)
       and depth(pieces) == 0
       and is_barred(text, pieces, pieces.size, pair) {
     result
@@ -83,7 +84,7 @@ fn has_barring_marker(text: [u8], pieces: [Piece], pair: Brackets) -> Bool {
         or (start == pieces[searched - 1].end and not is_own_code(pieces, searched - 1)))
     invariant if searched == 0 { start == 0 }
     invariant if searched < at { open_count == 1 and pieces[at - 1].kind is :code }
-    invariant if is_ready_to_write(pieces) { not is_barred(text, pieces, searched, pair) }
+    invariant if are_in_order(pieces) { not is_barred(text, pieces, searched, pair) }
 
     if piece.kind is :code and open_count == 1 { continue }
     if open_count == 1 {

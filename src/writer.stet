@@ -182,6 +182,7 @@ pub fn write_shifted(edit out: List<u8>, space: [u8], shift: Shift) {
   claim if is_blank(shift.to) and is_blank(space) { visible(out) == visible(old out) }
   claim (old out).is_prefix_of(out)
   claim if is_blank(shift.to) and is_blank(space) { is_shifted(out[old out.size..], space) }
+  claim if space.has('\n') { out[old out.size..].has('\n') } else { out[old out.size..] == space }
 
   if last_line(space) is some(line) and line.strip_prefix(shift.from) is some(extra) {
     out.extend(space[..space.size - line.size])
