@@ -16,7 +16,8 @@ import ./src/notation { is_blank }
 import ./src/outline { find_list, reads_as }
 import ./src/refusal
 import ./src/rules {
-  Rewrite, has_own_line_comment, has_reason, is_faithful, keeps_rules, reads_back,
+  Rewrite, has_own_line_comment, has_reason, is_faithful, is_refitted, keeps_fit_rules, keeps_rules,
+  reads_back,
 }
 import ./src/trailing { settle_trailing_separator }
 import ./src/writer { style_at, write_list }
@@ -90,8 +91,13 @@ pub fn fit(
   width: Int? = none,
   tab_width: Size = 4,
 ) -> Edit fails Refusal {
+  claim if succeeds { keeps_fit_rules(syntax, text, cursor, result) }
+  claim if fails refusal { has_reason(syntax, text, cursor, :split, refusal) }
+  claim terminates
+
   if not text.is_boundary(cursor) { fail :bad_cursor }
   list = find_list(syntax, text, cursor)
+  if cursor >= list.end { panic("the cursor is in the list") }
   levels = levels_of(syntax, text, list)
   before = line_before(text, list.start)
   page = Page { width, tab_width, before, after: line_after(syntax, text, list.end) }
@@ -106,7 +112,7 @@ pub fn fit(
   }
 
   changed = change.apply(text)
-  if not reads_as_drafts(syntax, changed, change.cursor, list.start, drafts) {
+  if not reads_as_drafts(syntax, changed, change.cursor, list.start, written, drafts) {
     fail :would_change_tokens
   }
 
@@ -116,6 +122,7 @@ pub fn fit(
     fail :would_change_tokens
   }
 
+  prove is_refitted(syntax, text, levels, drafts, cursor, change)
   change
 }
 

@@ -12,14 +12,15 @@ data Progress { id: Size, at: Size = 0, inner_count: Size = 0 }
 // The starts in the result are those of the first draft's pieces.
 pub fn assemble(levels: [Level], drafts: [Draft]) -> Written {
   var bytes = List<u8>(), starts = List<Size>(), open: List<Progress> = [Progress { id: 0 }]
-  while open.pop() is some(progress) {
-    Progress { id, at, inner_count } = progress
+
+  // A nested list's brackets are in two drafts, and the outer one writes them. Each pass takes one
+  // piece, but none takes a nested draft's first.
+  for _ in 0..=drafts.sum(draft => draft.pieces.size - 1) {
+    Progress { id, at, inner_count } = open.pop() else panic("the first draft ends last")
     draft = drafts[id]
     piece = draft.pieces[at]
     bytes.extend(draft.spaces[at])
     if id == 0 { starts.push(bytes.size) }
-
-    // A nested list's brackets are in two drafts, and the outer one writes them.
     is_last = at == draft.pieces.size - 1
     if id == 0 or not is_last { bytes.extend(piece.text) }
     if is_last { continue }
@@ -34,23 +35,39 @@ pub fn assemble(levels: [Level], drafts: [Draft]) -> Written {
   Written { bytes, starts }
 }
 
-// Whether the list at a cursor begins at `start`, and it and the lists in it are just these drafts.
+// Whether the list at a cursor is just what was written at `start`, and it and the lists in it are
+// these drafts.
 pub fn reads_as_drafts(
   syntax: Syntax,
   text: [u8],
   cursor: Size,
   start: Size,
+  written: Written,
   drafts: [Draft],
 ) -> Bool {
+  claim if result {
+    find_list(syntax, text, cursor) returns list
+      and list.start == start
+      and list.end == start + written.bytes.size
+      and levels_of(syntax, text, list) returns _
+      and are_as_written(levels_of(syntax, text, list), drafts, start, written)
+  }
+
   list = find_list(syntax, text, cursor) catch _ { return false }
-  levels = levels_of(syntax, text, list)
   list.start == start
-    and levels.size == drafts.size
-    and every id in 0..drafts.size { is_as_drafted(levels[id], drafts[id]) }
+    and list.end == start + written.bytes.size
+    and are_as_written(levels_of(syntax, text, list), drafts, start, written)
 }
 
-fn is_as_drafted(level: Level, draft: Draft) -> Bool {
-  level.pieces.size == draft.pieces.size and every at, piece in level.pieces {
+fn are_as_written(levels: [Level], drafts: [Draft], start: Size, written: Written) -> Bool {
+  levels.size == drafts.size
+    and (every id, level in levels { is_as_drafted(level, drafts[id]) })
+    and levels[0].pieces.size == written.starts.size
+    and every at, piece in levels[0].pieces { piece.start == start + written.starts[at] }
+}
+
+pub fn is_as_drafted(level: Level, draft: Draft) -> Bool {
+  level.pieces.size == draft.pieces.size == draft.spaces.size and every at, piece in level.pieces {
     piece.role == draft.pieces[at].role
       and piece.text == draft.pieces[at].text
       and piece.space == draft.spaces[at]

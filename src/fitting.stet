@@ -3,7 +3,7 @@
 // A split changes only the line that its list was on, and leaves the other lists there their
 // margin. So the lines of each split list are fitted once, after those of the list around it.
 
-import ./draft { Draft, Source, joined_draft, needs_lines, split_draft }
+import ./draft { Draft, Source, is_draft_of, joined_draft, needs_lines, split_draft }
 import ./measure { Columns, Ruler, columns_of }
 import ./nesting { Level }
 import ./notation { Syntax }
@@ -32,15 +32,29 @@ type Fitter {
   candidates: List<Candidate> = [],
   margin: List<u8>,
 }
+  claim are_drafts_of(@drafts, @levels, @source.text)
+
+spec fn are_drafts_of(drafts: [Draft?], levels: [Level], text: [u8]) -> Bool {
+  drafts.size == levels.size and every id, level in levels {
+    if drafts[id] is some(draft) { is_draft_of(draft, level, text) }
+  }
+}
 
 // Returns each level's draft, in the shape that was chosen for it.
 pub fn fitted_drafts(source: Source, levels: [Level], page: Page) -> List<Draft> {
+  claim result.size == levels.size
+  claim every id, level in levels { is_draft_of(result[id], level, source.text) }
+
   var fitter = Fitter(source, levels, page), drafts = List<Draft>()
   fitter.add_text(page.before)
   fitter.add_list(0)
   fitter.add_text(page.after)
   fitter.end_line()
   for id, level in levels {
+    invariant identical(fitter.levels, levels) and fitter.source.text == source.text
+    invariant drafts.size == id
+      and every done in 0..id { is_draft_of(drafts[done], levels[done], source.text) }
+
     draft = fitter.drafts[id].take() else panic("a list that can't be joined is in a split one")
     if draft.shape is :split { fitter.fit_lines(draft, level.inner) }
     drafts.push(draft)
@@ -54,6 +68,8 @@ fn Fitter.new(source: Source, levels: [Level], page: Page) -> Fitter {
   var extents = List<Extent?>.filled(levels.size, none)
   var drafts = List<Draft?>.filled(levels.size, none)
   for id, level in reverse levels {
+    invariant are_drafts_of(drafts, levels, source.text)
+
     if needs_lines(level) or level.inner.any(inner => extents[inner] is none) { continue }
     draft = joined_draft(source, level)
     columns = width_of(draft, draft.pieces.size, page.tab_width)

@@ -1,7 +1,10 @@
-// The rules in NOTES.md, in the form in which toggle, split and join claim them. None of this runs.
+// The rules in NOTES.md, in the form in which the four commands claim them. None of this runs.
 
 import ../splitjoin { Edit }
+import ./assembly { is_as_drafted }
+import ./draft { Draft, is_draft_of }
 import ./layout { Shape, is_split }
+import ./nesting { Level, levels_of }
 import ./notation { Syntax, is_blank }
 import ./outline { Outline, Piece, find_list, has_same_tokens, is_list_in }
 import ./refusal { Refusal }
@@ -126,4 +129,67 @@ spec fn keeps_cursor(rewrite: Rewrite, cursor: Int, change: Edit) -> Bool {
       change.cursor == change.start + rewrite.starts[at] + (cursor - piece.start)
     }
   }
+}
+
+// The same rules for a fit, which has to keep them in each list that it rewrites.
+pub spec fn keeps_fit_rules(syntax: Syntax, text: Str, cursor: Int, change: Edit) -> Bool {
+  0 <= cursor <= text.size
+    and text.is_boundary(cursor)
+    and find_list(syntax, text, cursor) returns list
+    and covers_just(list, text, cursor, change)
+    and levels_of(syntax, text, list) returns _
+    and any drafts: [Draft] {
+      is_refitted(syntax, text, levels_of(syntax, text, list), drafts, cursor, change)
+    }
+}
+
+// At the new cursor, the changed text has the replacement as its list. That holds because every
+// call checks it, along with each of its levels being as it was drafted.
+pub spec fn is_refitted(
+  syntax: Syntax,
+  text: Str,
+  before: [Level],
+  drafts: [Draft],
+  cursor: Int,
+  change: Edit,
+) -> Bool {
+  change.start <= change.end
+    and text.is_boundary(change.start)
+    and text.is_boundary(change.end)
+    and change.apply(text) returns _
+    and find_list(syntax, change.apply(text), change.cursor) returns again
+    and again.start == change.start
+    and again.end == change.start + change.replacement.size
+    and levels_of(syntax, change.apply(text), again) returns _
+    and are_refitted(
+      before,
+      drafts,
+      levels_of(syntax, change.apply(text), again),
+      text,
+      cursor,
+      change,
+    )
+}
+
+spec fn are_refitted(
+  before: [Level],
+  drafts: [Draft],
+  after: [Level],
+  text: [u8],
+  cursor: Int,
+  change: Edit,
+) -> Bool {
+  if not 0 < before.size == drafts.size or after.size != drafts.size { return false }
+
+  // Rules 1, 3, 4 and 9 to 11.
+  (every id, draft in drafts {
+    is_draft_of(draft, before[id], text) and is_as_drafted(after[id], draft)
+  })
+    and change.shape == drafts[0].shape
+    // Rule 5. The cursor is never in a nested list, or it would have chosen that.
+    and every at, piece in drafts[0].pieces {
+      if piece.start <= cursor < piece.end {
+        change.cursor == after[0].pieces[at].start + (cursor - piece.start)
+      }
+    }
 }
