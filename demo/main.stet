@@ -1,24 +1,37 @@
-// A program that uses the package. It declares three notations, and switches a list in each.
+// A program that uses the package. It declares three notations, switches a list in each, and fits
+// one to a width.
 import splitjoin {
-  BlockComment, Brackets, InnerPair, Interpolation, Notation, Quotes, Syntax, toggle,
+  BlockComment, Brackets, InnerPair, Interpolation, Notation, Quotes, Syntax, fit, toggle,
 }
 
 // The commas in [k for k, v in pairs] and [lambda a, b: c] only look like a list's.
 const python_bars: List<Text> = ["for", "lambda"]
 
 // Python's (a,) and x[a,] hold tuples. So does (lambda a, b: c,), which looks like two items, so
-// the trailing commas of parentheses are left alone.
+// the trailing commas of parentheses are left alone. No line break in brackets ends a statement.
 const python = Notation {
   brackets: [
-    Brackets { open: "(", close: ")", is_lone_trailing_meaningful: true },
+    Brackets {
+      open: "(",
+      close: ")",
+      is_lone_trailing_meaningful: true,
+      is_break_only_space: true,
+    },
     Brackets {
       open: "[",
       close: "]",
       trailing: :when_split,
       is_lone_trailing_meaningful: true,
       trailing_barred_by: python_bars,
+      is_break_only_space: true,
     },
-    Brackets { open: "\{", close: "}", trailing: :when_split, trailing_barred_by: python_bars },
+    Brackets {
+      open: "\{",
+      close: "}",
+      trailing: :when_split,
+      trailing_barred_by: python_bars,
+      is_break_only_space: true,
+    },
   ],
   strings: [
     Quotes { open: `"`, close: `"` },
@@ -32,16 +45,17 @@ const python = Notation {
 
 // Braces may be a block and parentheses a group, so only an array gains a trailing comma. One item
 // in square brackets may be an index, as in x[i], where a comma would be an error. So would one
-// after the rest in [a, ...rest] = x.
+// after the rest in [a, ...rest] = x. A line break in braces may end a statement.
 const javascript = Notation {
   brackets: [
-    Brackets { open: "(", close: ")" },
+    Brackets { open: "(", close: ")", is_break_only_space: true },
     Brackets {
       open: "[",
       close: "]",
       trailing: :when_split,
       is_lone_trailing_meaningful: true,
       trailing_barred_by: ["..."],
+      is_break_only_space: true,
     },
     Brackets { open: "\{", close: "}", separators: [",", ";"], is_padded: true },
   ],
@@ -73,11 +87,17 @@ const lisp = Notation {
   escapes: [`#\`],
 }
 
-// Takes text with a ^ before the cursor, and prints it before and after the change.
-fn show(syntax: Syntax, marked: Str) {
+// Takes text with a ^ before the cursor, and prints it before and after the change. That's a fit if
+// there's a width, and otherwise a toggle.
+fn show(syntax: Syntax, marked: Str, width: Int? = none) {
   Console.print(marked)
   text = marked.replace_first("^", "")
-  change = toggle(syntax, text, marked.bytes.find_or_end('^'), indent: "  ") catch refusal {
+  cursor = marked.bytes.find_or_end('^')
+  change = (if width is none {
+    toggle(syntax, text, cursor, indent: "  ")
+  } else {
+    fit(syntax, text, cursor, indent: "  ", width: width)
+  }) catch refusal {
     Console.print("is refused: {refusal}\n")
     return
   }
@@ -92,4 +112,9 @@ fn main() {
   show(Syntax(python), "single = (\n  ^1,\n)")
   show(Syntax(python), "sizes = [\n  ^1,  # small\n  2,\n]")
   show(Syntax(lisp), "(list ^a '(b c))")
+  show(
+    Syntax(python),
+    "plot^([\n  x +\n    1,\n  y,\n], style=\{'color': 'red', 'width': 2})",
+    width: 30,
+  )
 }

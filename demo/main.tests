@@ -1,6 +1,6 @@
 import system { FakeLog, FakeStdout }
 
-test "the demo shows three changes and a refusal" {
+test "the demo shows three toggles, a refusal and a fit" {
   var stdout = FakeStdout.new()
   code = with Console = edit stdout, Log = FakeLog.new() { main() }
   printed = stdout.out.utf8_lossy()
@@ -9,6 +9,9 @@ test "the demo shows three changes and a refusal" {
   expect printed.contains("becomes\nsingle = (^1,)\n")
   expect printed.contains("is refused: the line comment at byte 16 would swallow the code after it")
   expect printed.contains("becomes\n(\n  list\n  ^a\n  '(b c)\n)\n")
+  expect printed.contains(
+    "becomes\nplot^(\n  [x + 1, y],\n  style=\{\n    'color': 'red',\n    'width': 2,\n  }\n)\n"
+  )
 }
 
 // Splits the list that ends a text.
@@ -28,4 +31,13 @@ test "the demo's Python adds a comma only where one belongs" {
   expect split_last(python, "\{k for k, v in ps}") == "\{\n k for k,\n v in ps\n}"
   expect split_last(python, "(k for k, v in ps)") == "(\n k for k,\n v in ps\n)"
   expect split_last(python, "x[lambda a, b: c]") == "[\n lambda a,\n b: c\n]"
+}
+
+test "the demo's JavaScript joins a wrapped sum, but not two statements" {
+  expect fit(
+    Syntax(javascript),
+    "f(a +\n b, () => \{\n  x()\n  y([c +\n d])\n})",
+    1,
+    " ",
+  ).replacement == "(\n a +\n b,\n () => \{\n  x()\n  y([c + d])\n }\n)"
 }
