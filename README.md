@@ -1,6 +1,6 @@
 # splitjoin
 
-A Stet package for an editor command that switches the bracketed list at the cursor between one line and one item per line. It has no parser, so it works in most notations. You declare the brackets, separators, strings and comments.
+A Stet package for an editor command that switches the bracketed list at the cursor between one line and one item per line, or fits it and the lists in it to a width. It has no parser, so it works in most notations. You declare the brackets, separators, strings and comments.
 
     draw([sun, {          draw([
       x: 1          ⇄       sun,
@@ -45,20 +45,39 @@ demo/main.stet has notations for JavaScript, Python and Lisp to start from.
 | `split(syntax, text, cursor, indent)` | Gives each item its own line. `indent` is spaces or tabs, and four spaces if left out. |
 | `join(syntax, text, cursor)` | Takes out the line breaks between items. Those inside an item stay. |
 | `toggle(syntax, text, cursor, indent)` | Joins a list whose items each have a line, and splits any other. |
+| `fit(syntax, text, cursor, indent, width, tab_width)` | Joins a list and all those in it, and splits the ones that don't fit. `width` is optional, and `tab_width` is 4 if left out. |
 
-The last three work on the innermost list that holds the character at the cursor, counting its brackets. They return an `Edit`: put its `replacement` in place of the bytes from `start` up to `end`, or call `apply`, and move to its `cursor`. All positions are byte offsets in UTF-8. Pass the text from the top of the file, or from a line that's outside any string or comment and doesn't begin with a division.
+The last four work on the innermost list that holds the character at the cursor, counting its brackets. They return an `Edit`: put its `replacement` in place of the bytes from `start` up to `end`, or call `apply`, and move to its `cursor`. All positions are byte offsets in UTF-8. Pass the text from the top of the file, or from a line that's outside any string or comment and doesn't begin with a division.
 
 They fail with a `Refusal`: `bad_cursor`, `no_list`, `unclosed(at)` or `mismatched(at)` for a list that can't be read, `comment_in_the_way(at)` if a line comment would swallow code, or `would_change_tokens` if the new shape would be read differently.
+
+## Fitting to a width
+    x = f([10,            x = f(
+      20], g(a +            [10, 20],
+        b, c))       →      g(a + b, c),
+                          )
+
+That's `fit(syntax, text, 5, indent: "  ", width: 20)`, in brackets that are `:when_split` and `is_break_only_space`. demo/main.stet shows another. A fit chooses its list and refuses as a split does. It gives a shape to that list and every list in it, and the `Edit` has the chosen one's `shape`, even if no text changes.
+
+1. A list is split if it holds, at any depth, a line comment, an escaped line break, a line break in a string or a block comment, or one inside an item that isn't declared to be only space. Every other list starts out joined.
+2. While a line is wider than the width, the widest joined list on it is split, or the first of those that tie. A list with no item is passed over. A line with no list left to split stays too wide.
+
+So with no width a fit joins all the way down, and with 0 or less it splits all the way down. Fitting again at the new cursor, with the same settings, changes nothing.
+
+Each list follows its own pair's settings. A joined one is written as a join writes it, and the white space around a line break in an item becomes one space. A split one is written as a split would write it from your text, so it keeps its blank lines and its items' line breaks. Where those are only space, the lines that they begin line up with the item's first.
+
+A line is measured as it would stand in the changed text, with any added separator and whatever is before and after the list. Each character is one column, and a tab is `tab_width` wherever it is. A line comment doesn't count, nor does white space before it or at the line's end. A line that's exactly as wide as the width fits.
 
 ## Declaring a notation
 | Field | What it declares |
 |-|-|
-| `brackets` | Pairs of `open` and `close`, with the next five fields. A marker may be a word, such as `end`. |
+| `brackets` | Pairs of `open` and `close`, with the next six fields. A marker may be a word, such as `end`. |
 | – `separators` | `[","]` if left out. With `[]`, white space separates items. |
 | – `trailing` | The comma after the last item: `:keep` (the default), `:when_split` or `:never_written`. |
 | – `trailing_barred_by` | Markers such as `...` or `for`. If one is in any item, outside nested lists, strings and comments, a split adds no trailing comma. One that's already there stays or goes as usual. |
 | – `is_lone_trailing_meaningful` | That `(a,)` isn't `(a)`, so a one-item list stays whichever it is. |
 | – `is_padded` | That a joined list is written `{ a, b }`. |
+| – `is_break_only_space` | That a line break inside an item is only space, as in a wrapped sum, so a fit may take it out. Otherwise it may end a statement, and stays. The innermost list around the break decides, and only a fit uses this. |
 | `strings` | `open`, `close`, an `escape` (`\` if left out, or the same as `close` if that's escaped by doubling), an `interpolation` such as `${` and `}`, and a `reach`: `:one_line` (the default), `:many_lines` or `:one_character`. |
 | – `interpolation` | Its `open` and `close`, and whether its code `has_line_comments`. If so, one runs to the end of its line, and nothing in it opens or closes anything. It's still part of the string, so it never changes or stops a join, and it leaves a one-line string unclosed. |
 | – `only_after` | Markers that the quote has to follow, such as `(`, `,`, `=` and `return` for a regular expression's `/`. It then opens a string only if the code before it, passing over white space and comments, ends with one, or if there's no code before it. Elsewhere it's plain code. Interpolated code counts from its own start. |
@@ -74,13 +93,14 @@ It knows only what you declare. The commas in `lambda a, b: c`, in `[k for k, v 
 
 The rule for `/` is a guess. In `if (a) /,/.test(b)` the literal follows a `)`, so it's read as code, and a change to the list around it can break it. It also errs the other way: if `!` is a marker to follow, TypeScript's `a! / 2` opens a string. The longer marker wins, so `//` and `/*` still open comments.
 
+- A fit counts every character as one column, even a wide one such as `界` or a combining accent. A line with wide characters can fit and still look too wide.
 - Here-documents can't be declared. One is read as code, so a change to a list that holds it can break it.
 - White space is only space, tab, CR and LF, and a lone CR ends no line. A form feed or a no-break space is code, so it can be an item and gain a comma.
 - A line after an escaped line break doesn't move with its item.
 - A bracket that's left open in interpolated code keeps its string open. Where `<` and `>` are brackets, `${a < b}` hides the lists below it.
 - A line that's left of the rest of its item, and no deeper than the list's own line, doesn't move, unless it's a closing bracket that's level with that line. Deeper lines still do, so the item's nesting can be lost.
 
-A call takes time in proportion to the text and its replacement. In bench/main.stet, a list at the end of an 11 MB file takes about 0.4 s, and one of a million items about 0.5 s.
+A call takes time in proportion to the text and its replacement. In bench/main.stet, a list at the end of an 11 MB file takes about 0.4 s, and one of a million items about 0.5 s. A fit of 100,000 short lists takes about 0.4 s, as items or as a chain of calls, and one of 1,000 levels less. A fit may read a line's indentation once for each list around it.
 
 ## How it's checked
 **Proved** of `toggle`, `split` and `join`, for any notation, text and cursor. src/rules.stet has the exact words. The proofs start from the scanner's view of the text: what's a token, a string, a comment, a word or an item, and which list the cursor chooses, is only tested.
@@ -95,12 +115,22 @@ A call takes time in proportion to the text and its replacement. In bench/main.s
 - A list that was read is refused with `comment_in_the_way` exactly when it's to be joined and has a line comment outside its items. Its only other refusal is `would_change_tokens`.
 - Every call comes to an end. It isn't proved that none panics.
 
-**Checked on every call:** the changed text is scanned again. The call is refused with `would_change_tokens` unless the new cursor is in a list that starts at the same place and has the tokens that were written, in the same items. It's proved that no edit is returned without passing that check. That the list reaches as far as the cursor, that the replacement is UTF-8, and some indexes are checked at run time too, where only a bug in the package could fail.
+**Proved** of `fit`, for any width too. These also start from the scanner's view, and taking a list apart into those nested in it is only tested.
+- An edit runs from an opening bracket to the closing one that matches it. In the changed text, the replacement is the list at the new cursor.
+- That list and each one in it have the tokens that they had, in the same items. So no string changes, and no line comment takes in code.
+- The one exception is a list's trailing separator, which can come or go only as above, by that list's own pair and new shape. A barred list gains none.
+- Inside an item, white space changes only if it has a line break. It keeps one, unless the innermost list is joined and declares it to be only space, and then it's one space.
+- A cursor on a token ends up on the same byte of it, unless that's a separator that was removed.
+- A list that was read is refused only with `would_change_tokens`, and every call comes to an end.
+
+**Checked on every call:** the changed text is scanned again. The call is refused with `would_change_tokens` unless the new cursor is in a list that starts at the same place and has the tokens that were written, in the same items. It's proved that no edit is returned without passing that check. A fit checks each nested list too, and the white space that it planned, and what's proved of its changed text rests on that check. That the list reaches as far as the cursor, that the replacement is UTF-8, and some indexes are checked at run time too, where only a bug in the package could fail.
 
 **Only tested:**
 - Scanning, choosing the list, finding its items, and the positions in refusals. These are compared with a separate plain reader, on random and broken text, in random notations and in one that has every kind of marker.
 - That a string is one token, so that nothing in it changes, and that each line of a block comment is one. Strings are also written from random declarations, with no reader, and so is JavaScript-like code with regular expressions, divisions and interpolated comments.
 - That a split adds line breaks, where it puts them, that it keeps blank lines, that a trailing separator does come or go when it should, as in a list that isn't barred, and that `would_change_tokens` doesn't refuse ordinary lists. The same reader checks these.
 - Indentation, which is compared with a printer of random trees, that an item's lines move together, and where a cursor in white space goes.
+- Which shapes a fit chooses, how it measures and how it indents. These are compared with a slow fit that's built from split and join, and measures the whole text after each choice.
+- That fitting again changes nothing, on random text in random notations.
 - Which notations `Syntax` refuses, that it keeps all that they declare, and that very large texts work.
 - That another program can use the package. test/outside_program.sh adds it to a new one outside this folder, runs the example above and the tests in tests/, and proves the claims again there.

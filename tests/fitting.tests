@@ -196,3 +196,8 @@ test "a fit is refused if its new shape would change what's a comment after the 
   notation = Notation { ..python, strings: [slash] }
   expect fitted(notation, "f(^a) /#/", 7) fails :would_change_tokens
 }
+
+test "the README's fit gives what it shows" {
+  expect fitted(python, "x = f^([10,\n  20], g(a +\n    b, c))", 20)
+    == "x = f^(\n  [10, 20],\n  g(a + b, c),\n)"
+}
