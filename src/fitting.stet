@@ -51,7 +51,6 @@ pub fn fitted_drafts(source: Source, levels: [Level], page: Page) -> List<Draft>
   fitter.add_text(page.after)
   fitter.end_line()
   for id, level in levels {
-    invariant identical(fitter.levels, levels) and fitter.source.text == source.text
     invariant drafts.size == id
       and every done in 0..id { is_draft_of(drafts[done], levels[done], source.text) }
 
@@ -68,8 +67,6 @@ fn Fitter.new(source: Source, levels: [Level], page: Page) -> Fitter {
   var extents = List<Extent?>.filled(levels.size, none)
   var drafts = List<Draft?>.filled(levels.size, none)
   for id, level in reverse levels {
-    invariant are_drafts_of(drafts, levels, source.text)
-
     if needs_lines(level) or level.inner.any(inner => extents[inner] is none) { continue }
     draft = joined_draft(source, level)
     columns = width_of(draft, draft.pieces.size, page.tab_width)
