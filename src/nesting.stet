@@ -9,7 +9,8 @@ import ./outline {
 // two brackets, with no space between them. `inner` says where those lists are among the levels.
 pub data Level { pair: read Brackets, pieces: List<Piece>, inner: List<Size> = [] }
 
-// Returns a list and all those in it, in the order in which they open.
+// Returns a list and all those in it, in the order in which they open. It has to have been found in
+// this text.
 pub fn levels_of(syntax: Syntax, text: [u8], list: Outline) -> List<Level> {
   claim if is_list_in(text, list) and is_ready_to_write(list.pieces) {
     every level in result { is_whole(level) }

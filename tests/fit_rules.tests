@@ -1,7 +1,7 @@
 // Checks the rules in NOTES.md of every list in a fit, by reading the text before and after it with
 // a plain reader.
 import random { Rng }
-import splitjoin { Edit, Notation, Shape, Syntax, Trailing, fit, join, split, toggle }
+import splitjoin { Edit, Notation, Refusal, Shape, Syntax, Trailing, fit, join, split, toggle }
 import ./plain_reader { Part, Reading, Token, read_text }
 import ./random_text {
   pick, random_chains, random_notation, random_text, rich_notation, with_context, with_loose_breaks,
@@ -135,13 +135,15 @@ test "a fit keeps the rules in random notations, and where context matters" (
   }
 }
 
+type Answer = changed(Edit) | refused(Refusal)
+
 // What toggle, split and join make of a cursor.
-fn old_answers(notation: Notation, text: Str, cursor: Int) -> List<Text> {
+fn old_answers(notation: Notation, text: Str, cursor: Int) -> List<Answer> {
   syntax = Syntax(notation)
   [
-    "{toggle(syntax, text, cursor)}" catch refusal { "{refusal}" },
-    "{split(syntax, text, cursor)}" catch refusal { "{refusal}" },
-    "{join(syntax, text, cursor)}" catch refusal { "{refusal}" },
+    Answer.changed(toggle(syntax, text, cursor)) catch refusal { Answer.refused(refusal) },
+    Answer.changed(split(syntax, text, cursor)) catch refusal { Answer.refused(refusal) },
+    Answer.changed(join(syntax, text, cursor)) catch refusal { Answer.refused(refusal) },
   ]
 }
 
