@@ -16,6 +16,7 @@ None.
 10. A split or a fit never adds a trailing separator to a list that I've barred from one.
 11. A line break inside an item is never removed, unless it's by a fit and I've declared it to be only space.
 12. Fitting again at the new cursor, with the same settings, changes nothing.
+13. Letting a trailing separator hold its list open changes nothing outside the chosen list, and only a fit that asks for it is affected.
 
 In a fit, the rules about items, strings, comments and separators hold of the nested lists too.
 
@@ -40,6 +41,7 @@ In a fit, the rules about items, strings, comments and separators hold of the ne
 - A space is left between two tokens that would otherwise make a word or a marker, as in `( *a)` where `(*` opens a comment.
 - A cursor in space that changes, or on a comma that's removed, goes to the end of the token before it. If that would be a nested list's bracket, it goes to the list's own opening bracket.
 - To a fit, a list with only comments or separators in it, such as `[,]`, has no item.
+- Empty items don't count when a fit asks whether a list is held open. So where a lone trailing comma is meaningful, `(a,,)` isn't.
 - In a fit, a nested list lines up with the line that it now opens on, and all new lines end as the chosen list's line does.
 - A line that a split of a nested list would leave in place, such as a label, moves with that list in a fit. It doesn't if it's left of the list's own line, or no deeper than the chosen list's.
 - Where a fit lines up an item's lines, blank ones and those after an escaped line break stay as they are, and a block comment moves with the line that it begins on.
