@@ -82,7 +82,8 @@ pub fn join(syntax: Syntax, text: Str, cursor: Int) -> Edit fails Refusal {
 }
 
 // Joins the list at the cursor and the lists in it, and then splits those that keep a line from
-// fitting in `width` columns. Each character is one column, and a tab is `tab_width`.
+// fitting in `width` columns. Each character is one column, and a tab is `tab_width`. With
+// `trailing_holds_open`, a list that ends with a separator is split, and so are those around it.
 pub fn fit(
   syntax: Syntax,
   text: Str,
@@ -90,6 +91,7 @@ pub fn fit(
   indent: Indent = "    ",
   width: Int? = none,
   tab_width: Size = 4,
+  trailing_holds_open: Bool = false,
 ) -> Edit fails Refusal {
   claim if succeeds { keeps_fit_rules(syntax, text, cursor, result) }
   claim if fails refusal { has_reason(syntax, text, cursor, :split, refusal) }
@@ -101,7 +103,7 @@ pub fn fit(
   levels = levels_of(syntax, text, list)
   before = line_before(text, list.start)
   page = Page { width, tab_width, before, after: line_after(syntax, text, list.end) }
-  drafts = fitted_drafts(Source(syntax, text, list, indent), levels, page)
+  drafts = fitted_drafts(Source(syntax, text, list, indent), levels, page, trailing_holds_open)
   written = assemble(levels, drafts)
   change = Edit {
     start: list.start,

@@ -7,6 +7,7 @@ import ./draft { Draft, Source, is_draft_of, joined_draft, needs_lines, split_dr
 import ./measure { Columns, Ruler, columns_of }
 import ./nesting { Level }
 import ./notation { Syntax }
+import ./trailing { is_held_open }
 
 // What lines are measured against. `before` and `after` share their lines with the chosen list.
 pub data Page { width: Int?, tab_width: Size, before: [u8], after: [u8] }
@@ -41,11 +42,17 @@ spec fn are_drafts_of(drafts: [Draft?], levels: [Level], text: [u8]) -> Bool {
 }
 
 // Returns each level's draft, in the shape that was chosen for it.
-pub fn fitted_drafts(source: Source, levels: [Level], page: Page) -> List<Draft> {
+pub fn fitted_drafts(
+  source: Source,
+  levels: [Level],
+  page: Page,
+  trailing_holds_open: Bool,
+) -> List<Draft> {
   claim result.size == levels.size
   claim every id, level in levels { is_draft_of(result[id], level, source.text) }
 
-  var fitter = Fitter(source, levels, page), drafts = List<Draft>()
+  held = levels.map(level => trailing_holds_open and is_held_open(level.pieces, level.pair))
+  var fitter = Fitter(source, levels, page, held), drafts = List<Draft>()
   fitter.add_text(page.before)
   fitter.add_list(0)
   fitter.add_text(page.after)
@@ -63,11 +70,14 @@ pub fn fitted_drafts(source: Source, levels: [Level], page: Page) -> List<Draft>
 }
 
 // Joins every level that can be. A level comes before those inside it, so this sees them first.
-fn Fitter.new(source: Source, levels: [Level], page: Page) -> Fitter {
+fn Fitter.new(source: Source, levels: [Level], page: Page, held: [Bool]) -> Fitter {
   var extents = List<Extent?>.filled(levels.size, none)
   var drafts = List<Draft?>.filled(levels.size, none)
   for id, level in reverse levels {
-    if needs_lines(level) or level.inner.any(inner => extents[inner] is none) { continue }
+    if held[id] or needs_lines(level) or level.inner.any(inner => extents[inner] is none) {
+      continue
+    }
+
     draft = joined_draft(source, level)
     columns = width_of(draft, draft.pieces.size, page.tab_width)
     var extent = Extent { columns, rank: columns + spaces_saved(source.syntax, draft) }

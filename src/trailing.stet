@@ -1,4 +1,4 @@
-// Adds or removes the separator after a list's last item.
+// Adds or removes the separator after a list's last item, and says if it holds the list open.
 
 import ./layout { Shape }
 import ./notation { Brackets, Trailing, ends_with_any, stands_at }
@@ -62,6 +62,13 @@ pub fn settle_trailing_separator(
   } else if not is_wanted and pieces[last].role is :separator {
     if can_precede_trailing(pieces[code_before(pieces, last)]) { _ = pieces.remove(last) }
   }
+}
+
+// Whether a list ends with a separator that can ask a fit to keep it split.
+pub fn is_held_open(pieces: [Piece], pair: Brackets) -> Bool {
+  item_count = pieces.count(piece => piece.role is :item)
+  if item_count == 0 or (item_count == 1 and pair.is_lone_trailing_meaningful) { return false }
+  pieces[code_before(pieces, pieces.size - 1)].role is :separator
 }
 
 // A marker may cover several tokens, so this searches the text between the pieces that don't count.

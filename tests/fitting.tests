@@ -12,7 +12,7 @@ fn wrapping(open: Str, close: Str) -> Brackets {
   }
 }
 
-const python = Notation {
+pub const python = Notation {
   brackets: [wrapping("(", ")"), wrapping("[", "]"), wrapping("\{", "}")],
   strings: [Quotes { open: `"`, close: `"` }],
   line_comments: ["#"],
@@ -28,18 +28,20 @@ const script = Notation {
 }
 
 // Fits the list at the ^, and marks the new cursor in the same way. A second fit has to do nothing.
-fn fitted(
+pub fn fitted(
   notation: Notation,
   marked: Str,
   width: Int? = none,
   indent: Indent = "  ",
   tab_width: Size = 4,
+  trailing_holds_open: Bool = false,
 ) -> Text {
   syntax = Syntax(notation)
   text = marked.replace("^", "")
-  change = fit(syntax, text, marked.bytes.find_or_end('^'), indent, width, tab_width)
+  change =
+    fit(syntax, text, marked.bytes.find_or_end('^'), indent, width, tab_width, trailing_holds_open)
   var after = change.apply(text)
-  expect fit(syntax, after, change.cursor, indent, width, tab_width)
+  expect fit(syntax, after, change.cursor, indent, width, tab_width, trailing_holds_open)
     == Edit { ..change, end: change.start + change.replacement.size }
   after.insert(change.cursor, "^")
   after

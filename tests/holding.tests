@@ -1,0 +1,65 @@
+// Fits in which a trailing separator holds its list open.
+import splitjoin { BlockComment, Brackets, Notation, Quotes, Syntax, fit }
+import ./fitting { fitted, python }
+
+const script = Notation {
+  brackets: [
+    Brackets { open: "(", close: ")" },
+    Brackets { open: "\{", close: "}", separators: [",", ";"], is_padded: true },
+  ],
+  strings: [Quotes { open: "`", close: "`", reach: :many_lines }],
+  line_comments: ["//"],
+}
+
+fn held(notation: Notation, marked: Str, width: Int? = none) -> Text {
+  fitted(notation, marked, width, trailing_holds_open: true)
+}
+
+test "the comma decides whether a list is held open, and the line breaks don't" {
+  expect held(python, "f(^a, b,)", 80) == "f(\n  ^a,\n  b,\n)"
+  expect held(python, "f(\n  ^a,\n  b\n)", 80) == "f(^a, b)"
+}
+
+test "a comma holds nothing unless the fit asks for that" {
+  expect fitted(python, "f(\n  ^a,\n  b,\n)", 80, trailing_holds_open: false) == "f(^a, b)"
+  expect fit(Syntax(python), "f(\n  a,\n  b,\n)", 1, width: 80).replacement == "(a, b)"
+}
+
+test "a held list splits the one around it, but not those inside it or beside it" {
+  expect held(python, "f(^a, [g(\n  1\n), 2,], (b, c))")
+    == "f(\n  ^a,\n  [\n    g(1),\n    2,\n  ],\n  (b, c),\n)"
+}
+
+test "a meaningful comma, a list with no item and a comma in a string hold nothing" {
+  expect held(python, `f(^x, (a,), [,], ["b,"])`) == `f(^x, (a,), [,], ["b,"])`
+  expect held(python, "f(^x, (a,,), [,,])") == "f(^x, (a, ,), [, ,])"
+}
+
+test "a lone comma with no declared meaning holds its list open" {
+  expect held(python, "[^a,]") == "[\n  ^a,\n]"
+}
+
+test "the width still splits a list inside a held one" {
+  expect held(python, "[^a, g(bb, cc),]", 12) == "[\n  ^a,\n  g(bb, cc),\n]"
+  expect held(python, "[^a, g(bb, cc),]", 11) == "[\n  ^a,\n  g(\n    bb,\n    cc,\n  ),\n]"
+}
+
+test "a comma outside the chosen list holds nothing" {
+  expect held(python, "f([^1,\n  2], b,)") == "f([^1, 2], b,)"
+}
+
+test "any of a list's own separators holds it open, and no other does" {
+  expect held(script, "f(^a, \{ x; y; })") == "f(\n  ^a,\n  \{\n    x;\n    y;\n  }\n)"
+  expect held(script, "f(^a, b;)") == "f(^a, b;)"
+}
+
+test "comments after the separator are passed over, and one that holds a comma is no separator" {
+  commented = Notation { ..script, block_comments: [BlockComment { open: "/*", close: "*/" }] }
+  expect held(commented, "f(^a, /* x */ /* y */ )") == "f(\n  ^a,\n  /* x */ /* y */\n)"
+  expect held(commented, "f(^a /* , */)") == "f(^a /* , */)"
+  expect held(commented, "f(^/* x */,)") == "f(^/* x */,)"
+}
+
+test "a barred list is held open by a comma that it already has" {
+  expect held(python, "[^k for k in ks,]") == "[\n  ^k for k in ks,\n]"
+}
