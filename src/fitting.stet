@@ -51,7 +51,29 @@ pub fn fitted_drafts(
   claim result.size == levels.size
   claim every id, level in levels { is_draft_of(result[id], level, source.text) }
 
-  held = levels.map(level => trailing_holds_open and is_held_open(level.pieces, level.pair))
+  if not trailing_holds_open {
+    return drafts_holding(source, levels, page, List.filled(levels.size, false))
+  }
+
+  // A split can add or remove a separator, and a second fit would then hold other lists open. So
+  // this chooses again as that fit would. Only the first pass can lose a holding separator, and the
+  // third splits no list that the second didn't, so it gains none.
+  var held = levels.map(level => is_held_open(level.pieces, level.pair))
+  for _ in 0..3 {
+    drafts = drafts_holding(source, levels, page, held)
+    now_held = List.filled_by(levels.size, id => is_held_open(drafts[id].pieces, levels[id].pair))
+    if now_held == held { return drafts }
+    held = now_held
+  }
+
+  panic("the third pass leaves the same lists held open")
+}
+
+// Chooses the shapes once. `held` says which levels start out split.
+fn drafts_holding(source: Source, levels: [Level], page: Page, held: [Bool]) -> List<Draft> {
+  claim result.size == levels.size
+  claim every id, level in levels { is_draft_of(result[id], level, source.text) }
+
   var fitter = Fitter(source, levels, page, held), drafts = List<Draft>()
   fitter.add_text(page.before)
   fitter.add_list(0)

@@ -5,6 +5,7 @@ import splitjoin { Edit, Notation, Refusal, Shape, Syntax, Trailing, fit, join, 
 import ./plain_reader { Part, Reading, Token, read_text }
 import ./random_text {
   pick, random_chains, random_notation, random_text, rich_notation, with_context, with_loose_breaks,
+  with_mixed_trailing,
 }
 import ./rewriting { Found, expect_shape, has_fragile_token }
 
@@ -65,17 +66,25 @@ fn expect_same_parts(before: Found, after: Found, shape: Shape, cursor: Int, new
 }
 
 // Only if `may_refuse` is true can a fit say that the new shape would be read differently.
-fn expect_rules(edit rng: Rng, notation: Notation, text: Str, cursor: Int, may_refuse: Bool) {
+fn expect_rules(
+  edit rng: Rng,
+  notation: Notation,
+  text: Str,
+  cursor: Int,
+  may_refuse: Bool,
+  holds_open: Bool,
+) {
   if not text.is_boundary(cursor) { return }
   syntax = Syntax(notation)
   width: Int? = if rng.below(8) == 0 { none } else { rng.below(30) }
   indent = pick(edit rng, ["", "  ", "\t"])
   before = lists_at(text, read_text(notation, text), cursor) catch expected {
-    expect fit(syntax, text, cursor, indent, width) fails refusal and refusal == expected
+    expect fit(syntax, text, cursor, indent, width, 4, holds_open) fails refusal
+      and refusal == expected
     return
   }
 
-  change = fit(syntax, text, cursor, indent, width) catch :would_change_tokens {
+  change = fit(syntax, text, cursor, indent, width, 4, holds_open) catch :would_change_tokens {
     expect may_refuse
     return
   }
@@ -94,15 +103,15 @@ fn expect_rules(edit rng: Rng, notation: Notation, text: Str, cursor: Int, may_r
     expect_same_parts(before[at], found, shape, cursor, change.cursor)
   }
 
-  expect fit(syntax, changed, change.cursor, indent, width)
+  expect fit(syntax, changed, change.cursor, indent, width, 4, holds_open)
     == Edit { ..change, end: after[0].list.end }
 }
 
-fn expect_rules_in(edit rng: Rng, notation: Notation, is_rich: Bool) {
+fn expect_rules_in(edit rng: Rng, notation: Notation, is_rich: Bool, holds_open: Bool = false) {
   for text in [random_text(edit rng, notation), random_chains(edit rng, notation, 2)] {
     may_refuse = not is_rich or has_fragile_token(notation, text)
     for cursor in [0, rng.below(text.size)] {
-      expect_rules(edit rng, notation, text, cursor, may_refuse)
+      expect_rules(edit rng, notation, text, cursor, may_refuse, holds_open)
     }
   }
 }
@@ -131,6 +140,20 @@ test "a fit keeps the rules in random notations, and where context matters" (
       for notation in [loose, with_context(edit rng, loose)] {
         expect_rules_in(edit rng, notation, is_rich: false)
       }
+    }
+  }
+}
+
+test "a fit keeps the rules where a trailing separator holds its list open" (seed: u32) {
+  set_time_limit(120s)
+  var rng = random.new(seed)
+  for _ in 0..2 {
+    for at, plain in [rich_notation(:keep), random_notation(edit rng, :keep)] {
+      mixed = with_mixed_trailing(edit rng, plain)
+      notation = with_loose_breaks(edit rng, mixed)
+      expect_rules_in(edit rng, notation, is_rich: at == 0, holds_open: true)
+      in_context = with_context(edit rng, notation)
+      expect_rules_in(edit rng, in_context, is_rich: false, holds_open: true)
     }
   }
 }

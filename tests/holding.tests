@@ -63,3 +63,44 @@ test "comments after the separator are passed over, and one that holds a comma i
 test "a barred list is held open by a comma that it already has" {
   expect held(python, "[^k for k in ks,]") == "[\n  ^k for k in ks,\n]"
 }
+
+test "a list that fits beside one that gained a comma is joined, as a second fit would join it" {
+  text = "[^total.get(a, b) + h(ccccc)]"
+  expect fitted(python, text, 15)
+    == "[\n  ^total.get(\n    a,\n    b,\n  ) + h(\n    ccccc\n  ),\n]"
+  expect held(python, text, 15) == "[\n  ^total.get(\n    a,\n    b,\n  ) + h(ccccc),\n]"
+  expect held(python, text, 14) == fitted(python, text, 14)
+}
+
+const mixed = Notation {
+  brackets: [
+    Brackets { open: "(", close: ")", trailing: :when_split },
+    Brackets { open: "[", close: "]", trailing: :never_written, separators: [",", ";"] },
+    Brackets { open: "<", close: ">" },
+  ],
+}
+
+test "a separator that the fit removes can't keep its list split, as a second fit would join it" {
+  expect held(mixed, "[^a, b,]") == "[^a, b]"
+  expect held(mixed, "<^a, [b,]>") == "<^a, [b]>"
+  expect held(mixed, "[^a, b,]", 5) == "[\n  ^a,\n  b\n]"
+}
+
+test "a removed separator still splits a list around it that gains one" {
+  expect held(mixed, "f(^a, [b,])") == "f(\n  ^a,\n  [b],\n)"
+}
+
+test "a separator that stays holds its list open, even if the pair would never write one" {
+  expect held(mixed, "[^a; b;]") == "[\n  ^a;\n  b;\n]"
+  expect held(mixed, "[^a,,]") == "[\n  ^a,\n  ,\n]"
+}
+
+test "a removed separator's list stays split if a second fit would leave it so" {
+  expect fitted(mixed, "^([aaa,])", 7, indent: "    ", trailing_holds_open: true)
+    == "^(\n    [\n        aaa\n    ],\n)"
+}
+
+test "a removed separator can lead to an added one, which in turn lets a list be joined" {
+  expect held(mixed, "<^total.get(a, b)[c,]<ddddd>>", 18)
+    == "<\n  ^total.get(\n    a,\n    b,\n  )[c]<ddddd>\n>"
+}

@@ -104,6 +104,12 @@ pub fn with_loose_breaks(edit rng: Rng, take notation: Notation) -> Notation {
   notation
 }
 
+// The same notation, in which each pair has its own rule for a trailing separator.
+pub fn with_mixed_trailing(edit rng: Rng, take notation: Notation) -> Notation {
+  for edit pair in notation.brackets { pair.trailing = Trailing.all[rng.below(Trailing.all.size)] }
+  notation
+}
+
 fn some_of(edit rng: Rng, markers: [Text]) -> List<Text> {
   List.filled_by(rng.below(12), _ => {
     pick(edit rng, markers) + if rng.below(3) == 0 { pick(edit rng, markers) } else { "" }
@@ -151,6 +157,10 @@ pub fn random_chains(edit rng: Rng, notation: Notation, depth: Int) -> Text {
         else => pick(edit rng, ["x", " é ", ".", "+"])
       })
     }
+  }
+
+  if rng.below(6) == 0 and not pair.separators.is_empty() {
+    text.add(" {pick(edit rng, pair.separators)}")
   }
 
   text + pick(edit rng, spaces) + pair.close
