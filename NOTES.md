@@ -48,4 +48,5 @@ In a fit, the rules about items, strings, comments and separators hold of the ne
 - A line that a split of a nested list would leave in place, such as a label, moves with that list in a fit. It doesn't if it's left of the list's own line, or no deeper than the chosen list's.
 - Where a fit lines up an item's lines, blank ones and those after an escaped line break stay as they are, and a block comment moves with the line that it begins on.
 - When a fit looks for the widest list, it counts the space that would keep a bracket from making a marker with its neighbor, even if the two touch and get none. So where `]]` is a marker, `[y[1]]` counts as seven columns. Otherwise a second fit could choose another list.
+- When a fit chooses again because the lists that are held open have changed, it still measures my text, where two such brackets may touch. So it may join a `[y[1]]` that a second fit would have left split, for want of that one column.
 - A fit to a width is refused with `would_change_tokens` if the new shape would change where a line comment begins after the list, since the line was measured without that comment. A line comment in a string's interpolated code is part of the string, and is measured.

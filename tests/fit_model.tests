@@ -5,7 +5,7 @@ import splitjoin { Edit, Notation, Syntax, Trailing, fit, join, split }
 import ./plain_reader { PlainList, Reading, Sort, read_text }
 import ./random_text {
   pick, random_chains, random_list, random_markers, random_notation, rich_notation,
-  with_loose_breaks,
+  with_loose_breaks, with_mixed_trailing,
 }
 
 // One of a list's own tokens, or a whole nested list, whose sort is `opener`.
@@ -26,7 +26,21 @@ fn atoms_of(text: Str, reading: Reading, list: PlainList) -> List<Atom> {
 
 // `margin` is the indentation of the line that it opened on. `joined` is none if it has to be
 // split. `growth` is how many more spaces a join would give it if it were split first.
-data Node { list: PlainList, margin: Text, split: List<Atom>, joined: List<Atom>?, growth: Int }
+data Node {
+  list: PlainList,
+  margin: Text,
+  split: List<Atom>,
+  is_held_once_split: Bool,
+  joined: List<Atom>? = none,
+  growth: Int = 0,
+}
+
+fn is_held(list: PlainList) -> Bool {
+  inside = list.parts.filter(part => part.sort is :code | :separator)
+  items = inside.count(part => part.sort is :code)
+  is_meaningful = items == 1 and list.pair.is_lone_trailing_meaningful
+  items > 0 and not is_meaningful and inside[inside.size - 1].sort is :separator
+}
 
 data Unmodeled {}
 
@@ -58,18 +72,19 @@ fn node_at(notation: Notation, text: Str, reading: Reading, start: Int, indent: 
   }
 
   change = split(syntax, text, start, indent)
-  lines = atoms_after(notation, text, change)
+  changed = change.apply(text)
+  split_reading = read_text(notation, changed)
+  split_list = split_reading.list_at(start)
+  lines = atoms_of(changed, split_reading, split_list)
   margin = lines[lines.size - 1].space.cut_last('\n').1 else panic("the closer has its own line")
-  if must_split {
-    return Node { list, margin, split: lines, joined: none, growth: 0 }
-  }
+  node = Node { list, margin, split: lines, is_held_once_split: is_held(split_list) }
+  if must_split { return node }
 
   one_line = atoms_after(notation, text, join(syntax, text, start))
-  changed = change.apply(text)
   again = atoms_after(notation, changed, join(syntax, changed, start))
   growth =
     one_line.count(atom => atom.space.is_empty()) - again.count(atom => atom.space.is_empty())
-  Node { list, margin, split: lines, joined: one_line, growth }
+  Node { ..node, joined: one_line, growth }
 }
 
 fn is_break_in_item(atom: Atom) -> Bool { atom.is_in_item and atom.space.has('\n') }
@@ -93,13 +108,27 @@ fn Sheet.add(edit self, text: Str, is_comment: Bool = false) {
 
 data Model { nodes: List<Node>, indent: Text, chosen: Set<Int> = Set() }
 
+// Chooses just the lists that are held open, and those around them.
+fn Model.start_with(edit self, held: [Bool]) {
+  @chosen = Set()
+  for id, node in @nodes {
+    is_around = any inner, other in @nodes {
+      held[inner] and node.list.start <= other.list.start < node.list.end
+    }
+
+    if is_around { _ = @chosen.add(id) }
+  }
+}
+
+fn Model.is_split(self, id: Int) -> Bool { @nodes[id].joined is none or @chosen.has(id) }
+
 fn Model.write(self, edit sheet: Sheet, margin: Text) {
   id = sheet.next_id
   node = @nodes[id]
   sheet.next_id += 1
   start = sheet.text.size
   sheet.add(node.list.pair.open)
-  is_split = node.joined is none or @chosen.has(id)
+  is_split = @is_split(id)
   var line = margin, is_beside_opener = true
   for atom in if is_split { node.split } else { node.joined else [] } {
     var space = copy atom.space
@@ -172,6 +201,10 @@ fn Sheet.next_choice(self, width: Int, tab_width: Int) -> Int? {
   none
 }
 
+// A fit whose separators hold lists open `once` is the README's steps alone. One that's `settled`
+// takes them again, until the lists that were held open are those that a second fit would hold.
+type Holding = off | once | settled
+
 fn slow_fit(
   notation: Notation,
   text: Str,
@@ -179,6 +212,7 @@ fn slow_fit(
   indent: Str,
   width: Int,
   tab_width: Int,
+  holding: Holding,
 ) -> Text {
   reading = read_text(notation, text)
   list = reading.list_at(cursor)
@@ -188,6 +222,8 @@ fn slow_fit(
     indent,
   }
 
+  var held = model.nodes.map(node => holding is not :off and is_held(node.list))
+  model.start_with(held)
   loop {
     var sheet = Sheet {}
     sheet.add(text[..list.start])
@@ -198,12 +234,21 @@ fn slow_fit(
     sheet.add(text[list.end..start])
     sheet.add(text[start..end], is_comment: true)
     sheet.add(text[end..])
-    _ = model.chosen.add(sheet.next_choice(width, tab_width) else return sheet.text)
+    if sheet.next_choice(width, tab_width) is some(id) {
+      _ = model.chosen.add(id)
+      continue
+    }
+
+    now_held =
+      List.filled_by(held.size, id => model.is_split(id) and model.nodes[id].is_held_once_split)
+    if holding is not :settled or now_held == held { return sheet.text }
+    held = now_held
+    model.start_with(held)
   }
 }
 
 // Returns whether there was anything to compare.
-fn expect_same_fit(edit rng: Rng, notation: Notation, list: Str) -> Bool {
+fn expect_same_fit(edit rng: Rng, notation: Notation, list: Str, holding: Holding = :off) -> Bool {
   before = pick(edit rng, ["", " ", "x\n\té = "])
   text = "{before}{list} {random_markers(edit rng, notation, rng.below(4))}"
   indent = pick(edit rng, ["  ", "\t "])
@@ -211,7 +256,7 @@ fn expect_same_fit(edit rng: Rng, notation: Notation, list: Str) -> Bool {
   tab_width = rng.below(6)
 
   // The other tests of a fit check its refusals.
-  expected = slow_fit(notation, text, before.size, indent, width, tab_width) catch _ {
+  expected = slow_fit(notation, text, before.size, indent, width, tab_width, holding) catch _ {
     return false
   }
 
@@ -222,6 +267,7 @@ fn expect_same_fit(edit rng: Rng, notation: Notation, list: Str) -> Bool {
     indent,
     width,
     tab_width,
+    trailing_holds_open: holding is not :off,
   ) catch :would_change_tokens {
     return false
   }
@@ -242,4 +288,34 @@ test "a fit agrees with a slow one" (seed: u32, trailing: Trailing) {
       }
     }
   }
+}
+
+test "a fit agrees with a slow one where a trailing separator holds its list open" (seed: u32) {
+  set_time_limit(120s)
+  var rng = random.new(seed), count = 0
+  while count < 4 {
+    for plain in [rich_notation(:keep), random_notation(edit rng, :keep)] {
+      mixed = with_mixed_trailing(edit rng, plain)
+      notation = with_loose_breaks(edit rng, mixed)
+      for list in [random_list(edit rng, notation, 2), random_chains(edit rng, notation, 2)] {
+        if expect_same_fit(edit rng, notation, list, :settled) { count += 1 }
+      }
+    }
+  }
+}
+
+test "choosing again changes only the answers that a second fit would change" (seed: u32) {
+  set_time_limit(120s)
+  var rng = random.new(seed)
+  var notation = with_mixed_trailing(edit rng, rich_notation(:keep))
+
+  // NOTES.md has the one exception, which needs ]] to be a marker.
+  notation.brackets.retain(pair => pair.close != "]]")
+  text = random_chains(edit rng, notation, 2)
+  width = rng.below(40)
+  first = slow_fit(notation, text, 0, "  ", width, 4, :once) catch _ { return }
+  second = slow_fit(notation, first, 0, "  ", width, 4, :once) catch _ { return }
+  if second != first { return }
+  change = fit(Syntax(notation), text, 0, "  ", width, trailing_holds_open: true)
+  expect change.apply(text).replace("\r", "") == first.replace("\r", "")
 }
