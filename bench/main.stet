@@ -21,10 +21,10 @@ fn time_toggle(name: Str, text: Str, cursor: Int) {
   )
 }
 
-fn time_fit(name: Str, text: Str, cursor: Int = 0) {
+fn time_fit(name: Str, text: Str, cursor: Int = 0, trailing_holds_open: Bool = false) {
   syntax = Syntax(declared)
   start = Clock.monotonic()
-  change = fit(syntax, text, cursor, width: 79)
+  change = fit(syntax, text, cursor, width: 79, trailing_holds_open: trailing_holds_open)
   elapsed = Clock.monotonic() - start
   Console.print(
     "a fit of {name}: {elapsed} to write {change.replacement.size} bytes of a text of {text.size}"
@@ -42,6 +42,13 @@ fn main() {
   time_fit("a short list at the end of a file", file, file.size - 1)
   time_fit("100,000 lists as items", "(" + "[a, b], ".repeat(100_000) + ")")
   time_fit("a chain of 100,000 calls", "(x" + ".call(a, b)".repeat(100_000) + ")")
+  time_fit("100,000 held lists", "(" + "[a, b,], ".repeat(100_000) + ")", trailing_holds_open: true)
+  time_fit(
+    "a chain of 100,000 calls that come to be held",
+    "(x" + ".call(a, b)".repeat(100_000) + ")",
+    trailing_holds_open: true,
+  )
+
   time_fit("1,000 levels", "(a, ".repeat(1000) + ")".repeat(1000))
 
   // Each level has lines that have to move, and all the lines inside it have a say in how far.

@@ -48,10 +48,13 @@ fn check_round_trip(name: Str, one_line: Str, lines: Str, notation: Notation = d
 }
 
 // Fits the list that begins a text, and then fits it again.
-fn check_fit(name: Str, text: Str, width: Int?, expected: Str) {
+fn check_fit(name: Str, text: Str, width: Int?, expected: Str, holds_open: Bool = false) {
   syntax = Syntax(contextual)
-  if fit(syntax, text, 0, " ", width).replacement != expected { panic("{name}: the fit is wrong") }
-  if fit(syntax, expected, 0, " ", width).replacement != expected {
+  if fit(syntax, text, 0, " ", width, trailing_holds_open: holds_open).replacement != expected {
+    panic("{name}: the fit is wrong")
+  }
+
+  if fit(syntax, expected, 0, " ", width, trailing_holds_open: holds_open).replacement != expected {
     panic("{name}: the second fit is wrong")
   }
 }
@@ -92,6 +95,29 @@ fn check_fits() {
   check_fit("very many levels", nested, none, nested)
 }
 
+fn check_held_fits() {
+  lists = 100_000
+  check_fit(
+    "held lists",
+    "({"(a,), (b), ".repeat(lists)}c)",
+    none,
+    "(\n{" (\n  a,\n ),\n (b),\n".repeat(lists)} c,\n)",
+    holds_open: true,
+  )
+
+  // Each barred list is split first, and then fits beside the one before it, which gains a comma.
+  check_fit(
+    "lists that are chosen again",
+    "({"total(a).f(...), ".repeat(lists)}c)",
+    11,
+    "(\n{" total(\n  a,\n ).f(...),\n".repeat(lists)} c,\n)",
+    holds_open: true,
+  )
+
+  deep = "{"(".repeat(1000)}a,{")".repeat(1000)}"
+  check_fit("levels around a held list", deep, none, staircase(1000, " ", "a,"), holds_open: true)
+}
+
 fn main() {
   above = "add(prices, \"a, b\") // (\n".repeat(count)
   check_round_trip("a long file", "{above}(a, b)", "{above}(\n a,\n b,\n)")
@@ -125,4 +151,5 @@ fn main() {
   check_round_trip("interpolated comments", "({string})", "(\n {string},\n)", contextual)
 
   check_fits()
+  check_held_fits()
 }
