@@ -93,7 +93,10 @@ pub fn fit(
   tab_width: Size = 4,
   trailing_holds_open: Bool = false,
 ) -> Edit fails Refusal {
-  claim if succeeds { keeps_fit_rules(syntax, text, cursor, result) }
+  claim if succeeds {
+    keeps_fit_rules(syntax, text, cursor, trailing_holds_open, result)
+  }
+
   claim if fails refusal { has_reason(syntax, text, cursor, :split, refusal) }
   claim terminates
 

@@ -7,7 +7,7 @@ import ./draft { Draft, Source, is_draft_of, joined_draft, needs_lines, split_dr
 import ./measure { Columns, Ruler, columns_of }
 import ./nesting { Level }
 import ./notation { Syntax }
-import ./trailing { is_held_open }
+import ./trailing { has_holding_separator, is_held_open, split_keeps_holding }
 
 // What lines are measured against. `before` and `after` share their lines with the chosen list.
 pub data Page { width: Int?, tab_width: Size, before: [u8], after: [u8] }
@@ -24,6 +24,7 @@ data Ends { head: Columns, tail: Columns }
 type Fitter {
   source: read Source,
   levels: [Level],
+  held: [Bool],
   width: Int?,
   // Both are none for a level that can't be joined, until it's split and gets a draft.
   extents: List<Extent?>,
@@ -34,11 +35,27 @@ type Fitter {
   margin: List<u8>,
 }
   claim are_drafts_of(@drafts, @levels, @source.text)
+  claim every id, draft in @drafts {
+    if id < @held.size and @held[id] { draft?.shape != :joined }
+  }
 
 spec fn are_drafts_of(drafts: [Draft?], levels: [Level], text: [u8]) -> Bool {
   drafts.size == levels.size and every id, level in levels {
     if drafts[id] is some(draft) { is_draft_of(draft, level, text) }
   }
+}
+
+// Each list whose separator holds it open is split and keeps it, unless its pair never writes one.
+pub spec fn are_held_open(drafts: [Draft], levels: [Level]) -> Bool {
+  drafts.size == levels.size and every id, level in levels {
+    if must_stay_open(level) {
+      drafts[id].shape is :split and identical(drafts[id].pieces, level.pieces)
+    }
+  }
+}
+
+spec fn must_stay_open(level: Level) -> Bool {
+  has_holding_separator(level.pieces, level.pair) and level.pair.trailing is not :never_written
 }
 
 // Returns each level's draft, in the shape that was chosen for it.
@@ -50,6 +67,7 @@ pub fn fitted_drafts(
 ) -> List<Draft> {
   claim result.size == levels.size
   claim every id, level in levels { is_draft_of(result[id], level, source.text) }
+  claim if trailing_holds_open { are_held_open(result, levels) }
 
   if not trailing_holds_open {
     return drafts_holding(source, levels, page, List.filled(levels.size, false))
@@ -60,7 +78,17 @@ pub fn fitted_drafts(
   // third splits no list that the second didn't, so it gains none.
   var held = levels.map(level => is_held_open(level.pieces, level.pair))
   for _ in 0..3 {
+    invariant held.size == levels.size and every id, level in levels {
+      if must_stay_open(level) { held[id] }
+    }
+
     drafts = drafts_holding(source, levels, page, held)
+    prove every id, level in levels {
+      if must_stay_open(level) { identical(drafts[id].pieces, level.pieces) }
+    } by {
+      split_keeps_holding(drafts[id].pieces, level.pieces, level.pair)
+    }
+
     now_held = List.filled_by(levels.size, id => is_held_open(drafts[id].pieces, levels[id].pair))
     if now_held == held { return drafts }
     held = now_held
@@ -73,6 +101,9 @@ pub fn fitted_drafts(
 fn drafts_holding(source: Source, levels: [Level], page: Page, held: [Bool]) -> List<Draft> {
   claim result.size == levels.size
   claim every id, level in levels { is_draft_of(result[id], level, source.text) }
+  claim every id in 0..min(held.size, levels.size) {
+    if held[id] { result[id].shape is :split }
+  }
 
   var fitter = Fitter(source, levels, page, held), drafts = List<Draft>()
   fitter.add_text(page.before)
@@ -117,7 +148,16 @@ fn Fitter.new(source: Source, levels: [Level], page: Page, held: [Bool]) -> Fitt
   }
 
   ruler = Ruler { tab_width: page.tab_width }
-  Fitter { source, levels, width: page.width, extents, drafts, ruler, margin: source.style.margin }
+  Fitter {
+    source,
+    levels,
+    held,
+    width: page.width,
+    extents,
+    drafts,
+    ruler,
+    margin: source.style.margin,
+  }
 }
 
 // A join spaces out x[y[1] ] where ]] is a marker, unless the two already touch. They won't after a

@@ -3,6 +3,7 @@
 import ../splitjoin { Edit }
 import ./assembly { is_as_drafted }
 import ./draft { Draft, is_draft_of }
+import ./fitting { are_held_open }
 import ./layout { Shape, is_split }
 import ./nesting { Level, levels_of }
 import ./notation { Syntax, is_blank }
@@ -132,7 +133,13 @@ spec fn keeps_cursor(rewrite: Rewrite, cursor: Int, change: Edit) -> Bool {
 }
 
 // The same rules for a fit, which has to keep them in each list that it rewrites.
-pub spec fn keeps_fit_rules(syntax: Syntax, text: Str, cursor: Int, change: Edit) -> Bool {
+pub spec fn keeps_fit_rules(
+  syntax: Syntax,
+  text: Str,
+  cursor: Int,
+  trailing_holds_open: Bool,
+  change: Edit,
+) -> Bool {
   0 <= cursor <= text.size
     and text.is_boundary(cursor)
     and find_list(syntax, text, cursor) returns list
@@ -140,6 +147,7 @@ pub spec fn keeps_fit_rules(syntax: Syntax, text: Str, cursor: Int, change: Edit
     and levels_of(syntax, text, list) returns _
     and any drafts: [Draft] {
       is_refitted(syntax, text, levels_of(syntax, text, list), drafts, cursor, change)
+        and (not trailing_holds_open or are_held_open(drafts, levels_of(syntax, text, list)))
     }
 }
 

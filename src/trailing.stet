@@ -66,6 +66,8 @@ pub fn settle_trailing_separator(
 
 // Whether a list ends with a separator that can ask a fit to keep it split.
 pub fn is_held_open(pieces: [Piece], pair: Brackets) -> Bool {
+  claim if has_holding_separator(pieces, pair) { result }
+
   item_count = pieces.count(piece => piece.role is :item)
   if item_count == 0 or (item_count == 1 and pair.is_lone_trailing_meaningful) { return false }
   pieces[code_before(pieces, pieces.size - 1)].role is :separator
@@ -176,6 +178,26 @@ pub spec fn is_settled_from(after: [Piece], before: [Piece], pair: Brackets, sha
     any at in 0..before.size {
       is_trailing(before, at, pair) and identical(before.without(at), after)
     }
+  }
+}
+
+// A list has an item, and ends with a separator that means nothing else.
+pub spec fn has_holding_separator(pieces: [Piece], pair: Brackets) -> Bool {
+  (any piece in pieces { piece.role is :item })
+    and not (pair.is_lone_trailing_meaningful and pieces.count(piece => piece.role is :item) == 1)
+    and any at in 0..pieces.size - 1 {
+      pieces[at].role is :separator
+        and pieces[at].kind is :separator
+        and are_comments(pieces, at + 1, pieces.size - 1)
+    }
+}
+
+// A split leaves such a separator where it is, unless its pair never writes one.
+pub proof fn split_keeps_holding(after: [Piece], before: [Piece], pair: Brackets) {
+  claim if has_holding_separator(before, pair)
+      and pair.trailing is not :never_written
+      and is_settled_from(after, before, pair, :split) {
+    identical(after, before)
   }
 }
 
