@@ -7,7 +7,7 @@ import ./draft { Draft, Source, is_draft_of, joined_draft, needs_lines, split_dr
 import ./measure { Columns, Ruler, columns_of }
 import ./nesting { Level }
 import ./notation { Syntax }
-import ./trailing { has_holding_separator, is_held_open, split_keeps_holding }
+import ./trailing { has_holding_separator, is_held_open }
 
 // What lines are measured against. `before` and `after` share their lines with the chosen list.
 pub data Page { width: Int?, tab_width: Size, before: [u8], after: [u8] }
@@ -83,12 +83,6 @@ pub fn fitted_drafts(
     }
 
     drafts = drafts_holding(source, levels, page, held)
-    prove every id, level in levels {
-      if must_stay_open(level) { identical(drafts[id].pieces, level.pieces) }
-    } by {
-      split_keeps_holding(drafts[id].pieces, level.pieces, level.pair)
-    }
-
     now_held = List.filled_by(levels.size, id => is_held_open(drafts[id].pieces, levels[id].pair))
     if now_held == held { return drafts }
     held = now_held

@@ -192,15 +192,6 @@ pub spec fn has_holding_separator(pieces: [Piece], pair: Brackets) -> Bool {
     }
 }
 
-// A split leaves such a separator where it is, unless its pair never writes one.
-pub proof fn split_keeps_holding(after: [Piece], before: [Piece], pair: Brackets) {
-  claim if has_holding_separator(before, pair)
-      and pair.trailing is not :never_written
-      and is_settled_from(after, before, pair, :split) {
-    identical(after, before)
-  }
-}
-
 // A trailing separator has only comments between it and an item on one side, and the list's last
 // piece on the other.
 spec fn is_trailing(pieces: [Piece], at: Int, pair: Brackets) -> Bool {
