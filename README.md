@@ -45,7 +45,7 @@ demo/main.stet has notations for JavaScript, Python and Lisp to start from.
 | `split(syntax, text, cursor, indent)` | Gives each item its own line. `indent` is spaces or tabs, and four spaces if left out. |
 | `join(syntax, text, cursor)` | Takes out the line breaks between items. Those inside an item stay. |
 | `toggle(syntax, text, cursor, indent)` | Joins a list whose items each have a line, and splits any other. |
-| `fit(syntax, text, cursor, indent, width, tab_width)` | Joins a list and all those in it, and splits the ones that don't fit. `width` is optional, and `tab_width` is 4 if left out. |
+| `fit(syntax, text, cursor, indent, width, tab_width, trailing_holds_open)` | Joins a list and all those in it, and splits the ones that don't fit. `width` is optional. If left out, `tab_width` is 4 and `trailing_holds_open` is off. |
 
 The last four work on the innermost list that holds the character at the cursor, counting its brackets. They return an `Edit`: put its `replacement` in place of the bytes from `start` up to `end`, or call `apply`, and move to its `cursor`. All positions are byte offsets in UTF-8. Pass the text from the top of the file, or from a line that's outside any string or comment and doesn't begin with a division.
 
@@ -59,7 +59,7 @@ They fail with a `Refusal`: `bad_cursor`, `no_list`, `unclosed(at)` or `mismatch
 
 That's `fit(syntax, text, 5, indent: "  ", width: 20)`, in brackets that are `:when_split` and `is_break_only_space`. demo/main.stet shows another. A fit chooses its list and refuses as a split does. It gives a shape to that list and every list in it, and the `Edit` has the chosen one's `shape`, even if no text changes.
 
-1. A list is split if it holds, at any depth, a line comment, an escaped line break, a line break in a string or a block comment, or one inside an item that isn't declared to be only space. Every other list starts out joined.
+1. A list is split if it holds, at any depth, a line comment, an escaped line break, a line break in a string or a block comment, or one inside an item that isn't declared to be only space. So is one that's held open, as below, or has such a list in it. Every other list starts out joined.
 2. While a line is wider than the width, the widest joined list on it is split, or the first of those that tie. A list with no item is passed over. A line with no list left to split stays too wide.
 
 So with no width a fit joins all the way down, and with 0 or less it splits all the way down. Fitting again at the new cursor, with the same settings, changes nothing.
@@ -67,6 +67,24 @@ So with no width a fit joins all the way down, and with 0 or less it splits all 
 Each list follows its own pair's settings. A joined one is written as a join writes it, and the white space around a line break in an item becomes one space. A split one is written as a split would write it from your text, so it keeps its blank lines and its items' line breaks. Where those are only space, the lines that they begin line up with the item's first.
 
 A line is measured as it would stand in the changed text, with any added separator and whatever is before and after the list. Each character is one column, and a tab is `tab_width` wherever it is. A line comment doesn't count, nor does white space before it or at the line's end. A line that's exactly as wide as the width fits.
+
+### Holding a list open
+    f(a, [1, 2,], (b,         f(
+      c))                       a,
+                                [
+                          →       1,
+                                  2,
+                                ],
+                                (b, c),
+                              )
+
+That's `fit(syntax, text, 2, indent: "  ", trailing_holds_open: true)`. With that setting, a list is held open if the last thing before its closing bracket is any of its own separators, passing over white space and comments. Its line breaks don't matter. A list with no item is never held open, nor is a one-item list whose pair `is_lone_trailing_meaningful`.
+
+A held list starts out split, at any width or none, and so does each list around it, out to the chosen one. Those inside it or beside it are fitted as usual, and each list is still written by its own pair's settings.
+
+Those settings can add or remove the separator itself. So that a second fit changes nothing, a fit then chooses again, holding open the lists that its result would hold:
+- Under `:when_split`, a list that's split gains a comma, and is held open from then on, even at a greater width, until you delete the comma. A list beside it that gains none is joined if it then fits.
+- Under `:never_written`, a comma that's removed can't keep its list open, so `[a, b,]` becomes `[a, b]` if that fits. A list around it that was split and gained a comma stays split.
 
 ## Declaring a notation
 | Field | What it declares |
@@ -100,7 +118,7 @@ The rule for `/` is a guess. In `if (a) /,/.test(b)` the literal follows a `)`, 
 - A bracket that's left open in interpolated code keeps its string open. Where `<` and `>` are brackets, `${a < b}` hides the lists below it.
 - A line that's left of the rest of its item, and no deeper than the list's own line, doesn't move, unless it's a closing bracket that's level with that line. Deeper lines still do, so the item's nesting can be lost.
 
-A call takes time in proportion to the text and its replacement. In bench/main.stet, a list at the end of an 11 MB file takes about 0.4 s, and one of a million items about 0.5 s. A fit of 100,000 short lists takes about 0.4 s, as items or as a chain of calls, and one of 1,000 levels less. A fit may read a line's indentation once for each list around it.
+A call takes time in proportion to the text and its replacement. In bench/main.stet, a list at the end of an 11 MB file takes about 0.4 s, and one of a million items about 0.5 s. A fit of 100,000 short lists takes about 0.4 s, as items or as a chain of calls, and one of 1,000 levels less. With `trailing_holds_open` it may choose the shapes up to three times, and that chain takes about 0.6 s. A fit may read a line's indentation once for each list around it.
 
 ## How it's checked
 **Proved** of `toggle`, `split` and `join`, for any notation, text and cursor. src/rules.stet has the exact words. The proofs start from the scanner's view of the text: what's a token, a string, a comment, a word or an item, and which list the cursor chooses, is only tested.
@@ -115,15 +133,16 @@ A call takes time in proportion to the text and its replacement. In bench/main.s
 - A list that was read is refused with `comment_in_the_way` exactly when it's to be joined and has a line comment outside its items. Its only other refusal is `would_change_tokens`.
 - Every call comes to an end. It isn't proved that none panics.
 
-**Proved** of `fit`, for any width too. These also start from the scanner's view, and taking a list apart into those nested in it is only tested.
+**Proved** of `fit`, for any width too, and with `trailing_holds_open` on or off. These also start from the scanner's view, and taking a list apart into those nested in it is only tested.
 - An edit runs from an opening bracket to the closing one that matches it. In the changed text, the replacement is the list at the new cursor.
 - That list and each one in it have the tokens that they had, in the same items. So no string changes, and no line comment takes in code.
 - The one exception is a list's trailing separator, which can come or go only as above, by that list's own pair and new shape. A barred list gains none.
 - Inside an item, white space changes only if it has a line break. It keeps one, unless the innermost list is joined and declares it to be only space, and then it's one space.
 - A cursor on a token ends up on the same byte of it, unless that's a separator that was removed.
+- With `trailing_holds_open`, a list that's held open is given the split shape and keeps its separator, unless its pair is `:never_written`. That the lists around it are split, and that no other is held open, is only tested.
 - A list that was read is refused only with `would_change_tokens`, and every call comes to an end.
 
-**Checked on every call:** the changed text is scanned again. The call is refused with `would_change_tokens` unless the new cursor is in a list that starts at the same place and has the tokens that were written, in the same items. It's proved that no edit is returned without passing that check. A fit checks each nested list too, and the white space that it planned, and what's proved of its changed text rests on that check. That the list reaches as far as the cursor, that the replacement is UTF-8, and some indexes are checked at run time too, where only a bug in the package could fail.
+**Checked on every call:** the changed text is scanned again. The call is refused with `would_change_tokens` unless the new cursor is in a list that starts at the same place and has the tokens that were written, in the same items. It's proved that no edit is returned without passing that check. A fit checks each nested list too, and the white space that it planned, and what's proved of its changed text rests on that check. That the list reaches as far as the cursor, that the replacement is UTF-8, that a fit's third choice of shapes is its last, and some indexes are checked at run time too, where only a bug in the package could fail.
 
 **Only tested:**
 - Scanning, choosing the list, finding its items, and the positions in refusals. These are compared with a separate plain reader, on random and broken text, in random notations and in one that has every kind of marker.
@@ -131,6 +150,6 @@ A call takes time in proportion to the text and its replacement. In bench/main.s
 - That a split adds line breaks, where it puts them, that it keeps blank lines, that a trailing separator does come or go when it should, as in a list that isn't barred, and that `would_change_tokens` doesn't refuse ordinary lists. The same reader checks these.
 - Indentation, which is compared with a printer of random trees, that an item's lines move together, and where a cursor in white space goes.
 - Which shapes a fit chooses, how it measures and how it indents. These are compared with a slow fit that's built from split and join, and measures the whole text after each choice.
-- That fitting again changes nothing, on random text in random notations.
+- That fitting again changes nothing, on random text in random notations, with `trailing_holds_open` on and off.
 - Which notations `Syntax` refuses, that it keeps all that they declare, and that very large texts work.
 - That another program can use the package. test/outside_program.sh adds it to a new one outside this folder, runs the example above and the tests in tests/, and proves the claims again there.

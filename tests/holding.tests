@@ -104,3 +104,20 @@ test "a removed separator can lead to an added one, which in turn lets a list be
   expect held(mixed, "<^total.get(a, b)[c,]<ddddd>>", 18)
     == "<\n  ^total.get(\n    a,\n    b,\n  )[c]<ddddd>\n>"
 }
+
+test "a list that's chosen again is measured with its brackets touching as they did" {
+  doubled = Notation {
+    brackets: [
+      mixed.brackets[0],
+      Brackets { open: "[", close: "]" },
+      Brackets { open: "[[", close: "]]" },
+    ],
+  }
+
+  expect held(doubled, "(^total(a)[y[1]])", 10) == "(\n  ^total(\n    a,\n  )[y[1]],\n)"
+}
+
+test "the README's held list gives what it shows" {
+  expect held(python, "f(^a, [1, 2,], (b,\n  c))")
+    == "f(\n  ^a,\n  [\n    1,\n    2,\n  ],\n  (b, c),\n)"
+}
