@@ -107,7 +107,7 @@ Those settings can add or remove the separator itself. So that a second fit chan
 No marker matches a part of a word. One in `only_after` may also be a bracket or a separator.
 
 ## Limits
-It knows only what you declare. The commas in `lambda a, b: c`, in `[k for k, v in pairs]` or in an undeclared `Map<K, V>` are read as separators. Those commas only cost an odd line break under `:keep`, but under `:when_split` a split can add a comma where none belongs, unless a marker such as `for` or `lambda` bars it.
+It knows only what you declare. The commas in `lambda a, b: c`, in `[k for k, v in pairs]` or in an undeclared `Map<K, V>` are read as separators. Those commas only cost an odd line break under `:keep`, but under `:when_split` a split can add a comma where none belongs, unless a marker such as `for` or `lambda` bars it. They also make one item look like two. So unless its pair is `:keep`, `(lambda a, b: c,)` can lose its meaningful comma, and no marker prevents that.
 
 The rule for `/` is a guess. In `if (a) /,/.test(b)` the literal follows a `)`, so it's read as code, and a change to the list around it can break it. It also errs the other way: if `!` is a marker to follow, TypeScript's `a! / 2` opens a string. The longer marker wins, so `//` and `/*` still open comments.
 
@@ -121,35 +121,39 @@ The rule for `/` is a guess. In `if (a) /,/.test(b)` the literal follows a `)`, 
 A call takes time in proportion to the text and its replacement. In bench/main.stet, a list at the end of an 11 MB file takes about 0.4 s, and one of a million items about 0.5 s. A fit of 100,000 short lists takes about 0.4 s, as items or as a chain of calls, and one of 1,000 levels less. With `trailing_holds_open` it may choose the shapes up to three times, and that chain takes about 0.6 s. A fit may read a line's indentation once for each list around it.
 
 ## How it's checked
-**Proved** of `toggle`, `split` and `join`, for any notation, text and cursor. src/rules.stet has the exact words. The proofs start from the scanner's view of the text: what's a token, a string, a comment, a word or an item, and which list the cursor chooses, is only tested.
+The proved rules hold for any notation, text and cursor, and src/rules.stet has their exact words. They all leave three things to the tests:
+- How the text is read: what's a token, a string, a comment, a word or an item, and which list the cursor chooses. The limits above say where that can differ from your language.
+- That a split list is written on several lines. In these rules, "split" only names the shape that was chosen.
+- That a call works when it should. Every call is proved to end, but no proof rules out a panic or a needless `would_change_tokens`.
+
+**Proved** of `toggle`, `split` and `join`:
 - An edit runs from an opening bracket to the closing one that matches it, with nothing but that list's tokens and white space between them. `apply` leaves the text on both sides as it was.
 - The replacement is those tokens, whole and in order, with only white space between them.
-- The one exception is a separator after the last item, with only comments around it. It can be added only by a split under `:when_split`, and removed only by a join under that, or under `:never_written`. It never comes or goes in a one-item list where it's declared meaningful. These settings are those of a declared pair with that list's brackets.
+- The one exception is the trailing separator, which follows the settings that you declared for that list's brackets. Only a split under `:when_split` can add it. Only a join under `:when_split`, or either shape under `:never_written`, can remove it. It never comes or goes in a one-item list where it's declared meaningful.
 - A split adds no separator to a list that has one of its `trailing_barred_by` markers in an item, outside nested lists, strings and comments.
 - Inside an item, white space changes only if it has a line break, and then it still has one.
-- Every line comment in the replacement is followed by a line break, even inside an item. A join leaves the list no line break of its own.
-- A toggle joins exactly when the list has a line break outside its items and comments, and no two of its items share a line.
+- Every line comment in the replacement is followed by a line break, even inside an item. A join leaves line breaks only inside items and block comments.
+- A toggle chooses to join exactly when the list has a line break outside its items and comments, and no two of its items share a line.
 - A cursor on a token ends up on the same byte of it, unless that's a separator that was removed.
 - A list that was read is refused with `comment_in_the_way` exactly when it's to be joined and has a line comment outside its items. Its only other refusal is `would_change_tokens`.
-- Every call comes to an end. It isn't proved that none panics.
 
-**Proved** of `fit`, for any width too, and with `trailing_holds_open` on or off. These also start from the scanner's view, and taking a list apart into those nested in it is only tested.
+**Proved** of `fit`, for any width, and with `trailing_holds_open` on or off. It's only tested that a fit finds the nested lists, gives each its own pair's settings, and splits the right ones for the width.
 - An edit runs from an opening bracket to the closing one that matches it. In the changed text, the replacement is the list at the new cursor.
 - That list and each one in it have the tokens that they had, in the same items. So no string changes, and no line comment takes in code.
-- The one exception is a list's trailing separator, which can come or go only as above, by that list's own pair and new shape. A barred list gains none.
+- The one exception is a list's trailing separator, which can come or go only as above, by that list's settings and new shape. A barred list gains none.
 - Inside an item, white space changes only if it has a line break. It keeps one, unless the innermost list is joined and declares it to be only space, and then it's one space.
 - A cursor on a token ends up on the same byte of it, unless that's a separator that was removed.
-- With `trailing_holds_open`, a list that's held open is given the split shape and keeps its separator, unless its pair is `:never_written`. That the lists around it are split, and that no other is held open, is only tested.
-- A list that was read is refused only with `would_change_tokens`, and every call comes to an end.
+- With `trailing_holds_open`, a list that's held open keeps its separator, unless its pair is `:never_written`. That it comes out split, along with the lists around it, is only tested.
+- A list that was read is refused only with `would_change_tokens`.
 
-**Checked on every call:** the changed text is scanned again. The call is refused with `would_change_tokens` unless the new cursor is in a list that starts at the same place and has the tokens that were written, in the same items. It's proved that no edit is returned without passing that check. A fit checks each nested list too, and the white space that it planned, and what's proved of its changed text rests on that check. That the list reaches as far as the cursor, that the replacement is UTF-8, that a fit's third choice of shapes is its last, and some indexes are checked at run time too, where only a bug in the package could fail.
+**Checked on every call:** the changed text is scanned again. The call is refused with `would_change_tokens` unless the new cursor is in a list that starts at the same place and has the tokens that were written, in the same items. It's proved that no edit is returned without passing that check. A fit checks each nested list too, and the white space that it planned, and what's proved of its changed text rests on that check. A few other checks would panic, and only a bug in the package could fail them: that the list reaches as far as the cursor, that the replacement is UTF-8, that a fit chooses its shapes at most three times, and that some indexes are in range.
 
 **Only tested:**
 - Scanning, choosing the list, finding its items, and the positions in refusals. These are compared with a separate plain reader, on random and broken text, in random notations and in one that has every kind of marker.
 - That a string is one token, so that nothing in it changes, and that each line of a block comment is one. Strings are also written from random declarations, with no reader, and so is JavaScript-like code with regular expressions, divisions and interpolated comments.
 - That a split adds line breaks, where it puts them, that it keeps blank lines, that a trailing separator does come or go when it should, as in a list that isn't barred, and that `would_change_tokens` doesn't refuse ordinary lists. The same reader checks these.
 - Indentation, which is compared with a printer of random trees, that an item's lines move together, and where a cursor in white space goes.
-- Which shapes a fit chooses, how it measures and how it indents. These are compared with a slow fit that's built from split and join, and measures the whole text after each choice.
+- Which shapes a fit chooses, which lists it holds open, which settings each list gets, how it measures and how it indents. These are compared with a slow fit that's built from split and join, and measures the whole text after each choice.
 - That fitting again changes nothing, on random text in random notations, with `trailing_holds_open` on and off.
 - Which notations `Syntax` refuses, that it keeps all that they declare, and that very large texts work.
 - That another program can use the package. test/outside_program.sh adds it to a new one outside this folder, runs the example above and the tests in tests/, and proves the claims again there.
