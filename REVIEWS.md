@@ -34,3 +34,44 @@ Each of these follows from the rules as they're written, and was seen to happen.
 
 ### What's called proved
 Two slips were made in scratch copies, and each left all 104 claims proved. In one, a split put no line break between items. In the other, a fit gave every list the first pair's settings. README.md now says that both are only tested, and no longer calls it proved that a held list comes out split.
+
+## 2027-01-09, at f9833c8
+
+This review looked where the one above didn't. The code is the same, so that one's bug and questions still stand. ⇥ is a tab.
+
+### What was tried
+All the calls went through a separate program that adds the package as the README says.
+- 60,000 calls on Go's own source, with Go's parser comparing the code before and after. Of the splits and joins, one broke the code (question 2). Many fits did, and those that were printed were all question 1.
+- 34,000 lists in real Go, Rust and C. A toggle and a fit gave the same answer with CR LF, with non-ASCII letters and from either bracket. A second fit changed nothing, nor did a split or a join into the shape that the fit had chosen. Lists that were already split were also joined and split again, which led to bug 1 and question 3.
+- 30,000 splits of real Python with f-strings declared as interpolated. None broke the code, and 27 were refused (question 4).
+- The ticket's first rule, against a build from before the ticket. 24,000 calls with the setting off gave the same answers, and a split, a join and a fit each ran the same number of instructions, to within 0.01%.
+- Eleven shapes of large text, at two sizes. Time grew with the size, and no call took 2 s. A fit can need 300 to 500 bytes of memory for each byte of a dense list, such as 640 MB for 2 MB of `1,1,1`.
+- By hand: notations for SQL, shell, Ruby, Lua and ML. `stet release` passes.
+
+### Bugs
+Both are small, and only white space is wrong.
+
+**1. Where tabs and spaces are mixed, some of an item's lines are left behind.** The notation has `( )` and `{ }`.
+
+| Call | Text | What it did |
+|-|-|-|
+| A split, or a fit with `tab_width: 8` | `  f(^a, {⏎    if (x)⏎⇥y()⏎  })` | `  f(⏎    ^a,⏎    {⏎      if (x)⏎⇥y()⏎    }⏎  )` |
+| A split with an indent of one tab | `⇥f(^a, {⏎        x()⏎⇥})` | `⇥f(⏎⇥⇥^a,⏎⇥⇥{⏎        x()⏎⇥⇥}⏎⇥)` |
+
+`y()` and `x()` should move one indent with their braces, as `y()` does if it's indented by eight spaces. NOTES.md says that "an item's later lines move as far as its first line's indentation does", and these lines aren't among its exceptions, since they're deeper than the list's own line. GNU code is indented this way, with tabs of eight columns. In libstdc++'s std_thread.h, a split of `    ^{⏎      if (joinable())⏎⇥std::__terminate();⏎    }` with the default indent leaves the `if` level with its body.
+
+**2. A join can make a block comment's closing marker.** The notation has `( )` and the comment `(* *)`, as in ML.
+
+| Call | Text | Right answer | What it did |
+|-|-|-|-|
+| A fit | `f (^fold ( * ) 1 xs, y)` | No change | `f (^fold ( *) 1 xs, y)` |
+| A toggle | `foldl (⏎  ^op *⏎) 1 xs` | `foldl (^op * ) 1 xs` | `foldl (^op *) 1 xs` |
+
+NOTES.md says that "a space is left between two tokens that would otherwise make a word or a marker", and `*)` is a declared marker. ML's authors write that space on purpose, since a stray `*)` is a warning or an error there. No ML compiler was at hand to try. Declaring `*)` as `ordinary` too gives the right answers.
+
+### For the owner to decide
+Each of these follows from the rules as they're written, and was seen to happen.
+1. **No notation makes a fit safe for Go.** A split call or literal needs a trailing comma there, and a block, a group or an index in the same brackets can't have one. With `{ }` under `:when_split`, a fit of `Do(^func() {⏎  a()⏎  b()⏎})` writes `b(),`. Under `:keep`, a narrow fit of `f(^T{a, b})` leaves out the comma after `b`. Neither parses. With every pair under `:when_split`, 1,734 of 13,048 fits of real lists to 80 columns broke their file, in a sample that favored lists of several lines. A user chooses the list for a split, but a fit reaches these by itself. Should the README's limits say so?
+2. **A join can remove a comma that a line break still needs.** Under `:when_split`, `[]int{⏎  ^1,⏎  /* 2,⏎  3, */⏎}` gives `[]int{^1 /* 2,⏎3, */}`, which Go refuses. One real file met this. Should the comma stay if a comment after it has a line break?
+3. **Toggling twice moves each end-of-line block comment to the next item.** `{⏎  ^width, /* in mm */⏎  weight, /* in kg */⏎  name⏎}` comes back as `{⏎  ^width,⏎  /* in mm */ weight,⏎  /* in kg */ name⏎}`, so each comment now describes the wrong field. A wide fit and then a narrow one do the same. C headers are often written this way. Rule 5 says that the same command switches a list back, and nothing warns of this.
+4. **An interpolation's doubled opening can't be declared.** With Python's `f"` and `f"""` declared to have `{ }`, `g(^f"{{", a)` is refused with `unclosed(2)`, and `f"""{{"""` hides the lists below it. Of 230 real files with f-strings and `{{`, 16 had a split refused that works without the interpolation.
