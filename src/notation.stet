@@ -28,6 +28,10 @@ pub data Brackets {
   // Whether a line break inside an item is only space, as in a wrapped sum, so that a fit may take
   // it out. Otherwise it may end a statement.
   is_break_only_space: Bool = false,
+  // Markers that may give an item separators of its own, as lambda does in (lambda a, b: c,). If
+  // one comes before the list's first separator, a meaningful trailing one is left as it is. They
+  // are matched as barring markers are, and mean nothing else.
+  item_separators_after: List<Text> = [],
 }
 
 // How far a string may run.
@@ -174,6 +178,7 @@ pub fn Syntax.new(notation: Notation) -> Syntax fails NotationError {
     declare(edit markers, pair.close, :closer)
     for separator in pair.separators { declare(edit markers, separator, :separator) }
     for marker in pair.trailing_barred_by { check_marker(marker) }
+    for marker in pair.item_separators_after { check_marker(marker) }
   }
 
   for quotes in notation.strings {

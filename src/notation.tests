@@ -93,6 +93,7 @@ fn notations_with(marker: Str) -> List<Notation> {
     Notation { brackets: [Brackets { ..round, close: marker }] },
     Notation { brackets: [Brackets { ..round, separators: [",", marker] }] },
     Notation { brackets: [Brackets { ..round, trailing_barred_by: ["for", marker] }] },
+    Notation { brackets: [Brackets { ..round, item_separators_after: ["lambda", marker] }] },
     Notation { ..plain, strings: [Quotes { ..quotes, open: marker }] },
     Notation { ..plain, strings: [Quotes { ..quotes, close: marker }] },
     Notation { ..plain, strings: [Quotes { ..quotes, escape: Text(marker) }] },
