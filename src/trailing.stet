@@ -25,6 +25,11 @@ pub fn settle_trailing_separator(
     identical(pieces, old pieces)
   }
 
+  // Nor is it where a marker may have given that item separators of its own.
+  claim if are_in_order(old pieces) and may_be_lone_item(text, old pieces, pair) {
+    identical(pieces, old pieces)
+  }
+
   // Nothing but a separator ever comes or goes, and only one.
   claim identical(without_separators(pieces), without_separators(old pieces))
   claim (old pieces).size - 1 <= pieces.size <= (old pieces).size + 1
@@ -35,7 +40,7 @@ pub fn settle_trailing_separator(
   // A list that's barred from one doesn't gain it.
   claim if are_in_order(old pieces)
       and depth(old pieces) == 0
-      and is_barred(text, old pieces, (old pieces).size, pair) {
+      and is_barred(text, old pieces, pair) {
     pieces.size <= (old pieces).size
   }
 
@@ -75,11 +80,7 @@ pub fn is_held_open(pieces: [Piece], pair: Brackets) -> Bool {
 
 // A marker may cover several tokens, so this searches the text between the pieces that don't count.
 fn has_barring_marker(text: [u8], pieces: [Piece], pair: Brackets) -> Bool {
-  claim if are_in_order(pieces)
-      and depth(pieces) == 0
-      and is_barred(text, pieces, pieces.size, pair) {
-    result
-  }
+  claim if are_in_order(pieces) and depth(pieces) == 0 and is_barred(text, pieces, pair) { result }
 
   if pair.trailing_barred_by.is_empty() { return false }
   var open_count = 0, start: Size = 0
@@ -93,7 +94,9 @@ fn has_barring_marker(text: [u8], pieces: [Piece], pair: Brackets) -> Bool {
         or (start == pieces[searched - 1].end and not is_own_code(pieces, searched - 1)))
     invariant if searched == 0 { start == 0 }
     invariant if searched < at { open_count == 1 and pieces[at - 1].kind is :code }
-    invariant if are_in_order(pieces) { not is_barred(text, pieces, searched, pair) }
+    invariant if are_in_order(pieces) {
+      not is_marked(text, pieces, searched, pair.trailing_barred_by)
+    }
 
     if piece.kind is :code and open_count == 1 { continue }
     if open_count == 1 {
@@ -137,12 +140,24 @@ fn added_separator(text: [u8], at: Size, line_start: Size) -> Piece {
   Piece { role: :separator, kind: :separator, space: "", text, start: at, end: at, line_start }
 }
 
-// Whether a barring marker stands in some tokens of the list's own code, among the first `count`.
-pub spec fn is_barred(text: [u8], pieces: [Piece], count: Int, pair: Brackets) -> Bool {
+pub spec fn is_barred(text: [u8], pieces: [Piece], pair: Brackets) -> Bool {
+  is_marked(text, pieces, pieces.size, pair.trailing_barred_by)
+}
+
+// Whether a lone trailing separator is meaningful, and a marker before the list's first separator
+// may make that and the later ones a part of its first item.
+pub spec fn may_be_lone_item(text: [u8], pieces: [Piece], pair: Brackets) -> Bool {
+  pair.is_lone_trailing_meaningful
+    and pieces.find_where(piece => piece.role is :separator) is some(first)
+    and is_marked(text, pieces, first, pair.item_separators_after)
+}
+
+// Whether a marker stands in some tokens of the list's own code, among the first `count`.
+spec fn is_marked(text: [u8], pieces: [Piece], count: Int, markers: [Text]) -> Bool {
   any last in 0..min(count, pieces.size) {
     any first in 0..=last {
       (every at in first..=last { is_own_code(pieces, at) })
-        and has_marker(text, pieces[first].start, pieces[last].end, pair.trailing_barred_by)
+        and has_marker(text, pieces[first].start, pieces[last].end, markers)
     }
   }
 }

@@ -287,13 +287,13 @@ fn after_character(text: Str, at: Int) -> Int {
   at + (text[at..].char_list().first().map(c => c.utf8_size()) else 0)
 }
 
-// Whether one of a list's barring markers stands where each byte is that list's own plain code.
-pub fn Reading.is_barred(self, text: Str, list: PlainList) -> Bool {
+// Whether one of these markers begins before `end`, where each byte is a list's own plain code.
+pub fn Reading.is_marked(self, text: Str, list: PlainList, end: Int, markers: [Text]) -> Bool {
   own = @tokens.filter(
     token => token.owner == list.start and token.sort is :code and not token.is_string
   )
-  any marker in list.pair.trailing_barred_by {
-    any start in list.start..list.end {
+  any marker in markers {
+    any start in list.start..end {
       has_marker(text, start, marker) and every at in start..start + marker.size {
         own.any(token => token.start <= at < token.end)
       }

@@ -83,7 +83,11 @@ pub fn random_notation(edit rng: Rng, trailing: Trailing) -> Notation {
 // its other markers and from words, alone or two together.
 pub fn with_context(edit rng: Rng, take notation: Notation) -> Notation {
   markers = markers_of(notation) + words
-  for edit pair in notation.brackets { pair.trailing_barred_by = some_of(edit rng, markers) }
+  for edit pair in notation.brackets {
+    pair.trailing_barred_by = some_of(edit rng, markers)
+    pair.item_separators_after = some_of(edit rng, markers)
+  }
+
   for edit quotes in notation.strings {
     quotes.only_after = some_of(edit rng, markers)
     if edit quotes.interpolation is some(hole) { hole.has_line_comments = rng.below(3) > 0 }

@@ -75,6 +75,16 @@ fn Found.blank_lines(self) -> List<Int> {
   counts
 }
 
+fn Found.is_barred(self) -> Bool {
+  @reading.is_marked(@text, @list, @list.end, @list.pair.trailing_barred_by)
+}
+
+fn Found.may_have_one_item(self) -> Bool {
+  first = @list.parts.first_where(part => part.sort is :separator)?.start else @list.end
+  @list.parts.count(part => part.sort is :code) == 1
+    or @reading.is_marked(@text, @list, first, @list.pair.item_separators_after)
+}
+
 // If the list's ending is free to change, returns its last item and the separators after that.
 fn Found.free_ending(self) -> List<Part>? {
   pair = @list.pair
@@ -83,7 +93,7 @@ fn Found.free_ending(self) -> List<Part>? {
   is_free = pair.trailing is not :keep
     and not pair.separators.is_empty()
     and code.all(part => part.sort is :code or @text_of(part) == pair.separators[0])
-    and not (pair.is_lone_trailing_meaningful and code.count(part => part.sort is :code) == 1)
+    and not (pair.is_lone_trailing_meaningful and @may_have_one_item())
     and ending.size <= 2
     and not @text_of(ending[0]).ends_with("\n")
   if is_free { copy ending } else { none }
@@ -121,7 +131,7 @@ fn expect_rules(notation: Notation, before: Found, cursor: Int, change: Edit) {
 pub fn expect_shape(before: Found, after: Found, shape: Shape) {
   if after.free_ending() is some(ending) {
     had_separator = before.parts_that_stay().size < before.list.parts.size
-    may_have_one = had_separator or not before.reading.is_barred(before.text, before.list)
+    may_have_one = had_separator or not before.is_barred()
     expect (ending.size == 2)
       == (shape is :split and after.list.pair.trailing is :when_split and may_have_one)
   }
