@@ -9,7 +9,7 @@
 1. My items keep their order and contents. Only the space between tokens changes, and the trailing comma.
 2. Nothing outside the list changes.
 3. Code is never put behind a line comment. A join is refused instead, and a fit splits the lists around the comment.
-4. If I declare that a one-item list's trailing comma has a meaning, it's never added or removed.
+4. If I declare that a one-item list's trailing comma has a meaning, it's never added or removed, even where a declared marker gives that item separators of its own.
 5. My cursor stays on its token, and in the same list, so the same command switches it back.
 6. A list that can't be read, because something in it isn't closed, is refused and not guessed at.
 7. I can add the package to a program of my own as the README says, and its example runs as shown.
@@ -39,11 +39,11 @@ In a fit, the rules about items, strings, comments and separators hold of the ne
 - On a split, a comment at the end of a line stays there, and any other stays beside its item. A line comment inside an item doesn't stop a join, since it keeps its line break.
 - A separator that begins a line moves up to its item, unless a line comment is in the way. Otherwise the space before it is kept.
 - Only a list's first declared separator is added or removed at its end, and only if the list uses no other. It's neither added nor removed after an empty item or an escaped line break. An added one goes after the block comments on its item's line, and before a line comment.
-- A marker that bars a trailing separator is looked for in the text of the list's own code, so it may cover several tokens that touch, and counts after an escape. The list's separators and any nested brackets aren't its own code.
+- A marker that bars a trailing separator, or may give an item separators, is looked for in the text of the list's own code, so it may cover several tokens that touch, and counts after an escape. The list's separators and any nested brackets aren't its own code.
 - A space is left between two tokens that would otherwise make a word or a marker, as in `( *a)` where `(*` opens a comment.
 - A cursor in space that changes, or on a comma that's removed, goes to the end of the token before it. If that would be a nested list's bracket, it goes to the list's own opening bracket.
 - To a fit, a list with only comments or separators in it, such as `[,]`, has no item.
-- Empty items don't count when a fit asks whether a list is held open. So where a lone trailing comma is meaningful, `(a,,)` isn't.
+- Empty items don't count when a fit asks whether a list is held open. So where a lone trailing comma is meaningful, `(a,,)` isn't. A marker such as `lambda` doesn't change the count, so `(lambda a, b: c,)` is.
 - In a fit, a nested list lines up with the line that it now opens on, and all new lines end as the chosen list's line does.
 - A line that a split of a nested list would leave in place, such as a label, moves with that list in a fit. It doesn't if it's left of the list's own line, or no deeper than the chosen list's.
 - Where a fit lines up an item's lines, blank ones and those after an escaped line break stay as they are, and a block comment moves with the line that it begins on.

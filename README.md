@@ -19,7 +19,13 @@ import local/splitjoin { Brackets, Notation, Quotes, Syntax, toggle }
 fn main() {
   syntax = Syntax(Notation {
     brackets: [
-      Brackets { open: "(", close: ")", trailing: :when_split, is_lone_trailing_meaningful: true },
+      Brackets {
+        open: "(",
+        close: ")",
+        trailing: :when_split,
+        is_lone_trailing_meaningful: true,
+        item_separators_after: ["lambda"],
+      },
       Brackets { open: "[", close: "]", trailing: :when_split },
     ],
     strings: [Quotes { open: `"`, close: `"` }],
@@ -89,11 +95,12 @@ Those settings can add or remove the separator itself. So that a second fit chan
 ## Declaring a notation
 | Field | What it declares |
 |-|-|
-| `brackets` | Pairs of `open` and `close`, with the next six fields. A marker may be a word, such as `end`. |
+| `brackets` | Pairs of `open` and `close`, with the next seven fields. A marker may be a word, such as `end`. |
 | – `separators` | `[","]` if left out. With `[]`, white space separates items. |
 | – `trailing` | The comma after the last item: `:keep` (the default), `:when_split` or `:never_written`. |
 | – `trailing_barred_by` | Markers such as `...` or `for`. If one is in any item, outside nested lists, strings and comments, a split adds no trailing comma. One that's already there stays or goes as usual. |
 | – `is_lone_trailing_meaningful` | That `(a,)` isn't `(a)`, so a one-item list stays whichever it is. |
+| – `item_separators_after` | Markers such as `lambda`, which may give an item separators of its own. They're matched as barring markers are. If one comes before the list's first separator, and the pair `is_lone_trailing_meaningful`, a trailing separator is never added or removed. They do nothing else. |
 | – `is_padded` | That a joined list is written `{ a, b }`. |
 | – `is_break_only_space` | That a line break inside an item is only space, as in a wrapped sum, so a fit may take it out. Otherwise it may end a statement, and stays. The innermost list around the break decides, and only a fit uses this. |
 | `strings` | `open`, `close`, an `escape` (`\` if left out, or the same as `close` if that's escaped by doubling), an `interpolation` such as `${` and `}`, and a `reach`: `:one_line` (the default), `:many_lines` or `:one_character`. |
@@ -107,7 +114,7 @@ Those settings can add or remove the separator itself. So that a second fit chan
 No marker matches a part of a word. One in `only_after` may also be a bracket or a separator.
 
 ## Limits
-It knows only what you declare. The commas in `lambda a, b: c`, in `[k for k, v in pairs]` or in an undeclared `Map<K, V>` are read as separators. Those commas only cost an odd line break under `:keep`, but under `:when_split` a split can add a comma where none belongs, unless a marker such as `for` or `lambda` bars it. They also make one item look like two. So unless its pair is `:keep`, `(lambda a, b: c,)` can lose its meaningful comma, and no marker prevents that.
+It knows only what you declare. The commas in `lambda a, b: c`, in `[k for k, v in pairs]` or in an undeclared `Map<K, V>` are read as separators. Those commas only cost an odd line break under `:keep`, but under `:when_split` a split can add a comma where none belongs, unless a marker such as `for` or `lambda` bars it. They also make one item look like two. So `(lambda a, b: c,)` can lose its meaningful comma, unless `lambda` is in `item_separators_after`. The text can't say where that item ends, so `(lambda a: a, b,)` then keeps its comma too.
 
 The rule for `/` is a guess. In `if (a) /,/.test(b)` the literal follows a `)`, so it's read as code, and a change to the list around it can break it. It also errs the other way: if `!` is a marker to follow, TypeScript's `a! / 2` opens a string. The longer marker wins, so `//` and `/*` still open comments.
 
@@ -129,7 +136,7 @@ The proved rules hold for any notation, text and cursor, and src/rules.stet has 
 **Proved** of `toggle`, `split` and `join`:
 - An edit runs from an opening bracket to the closing one that matches it, with nothing but that list's tokens and white space between them. `apply` leaves the text on both sides as it was.
 - The replacement is those tokens, whole and in order, with only white space between them.
-- The one exception is the trailing separator, which follows the settings that you declared for that list's brackets. Only a split under `:when_split` can add it. Only a join under `:when_split`, or either shape under `:never_written`, can remove it. It never comes or goes in a one-item list where it's declared meaningful.
+- The one exception is the trailing separator, which follows the settings that you declared for that list's brackets. Only a split under `:when_split` can add it. Only a join under `:when_split`, or either shape under `:never_written`, can remove it. Where a lone one is declared meaningful, it never comes or goes in a one-item list, or in one that has an `item_separators_after` marker before its first separator, outside nested lists, strings and comments.
 - A split adds no separator to a list that has one of its `trailing_barred_by` markers in an item, outside nested lists, strings and comments.
 - Inside an item, white space changes only if it has a line break, and then it still has one.
 - Every line comment in the replacement is followed by a line break, even inside an item. A join leaves line breaks only inside items and block comments.

@@ -7,14 +7,15 @@ import splitjoin {
 // The commas in [k for k, v in pairs] and [lambda a, b: c] only look like a list's.
 const python_bars: List<Text> = ["for", "lambda"]
 
-// Python's (a,) and x[a,] hold tuples. So does (lambda a, b: c,), which looks like two items, so
-// the trailing commas of parentheses are left alone. No line break in brackets ends a statement.
+// Python's (a,) and x[a,] hold tuples. So does x[lambda a, b: c,], which looks like two items. The
+// trailing commas of parentheses are left alone. No line break in brackets ends a statement.
 const python = Notation {
   brackets: [
     Brackets {
       open: "(",
       close: ")",
       is_lone_trailing_meaningful: true,
+      item_separators_after: ["lambda"],
       is_break_only_space: true,
     },
     Brackets {
@@ -22,6 +23,7 @@ const python = Notation {
       close: "]",
       trailing: :when_split,
       is_lone_trailing_meaningful: true,
+      item_separators_after: ["lambda"],
       trailing_barred_by: python_bars,
       is_break_only_space: true,
     },

@@ -33,6 +33,10 @@ test "the demo's Python adds a comma only where one belongs" {
   expect split_last(python, "x[lambda a, b: c]") == "[\n lambda a,\n b: c\n]"
 }
 
+test "the demo's Python keeps the comma of a tuple of one lambda" {
+  expect split_last(python, "x[\n lambda a,\n b: c,\n]") == "[lambda a, b: c,]"
+}
+
 test "the demo's JavaScript joins a wrapped sum, but not two statements" {
   expect fit(
     Syntax(javascript),

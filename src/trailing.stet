@@ -51,7 +51,7 @@ pub fn settle_trailing_separator(
       and pieces[pieces.size - 1].end == (old pieces)[old pieces.size - 1].end
   }
 
-  if pair.is_lone_trailing_meaningful and pieces.count(piece => piece.role is :item) == 1 { return }
+  if pair.is_lone_trailing_meaningful and may_have_one_item(text, pieces, pair) { return }
   is_wanted = wants_separator(pair.trailing, shape) else return
   separator = pair.separators.first() else return
 
@@ -61,7 +61,7 @@ pub fn settle_trailing_separator(
   last = code_before(pieces, pieces.size - 1)
   if is_wanted
       and can_precede_trailing(pieces[last])
-      and not has_barring_marker(text, pieces, pair) {
+      and not has_marker_before(text, pieces, pieces.size - 1, pair.trailing_barred_by) {
     at = end_of_attached_comments(pieces, last + 1)
     pieces.insert(at, added_separator(separator, pieces[at - 1].end, pieces[at - 1].line_start))
   } else if not is_wanted and pieces[last].role is :separator {
@@ -78,33 +78,46 @@ pub fn is_held_open(pieces: [Piece], pair: Brackets) -> Bool {
   pieces[code_before(pieces, pieces.size - 1)].role is :separator
 }
 
-// A marker may cover several tokens, so this searches the text between the pieces that don't count.
-fn has_barring_marker(text: [u8], pieces: [Piece], pair: Brackets) -> Bool {
-  claim if are_in_order(pieces) and depth(pieces) == 0 and is_barred(text, pieces, pair) { result }
+// The text can't say where an item with separators of its own ends, so it may run to the list's
+// end.
+fn may_have_one_item(text: [u8], pieces: [Piece], pair: Brackets) -> Bool {
+  if pieces.count(piece => piece.role is :item) == 1 { return true }
+  first = pieces.find_where(piece => piece.role is :separator) else return false
+  has_marker_before(text, pieces, first, pair.item_separators_after)
+}
 
-  if pair.trailing_barred_by.is_empty() { return false }
+// Whether a marker is in the list's own code, before the piece at `stop`. One may cover several
+// tokens, so this searches the text between the pieces that don't count.
+fn has_marker_before(text: [u8], pieces: [Piece], stop: Size, markers: [Text]) -> Bool {
+  require stop < pieces.size
+
+  claim if are_in_order(pieces) and is_marked(text, pieces, stop, markers) { result }
+
+  if markers.is_empty() { return false }
   var open_count = 0, start: Size = 0
 
   // How many pieces come before the text that's still to be searched.
   spec var searched: Size = 0
-  for at, piece in pieces {
+  for at, piece in pieces[..=stop] {
     invariant open_count == depth(pieces[..at])
     invariant searched <= at
       and (searched == 0
-        or (start == pieces[searched - 1].end and not is_own_code(pieces, searched - 1)))
+        or (start == pieces[searched - 1].end
+          and (searched > stop or not is_own_code(pieces, searched - 1))))
     invariant if searched == 0 { start == 0 }
-    invariant if searched < at { open_count == 1 and pieces[at - 1].kind is :code }
-    invariant if are_in_order(pieces) {
-      not is_marked(text, pieces, searched, pair.trailing_barred_by)
+    invariant if searched < at {
+      at <= stop and open_count == 1 and pieces[at - 1].kind is :code
     }
 
-    if piece.kind is :code and open_count == 1 { continue }
+    invariant if are_in_order(pieces) { not is_marked(text, pieces, min(searched, stop), markers) }
+
+    if at < stop and piece.kind is :code and open_count == 1 { continue }
     if open_count == 1 {
       for end in start..=piece.start {
-        if ends_with_any(text, start, end, pair.trailing_barred_by) { return true }
+        if ends_with_any(text, start, end, markers) { return true }
       }
 
-      prove not has_marker(text, start, piece.start, pair.trailing_barred_by)
+      prove not has_marker(text, start, piece.start, markers)
     }
 
     start = piece.end

@@ -5,7 +5,13 @@ import splitjoin {
 
 const declared = Notation {
   brackets: [
-    Brackets { open: "(", close: ")", trailing: :when_split, is_lone_trailing_meaningful: true },
+    Brackets {
+      open: "(",
+      close: ")",
+      trailing: :when_split,
+      is_lone_trailing_meaningful: true,
+      item_separators_after: ["lambda"],
+    },
     Brackets { open: "[", close: "]", trailing: :when_split },
   ],
   strings: [Quotes { open: `"`, close: `"` }],
