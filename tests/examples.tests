@@ -18,6 +18,18 @@ const declared = Notation {
   line_comments: ["#"],
 }
 
+const dollar_braces = Interpolation { open: "$\{", close: "}" }
+
+// A notation with block comments, for the other files of examples.
+pub const c_like = Notation {
+  brackets: [Brackets { open: "(", close: ")" }, Brackets { open: "\{", close: "}" }],
+  strings: [
+    Quotes { open: `"`, close: `"`, interpolation: dollar_braces },
+    Quotes { open: "`", close: "`", reach: :many_lines, interpolation: dollar_braces },
+  ],
+  block_comments: [BlockComment { open: "/*", close: "*/" }],
+}
+
 // Changes the list at the ^, and marks the new cursor in the same way. With no shape, it toggles.
 pub fn changed(marked: Str, shape: Shape?, notation: Notation = declared) -> Text {
   syntax = Syntax(notation)

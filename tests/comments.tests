@@ -1,0 +1,33 @@
+// Block comments that a join could part from their items.
+import splitjoin { Shape }
+import ./examples { c_like, changed }
+import ./fitting { fitted }
+
+test "a block comment that ends its item's line stops a join" {
+  shape = each(none, some(Shape.joined))
+  fields = "\{\n  ^width, /* in mm */\n  weight\n}"
+  expect changed(fields, shape, c_like) fails :comment_in_the_way(11)
+  expect changed("(^`a\n`, /* x\n y */\r\n /* z */ b)", shape, c_like) fails :comment_in_the_way(7)
+  expect changed("(^a\n, /* x */ /* y */\nb)", shape, c_like) fails :comment_in_the_way(5)
+}
+
+test "a fit splits the list that has such a comment, and those around it" {
+  expect fitted(c_like, "f(^x, \{a, /* mm */\n  b}, (c,\n  d))")
+    == "f(\n  ^x,\n  \{\n    a, /* mm */\n    b\n  },\n  (c, d)\n)"
+}
+
+test "a comment before its item's comma, on its own line or after the last item stops nothing" {
+  text = "\{\n  ^a /* x */,\n  /* y */\n  b /* z */\n}"
+  expect changed(text, none, c_like) == "\{^a /* x */, /* y */ b /* z */}"
+  expect fitted(c_like, text) == "\{^a /* x */, /* y */ b /* z */}"
+}
+
+test "nor does one after the opening bracket, before a separator or in a nested list" {
+  expect changed("( /* x */\n^a /* y */\n, /* z */\n, b)", :joined, c_like)
+    == "(/* x */ ^a /* y */, /* z */, b)"
+  expect changed("(\n^f(a, /* x */\nb)\n)", :joined, c_like) == "(^f(a, /* x */\nb))"
+}
+
+test "a line break inside a comment isn't one that follows it" {
+  expect changed("(^a, /* x */ /* y\n*/ b\n)", :joined, c_like) == "(^a, /* x */ /* y\n*/ b)"
+}
