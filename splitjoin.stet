@@ -16,8 +16,8 @@ import ./src/notation { is_blank }
 import ./src/outline { find_list, reads_as }
 import ./src/refusal
 import ./src/rules {
-  Rewrite, has_own_line_comment, has_reason, is_faithful, is_refitted, keeps_fit_rules, keeps_rules,
-  reads_back,
+  Rewrite, has_comment_in_the_way, has_reason, is_faithful, is_refitted, keeps_fit_rules,
+  keeps_rules, reads_back,
 }
 import ./src/trailing { settle_trailing_separator }
 import ./src/writer { style_at, write_list }
@@ -145,7 +145,7 @@ fn reshape(syntax: Syntax, text: Str, cursor: Int, wanted: Shape?, indent: Str) 
   shape = wanted else if shape_of(list.pieces) is :split { :joined } else { :split }
   settle_trailing_separator(text, edit list.pieces, list.pair, shape)
   gaps = lay_out(syntax, list.pieces, list.pair, shape)
-  prove not (shape is :joined and has_own_line_comment(found.pieces))
+  prove not (shape is :joined and has_comment_in_the_way(found.pieces))
   written = write_list(text, list.pieces, gaps, style_at(text, list.line_start, indent))
   new_cursor = list.start + moved_cursor(list.pieces, written, cursor)
   replacement = written.bytes.utf8() else panic("tokens begin and end between characters")

@@ -1,6 +1,6 @@
 // Writes one level of a fit in either shape, apart from the lists inside it.
 
-import ./layout { Gap, Shape, lay_out }
+import ./layout { Gap, Shape, has_remark, lay_out }
 import ./nesting { Level, is_later_comment_line, is_whole }
 import ./notation { Brackets, Syntax }
 import ./outline { Outline, Piece, are_in_order }
@@ -158,6 +158,7 @@ pub spec fn is_draft_of(draft: Draft, level: Level, text: [u8]) -> Bool {
   Draft { shape, pieces, spaces } = draft
   is_settled_from(pieces, level.pieces, level.pair, shape)
     and are_well_spaced(pieces, spaces, level.pair, shape)
+    and not (shape is :joined and has_remark(level.pieces))
     and if is_whole(level) {
       are_in_order(pieces)
         and (not may_be_lone_item(text, level.pieces, level.pair)

@@ -58,11 +58,13 @@ pub fn lay_out(syntax: Syntax, pieces: [Piece], pair: Brackets, shape: Shape) ->
 
   claim if succeeds and pieces.size > 0 { result[0] is :kept }
 
-  // A join is refused just when it would take a line comment's line break, and a split never is.
+  // A join is refused just when it would take the line break after a remark or a line comment, and
+  // a split never is.
   claim fails
-    == (shape is :joined and any at in 1..pieces.size {
-      pieces[at - 1].role is :line_comment and pieces[at].role is not :continued
-    })
+    == (shape is :joined
+      and (has_remark(pieces) or any at in 1..pieces.size {
+        pieces[at - 1].role is :line_comment and pieces[at].role is not :continued
+      }))
 
   claim if fails refusal { refusal is :comment_in_the_way(_) }
 
@@ -149,6 +151,30 @@ fn is_end_of_line_comment(pieces: [Piece], at: Size) -> Bool {
   }
 
   false
+}
+
+// A remark is a block comment that begins on the line where an item or a separator ends, and has a
+// line break between it and the next item, with nothing else but comments and their later lines.
+pub spec fn has_remark(pieces: [Piece]) -> Bool {
+  any at in 1..pieces.size { is_remark(pieces, at) }
+}
+
+spec fn is_remark(pieces: [Piece], at: Int) -> Bool {
+  0 < at < pieces.size
+    and pieces[at].role is :block_comment
+    and not pieces[at].space.has('\n')
+    and (pieces[at - 1].role is :separator
+      or (pieces[at - 1].role is :item | :continued
+        and pieces[at - 1].kind is not :line_comment | :block_comment))
+    and any item in at + 1..pieces.size {
+      pieces[item].role is :item
+        and (every between in at + 1..item {
+          pieces[between].role is :line_comment | :block_comment | :continued
+        })
+        and any after in at + 1..=item {
+          pieces[after].role is not :continued and pieces[after].space.has('\n')
+        }
+    }
 }
 
 // A list is split if it has a line break outside its items and comments, and no item begins on a

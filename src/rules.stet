@@ -4,7 +4,7 @@ import ../splitjoin { Edit }
 import ./assembly { is_as_drafted }
 import ./draft { Draft, is_draft_of }
 import ./fitting { are_held_open }
-import ./layout { Shape, is_split }
+import ./layout { Shape, has_remark, is_split }
 import ./nesting { Level, levels_of }
 import ./notation { Syntax, is_blank }
 import ./outline { Outline, Piece, find_list, has_same_tokens, is_list_in }
@@ -30,7 +30,7 @@ pub spec fn keeps_rules(
     and find_list(syntax, text, cursor) returns list
     and opens_at(syntax, text, list.start, list.pair)
     and change.shape == shape_for(list, wanted)
-    and not (change.shape is :joined and has_own_line_comment(list.pieces))
+    and not (change.shape is :joined and has_comment_in_the_way(list.pieces))
     and covers_just(list, text, cursor, change)
     and any rewrite: Rewrite {
       is_faithful(rewrite, list, cursor, change)
@@ -46,7 +46,7 @@ pub spec fn respects_markers(rewrite: Rewrite, list: Outline, text: [u8]) -> Boo
     and (not is_barred(text, list.pieces, list.pair) or rewrite.pieces.size <= list.pieces.size)
 }
 
-// Rules 3 and 6. Each refusal has its reason. The last is the one that nothing here limits.
+// Rules 3, 6 and 14. Each refusal has its reason. The last is the one that nothing here limits.
 pub spec fn has_reason(
   syntax: Syntax,
   text: Str,
@@ -56,7 +56,7 @@ pub spec fn has_reason(
 ) -> Bool {
   if not (0 <= cursor <= text.size and text.is_boundary(cursor)) { return refusal is :bad_cursor }
   list = find_list(syntax, text, cursor) catch reason { return refusal == reason }
-  if shape_for(list, wanted) is :joined and has_own_line_comment(list.pieces) {
+  if shape_for(list, wanted) is :joined and has_comment_in_the_way(list.pieces) {
     refusal is :comment_in_the_way(_)
   } else {
     refusal is :would_change_tokens
@@ -67,8 +67,8 @@ spec fn shape_for(list: Outline, wanted: Shape?) -> Shape {
   wanted else if is_split(list.pieces) { :joined } else { :split }
 }
 
-pub spec fn has_own_line_comment(pieces: [Piece]) -> Bool {
-  any piece in pieces { piece.role is :line_comment }
+pub spec fn has_comment_in_the_way(pieces: [Piece]) -> Bool {
+  has_remark(pieces) or any piece in pieces { piece.role is :line_comment }
 }
 
 // Rules 1 and 5. At the new cursor, the changed text has the same list, with these tokens in their
@@ -190,7 +190,7 @@ spec fn are_refitted(
 ) -> Bool {
   if not 0 < before.size == drafts.size or after.size != drafts.size { return false }
 
-  // Rules 1, 3, 4 and 9 to 11.
+  // Rules 1, 3, 4, 9 to 11 and 14.
   (every id, draft in drafts {
     is_draft_of(draft, before[id], text) and is_as_drafted(after[id], draft)
   })

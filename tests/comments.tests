@@ -1,4 +1,5 @@
 // Block comments that a join could part from their items.
+import random
 import splitjoin { Shape }
 import ./examples { c_like, changed }
 import ./fitting { fitted }
@@ -30,4 +31,28 @@ test "nor does one after the opening bracket, before a separator or in a nested 
 
 test "a line break inside a comment isn't one that follows it" {
   expect changed("(^a, /* x */ /* y\n*/ b\n)", :joined, c_like) == "(^a, /* x */ /* y\n*/ b)"
+}
+
+test "a comment stays on its item's line through a join and a split, or two fits" (seed: u32) {
+  var rng = random.new(seed), text = "^\{"
+  count = 1 + rng.below(4)
+  for at in 0..count {
+    (item, comma, comment) = ("v{at}", if at < count - 1 { "," } else { "" }, "/*{at}*/")
+    text.add(match rng.below(5) {
+      0 => "\n  {comment} {item}{comma}"
+      1 => "\n  {comment}\n  {item}{comma}"
+      2 => "\n  {item} {comment}{comma}"
+      3 => "\n  {item}{comma} {comment}"
+      else => "\n  {item}{comma}"
+    })
+  }
+
+  text.add("\n}")
+  joined = changed(text, :joined, c_like) catch :comment_in_the_way(_) { text }
+  nested = fitted(c_like, "^({text[1..]})")
+  for after in [changed(joined, :split, c_like), fitted(c_like, nested, 0)] {
+    for line in after.lines() {
+      expect every at in 0..count { not line.contains("/*{at}*/") or line.contains("v{at}") }
+    }
+  }
 }

@@ -53,9 +53,11 @@ fn node_at(notation: Notation, text: Str, reading: Reading, start: Int, indent: 
     start <= token.start < list.end and (token.sort is :line_comment or inside.has('\n'))
   })
     or reading.pairs.any((at, pair) => {
-      start <= at < list.end
-        and not pair.is_break_only_space
-        and atoms_of(text, reading, reading.list_at(at)).any(atom => is_break_in_item(atom))
+      if not start <= at < list.end { return false }
+      inner = reading.list_at(at)
+      inner.comment_in_the_way(text) is not none
+        or (not pair.is_break_only_space
+          and atoms_of(text, reading, inner).any(atom => is_break_in_item(atom)))
     })
 
   // A split doesn't say how a comment moves if its first line doesn't just move with the list. That

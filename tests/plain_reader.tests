@@ -334,3 +334,21 @@ pub fn Reading.list_at(self, cursor: Int) -> PlainList fails Refusal {
 }
 
 pub fn Part.is_comment(self) -> Bool { @sort is :line_comment | :block_comment }
+
+// The first of a list's own comments that stops a join.
+pub fn PlainList.comment_in_the_way(self, text: Str) -> Part? {
+  for at, part in @parts {
+    if part.sort is :line_comment { return part }
+    if part.sort is not :block_comment { continue }
+    before = @parts[..at].last_where(each => not each.is_comment()) else panic("it has an opener")
+    next = at + (@parts[at..].find_where(each => not each.is_comment()) else panic("and a closer"))
+    if before.sort is :code | :separator
+        and not text[before.end..part.start].has('\n')
+        and @parts[next].sort is :code
+        and any left in at..next { text[@parts[left].end..@parts[left + 1].start].has('\n') } {
+      return part
+    }
+  }
+
+  none
+}

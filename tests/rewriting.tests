@@ -138,6 +138,7 @@ pub fn expect_shape(before: Found, after: Found, shape: Shape) {
 
   if shape is :joined {
     expect after.lines().size == 1
+    expect before.list.comment_in_the_way(before.text) is none
   } else {
     // No item shares a line with another, or with a bracket.
     lines = after.lines()
@@ -157,7 +158,7 @@ fn expect_rules_at(notation: Notation, text: Str, cursors: [Int], may_refuse: Bo
   reading = read_text(notation, text)
   for cursor in cursors.filter(at => text.is_boundary(at)) {
     before = Found { text, list: reading.list_at(cursor) catch _ { continue }, reading }
-    comment = before.list.parts.first_where(part => part.sort is :line_comment)
+    comment = before.list.comment_in_the_way(text)
     for wanted in [some(Shape.split), some(Shape.joined), none] {
       shape = wanted else if before.is_split() { Shape.joined } else { Shape.split }
       if shape is :joined and comment is some(part) {
