@@ -19,6 +19,7 @@
 11. A line break inside an item is never removed, unless it's by a fit and I've declared it to be only space.
 12. Fitting again at the new cursor, with the same settings, changes nothing.
 13. Letting a trailing separator hold its list open changes nothing outside the chosen list, and only a fit that asks for it is affected.
+14. A block comment that ends its item's line is never joined to the next item. A join is refused instead, and a fit splits the lists around the comment.
 
 In a fit, the rules about items, strings, comments and separators hold of the nested lists too.
 
@@ -37,6 +38,7 @@ In a fit, the rules about items, strings, comments and separators hold of the ne
 - Some lines of an item don't move: blank ones, those after an escaped line break, and those that are left of the rest of the item and no deeper than the list's own line, such as an `#ifdef`. A closing bracket that's level with the list's line does move.
 - A split keeps blank lines between items, and a join drops them. An empty list splits onto two lines, and an empty item gets a line of its own.
 - On a split, a comment at the end of a line stays there, and any other stays beside its item. A line comment inside an item doesn't stop a join, since it keeps its line break.
+- A block comment stops a join only if the line break after it is outside any comment. If several comments of either kind stop one, the refusal is at the first.
 - A separator that begins a line moves up to its item, unless a line comment is in the way. Otherwise the space before it is kept.
 - Only a list's first declared separator is added or removed at its end, and only if the list uses no other. It's neither added nor removed after an empty item or an escaped line break. An added one goes after the block comments on its item's line, and before a line comment.
 - A marker that bars a trailing separator, or may give an item separators, is looked for in the text of the list's own code, so it may cover several tokens that touch, and counts after an escape. The list's separators and any nested brackets aren't its own code.

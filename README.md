@@ -55,7 +55,9 @@ demo/main.stet has notations for JavaScript, Python and Lisp to start from.
 
 The last four work on the innermost list that holds the character at the cursor, counting its brackets. They return an `Edit`: put its `replacement` in place of the bytes from `start` up to `end`, or call `apply`, and move to its `cursor`. All positions are byte offsets in UTF-8. Pass the text from the top of the file, or from a line that's outside any string or comment and doesn't begin with a division.
 
-They fail with a `Refusal`: `bad_cursor`, `no_list`, `unclosed(at)` or `mismatched(at)` for a list that can't be read, `comment_in_the_way(at)` if a line comment would swallow code, or `would_change_tokens` if the new shape would be read differently.
+They fail with a `Refusal`: `bad_cursor`, `no_list`, `unclosed(at)` or `mismatched(at)` for a list that can't be read, `comment_in_the_way(at)` for the first comment that stops a join, or `would_change_tokens` if the new shape would be read differently.
+
+A line comment between items stops a join, as it would swallow code. So does a block comment that begins on the line where the item or separator before it ends, and is followed by a line break and then an item, passing over other comments. Otherwise the one after `width, /* in mm */` would come to describe the next item.
 
 ## Fitting to a width
     x = f([10,            x = f(
@@ -65,7 +67,7 @@ They fail with a `Refusal`: `bad_cursor`, `no_list`, `unclosed(at)` or `mismatch
 
 That's `fit(syntax, text, 5, indent: "  ", width: 20)`, in brackets that are `:when_split` and `is_break_only_space`. demo/main.stet shows another. A fit chooses its list and refuses as a split does. It gives a shape to that list and every list in it, and the `Edit` has the chosen one's `shape`, even if no text changes.
 
-1. A list is split if it holds, at any depth, a line comment, an escaped line break, a line break in a string or a block comment, or one inside an item that isn't declared to be only space. So is one that's held open, as below, or has such a list in it. Every other list starts out joined.
+1. A list is split if it holds, at any depth, a line comment, a block comment that stops a join, an escaped line break, a line break in a string or a block comment, or one inside an item that isn't declared to be only space. So is one that's held open, as below, or has such a list in it. Every other list starts out joined.
 2. While a line is wider than the width, the widest joined list on it is split, or the first of those that tie. A list with no item is passed over. A line with no list left to split stays too wide.
 
 So with no width a fit joins all the way down, and with 0 or less it splits all the way down. Fitting again at the new cursor, with the same settings, changes nothing.
@@ -142,7 +144,7 @@ The proved rules hold for any notation, text and cursor, and src/rules.stet has 
 - Every line comment in the replacement is followed by a line break, even inside an item. A join leaves line breaks only inside items and block comments.
 - A toggle chooses to join exactly when the list has a line break outside its items and comments, and no two of its items share a line.
 - A cursor on a token ends up on the same byte of it, unless that's a separator that was removed.
-- A list that was read is refused with `comment_in_the_way` exactly when it's to be joined and has a line comment outside its items. Its only other refusal is `would_change_tokens`.
+- A list that was read is refused with `comment_in_the_way` exactly when it's to be joined and has a line comment outside its items, or a block comment that stops a join. Its only other refusal is `would_change_tokens`.
 
 **Proved** of `fit`, for any width, and with `trailing_holds_open` on or off. It's only tested that a fit finds the nested lists, gives each its own pair's settings, and splits the right ones for the width.
 - An edit runs from an opening bracket to the closing one that matches it. In the changed text, the replacement is the list at the new cursor.
@@ -150,6 +152,7 @@ The proved rules hold for any notation, text and cursor, and src/rules.stet has 
 - The one exception is a list's trailing separator, which can come or go only as above, by that list's settings and new shape. A barred list gains none.
 - Inside an item, white space changes only if it has a line break. It keeps one, unless the innermost list is joined and declares it to be only space, and then it's one space.
 - A cursor on a token ends up on the same byte of it, unless that's a separator that was removed.
+- No list is joined if one of its own comments would stop a join of it.
 - With `trailing_holds_open`, a list that's held open keeps its separator, unless its pair is `:never_written`. That it comes out split, along with the lists around it, is only tested.
 - A list that was read is refused only with `would_change_tokens`.
 

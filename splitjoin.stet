@@ -9,15 +9,14 @@ import ./src/assembly { assemble, reads_as_drafts }
 import ./src/cursor_move { moved_cursor }
 import ./src/draft { Source }
 import ./src/fitting { Page, fitted_drafts }
-import ./src/layout { lay_out, shape_of }
+import ./src/layout { comment_in_the_way, lay_out, shape_of }
 import ./src/measure { line_after, line_before }
 import ./src/nesting { levels_of }
 import ./src/notation { is_blank }
 import ./src/outline { find_list, reads_as }
 import ./src/refusal
 import ./src/rules {
-  Rewrite, has_comment_in_the_way, has_reason, is_faithful, is_refitted, keeps_fit_rules,
-  keeps_rules, reads_back,
+  Rewrite, has_reason, is_faithful, is_refitted, keeps_fit_rules, keeps_rules, reads_back,
 }
 import ./src/trailing { settle_trailing_separator }
 import ./src/writer { style_at, write_list }
@@ -143,9 +142,12 @@ fn reshape(syntax: Syntax, text: Str, cursor: Int, wanted: Shape?, indent: Str) 
   var list = find_list(syntax, text, cursor)
   spec found = list
   shape = wanted else if shape_of(list.pieces) is :split { :joined } else { :split }
+  if shape is :joined and comment_in_the_way(list.pieces) is some(at) {
+    fail :comment_in_the_way(at)
+  }
+
   settle_trailing_separator(text, edit list.pieces, list.pair, shape)
   gaps = lay_out(syntax, list.pieces, list.pair, shape)
-  prove not (shape is :joined and has_comment_in_the_way(found.pieces))
   written = write_list(text, list.pieces, gaps, style_at(text, list.line_start, indent))
   new_cursor = list.start + moved_cursor(list.pieces, written, cursor)
   replacement = written.bytes.utf8() else panic("tokens begin and end between characters")

@@ -7,7 +7,9 @@ test "the demo shows three toggles, a refusal and a fit" {
   expect code == 0
   expect printed.contains("becomes\ndraw([\n  ^sun,\n  \{\n    x: 1\n  },\n  `a, b`,\n])\n")
   expect printed.contains("becomes\nsingle = (^1,)\n")
-  expect printed.contains("is refused: the line comment at byte 16 would swallow the code after it")
+  expect printed.contains(
+    "is refused: the comment at byte 16 would swallow or describe the code after it"
+  )
   expect printed.contains("becomes\n(\n  list\n  ^a\n  '(b c)\n)\n")
   expect printed.contains(
     "becomes\nplot^(\n  [x + 1, y],\n  style=\{\n    'color': 'red',\n    'width': 2,\n  }\n)\n"

@@ -1,6 +1,6 @@
 // Writes one level of a fit in either shape, apart from the lists inside it.
 
-import ./layout { Gap, Shape, has_remark, lay_out }
+import ./layout { Gap, Shape, comment_in_the_way, has_comment_in_the_way, lay_out }
 import ./nesting { Level, is_later_comment_line, is_whole }
 import ./notation { Brackets, Syntax }
 import ./outline { Outline, Piece, are_in_order }
@@ -31,9 +31,10 @@ pub fn Source.new(syntax: Syntax, text: [u8], list: Outline, indent: [u8]) -> So
   Source { syntax, text, style: style_at(text, list.line_start, indent), line_starters }
 }
 
-// Whether a level has a line comment or a line break of its own that no fit may take out.
+// Whether a level has a comment or a line break of its own that keeps a fit from joining it.
 pub fn needs_lines(level: Level) -> Bool {
-  level.pieces.any(piece => piece.kind is :line_comment or piece.text.has('\n'))
+  comment_in_the_way(level.pieces) is not none
+    or level.pieces.any(piece => piece.kind is :line_comment or piece.text.has('\n'))
     or any at in 0..level.pieces.size {
       is_break_in_item(level.pieces[at]) and not is_only_space(level, level.pieces, at)
     }
@@ -133,10 +134,7 @@ pub fn split_draft(source: Source, level: Level, margin: [u8]) -> Draft {
 fn laid_out(source: Source, level: Level, shape: Shape) -> (List<Piece>, List<Gap>) {
   var pieces = copy level.pieces
   settle_trailing_separator(source.text, edit pieces, level.pair, shape)
-  gaps = lay_out(source.syntax, pieces, level.pair, shape) catch _ {
-    panic("a list with a line comment isn't joined")
-  }
-
+  gaps = lay_out(source.syntax, pieces, level.pair, shape)
   (pieces, gaps)
 }
 
@@ -158,7 +156,7 @@ pub spec fn is_draft_of(draft: Draft, level: Level, text: [u8]) -> Bool {
   Draft { shape, pieces, spaces } = draft
   is_settled_from(pieces, level.pieces, level.pair, shape)
     and are_well_spaced(pieces, spaces, level.pair, shape)
-    and not (shape is :joined and has_remark(level.pieces))
+    and not (shape is :joined and has_comment_in_the_way(level.pieces))
     and if is_whole(level) {
       are_in_order(pieces)
         and (not may_be_lone_item(text, level.pieces, level.pair)

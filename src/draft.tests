@@ -41,7 +41,8 @@ test "a list can't be joined if that would take out any other line break" {
   inside = each("a # x\n", "a \\\n b", "'\n'", "/*\n*/ a", "a /*\n*/ b")
   expect drafted("({inside})", :joined) is none
   expect drafted("[a\n b]", :joined) is none
-  expect drafted("[a\n, /* x */\n/* y */ b\n]", :joined) == "[a, /* x */ /* y */ b]"
+  expect drafted("[a\n, /* x */\n/* y */ b\n]", :joined) is none
+  expect drafted("[a\n,\n/* x */\n/* y */ b\n]", :joined) == "[a, /* x */ /* y */ b]"
 }
 
 test "the lists inside a draft are left empty" {

@@ -2,7 +2,6 @@
 
 import ./notation { Brackets, Syntax }
 import ./outline { Piece }
-import ./refusal { Refusal }
 
 pub type Shape = split | joined
 
@@ -27,27 +26,54 @@ pub fn shape_of(pieces: [Piece]) -> Shape {
   shape
 }
 
-// Returns the gap before each piece.
-pub fn lay_out(syntax: Syntax, pieces: [Piece], pair: Brackets, shape: Shape) -> List<Gap>
-    fails Refusal {
+// Returns where the first comment that stops a join begins.
+pub fn comment_in_the_way(pieces: [Piece]) -> Size? {
+  claim (result is not none) == has_comment_in_the_way(pieces)
+
+  for at, piece in pieces {
+    if piece.role is :line_comment or ends_item_line(pieces, at) { return piece.start }
+  }
+
+  none
+}
+
+// Whether a piece is a block comment that a join would take from the item before it, and put in
+// front of the next one.
+fn ends_item_line(pieces: [Piece], at: Size) -> Bool {
+  require at < pieces.size
+
+  claim result == is_remark(pieces, at)
+
+  if at == 0 or pieces[at].role is not :block_comment or pieces[at].starts_line() { return false }
+  if pieces[at - 1].role is not :separator and not pieces[at - 1].is_item_code() { return false }
+  var has_break = false
+  for next in at + 1..pieces.size {
+    invariant has_break == has_own_break(pieces, at + 1, next)
+
+    role = pieces[next].role
+    if role is not :continued and pieces[next].starts_line() { has_break = true }
+    if role is :item | :separator | :opener | :closer { return role is :item and has_break }
+  }
+
+  false
+}
+
+// Returns the gap before each piece. A list that's to be joined has no comment in the way.
+pub fn lay_out(syntax: Syntax, pieces: [Piece], pair: Brackets, shape: Shape) -> List<Gap> {
   // What follows a line comment is never put on the comment's line.
-  claim if succeeds {
-    result.size == pieces.size and every at in 1..pieces.size {
-      if pieces[at - 1].role is :line_comment {
-        result[at] is :new_line or pieces[at].role is :continued
-      }
+  claim result.size == pieces.size and every at in 1..pieces.size {
+    if pieces[at - 1].role is :line_comment {
+      result[at] is :new_line or pieces[at].role is :continued
     }
   }
 
   // The space inside an item is never the layout's to change.
-  claim if succeeds {
-    every at in 0..pieces.size {
-      if pieces[at].role is :continued { result[at] is :kept }
-    }
+  claim every at in 0..pieces.size {
+    if pieces[at].role is :continued { result[at] is :kept }
   }
 
   // A join leaves the list no line break of its own.
-  claim if succeeds and shape is :joined {
+  claim if shape is :joined {
     every at in 1..pieces.size {
       if pieces[at].role is not :continued {
         result[at] is :nothing | :one_space
@@ -56,17 +82,7 @@ pub fn lay_out(syntax: Syntax, pieces: [Piece], pair: Brackets, shape: Shape) ->
     }
   }
 
-  claim if succeeds and pieces.size > 0 { result[0] is :kept }
-
-  // A join is refused just when it would take the line break after a remark or a line comment, and
-  // a split never is.
-  claim fails
-    == (shape is :joined
-      and (has_remark(pieces) or any at in 1..pieces.size {
-        pieces[at - 1].role is :line_comment and pieces[at].role is not :continued
-      }))
-
-  claim if fails refusal { refusal is :comment_in_the_way(_) }
+  claim if pieces.size > 0 { result[0] is :kept }
 
   var gaps = List<Gap>()
   for at, piece in pieces {
@@ -95,9 +111,9 @@ fn must_stay_apart(syntax: Syntax, previous: Piece, piece: Piece) -> Bool {
   not touched and syntax.would_fuse(previous.text, piece.text)
 }
 
-fn joined_gap(previous: Piece, piece: Piece, pair: Brackets) -> Gap fails Refusal {
+fn joined_gap(previous: Piece, piece: Piece, pair: Brackets) -> Gap {
   match (previous.role, piece.role) {
-    (:line_comment, _) => fail :comment_in_the_way(previous.start)
+    (:line_comment, _) => panic("a list with a line comment isn't joined")
     (:opener, :closer) => :nothing
     (:opener, _) | (_, :closer) => if pair.is_padded { :one_space } else { :nothing }
     (:separator, _) => :one_space
@@ -153,12 +169,12 @@ fn is_end_of_line_comment(pieces: [Piece], at: Size) -> Bool {
   false
 }
 
-// A remark is a block comment that begins on the line where an item or a separator ends, and has a
-// line break between it and the next item, with nothing else but comments and their later lines.
-pub spec fn has_remark(pieces: [Piece]) -> Bool {
-  any at in 1..pieces.size { is_remark(pieces, at) }
+pub spec fn has_comment_in_the_way(pieces: [Piece]) -> Bool {
+  any at, piece in pieces { piece.role is :line_comment or is_remark(pieces, at) }
 }
 
+// A remark is a block comment that begins on the line where an item or a separator ends, and has a
+// line break between it and the next item, with nothing else but comments and their later lines.
 spec fn is_remark(pieces: [Piece], at: Int) -> Bool {
   0 < at < pieces.size
     and pieces[at].role is :block_comment
@@ -168,13 +184,18 @@ spec fn is_remark(pieces: [Piece], at: Int) -> Bool {
         and pieces[at - 1].kind is not :line_comment | :block_comment))
     and any item in at + 1..pieces.size {
       pieces[item].role is :item
-        and (every between in at + 1..item {
+        and has_own_break(pieces, at + 1, item + 1)
+        and every between in at + 1..item {
           pieces[between].role is :line_comment | :block_comment | :continued
-        })
-        and any after in at + 1..=item {
-          pieces[after].role is not :continued and pieces[after].space.has('\n')
         }
     }
+}
+
+// Whether there's a line break before one of these pieces, outside any item or comment.
+spec fn has_own_break(pieces: [Piece], from: Int, to: Int) -> Bool {
+  any at, piece in pieces {
+    from <= at < to and piece.role is not :continued and piece.space.has('\n')
+  }
 }
 
 // A list is split if it has a line break outside its items and comments, and no item begins on a

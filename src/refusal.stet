@@ -7,7 +7,8 @@ pub type Refusal =
   | unclosed(Size)
   // This closing bracket isn't the one that was expected.
   | mismatched(Size)
-  // A join would put what follows the line comment that begins here into that comment.
+  // A join would put what follows the line comment that begins here into that comment. Or a block
+  // comment here ends its item's line, and would come to describe the next item.
   | comment_in_the_way(Size)
   // In the new shape, some of the list's tokens would run together and be read as something else.
   | would_change_tokens
@@ -19,7 +20,8 @@ Refusal is Shown {
       :no_list => "the cursor isn't in a list"
       :unclosed(at) => "the bracket, string or comment at byte {at} is never closed"
       :mismatched(at) => "the closing bracket at byte {at} doesn't match its opening one"
-      :comment_in_the_way(at) => "the line comment at byte {at} would swallow the code after it"
+      :comment_in_the_way(at) =>
+        "the comment at byte {at} would swallow or describe the code after it"
       :would_change_tokens => "the list would be read differently in its new shape"
     }
   }

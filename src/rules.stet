@@ -4,7 +4,7 @@ import ../splitjoin { Edit }
 import ./assembly { is_as_drafted }
 import ./draft { Draft, is_draft_of }
 import ./fitting { are_held_open }
-import ./layout { Shape, has_remark, is_split }
+import ./layout { Shape, has_comment_in_the_way, is_split }
 import ./nesting { Level, levels_of }
 import ./notation { Syntax, is_blank }
 import ./outline { Outline, Piece, find_list, has_same_tokens, is_list_in }
@@ -65,10 +65,6 @@ pub spec fn has_reason(
 
 spec fn shape_for(list: Outline, wanted: Shape?) -> Shape {
   wanted else if is_split(list.pieces) { :joined } else { :split }
-}
-
-pub spec fn has_comment_in_the_way(pieces: [Piece]) -> Bool {
-  has_remark(pieces) or any piece in pieces { piece.role is :line_comment }
 }
 
 // Rules 1 and 5. At the new cursor, the changed text has the same list, with these tokens in their

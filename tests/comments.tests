@@ -51,8 +51,11 @@ test "a comment stays on its item's line through a join and a split, or two fits
   joined = changed(text, :joined, c_like) catch :comment_in_the_way(_) { text }
   nested = fitted(c_like, "^({text[1..]})")
   for after in [changed(joined, :split, c_like), fitted(c_like, nested, 0)] {
-    for line in after.lines() {
-      expect every at in 0..count { not line.contains("/*{at}*/") or line.contains("v{at}") }
+    lines = after.lines()
+    for number, line in lines {
+      // A comment on a line of its own describes the next.
+      code = if line.has('v') { line } else { lines.get(number + 1) else "" }
+      expect every at in 0..count { not line.contains("/*{at}*/") or code.contains("v{at}") }
     }
   }
 }

@@ -96,13 +96,25 @@ fn expect_rules(text: Str, cursor: Int, change: Edit, trailing: Trailing) {
   expect shape != change.shape
 }
 
+// Whether a block comment begins here, after code on its line and before an item on a later one.
+fn is_between_lines_of_items(text: Str, at: Int) -> Bool {
+  code = marks_of(text).filter(mark => is_code(mark))
+  next = code.find_where(mark => mark.at > at) else return false
+  (before, after) = (code[next - 1], code[next])
+  text[at] == '{'
+    and before.byte is not '(' | '[' | '<'
+    and after.byte is not ')' | ']' | '>'
+    and not text[before.at..at].has('\n')
+    and text[at..after.at].has('\n')
+}
+
 fn expect_rules_everywhere(text: Str, trailing: Trailing) {
   syntax = declared(trailing)
   for cursor in 0..text.size {
     if not text.is_boundary(cursor) { continue }
     expect_rules(text, cursor, split(syntax, text, cursor), trailing)
     joined = join(syntax, text, cursor) catch :comment_in_the_way(at) {
-      expect text[at] == '#'
+      expect text[at] == '#' or is_between_lines_of_items(text, at)
       continue
     }
 
