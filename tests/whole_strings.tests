@@ -2,6 +2,7 @@
 // needs no reader, so it can't share a reader's mistakes.
 import random { Rng }
 import splitjoin { BlockComment, Brackets, Interpolation, Notation, Quotes, Reach, Syntax, toggle }
+import ./examples { c_like, changed }
 import ./random_text { pick }
 
 fn with_strings(quotes: Quotes) -> Notation {
@@ -101,4 +102,19 @@ test "any string that's written as declared is one item, and doesn't change" (se
     first = random_string(edit rng, quotes)
     expect_two_items(with_strings(quotes), first, random_string(edit rng, quotes))
   }
+}
+
+test "an open block comment doesn't carry a one-line string into a later string" {
+  expect changed("x = \"$\{a /* c}\"\ny = `**/\n(^a, b)`", none, c_like) fails :no_list
+}
+
+test "nor does it hide the lists below it" {
+  above = each("x = \"$\{a /* c}\"", "x = \"$\{a /* b")
+  expect changed("{above}\nf(^a, b)", none, c_like) == "{above}\nf(\n  ^a,\n  b\n)"
+}
+
+test "an interpolated block comment may run over a line only if its string may" {
+  expect changed("f(^\"$\{a /* c\n*/}\", b)", none, c_like) fails :unclosed(2)
+  expect changed("f(^`$\{a /* }\n*/}`, \"$\{b /* } */}\")", none, c_like)
+    == "f(\n  ^`$\{a /* }\n*/}`,\n  \"$\{b /* } */}\"\n)"
 }
