@@ -101,7 +101,8 @@ fn is_out_of_place(notation: Notation, marker: Text, code: [u8]) -> Bool {
 fn skip(notation: Notation, text: Str, after: Int, marker: Text, has_lines: Bool?) -> (Bool, Int) {
   if notation.escapes.has(marker) { return (true, after_character(text, after)) }
   if notation.block_comments.first_where(comment => comment.open == marker) is some(comment) {
-    return skip_comment(text, after, comment)
+    line_end = after + text.bytes[after..].find_or_end('\n')
+    return skip_comment(if has_lines == false { text[..line_end] } else { text }, after, comment)
   }
 
   quotes = notation.strings.first_where(each => each.open == marker) else return (true, after)

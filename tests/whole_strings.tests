@@ -1,7 +1,9 @@
 // Writes strings by their declared rules, and checks that each comes through a change whole. This
 // needs no reader, so it can't share a reader's mistakes.
 import random { Rng }
-import splitjoin { BlockComment, Brackets, Interpolation, Notation, Quotes, Reach, Syntax, toggle }
+import splitjoin {
+  BlockComment, Brackets, InnerPair, Interpolation, Notation, Quotes, Reach, Syntax, toggle,
+}
 import ./examples { c_like, changed }
 import ./random_text { pick }
 
@@ -117,4 +119,43 @@ test "an interpolated block comment may run over a line only if its string may" 
   expect changed("f(^\"$\{a /* c\n*/}\", b)", none, c_like) fails :unclosed(2)
   expect changed("f(^`$\{a /* }\n*/}`, \"$\{b /* } */}\")", none, c_like)
     == "f(\n  ^`$\{a /* }\n*/}`,\n  \"$\{b /* } */}\"\n)"
+}
+
+test "whatever is left open in a one-line string, the next line is read afresh" (seed: u32) {
+  var rng = random.new(seed), notation = c_like
+  notation.line_comments = ["//"]
+  notation.block_comments.push(BlockComment { open: "#|", close: "|#", nests: true })
+  notation.strings.push(Quotes { open: "'", close: "'", reach: :one_character })
+  notation.strings[0].inner_pair = InnerPair { open: "[", close: "]" }
+  if edit notation.strings[0].interpolation is some(hole) {
+    hole.has_line_comments = rng.below(2) == 0
+  }
+
+  // None of these closes the string, or escapes the line break.
+  parts: List<Text> = [
+    "$\{",
+    "$\{",
+    "}",
+    "(",
+    ")",
+    "[",
+    "]",
+    "`",
+    "'",
+    "/*",
+    "*/",
+    "#|",
+    "|#",
+    "//",
+    " a",
+  ]
+  for _ in 0..20 {
+    line = "x = \"" + List.filled_by(rng.below(6), _ => pick(edit rng, parts)).join("")
+    above = line + pick(edit rng, ["\n", "\r\n"])
+    below =
+      "\n`{List.filled_by(rng.below(4), _ => pick(edit rng, ["*/", "|#", "}", "\""])).join("")}"
+    expect changed("{above}f(^a){below}`", none, notation) == "{above}f(\n  ^a\n){below}`"
+    expect changed("{above}{below}(^a)`", none, notation) fails :no_list
+    expect changed("^({above}{below}`)", none, notation) fails :unclosed(5)
+  }
 }
