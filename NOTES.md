@@ -30,7 +30,7 @@ In a fit, the rules about items, strings, comments and separators hold of the ne
 - Where two markers begin at one place, the longer wins, except that the expected closing bracket wins over a longer closing one, and in interpolated code over any marker. A marker never matches a part of a word, even in a string or a comment. Words are made of letters, digits and `_`.
 - A marker that a quote has to follow is looked for in the text, so it may cover several tokens that touch, or be a string's closing quote. An escaped line break is code, and isn't passed over.
 - Interpolation works inside a string's inner pair, and a pair that's left open leaves its string unclosed. A `:one_character` string has no inner pair. `Syntax` refuses a pair that opens with the closing quote, or has the escape or the interpolation's opening as a marker.
-- Mistakes outside the list are passed over. There, a one-line string that isn't closed ends with its line, and any closing bracket ends the innermost open list.
+- Mistakes outside the list are passed over. There, a one-line string that isn't closed ends with its line, even if a block comment is open in its interpolated code, and any closing bracket ends the innermost open list.
 - A cursor in a string or a comment chooses the list around it. Lists in a string, even in its interpolated code, are never chosen.
 - The outermost string's reach decides whether anything in it may run over a line. So a one-line string inside a many-line one goes on after a line comment in its own interpolated code.
 - A split list's closing bracket lines up with the start of the line that it opened on, and its items are one indent deeper. A line that begins inside a string or a comment counts as part of the one before it. New lines end as that line does, with LF or CR LF.

@@ -1,7 +1,7 @@
 // Cuts text into tokens, and keeps track of which brackets are open. It knows no grammar.
 
 import ./notation {
-  BlockComment, Brackets, InnerPair, Quotes, Syntax, ends_visibly, ends_with_any,
+  BlockComment, Brackets, InnerPair, Quotes, Reach, Syntax, ends_visibly, ends_with_any,
   has_no_empty_marker, is_at, is_blank, is_white, stands_at, white_space,
 }
 
@@ -134,7 +134,7 @@ fn Scanner.read_token(edit self, start: Size) -> (Kind, Size) {
     }
     :string(quotes) => string_token(@syntax, @text, after, quotes)
     :line_comment => (:line_comment, line_comment_end(@text, after))
-    :block_comment(comment) => block_comment_token(@text, after, comment)
+    :block_comment(comment) => block_comment_token(@text, after, comment, :many_lines)
     :escape => (:code, character_end(@text, after))
     :ordinary => (:code, after)
   }
@@ -221,7 +221,7 @@ fn string_token(syntax: Syntax, text: [u8], inside: Size, quotes: Quotes) -> (Ki
       :text(current) => step_in_text(text, at, current, current.close, current.inner_pair)
       :inner_pair(current, close) => step_in_text(text, at, current, close, none)
       :code(close, has_line_comments) =>
-        step_in_code(syntax, text, at, close, has_line_comments, code_before)
+        step_in_code(syntax, text, at, close, has_line_comments, code_before, quotes.reach)
     }
 
     if step is :enter(:code(_, _)) and within is not :code(_, _) {
@@ -268,6 +268,7 @@ fn wins_in_text(text: [u8], at: Size, marker: Str, quotes: Quotes, close: Str) -
     and wins_at(text, at, marker, quotes.interpolation?.open else "")
 }
 
+// `reach` is the outermost string's.
 fn step_in_code(
   syntax: Syntax,
   text: [u8],
@@ -275,6 +276,7 @@ fn step_in_code(
   close: Str,
   has_line_comments: Bool,
   code_before: Stretch,
+  reach: Reach,
 ) -> (Step, Size) {
   if white_space.has(text[at]) { return (:gap, at + 1) }
   if stands_at(text, at, close) { return (:leave, at + close.size) }
@@ -287,7 +289,7 @@ fn step_in_code(
       (:pass, character_literal_end(text, after, quotes) else after)
     :string(quotes) => (:enter(:text(quotes)), after)
     :line_comment if has_line_comments => (:gap, line_comment_end(text, after))
-    :block_comment(comment) => (:gap, block_comment_token(text, after, comment).1)
+    :block_comment(comment) => (:gap, block_comment_token(text, after, comment, reach).1)
     :escape => (:pass, character_end(text, after))
     :closer | :separator | :line_comment | :ordinary => (:pass, after)
   }
@@ -302,7 +304,13 @@ fn line_comment_end(text: [u8], inside: Size) -> Size {
   end
 }
 
-fn block_comment_token(text: [u8], inside: Size, comment: BlockComment) -> (Kind, Size) {
+// A comment in a string can run no further than that string may.
+fn block_comment_token(
+  text: [u8],
+  inside: Size,
+  comment: BlockComment,
+  reach: Reach,
+) -> (Kind, Size) {
   proved require comment.open.size > 0 and ends_visibly(comment.close.bytes)
 
   claim result.0 is :block_comment | :unclosed
@@ -315,6 +323,7 @@ fn block_comment_token(text: [u8], inside: Size, comment: BlockComment) -> (Kind
   while at < text.size {
     decreases text.size - at
 
+    if text[at] == '\n' and reach is not :many_lines { break }
     if wins_at(text, at, comment.close, if comment.nests { comment.open[..] } else { "" }) {
       at += comment.close.size
       depth -= 1

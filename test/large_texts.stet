@@ -9,7 +9,7 @@ const count = 500_000
 const declared = Notation {
   brackets: [Brackets { open: "(", close: ")", trailing: :when_split }],
   strings: [
-    Quotes { open: `"`, close: `"` },
+    Quotes { open: `"`, close: `"`, interpolation: Interpolation { open: "<", close: ">" } },
     Quotes { open: "\{", close: "'", escape: "}", reach: :one_character },
   ],
   line_comments: ["//"],
@@ -129,8 +129,20 @@ fn main() {
   unclosed = "\{}".repeat(4 * count)
   check_round_trip("unclosed character literals", "({unclosed}x)", "(\n {unclosed}x,\n)")
 
+  unfinished = "\"</*\n".repeat(count)
+  check_round_trip("unfinished strings", "{unfinished}(a, b)", "{unfinished}(\n a,\n b,\n)")
+
+  finished = "\"</**/>\"".repeat(count)
+  check_round_trip("interpolated block comments", "({finished})", "(\n {finished},\n)")
+
   comments = "/**/ ".repeat(count)
   check_round_trip("comments", "(a, {comments}b)", "(\n a,\n {comments}b,\n)")
+  check_fit(
+    "comments that end a line",
+    "(a, {comments}/**/\nb)",
+    none,
+    "(\n a, {comments}/**/\n b,\n)",
+  )
   check_round_trip(
     "a long comment",
     "(/*{"x\n".repeat(count)}*/ a)",
