@@ -1,6 +1,6 @@
-// Block comments that a join could part from their items.
+// Block comments that a join could part from their items, and markers of theirs that it could make.
 import random
-import splitjoin { Shape }
+import splitjoin { BlockComment, Brackets, Notation, Shape }
 import ./examples { c_like, changed }
 import ./fitting { fitted }
 
@@ -58,4 +58,27 @@ test "a comment stays on its item's line through a join and a split, or two fits
       expect every at in 0..count { not line.contains("/*{at}*/") or code.contains("v{at}") }
     }
   }
+}
+
+const ml_like = Notation {
+  brackets: [Brackets { open: "(", close: ")" }, Brackets { open: "[", close: "]" }],
+  block_comments: [
+    BlockComment { open: "(*", close: "*)" },
+    BlockComment { open: "--[[", close: "]]" },
+  ],
+}
+
+test "two tokens keep a space if they would make a comment's closing marker" {
+  expect fitted(ml_like, "f (^fold ( * ) 1 xs, y)") == "f (^fold ( * ) 1 xs, y)"
+  expect changed("foldl (\n  ^op *\n) 1 xs", none, ml_like) == "foldl (^op * ) 1 xs"
+}
+
+test "two brackets may still touch, and so may two tokens that did" {
+  expect changed("x[\n  ^y[1]\n]", none, ml_like) == "x[^y[1]]"
+  expect changed("(\n  ^op *)", :joined, ml_like) == "(^op *)"
+}
+
+test "a fit ranks a list by the spaces that a second fit would give it" {
+  expect fitted(ml_like, "(^g(aaa) + h(b *).i)", 14) == "(\n  ^g(aaa) + h(\n    b *\n  ).i\n)"
+  expect fitted(ml_like, "(^g(aaaa) + x[y[1]].i)", 15) == "(\n  ^g(\n    aaaa\n  ) + x[y[1]].i\n)"
 }
