@@ -7,7 +7,7 @@ import ./random_text {
   pick, random_chains, random_notation, random_text, rich_notation, with_context, with_loose_breaks,
   with_mixed_trailing,
 }
-import ./rewriting { Found, expect_shape, has_fragile_token }
+import ./rewriting { Found, expect_seams, expect_shape, has_fragile_token }
 
 // The list at a cursor, and all those in it.
 fn lists_at(text: Str, reading: Reading, cursor: Int) -> List<Found> {
@@ -100,6 +100,7 @@ fn expect_rules(
     shape = if changed[found.list.start..found.list.end].has('\n') { Shape.split } else { :joined }
     expect at > 0 or change.shape == shape
     expect_shape(before[at], found, shape)
+    expect_seams(notation, before[at], found, shape)
     expect_same_parts(before[at], found, shape, cursor, change.cursor)
   }
 

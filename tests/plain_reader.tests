@@ -353,3 +353,23 @@ pub fn PlainList.comment_in_the_way(self, text: Str) -> Part? {
 
   none
 }
+
+// Whether two tokens would make a word or a marker if they touched. Two brackets may make the one
+// that closes a comment.
+pub fn must_be_apart(notation: Notation, text: Str, left: Token, right: Token) -> Bool {
+  var markers = notation.line_comments + notation.escapes + notation.ordinary
+  for pair in notation.brackets { markers.extend([pair.open, pair.close] + pair.separators) }
+  for quotes in notation.strings { markers.push(quotes.open) }
+  for comment in notation.block_comments {
+    markers.push(comment.open)
+    if [left, right].any(token => token.sort is not :opener | :closer) {
+      markers.push(comment.close)
+    }
+  }
+
+  both = text[left.start..left.end] + text[right.start..right.end]
+  seam = left.end - left.start
+  cuts_word(both, seam) or any marker in markers {
+    any at in 0..seam { has(both, at, marker) and at + marker.size > seam }
+  }
+}

@@ -2,7 +2,7 @@
 // change with a plain reader.
 import random
 import splitjoin { Edit, Notation, Shape, Syntax, Trailing, join, split, toggle }
-import ./plain_reader { Part, PlainList, Reading, Sort, read_text }
+import ./plain_reader { Part, PlainList, Reading, Sort, must_be_apart, read_text }
 import ./random_text { random_notation, random_text, rich_notation, with_context }
 
 // A text, and one list in it.
@@ -125,6 +125,35 @@ fn expect_rules(notation: Notation, before: Found, cursor: Int, change: Edit) {
   }
 
   expect_shape(before, after, change.shape)
+  expect_seams(notation, before, after, change.shape)
+}
+
+// Two parts come to touch only if that makes nothing new of them, and a joined list has no space
+// inside its brackets without a reason.
+pub fn expect_seams(notation: Notation, before: Found, after: Found, shape: Shape) {
+  (old_parts, new_parts) = if before.list.parts.size == after.list.parts.size {
+    (before.list.parts, after.list.parts)
+  } else {
+    (before.parts_that_stay(), after.parts_that_stay())
+  }
+
+  for at in 1..after.list.parts.size {
+    (previous, part) = (after.list.parts[at - 1], after.list.parts[at])
+    left =
+      after.reading.tokens.first_where(token => token.end == previous.end) else panic("it ends")
+    right =
+      after.reading.tokens.first_where(token => token.start == part.start) else panic("it begins")
+    touched = new_parts.find(part) is some(index)
+      and new_parts[index - 1] == previous
+      and old_parts[index - 1].end == old_parts[index].start
+    needs_space = not touched and must_be_apart(notation, after.text, left, right)
+    is_at_bracket = previous.sort is :opener or part.sort is :closer
+    if shape is :joined and is_at_bracket and not after.list.pair.is_padded {
+      expect after.text[left.end..right.start] == if needs_space { " " } else { "" }
+    } else if needs_space {
+      expect left.end < right.start
+    }
+  }
 }
 
 // Checks a list's own line breaks, and its trailing separator.
