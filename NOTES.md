@@ -42,13 +42,13 @@ In a fit, the rules about items, strings, comments and separators hold of the ne
 - A separator that begins a line moves up to its item, unless a line comment is in the way. Otherwise the space before it is kept.
 - Only a list's first declared separator is added or removed at its end, and only if the list uses no other. It's neither added nor removed after an empty item or an escaped line break. An added one goes after the block comments on its item's line, and before a line comment.
 - A marker that bars a trailing separator, or may give an item separators, is looked for in the text of the list's own code, so it may cover several tokens that touch, and counts after an escape. The list's separators and any nested brackets aren't its own code.
-- A space is left between two tokens that would otherwise make a word or a marker, as in `( *a)` where `(*` opens a comment.
+- A space is left between two tokens that didn't touch and would otherwise make a word or a marker, as in `( * )` where `(* *)` is a comment. A comment counts as a token. Two brackets may make a comment's closing marker, as in `x[y[1]]` where `]]` closes one.
 - A cursor in space that changes, or on a comma that's removed, goes to the end of the token before it. If that would be a nested list's bracket, it goes to the list's own opening bracket.
 - To a fit, a list with only comments or separators in it, such as `[,]`, has no item.
 - Empty items don't count when a fit asks whether a list is held open. So where a lone trailing comma is meaningful, `(a,,)` isn't. A marker such as `lambda` doesn't change the count, so `(lambda a, b: c,)` is.
 - In a fit, a nested list lines up with the line that it now opens on, and all new lines end as the chosen list's line does.
 - A line that a split of a nested list would leave in place, such as a label, moves with that list in a fit. It doesn't if it's left of the list's own line, or no deeper than the chosen list's.
 - Where a fit lines up an item's lines, blank ones and those after an escaped line break stay as they are, and a block comment moves with the line that it begins on.
-- When a fit looks for the widest list, it counts the space that would keep a bracket from making a marker with its neighbor, even if the two touch and get none. So where `]]` is a marker, `[y[1]]` counts as seven columns. Otherwise a second fit could choose another list.
-- When a fit chooses again because the lists that are held open have changed, it still measures my text, where two such brackets may touch. So it may join a `[y[1]]` that a second fit would have left split, for want of that one column.
+- When a fit looks for the widest list, it counts the space that would keep a bracket from making a marker with its neighbor, even if the two touch and get none. So where `]]` is a bracket, `[y[1]]` counts as seven columns. Otherwise a second fit could choose another list.
+- When a fit chooses again because the lists that are held open have changed, it still measures my text, where two such tokens may touch. So it may join a `[y[1]]` that a second fit would have left split, for want of that one column.
 - A fit to a width is refused with `would_change_tokens` if the new shape would change where a line comment begins after the list, since the line was measured without that comment. A line comment in a string's interpolated code is part of the string, and is measured.

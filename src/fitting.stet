@@ -161,7 +161,7 @@ fn spaces_saved(syntax: Syntax, draft: Draft) -> Int {
   for at in 1..draft.pieces.size {
     (left, right) = (draft.pieces[at - 1], draft.pieces[at])
     is_at_bracket = left.role is :opener or right.role is :closer
-    if is_at_bracket and draft.spaces[at].is_empty() and syntax.would_fuse(left.text, right.text) {
+    if is_at_bracket and draft.spaces[at].is_empty() and left.would_fuse_with(right, syntax) {
       count += 1
     }
   }

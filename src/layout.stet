@@ -108,7 +108,7 @@ pub fn lay_out(syntax: Syntax, pieces: [Piece], pair: Brackets, shape: Shape) ->
 // Tokens that already touched were read correctly that way.
 fn must_stay_apart(syntax: Syntax, previous: Piece, piece: Piece) -> Bool {
   touched = previous.end == piece.start and not previous.is_added() and not piece.is_added()
-  not touched and syntax.would_fuse(previous.text, piece.text)
+  not touched and previous.would_fuse_with(piece, syntax)
 }
 
 fn joined_gap(previous: Piece, piece: Piece, pair: Brackets) -> Gap {

@@ -273,9 +273,15 @@ fn is_word_character(text: [u8], at: Int) -> Bool {
   text.decode_char(at) is some((c, _)) and (c == '_' or unicode.is_letter(c) or unicode.is_digit(c))
 }
 
-// Whether two tokens with no space between them would make one word, or a marker such as (*.
-internal fn Syntax.would_fuse(self, left: [u8], right: [u8]) -> Bool {
-  is_one_word(left, right) or @markers.any(marker => straddles(marker.text, left, right))
+// Whether two tokens with no space between them would make one word, or a marker such as (* or *).
+// Two brackets may make a comment's closing marker, as they do in Lua's x[y[1]].
+internal fn Syntax.would_fuse(self, left: [u8], right: [u8], are_brackets: Bool) -> Bool {
+  is_one_word(left, right) or @markers.any(marker => {
+    straddles(marker.text, left, right)
+      or (not are_brackets
+        and marker.meaning is :block_comment(comment)
+        and straddles(comment.close, left, right))
+  })
 }
 
 fn straddles(marker: [u8], left: [u8], right: [u8]) -> Bool {

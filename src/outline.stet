@@ -36,6 +36,12 @@ pub fn Piece.is_added(self) -> Bool { @start == @end }
 
 pub fn Piece.is_comment(self) -> Bool { @kind is :line_comment | :block_comment }
 
+fn Piece.is_bracket(self) -> Bool { @kind is :opener | :closer }
+
+pub fn Piece.would_fuse_with(self, next: Piece, syntax: Syntax) -> Bool {
+  syntax.would_fuse(@text, next.text, are_brackets: @is_bracket() and next.is_bracket())
+}
+
 pub fn Piece.is_item_code(self) -> Bool { @role is :item | :continued and not @is_comment() }
 
 // A list's pieces, from its opening bracket to its closing one.
