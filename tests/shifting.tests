@@ -1,6 +1,8 @@
 // Checks that an item's lines keep their places relative to each other, however it's indented.
 import random
 import splitjoin { BlockComment, Brackets, Notation, Syntax, join, split }
+import ./examples { c_like, changed }
+import ./fitting { fitted }
 import ./random_text { pick }
 
 const declared = Notation {
@@ -32,4 +34,39 @@ test "an item's later lines all move by the same distance" (seed: u32) {
     expect nesting(split(syntax, text, margin.size).replacement) == nesting(text)
     expect nesting(join(syntax, text, margin.size).replacement) == nesting(text)
   }
+}
+
+test "a line that's indented by a tab moves with its item, and moves back" {
+  one_line = "(\n  f(^a, \{\n    if (x)\n\ty()\n  }))"
+  lines = "(\n  f(\n    ^a,\n    \{\n      if (x)\n\t  y()\n    }\n  ))"
+  expect changed(one_line, none, c_like) == lines
+  expect fitted(c_like, one_line) == lines
+  expect changed(lines, none, c_like) == one_line
+}
+
+test "so does one that's indented by spaces, in an item that's indented by tabs" {
+  expect changed("\tf(^a, \{\n        x()\n\t})", none, c_like, indent: "\t")
+    == "\tf(\n\t\t^a,\n\t\t\{\n        \tx()\n\t\t}\n\t)"
+}
+
+test "such a line stays if it hasn't the white space to lose, and doesn't hold the others back" {
+  expect changed("f(\n    ^a,\n    \{\n#if A\n\ty()\n    }\n)", none, c_like)
+    == "f(^a, \{\n#if A\n\ty()\n})"
+}
+
+test "it also stays if it's blank, or follows an escaped line break" {
+  expect changed("  f(^a \\\n\tb\n\t\n\tc)", none, Notation { ..c_like, escapes: [`\`] })
+    == "  f(\n    ^a \\\n\tb\n\t\n\t  c\n  )"
+}
+
+test "in a fit it moves by what its item does in all, and not in two steps" {
+  expect fitted(c_like, "  f(^\{\n      if (x)\n\ty()\n  })")
+    == "  f(\n    ^\{\n      if (x)\n\ty()\n    }\n  )"
+}
+
+test "an item that begins on such a line moves as far as that line does" {
+  expect changed("f(\n    ^a +\n\tb, \{\n\t    x\n\t}\n)", :joined, c_like)
+    == "f(^a +\n\tb, \{\n\t    x\n\t})"
+  expect changed("f(\n  ^a +\n\t  b, \{\n\t    x\n\t  }\n)", :joined, c_like)
+    == "f(^a +\n\tb, \{\n\t  x\n\t})"
 }
