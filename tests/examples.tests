@@ -1,6 +1,7 @@
 // Calls as a user writes them, in the notation of the README's example.
 import splitjoin {
-  BlockComment, Brackets, Indent, Interpolation, Notation, Quotes, Shape, Syntax, join, split, toggle,
+  BlockComment, Brackets, Indent, Interpolation, Notation, Quotes, Shape, Syntax, join, split,
+  toggle,
 }
 
 const declared = Notation {
@@ -31,7 +32,12 @@ pub const c_like = Notation {
 }
 
 // Changes the list at the ^, and marks the new cursor in the same way. With no shape, it toggles.
-pub fn changed(marked: Str, shape: Shape?, notation: Notation = declared, indent: Indent = "  ") -> Text {
+pub fn changed(
+  marked: Str,
+  shape: Shape?,
+  notation: Notation = declared,
+  indent: Indent = "  ",
+) -> Text {
   syntax = Syntax(notation)
   text = marked.replace("^", "")
   cursor = marked.bytes.find_or_end('^')

@@ -7,9 +7,20 @@ import ./random_text {
   pick, random_chains, random_list, random_markers, random_notation, rich_notation,
   with_loose_breaks, with_mixed_trailing,
 }
+import ./shifting { Later, are_mixed, edge_of, indentation_of, with_change }
 
 // One of a list's own tokens, or a whole nested list, whose sort is `opener`.
-data Atom { space: Text, text: Text, sort: Sort, is_in_item: Bool }
+data Atom {
+  start: Int,
+  space: Text,
+  text: Text,
+  sort: Sort,
+  is_in_item: Bool,
+  origin: Origin = Origin {},
+}
+
+// What an atom was before a split, and how its item's first line and left edge were indented.
+data Origin { space: Text = "", text: Text = "", first_line: Text = "", edge: Text = "" }
 
 fn atoms_of(text: Str, reading: Reading, list: PlainList) -> List<Atom> {
   var atoms = List<Atom>(), end = list.start + list.pair.open.size
@@ -18,10 +29,80 @@ fn atoms_of(text: Str, reading: Reading, list: PlainList) -> List<Atom> {
     space = text[end..token.start]
     end = if token.sort is :opener { reading.list_at(token.start).end } else { token.end }
     is_in_item = list.parts.any(part => part.start < token.start < part.end)
-    atoms.push(Atom { space, text: text[token.start..end], sort: token.sort, is_in_item })
+    atoms.push(Atom {
+      start: token.start,
+      space,
+      text: text[token.start..end],
+      sort: token.sort,
+      is_in_item,
+    })
   }
 
   atoms
+}
+
+// Whether a line of code begins here, and not one of a string or a comment.
+fn begins_line(text: Str, reading: Reading, at: Int) -> Bool {
+  at == 0
+    or (text[at - 1] == '\n' and not reading.tokens.any(token => token.start < at < token.end))
+}
+
+// The lines that begin between two positions, but for blank ones and those that a token begins.
+fn lines_between(text: Str, reading: Reading, start: Int, end: Int) -> List<Later> {
+  var lines = List<Later>()
+  for at in start..end {
+    if text[at] != '\n' or text[at + 1..].cut('\n').0.is_blank() { continue }
+    if reading.tokens.any(
+      token => token.start <= at < token.end and token.sort is not :block_comment
+    ) {
+      continue
+    }
+
+    indentation = indentation_of(text[at + 1..])
+    is_closer = reading.tokens.any(
+      token => token.start == at + 1 + indentation.size and token.sort is :closer
+    )
+    lines.push(Later { indentation, is_closer })
+  }
+
+  lines
+}
+
+// Gives the atoms of a split list their origins among the `atoms` that it had.
+fn with_origins(
+  text: Str,
+  reading: Reading,
+  atoms: [Atom],
+  take lines: List<Atom>,
+  margin: Str,
+  indent: Str,
+) -> List<Atom> {
+  // Only a trailing separator is in one and not the other, and it has its neighbor's origin.
+  var sources = List<Atom>(), next = 0
+  for atom in lines {
+    if atoms[next].sort is :separator and atom.sort is not :separator { next += 1 }
+    is_added = atom.sort is :separator and atoms[next].sort is not :separator
+    sources.push(atoms[if is_added { next - 1 } else { next }])
+    if not is_added { next += 1 }
+  }
+
+  starts_item = lines.map(atom => not atom.is_in_item and atom.space.has('\n'))
+  var origin = Origin {}
+  for at, source in sources {
+    if starts_item[at] {
+      last = sources[at + (starts_item[at + 1..].find(true) else 0)]
+      var line_start = source.start
+      while not begins_line(text, reading, line_start) { line_start -= 1 }
+      origin.first_line = indentation_of(text[line_start..])
+      later = lines_between(text, reading, source.start, last.start + last.text.size)
+      is_in_place = text[line_start..source.start] == margin + indent
+      origin.edge = edge_of(origin.first_line, if is_in_place { [] } else { later }, margin)
+    }
+
+    lines[at].origin = Origin { ..origin, space: source.space, text: source.text }
+  }
+
+  lines
 }
 
 // `margin` is the indentation of the line that it opened on. `joined` is none if it has to be
@@ -79,7 +160,13 @@ fn node_at(notation: Notation, text: Str, reading: Reading, start: Int, indent: 
   split_list = split_reading.list_at(start)
   lines = atoms_of(changed, split_reading, split_list)
   margin = lines[lines.size - 1].space.cut_last('\n').1 else panic("the closer has its own line")
-  node = Node { list, margin, split: lines, is_held_once_split: is_held(split_list) }
+  node = Node {
+    list,
+    margin,
+    split: with_origins(text, reading, atoms, lines, margin, indent),
+    is_held_once_split: is_held(split_list),
+  }
+
   if must_split { return node }
 
   one_line = atoms_after(notation, text, join(syntax, text, start))
@@ -141,7 +228,7 @@ fn Model.write(self, edit sheet: Sheet, margin: Text) {
       } else if node.list.pair.is_break_only_space {
         margin + @indent
       } else {
-        @moved(indentation, node, margin)
+        @moved(indentation, atom.origin.space.cut_last('\n').1 else "", atom.origin, node, margin)
       }
 
       space = if is_split { "{above}\n{line}" } else { " " }
@@ -153,9 +240,15 @@ fn Model.write(self, edit sheet: Sheet, margin: Text) {
     if atom.sort is :opener {
       @write(edit sheet, line)
     } else if atom.sort is :block_comment and is_beside_opener {
-      sheet.add(with_later_lines(atom.text, later => with_margin(later, node, margin)))
+      sheet.add(with_later_lines(atom.text, (_, later) => with_margin(later, node, margin)))
     } else if atom.sort is :block_comment {
-      sheet.add(with_later_lines(atom.text, later => @moved(later, node, margin)))
+      old_lines = atom.origin.text.split('\n').list()
+      sheet.add(
+        with_later_lines(
+          atom.text,
+          (at, later) => @moved(later, old_lines[at], atom.origin, node, margin),
+        )
+      )
     } else {
       sheet.add(atom.text, is_comment: atom.sort is :line_comment)
     }
@@ -167,20 +260,32 @@ fn Model.write(self, edit sheet: Sheet, margin: Text) {
   }
 }
 
-// A line that a split wrote moves with its list, unless it's no deeper than the chosen one.
-fn Model.moved(self, line: Str, node: Node, margin: Str) -> Text {
-  indentation = line[..line.size - line.trim_start().size]
-  if @nodes[0].margin.starts_with(indentation) { line } else { with_margin(line, node, margin) }
+// A line that a split wrote moves with its list, unless it's no deeper than the chosen one. One
+// whose tabs and spaces differ from its item's goes from `old_line` in one step.
+fn Model.moved(self, line: Str, old_line: Str, origin: Origin, node: Node, margin: Str) -> Text {
+  if are_mixed(indentation_of(old_line), origin.first_line) {
+    return with_change(old_line, origin.edge, margin + @indent)
+  }
+
+  if @nodes[0].margin.starts_with(indentation_of(line)) {
+    line
+  } else {
+    with_margin(line, node, margin)
+  }
 }
 
 fn with_margin(line: Str, node: Node, margin: Str) -> Text {
+  if are_mixed(indentation_of(line), node.margin) { return with_change(line, node.margin, margin) }
   margin + (line.strip_prefix(node.margin) else return line)
 }
 
-fn with_later_lines(comment: Str, move: fn(Str) -> Text) -> Text {
+fn with_later_lines(comment: Str, move: fn(Int, Str) -> Text) -> Text {
   lines = comment.split('\n').list()
-  later = lines[1..].map(line => if line.is_blank() { Text(line) } else { move(line) })
-  ([Text(lines[0])] + later).join("\n")
+  List
+    .filled_by(lines.size, at => {
+      if at == 0 or lines[at].is_blank() { Text(lines[at]) } else { move(at, lines[at]) }
+    })
+    .join("\n")
 }
 
 fn columns(text: Str, tab_width: Int) -> Int {

@@ -120,7 +120,10 @@ fn some_of(edit rng: Rng, markers: [Text]) -> List<Text> {
   })
 }
 
-const spaces: List<Text> = ["", "", " ", " ", "\t", "\n", "\n    ", "\r\n ", "\n\n "]
+const spaces: List<Text> = [
+  "", "", " ", " ", "\t", "\n", "\n    ", "\r\n ", "\n\n ", "\n\t", "\n \t  ",
+]
+
 const words: List<Text> = ["x", "é", "2", "_", "*", "/", ":", "-"]
 
 // Mostly a well-formed list, though its parts may touch, and so be read as something else.

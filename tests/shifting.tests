@@ -1,6 +1,6 @@
 // Checks that an item's lines keep their places relative to each other, however it's indented.
-import random
-import splitjoin { BlockComment, Brackets, Notation, Syntax, join, split }
+import random { Rng }
+import splitjoin { BlockComment, Brackets, Notation, Syntax, fit, join, split }
 import ./examples { c_like, changed }
 import ./fitting { fitted }
 import ./random_text { pick }
@@ -60,8 +60,8 @@ test "it also stays if it's blank, or follows an escaped line break" {
 }
 
 test "in a fit it moves by what its item does in all, and not in two steps" {
-  expect fitted(c_like, "  f(^\{\n      if (x)\n\ty()\n  })")
-    == "  f(\n    ^\{\n      if (x)\n\ty()\n    }\n  )"
+  expect fitted(c_like, "  f^(\{\n      if (x)\n\ty()\n  })")
+    == "  f^(\n    \{\n      if (x)\n\ty()\n    }\n  )"
 }
 
 test "an item that begins on such a line moves as far as that line does" {
@@ -69,4 +69,90 @@ test "an item that begins on such a line moves as far as that line does" {
     == "f(^a +\n\tb, \{\n\t    x\n\t})"
   expect changed("f(\n  ^a +\n\t  b, \{\n\t    x\n\t  }\n)", :joined, c_like)
     == "f(^a +\n\tb, \{\n\t  x\n\t})"
+}
+
+// Indents by tabs of eight columns and then spaces, as GNU code does.
+fn gnu(columns: Int) -> Text { "\t".repeat(columns / 8) + " ".repeat(columns % 8) }
+
+test "GNU code keeps its nesting on the screen, and a join puts it back" (seed: u32) {
+  var rng = random.new(seed)
+  margin = 1 + rng.below(20)
+  depths = List.filled_by(4, _ => margin + 1 + rng.below(20))
+  text = "{gnu(margin)}(^do{depths.map(depth => "\n{gnu(depth)}x").join("")}, b)"
+  for lines in [changed(text, :split, declared), fitted(declared, text)] {
+    shown = lines.replace("\t", " ".repeat(8)).lines().filter_map(line => line.find('x'))
+    expect shown == depths.map(depth => depth + 2)
+    expect changed(lines, :joined, declared) == text
+  }
+}
+
+// The rest is a plain model of how an item's lines move, which the slow fit uses too.
+
+pub fn indentation_of(line: Str) -> Text { line[..line.size - line.trim_start().size] }
+
+pub fn are_mixed(one: Str, other: Str) -> Bool {
+  not one.starts_with(other) and not other.starts_with(one)
+}
+
+// One of an item's later lines.
+pub data Later { indentation: Text, is_closer: Bool = false }
+
+// The indentation that an item's first line shares with those that have a say.
+pub fn edge_of(first: Text, later: [Later], margin: Str) -> Text {
+  with_say = later.filter(line => {
+    is_deeper = line.indentation.size > margin.size or line.is_closer
+    first.starts_with(line.indentation) and line.indentation.starts_with(margin) and is_deeper
+  })
+
+  with_say.min_by(line => line.indentation.size)?.indentation else first
+}
+
+// Changes the end of a line's indentation as `from` has to change to become `to`, if it can.
+pub fn with_change(line: Str, from: Str, to: Str) -> Text {
+  var lost = from, gained = to
+  while not lost.is_empty() and lost.get(0) == gained.get(0) {
+    lost = lost[1..]
+    gained = gained[1..]
+  }
+
+  kept = indentation_of(line).strip_suffix(lost) else return line
+  kept + gained + line.trim_start()
+}
+
+fn moved_lines(first: Text, later: [Later], edge: Str, to: Str) -> Text {
+  later
+    .map(line => {
+      old_line = "{line.indentation}x"
+      if are_mixed(line.indentation, first) { return "\n{with_change(old_line, edge, to)}" }
+      "\n{old_line.strip_prefix(edge).map(rest => to + rest) else old_line}"
+    })
+    .join("")
+}
+
+fn random_indentation(edit rng: Rng) -> Text {
+  List.filled_by(rng.below(5), _ => pick(edit rng, [" ", " ", "\t"])).join("")
+}
+
+test "an item's lines move as the README says, however tabs and spaces are mixed" (seed: u32) {
+  syntax = Syntax(declared)
+  var rng = random.new(seed)
+  for _ in 0..20 {
+    margin = random_indentation(edit rng)
+    first = pick(edit rng, ["", margin]) + random_indentation(edit rng)
+    later = List.filled_by(4, _ => {
+      Later { indentation: pick(edit rng, ["", margin, first]) + random_indentation(edit rng) }
+    })
+
+    lines = later.map(line => "\n{line.indentation}x").join("")
+    text = "{margin}(\n{first}do{lines})"
+    edge = edge_of(first, later, margin)
+    expect join(syntax, text, margin.size).replacement
+      == "(do{moved_lines(first, later, edge, margin)})"
+
+    indent = pick(edit rng, [" ", "  ", "\t"])
+    to = margin + indent
+    moved = if first == to { lines } else { moved_lines(first, later, edge, to) }
+    expect split(syntax, text, margin.size, indent).replacement == "(\n{to}do{moved}\n{margin})"
+    expect fit(syntax, text, margin.size, indent).replacement == "(\n{to}do{moved}\n{margin})"
+  }
 }
