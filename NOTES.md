@@ -36,6 +36,8 @@ In a fit, the rules about items, strings, comments and separators hold of the ne
 - A split list's closing bracket lines up with the start of the line that it opened on, and its items are one indent deeper. A line that begins inside a string or a comment counts as part of the one before it. New lines end as that line does, with LF or CR LF.
 - An item's later lines move as far as its first line's indentation does. If some of them are left of the first line, they all move together, so that the leftmost lines up with it. An item that already begins its line at the right depth is left alone.
 - Some lines of an item don't move: blank ones, those after an escaped line break, and those that are left of the rest of the item and no deeper than the list's own line, such as an `#ifdef`. A closing bracket that's level with the list's line does move.
+- Where an item's indentation changes from tabs to spaces or back, its lines lose what follows the part that the old and the new begin with, and gain the rest of the new. A line whose tabs and spaces are mixed with the first line's does both, or stays.
+- In a join, an item that begins on such a mixed line moves as far as that line does, and has no say in how far the one before it moves.
 - A split keeps blank lines between items, and a join drops them. An empty list splits onto two lines, and an empty item gets a line of its own.
 - On a split, a comment at the end of a line stays there, and any other stays beside its item. A line comment inside an item doesn't stop a join, since it keeps its line break.
 - A block comment stops a join only if the line break after it is outside any comment. If several comments of either kind stop one, the refusal is at the first.
@@ -47,8 +49,8 @@ In a fit, the rules about items, strings, comments and separators hold of the ne
 - To a fit, a list with only comments or separators in it, such as `[,]`, has no item.
 - Empty items don't count when a fit asks whether a list is held open. So where a lone trailing comma is meaningful, `(a,,)` isn't. A marker such as `lambda` doesn't change the count, so `(lambda a, b: c,)` is.
 - In a fit, a nested list lines up with the line that it now opens on, and all new lines end as the chosen list's line does.
-- A line that a split of a nested list would leave in place, such as a label, moves with that list in a fit. It doesn't if it's left of the list's own line, or no deeper than the chosen list's.
-- Where a fit lines up an item's lines, blank ones and those after an escaped line break stay as they are, and a block comment moves with the line that it begins on.
+- A line that a split of a nested list would leave in place, such as a label, moves with that list in a fit. It doesn't if it's left of the list's own line, or no deeper than the chosen list's. If its tabs and spaces are mixed with those of the list's own line, it changes at the end of its indentation.
+- Where a fit lines up an item's lines, it does so however they mix tabs and spaces. Blank ones and those after an escaped line break stay as they are, and a block comment moves with the line that it begins on.
 - When a fit looks for the widest list, it counts the space that would keep a bracket from making a marker with its neighbor, even if the two touch and get none. So where `]]` is a bracket, `[y[1]]` counts as seven columns. Otherwise a second fit could choose another list.
 - When a fit chooses again because the lists that are held open have changed, it still measures my text, where two such tokens may touch. So it may join a `[y[1]]` that a second fit would have left split, for want of that one column.
 - A fit to a width is refused with `would_change_tokens` if the new shape would change where a line comment begins after the list, since the line was measured without that comment. A line comment in a string's interpolated code is part of the string, and is measured.

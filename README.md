@@ -59,6 +59,12 @@ They fail with a `Refusal`: `bad_cursor`, `no_list`, `unclosed(at)` or `mismatch
 
 A line comment between items stops a join, as it would swallow code. So does a block comment that begins on the line where the item or separator before it ends, and is followed by a line break and then an item, passing over other comments. Otherwise the one after `width, /* in mm */` would come to describe the next item.
 
+### Mixed tabs and spaces
+An item's later lines move with its first. The text can't say how wide a tab is, so a split, a join and a fit follow a simple rule for a later line where neither its indentation nor that of the item's first line begins with the other:
+- It has no say in how far the item moves.
+- It gains or loses, at the end of its indentation, the white space that the item's other lines do. If it can't, it stays.
+- Blank lines and those after an escaped line break still stay.
+
 ## Fitting to a width
     x = f([10,            x = f(
       20], g(a +            [10, 20],
@@ -162,7 +168,7 @@ The proved rules hold for any notation, text and cursor, and src/rules.stet has 
 - Scanning, choosing the list, finding its items, and the positions in refusals. These are compared with a separate plain reader, on random and broken text, in random notations and in one that has every kind of marker.
 - That a string is one token, so that nothing in it changes, and that each line of a block comment is one. Strings are also written from random declarations, with no reader, and so is JavaScript-like code with regular expressions, divisions and interpolated comments.
 - That a split adds line breaks, where it puts them, that it keeps blank lines, that a trailing separator does come or go when it should, as in a list that isn't barred, and that `would_change_tokens` doesn't refuse ordinary lists. The same reader checks these.
-- Indentation, which is compared with a printer of random trees, that an item's lines move together, and where a cursor in white space goes.
+- Indentation, which is compared with a printer of random trees, that an item's lines move together, even where tabs and spaces are mixed, and where a cursor in white space goes.
 - Which shapes a fit chooses, which lists it holds open, which settings each list gets, how it measures and how it indents. These are compared with a slow fit that's built from split and join, and measures the whole text after each choice.
 - That fitting again changes nothing, on random text in random notations, with `trailing_holds_open` on and off.
 - Which notations `Syntax` refuses, that it keeps all that they declare, and that very large texts work.

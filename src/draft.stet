@@ -83,7 +83,7 @@ pub fn split_draft(source: Source, level: Level, margin: [u8]) -> Draft {
   (pieces, gaps) = laid_out(source, level, :split)
   style = Style { ..source.style, margin }
   old_margin = indentation_at(source.text, pieces[0].line_start)
-  list_shift = Shift { from: old_margin, to: copy margin }
+  list_shift = Shift(old_margin, old_margin, margin)
   var spaces = List<List<u8>>(), shift = list_shift, blank_lines: Size = 0
 
   // The indentation of the line of code that a piece was on, and of the one that it's now on.
@@ -94,7 +94,7 @@ pub fn split_draft(source: Source, level: Level, margin: [u8]) -> Draft {
     if piece.role is not :continued { blank_lines += blank_lines_before(piece) }
     if began_line(pieces, at) { old_line = indentation_at(source.text, piece.line_start) }
     if is_only_space(level, pieces, at) {
-      shift = Shift { from: old_line, to: margin + style.step }
+      shift = Shift(shift.first_line, old_line, margin + style.step)
     }
 
     var space = List<u8>()
@@ -121,8 +121,8 @@ pub fn split_draft(source: Source, level: Level, margin: [u8]) -> Draft {
 
       stays = began_line(pieces, at) and will_begin_line(pieces, gaps, at) and was_in_place
       later = source.lines_between(piece.end, pieces[run_end(pieces, gaps, at) - 1].end)
-      edge = if stays { old_line } else { left_edge(later, old_line, old_margin) }
-      shift = Shift { from: edge, to: new_line }
+      edge = if stays { old_line } else { left_edge(source.text, later, old_line, old_margin) }
+      shift = Shift(old_line, edge, new_line)
     }
 
     spaces.push(space)
@@ -143,6 +143,7 @@ fn laid_out(source: Source, level: Level, shape: Shape) -> (List<Piece>, List<Ga
 fn is_left_behind(piece: Piece, shift: Shift, chosen: Style) -> Bool {
   last_line(piece.space) is some(line)
     and not line.starts_with(shift.from)
+    and not shift.is_mixed(line)
     and not chosen.margin.starts_with(line)
 }
 

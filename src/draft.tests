@@ -62,6 +62,11 @@ test "a block comment moves with the line that's lined up" {
   expect drafted("(a +\n     /* x\n      * y */ b)", :split) == "(\n  a +\n  /* x\n   * y */ b,\n)"
 }
 
+test "a line is lined up however it mixes tabs and spaces, and its comment goes with it" {
+  expect drafted("(\n a +\n\t/* x\n\t * y */ b)", :split) == "(\n  a +\n  /* x\n   * y */ b,\n)"
+  expect drafted("(\n a +\n /* x\n\t* y */ b)", :split) == "(\n  a +\n  /* x\n\t * y */ b,\n)"
+}
+
 test "a line after an escaped line break isn't lined up" {
   expect drafted("(a + \\\n     b)", :split) == "(\n  a + \\\n     b,\n)"
 }

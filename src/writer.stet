@@ -35,8 +35,25 @@ pub fn indentation_at(text: [u8], line_start: Size) -> [u8] {
   text[line_start..text.skip(line_start, indentation)]
 }
 
-// How the lines of an item move. Its left edge was at `from`, and is now at `to`.
-pub data Shift { from: [u8], to: List<u8> }
+// How the lines of an item move, whose first line had the indentation `first_line`. Its left edge
+// was at `from`, and is now at `to`. Those two begin with the same `shared` bytes.
+pub data Shift { first_line: [u8], from: [u8], to: List<u8>, shared: Size }
+
+pub fn Shift.new(first_line: [u8], from: [u8], take to: List<u8>) -> Shift {
+  shared = from.common_prefix(to).size
+  Shift { first_line, from, to, shared }
+}
+
+// Whether a line moves at the end of its indentation. A fit may line up a mixed line, and then that
+// is the left edge, and the comment lines that begin as it does go with it.
+pub fn Shift.is_mixed(self, line: [u8]) -> Bool {
+  are_mixed(line, @first_line) and not (line.starts_with(@from) and are_mixed(@from, @first_line))
+}
+
+// Whether two lines mix tabs and spaces so that the text can't say which is deeper.
+fn are_mixed(line: [u8], first_line: [u8]) -> Bool {
+  not line.starts_with(first_line) and not first_line.starts_with(indentation_at(line, 0))
+}
 
 // `starts` says where each piece's token is in `bytes`.
 pub data Written { bytes: List<u8>, starts: List<Size> }
@@ -77,7 +94,7 @@ pub fn write_list(text: [u8], pieces: [Piece], gaps: [Gap], style: Style) -> Wri
   }
 
   var out = List<u8>(), starts = List<Size>()
-  var shift = Shift { from: style.margin, to: copy style.margin }
+  var shift = Shift(style.margin, style.margin, style.margin)
 
   // The indentation of the line of code that a piece was on, and of the one that it's now on.
   var old_line = style.margin, new_line = copy style.margin
@@ -101,8 +118,12 @@ pub fn write_list(text: [u8], pieces: [Piece], gaps: [Gap], style: Style) -> Wri
     if begins_run(pieces, gaps, at) {
       stays = began_line(pieces, at) and will_begin_line(pieces, gaps, at) and old_line == new_line
       later = pieces[at + 1..run_end(pieces, gaps, at)]
-      edge = if stays { old_line } else { left_edge(later, old_line, style.margin) }
-      shift = Shift { from: edge, to: new_line }
+      edge = if stays { old_line } else { left_edge(text, later, old_line, style.margin) }
+      shift = Shift(old_line, edge, new_line)
+    } else if is_first_item_on_line(pieces, at) {
+      // An item that begins on another's later line moves as far as that line did.
+      if are_mixed(old_line, shift.first_line) { shift = Shift(old_line, old_line, new_line) }
+      shift.first_line = old_line
     }
 
     starts.push(out.size)
@@ -145,13 +166,25 @@ pub fn run_end(pieces: [Piece], gaps: [Gap], first: Size) -> Size {
   pieces.size
 }
 
+fn is_first_item_on_line(pieces: [Piece], at: Size) -> Bool {
+  pieces[at].role is :item
+    and pieces[..at].last_where(piece => piece.role is :item)?.line_start != pieces[at].line_start
+}
+
 // Returns the indentation that a run's first line shares with those of its `later` pieces. A line
 // that's no deeper than the list's margin, such as an #ifdef, has no say, unless it's a closing
-// bracket at that margin.
-pub fn left_edge(later: [Piece], first_line: [u8], margin: [u8]) -> [u8] {
-  var edge = first_line
-  for piece in later {
+// bracket at that margin. Nor has one that's mixed with its item's first, or any item from there on
+// that begins on such a line.
+pub fn left_edge(text: [u8], later: [Piece], first_line: [u8], margin: [u8]) -> [u8] {
+  var edge = first_line, item_line = first_line
+  for at, piece in later {
+    if is_first_item_on_line(later, at) {
+      previous = replace(edit item_line, indentation_at(text, piece.line_start))
+      if are_mixed(item_line, previous) { break }
+    }
+
     line = last_line(piece.space) else continue
+    if are_mixed(line, item_line) { continue }
     if line.starts_with(margin) and (line.size > margin.size or piece.kind is :closer) {
       edge = edge.common_prefix(line)
     }
@@ -184,12 +217,24 @@ pub fn write_shifted(edit out: List<u8>, space: [u8], shift: Shift) {
   claim if is_blank(shift.to) and is_blank(space) { is_shifted(out[old out.size..], space) }
   claim if space.has('\n') { out[old out.size..].has('\n') } else { out[old out.size..] == space }
 
-  if last_line(space) is some(line) and line.strip_prefix(shift.from) is some(extra) {
-    out.extend(space[..space.size - line.size])
-    out.extend(shift.to)
-    out.extend(extra)
+  if last_line(space) is some(line) and shift.lost_range(line) is some((lost_start, lost_end)) {
+    start = space.size - line.size
+    out.extend(space[..start + lost_start])
+    out.extend(shift.to[shift.shared..])
+    out.extend(space[start + lost_end..])
   } else {
     out.extend(space)
+  }
+}
+
+// Which bytes of a line's indentation give way to what its item gains, if it can move.
+fn Shift.lost_range(self, line: [u8]) -> (Size, Size)? {
+  edge = if @is_mixed(line) { indentation_at(line, 0) } else { @from }
+  lost = @from[@shared..]
+  if line.starts_with(edge) and edge.ends_with(lost) {
+    (edge.size - lost.size, edge.size)
+  } else {
+    none
   }
 }
 

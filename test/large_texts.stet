@@ -149,6 +149,13 @@ fn main() {
     "(\n /*{"x\n ".repeat(count)}*/ a,\n)",
   )
 
+  margin = " ".repeat(count)
+  check_round_trip(
+    "mixed tabs and spaces",
+    "{margin}(a{"\n\tx".repeat(count)})",
+    "{margin}(\n{margin} a{"\n\t x".repeat(count)},\n{margin})",
+  )
+
   check_round_trip(
     "literals",
     "({"/[/,]/, ".repeat(count)}...b)",
