@@ -1,10 +1,5 @@
 # Notes
 
-## Open questions
-- With `trailing_holds_open`, a fit can add or remove the very separators that hold lists open, so a second fit could differ and break rule 12. There the rule wins, and a fit gives the shapes that fitting again would settle on. Is that what you want in these two cases?
-  - Under `:never_written`, the comma in `[a, b,]` is removed, so the list is joined if it fits. A list around it stays split if that gives it a comma of its own. The other choice is to keep the comma, against the pair's setting.
-  - A list that's split for width and gains a comma is held open from then on. A list beside it that gains none is joined if it then fits, even if it was the wider of the two.
-
 ## Rules that must always hold
 1. My items keep their order and contents. Only the space between tokens changes, and the trailing comma.
 2. Nothing outside the list changes.

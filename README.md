@@ -132,6 +132,11 @@ The rule for `/` is a guess. In `if (a) /,/.test(b)` the literal follows a `)`, 
 - A line after an escaped line break doesn't move with its item.
 - A bracket that's left open in interpolated code keeps its string open. Where `<` and `>` are brackets, `${a < b}` hides the lists below it.
 - A line that's left of the rest of its item, and no deeper than the list's own line, doesn't move, unless it's a closing bracket that's level with that line. Deeper lines still do, so the item's nesting can be lost.
+- A fit can break code whose blocks share their brackets with lists that need a trailing comma, as Go's do.
+- Preprocessor lines are read as code, so a join can put an `#ifdef` behind an item, and a split can give an `#endif` a comma.
+- A join can remove a trailing comma that's still needed before a comment of many lines.
+- Joining items that are each wrapped makes a staircase, as each begins on the last line of the one before.
+- An interpolation's doubled opening, such as the `{{` of a Python f-string, can't be declared.
 
 A call takes time in proportion to the text and its replacement. In bench/main.stet, a list at the end of an 11 MB file takes about 0.4 s, and one of a million items about 0.5 s. A fit of 100,000 short lists takes about 0.4 s, as items or as a chain of calls, and one of 1,000 levels less. With `trailing_holds_open` it may choose the shapes up to three times, and that chain takes about 0.6 s. A fit may read a line's indentation once for each list around it.
 

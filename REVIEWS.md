@@ -2,6 +2,8 @@
 
 ⏎ is a line break, and ^ is the cursor. The indent is two spaces.
 
+Nothing below is still open. The bugs are fixed, as are the lost comma and the moved comment, and the owner has settled the other questions as the package stands.
+
 ## 2027-01-09, at 68a6827
 
 ### What was tried
