@@ -104,7 +104,7 @@ fn is_between_lines_of_items(text: Str, at: Int) -> Bool {
   text[at] == '{'
     and before.byte is not '(' | '[' | '<'
     and after.byte is not ')' | ']' | '>'
-    and not text[before.at..at].has('\n')
+    and not text.bytes[before.at..at].has('\n')
     and text[at..after.at].has('\n')
 }
 
