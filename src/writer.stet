@@ -184,7 +184,7 @@ pub fn left_edge(text: [u8], later: [Piece], first_line: [u8], margin: [u8]) -> 
     }
 
     line = last_line(piece.space) else continue
-    if are_mixed(line, item_line) { continue }
+    if line.starts_with(edge) or are_mixed(line, item_line) { continue }
     if line.starts_with(margin) and (line.size > margin.size or piece.kind is :closer) {
       edge = edge.common_prefix(line)
     }
