@@ -177,4 +177,4 @@ The proved rules hold for any notation, text and cursor, and src/rules.stet has 
 - Which shapes a fit chooses, which lists it holds open, which settings each list gets, how it measures and how it indents. These are compared with a slow fit that's built from split and join, and measures the whole text after each choice.
 - That fitting again changes nothing, on random text in random notations, with `trailing_holds_open` on and off.
 - Which notations `Syntax` refuses, that it keeps all that they declare, and that very large texts work.
-- That another program can use the package. test/outside_program.sh adds it to a new one outside this folder, runs the example above and the tests in tests/, and proves the claims again there.
+- That another program can use the package. test/outside_program.sh adds it to a new one outside this folder, and runs the example above and the tests in tests/. slow/outside_proofs.sh proves the claims again there, and is run by hand.

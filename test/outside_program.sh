@@ -23,6 +23,3 @@ for file in "$package"/tests/*.tests; do
   sed 's|^import splitjoin|import local/splitjoin|' "$file" > "tests/${file##*/}"
 done
 stet test
-
-# The claims hold of the copy that a user gets, which comes without proofs/.
-stet prove deps
