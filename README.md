@@ -167,12 +167,12 @@ The proved rules hold for any notation, text and cursor, and src/rules.stet has 
 - With `trailing_holds_open`, a list that's held open keeps its separator, unless its pair is `:never_written`. That it comes out split, along with the lists around it, is only tested.
 - A list that was read is refused only with `would_change_tokens`.
 
-**Checked on every call:** the changed text is scanned again. The call is refused with `would_change_tokens` unless the new cursor is in a list that starts at the same place and has the tokens that were written, in the same items. It's proved that no edit is returned without passing that check. A fit checks each nested list too, and the white space that it planned, and what's proved of its changed text rests on that check. A few other checks would panic, and only a bug in the package could fail them: that the list reaches as far as the cursor, that the replacement is UTF-8, that a fit chooses its shapes at most three times, and that some indexes are in range.
+**Checked on every call:** the changed text is scanned again. The call is refused with `would_change_tokens` unless the new cursor is in a list that starts at the same place and has the tokens that were written, in the same items. It's proved that no edit is returned without passing that check. A fit checks each nested list too, and the white space that it planned, and what's proved of its changed text rests on that check. A few other checks would panic, and only a bug in the package could fail them: that the list reaches as far as the cursor, that the replacement is UTF-8, that a list being joined has no line comment between its items, that a fit chooses its shapes at most three times, and that some indexes are in range.
 
 **Only tested:**
 - Scanning, choosing the list, finding its items, and the positions in refusals. These are compared with a separate plain reader, on random and broken text, in random notations and in one that has every kind of marker.
-- That a string is one token, so that nothing in it changes, and that each line of a block comment is one. Strings are also written from random declarations, with no reader, and so is JavaScript-like code with regular expressions, divisions and interpolated comments.
-- That a split adds line breaks, where it puts them, that it keeps blank lines, that a trailing separator does come or go when it should, as in a list that isn't barred, and that `would_change_tokens` doesn't refuse ordinary lists. The same reader checks these.
+- That a string is one token, so that nothing in it changes, and that each line of a block comment is one. Strings are also written from random declarations, with no reader, and so is JavaScript-like code with regular expressions, divisions and interpolated comments. Unfinished one-line strings are drawn too, and have to end with their line.
+- That a split adds line breaks, where it puts them, that it keeps blank lines, that a trailing separator does come or go when it should, as in a list that isn't barred, that two tokens keep a space if they would make a word or a marker, and that `would_change_tokens` doesn't refuse ordinary lists. The same reader checks these.
 - Indentation, which is compared with a printer of random trees, that an item's lines move together, even where tabs and spaces are mixed, and where a cursor in white space goes.
 - Which shapes a fit chooses, which lists it holds open, which settings each list gets, how it measures and how it indents. These are compared with a slow fit that's built from split and join, and measures the whole text after each choice.
 - That fitting again changes nothing, on random text in random notations, with `trailing_holds_open` on and off.
