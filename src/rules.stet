@@ -39,14 +39,14 @@ pub spec fn keeps_rules(
     }
 }
 
-// Rules 4 and 10. A list that may be one item with a meaningful ending has just the tokens that it
+// Rules 4 and 9. A list that may be one item with a meaningful ending has just the tokens that it
 // had, and one that's barred from a trailing separator gains none.
 pub spec fn respects_markers(rewrite: Rewrite, list: Outline, text: [u8]) -> Bool {
   (not may_be_lone_item(text, list.pieces, list.pair) or identical(rewrite.pieces, list.pieces))
     and (not is_barred(text, list.pieces, list.pair) or rewrite.pieces.size <= list.pieces.size)
 }
 
-// Rules 3, 6 and 14. Each refusal has its reason. The last is the one that nothing here limits.
+// Rules 3 and 6. Each refusal has its reason. The last is the one that nothing here limits.
 pub spec fn has_reason(
   syntax: Syntax,
   text: Str,
@@ -115,7 +115,7 @@ spec fn is_well_spaced(rewrite: Rewrite, at: Int, change: Edit) -> Bool {
   // Rule 3. Every line comment keeps a line break, even one that's inside an item.
   if pieces[at - 1].kind is :line_comment and not space.has('\n') { return false }
 
-  // Rule 1. Inside an item, only white space that has a line break can change, and it keeps one.
+  // Rules 1 and 10. Inside an item, only space with a line break can change, and it keeps one.
   if pieces[at].role is :continued { return is_shifted(space, pieces[at].space) }
   is_blank(space) and not (change.shape is :joined and space.has('\n'))
 }
@@ -186,7 +186,7 @@ spec fn are_refitted(
 ) -> Bool {
   if not 0 < before.size == drafts.size or after.size != drafts.size { return false }
 
-  // Rules 1, 3, 4, 9 to 11 and 14.
+  // Rules 1, 3, 4, 9 and 10.
   (every id, draft in drafts {
     is_draft_of(draft, before[id], text) and is_as_drafted(after[id], draft)
   })
