@@ -1,6 +1,6 @@
 import random
 import ../splitjoin { join, split }
-import ../tests/random_text { random_list, rich_notation }
+import ../tests/support/random_text { random_list, rich_notation }
 import ./nesting { levels_of }
 import ./notation { Brackets, BlockComment, Notation, Quotes, Trailing }
 import ./outline { find_list }

@@ -1,5 +1,5 @@
 import random
-import ../tests/random_text { random_notation, random_text, rich_notation, with_context }
+import ../tests/support/random_text { random_notation, random_text, rich_notation, with_context }
 import ./notation { Notation }
 import ./outline { find_list }
 

@@ -18,8 +18,8 @@ stet run > ../printed
 printf 'point = (\n  x,\n  [y, z],\n)\n12\n' | diff - ../printed
 
 # The tests in tests/ use only what's public, so they have to pass for a user too.
-mkdir tests
-for file in "$package"/tests/*.tests; do
-  sed 's|^import splitjoin|import local/splitjoin|' "$file" > "tests/${file##*/}"
+mkdir -p tests/support
+for file in "$package"/tests/*.tests "$package"/tests/support/*.tests; do
+  sed 's|^import splitjoin|import local/splitjoin|' "$file" > "${file#"$package"/}"
 done
 stet test

@@ -2,12 +2,12 @@
 // shapes from split and join, and writes and measures the whole text again after every choice.
 import random { Rng }
 import splitjoin { Edit, Notation, Syntax, Trailing, fit, join, split }
-import ./plain_reader { PlainList, Reading, Sort, read_text }
-import ./random_text {
+import ./support/indentation_model { Later, are_mixed, edge_of, indentation_of, with_change }
+import ./support/plain_reader { PlainList, Reading, Sort, read_text }
+import ./support/random_text {
   pick, random_chains, random_list, random_markers, random_notation, rich_notation,
   with_loose_breaks, with_mixed_trailing,
 }
-import ./shifting { Later, are_mixed, edge_of, indentation_of, with_change }
 
 // One of a list's own tokens, or a whole nested list, whose sort is `opener`.
 data Atom {

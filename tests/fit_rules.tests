@@ -2,12 +2,12 @@
 // a plain reader.
 import random { Rng }
 import splitjoin { Edit, Notation, Refusal, Shape, Syntax, Trailing, fit, join, split, toggle }
-import ./plain_reader { Part, Reading, Token, read_text }
-import ./random_text {
+import ./support/list_checks { Found, expect_seams, expect_shape, has_fragile_token }
+import ./support/plain_reader { Part, Reading, Token, read_text }
+import ./support/random_text {
   pick, random_chains, random_notation, random_text, rich_notation, with_context, with_loose_breaks,
   with_mixed_trailing,
 }
-import ./rewriting { Found, expect_seams, expect_shape, has_fragile_token }
 
 // The list at a cursor, and all those in it.
 fn lists_at(text: Str, reading: Reading, cursor: Int) -> List<Found> {

@@ -1,8 +1,10 @@
 // Compares the list that the package finds, or its reason for finding none, with a plain reader's.
 import random
 import splitjoin { Notation, Syntax, split }
-import ./plain_reader { read_text }
-import ./random_text { random_markers, random_notation, random_text, rich_notation, with_context }
+import ./support/plain_reader { read_text }
+import ./support/random_text {
+  random_markers, random_notation, random_text, rich_notation, with_context,
+}
 
 fn expect_same_lists(notation: Notation, text: Str) {
   syntax = Syntax(notation)

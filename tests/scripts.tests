@@ -2,7 +2,7 @@
 import random { Rng }
 import splitjoin { BlockComment, Brackets, InnerPair, Interpolation, Notation, Quotes }
 import ./examples { changed }
-import ./random_text { pick }
+import ./support/random_text { pick }
 
 const script = Notation {
   brackets: [

@@ -5,7 +5,7 @@ import splitjoin {
   BlockComment, Brackets, InnerPair, Interpolation, Notation, Quotes, Reach, Syntax, toggle,
 }
 import ./examples { c_like, changed }
-import ./random_text { pick }
+import ./support/random_text { pick }
 
 fn with_strings(quotes: Quotes) -> Notation {
   Notation { brackets: [Brackets { open: "(", close: ")" }], strings: [quotes] }
