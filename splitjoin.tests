@@ -1,16 +1,7 @@
-const c_like = Notation {
-  brackets: [
-    Brackets { open: "(", close: ")" },
-    Brackets { open: "[", close: "]", separators: [",", "|"] },
-    Brackets { open: "<", close: ">", is_padded: true },
-  ],
-  strings: [Quotes { open: "'", close: "'" }, Quotes { open: "`", close: "`", reach: :many_lines }],
-  line_comments: ["//"],
-  block_comments: [BlockComment { open: "/*", close: "*/" }],
-}
-
 // Changes the first list in a text. With no shape, it toggles.
-fn changed(text: Str, shape: Shape?, declared: Notation = c_like) -> Text {
+import ./tests/support/notations { c_generics, c_trailing, overlapping_markers }
+
+fn changed(text: Str, shape: Shape?, declared: Notation = c_generics) -> Text {
   syntax = Syntax(declared)
   cursor = text.bytes.find_in(ascii_set("([<")) else 0
   change = match shape {
@@ -22,7 +13,7 @@ fn changed(text: Str, shape: Shape?, declared: Notation = c_like) -> Text {
   change.apply(text)
 }
 
-fn switches(one_line: Str, lines: Str, declared: Notation = c_like) {
+fn switches(one_line: Str, lines: Str, declared: Notation = c_generics) {
   expect changed(one_line, none, declared) == lines
   expect changed(lines, none, declared) == one_line
   expect changed(one_line, :joined, declared) == one_line
@@ -41,7 +32,7 @@ test "a list switches between its two shapes" {
 test "empty items are kept" { switches("[, a, , b]", "[\n  ,\n  a,\n  ,\n  b\n]") }
 
 test "the edit covers just the list" {
-  expect toggle(Syntax(c_like), "é(a) b", 3, indent: "\t")
+  expect toggle(Syntax(c_generics), "é(a) b", 3, indent: "\t")
     == Edit { start: 2, end: 5, replacement: "(\n\ta\n)", shape: :split, cursor: 5 }
 }
 
@@ -59,7 +50,7 @@ test "the margin and the line ending come from the list's line" {
 test "a line that begins in a string or a comment doesn't give the margin" {
   switches(" `\n   ` + f(a)", " `\n   ` + f(\n   a\n )")
   switches("/*\n */ f(a)", "/*\n */ f(\n  a\n)")
-  switches("x \\\n f(a)", "x \\\n f(\n   a\n )", Notation { ..c_like, escapes: [`\`] })
+  switches("x \\\n f(a)", "x \\\n f(\n   a\n )", Notation { ..c_generics, escapes: [`\`] })
 }
 
 test "a half-wrapped list is split if two items share a line, and otherwise joined" {
@@ -117,8 +108,8 @@ test "a line comment inside an item keeps its line break, so it doesn't stop a j
 }
 
 test "a cursor has to be at a character of the text" {
-  expect toggle(Syntax(c_like), "(é)", each(-1, 2, 5, Int.max_value())) fails :bad_cursor
-  expect toggle(Syntax(c_like), "(é)", 4) fails :no_list
+  expect toggle(Syntax(c_generics), "(é)", each(-1, 2, 5, Int.max_value())) fails :bad_cursor
+  expect toggle(Syntax(c_generics), "(é)", 4) fails :no_list
 }
 
 test "an item that spans lines moves as a whole" {
@@ -135,12 +126,12 @@ test "an item that begins on another's last line moves as far as that line does"
   switches(
     "f(a + \\\n    b, [\n      c\n    ])",
     "f(\n  a + \\\n    b,\n  [\n    c\n  ]\n)",
-    Notation { ..c_like, escapes: [`\`] },
+    Notation { ..c_generics, escapes: [`\`] },
   )
 }
 
 test "a comment moves with the line of a comma that's removed" {
-  expect changed("[a\n    , /* x\n       y */]", :joined, with_trailing(:when_split))
+  expect changed("[a\n    , /* x\n       y */]", :joined, c_trailing(:when_split))
     == "[a /* x\n   y */]"
 }
 
@@ -168,18 +159,8 @@ test "the lines of a block comment move together" {
   switches("f(/* x \n\n * y\n */ a, b)", "f(\n  /* x \n\n   * y\n   */ a,\n  b\n)")
 }
 
-fn with_trailing(trailing: Trailing) -> Notation {
-  Notation {
-    ..c_like,
-    brackets: [
-      Brackets { open: "(", close: ")", trailing, is_lone_trailing_meaningful: true },
-      Brackets { open: "[", close: "]", trailing, separators: [",", ";"] },
-    ],
-  }
-}
-
 test "a trailing comma can come and go with the line breaks" {
-  declared = with_trailing(:when_split)
+  declared = c_trailing(:when_split)
   switches("(a, b)", "(\n  a,\n  b,\n)", declared)
   switches("[a]", "[\n  a,\n]", declared)
   switches("[[a,]]", "[\n  [a,],\n]", declared)
@@ -188,14 +169,14 @@ test "a trailing comma can come and go with the line breaks" {
 }
 
 test "a trailing comma can be removed from both shapes" {
-  declared = with_trailing(:never_written)
+  declared = c_trailing(:never_written)
   expect changed("(a, b ,)", :split, declared) == "(\n  a,\n  b\n)"
   expect changed("(\na,\nb,\n)", :joined, declared) == "(a, b)"
   expect changed("[a // x\n, /* y */]", :split, declared) == "[\n  a // x\n  /* y */\n]"
 }
 
 test "a one-item list's meaningful comma is never added or removed" {
-  declared = with_trailing(each(Trailing.all))
+  declared = c_trailing(each(Trailing.all))
   switches("(a,)", "(\n  a,\n)", declared)
   switches("(a)", "(\n  a\n)", declared)
   switches("(f(a, b) /* , */)", "(\n  f(a, b) /* , */\n)", declared)
@@ -203,30 +184,30 @@ test "a one-item list's meaningful comma is never added or removed" {
 }
 
 test "an added comma goes after a block comment, and before a line comment" {
-  declared = with_trailing(:when_split)
+  declared = c_trailing(:when_split)
   switches("[a /* x */]", "[\n  a /* x */,\n]", declared)
   expect changed("[a // x\n]", :split, declared) == "[\n  a, // x\n]"
   expect changed("[a\n/* x */]", :split, declared) == "[\n  a,\n  /* x */\n]"
 }
 
 test "the comma of an empty last item stays" {
-  declared = with_trailing(each(Trailing.all))
+  declared = c_trailing(each(Trailing.all))
   switches("[a, ,]", "[\n  a,\n  ,\n]", declared)
   switches("[,]", "[\n  ,\n]", declared)
 }
 
 test "no comma is added after an escaped line break" {
-  declared = Notation { ..with_trailing(:when_split), escapes: [`\`] }
+  declared = Notation { ..c_trailing(:when_split), escapes: [`\`] }
   switches("(a, \\\n)", "(\n  a,\n  \\\n\n)", declared)
 }
 
 test "a comma after an escaped line break stays" {
-  declared = Notation { ..with_trailing(each(Trailing.all)), escapes: [`\`] }
+  declared = Notation { ..c_trailing(each(Trailing.all)), escapes: [`\`] }
   switches("[a, \\\n,]", "[\n  a,\n  \\\n,\n]", declared)
 }
 
 test "a list with another separator keeps its ending" {
-  declared = with_trailing(each(Trailing.all))
+  declared = c_trailing(each(Trailing.all))
   switches("[0; 16]", "[\n  0;\n  16\n]", declared)
   switches("[a; b;]", "[\n  a;\n  b;\n]", declared)
 }
@@ -234,7 +215,7 @@ test "a list with another separator keeps its ending" {
 // Toggles the list at the ^, and marks the new cursor in the same way.
 fn toggled_at(marked: Str) -> Text {
   text = marked.replace("^", "")
-  syntax = Syntax(with_trailing(:when_split))
+  syntax = Syntax(c_trailing(:when_split))
   change = toggle(syntax, text, marked.bytes.find_or_end('^'), indent: "  ")
   var after = change.apply(text)
   after.insert(change.cursor, "^")
@@ -264,29 +245,19 @@ test "the cursor doesn't move onto a nested list" {
   expect toggled_at("f(\n  [a],\n ^ [b],\n)") == "f([a],^ [b])"
 }
 
-const fusing = Notation {
-  brackets: [
-    Brackets { open: "(", close: ")" },
-    Brackets { open: "[", close: "]" },
-    Brackets { open: "<do", close: "end", separators: ["and"], trailing: :when_split },
-  ],
-  strings: [Quotes { open: "[[", close: "]]" }, Quotes { open: "[=[", close: "]=]" }],
-  block_comments: [BlockComment { open: "(*", close: "*)" }],
-}
-
 test "a join leaves a space where two tokens would make a marker" {
-  switches("( *a, b)", "(\n  *a,\n  b\n)", fusing)
-  switches("[ [a], b]", "[\n  [a],\n  b\n]", fusing)
+  switches("( *a, b)", "(\n  *a,\n  b\n)", overlapping_markers)
+  switches("[ [a], b]", "[\n  [a],\n  b\n]", overlapping_markers)
 }
 
 test "words that are brackets or separators are kept apart from other words" {
-  switches("<do a and bé end", "<do\n  a and\n  bé and\nend", fusing)
-  expect changed("<do (a)end", :split, fusing) == "<do\n  (a)and\nend"
-  expect changed("<do a\nand b end", :joined, fusing) == "<do a and b end"
+  switches("<do a and bé end", "<do\n  a and\n  bé and\nend", overlapping_markers)
+  expect changed("<do (a)end", :split, overlapping_markers) == "<do\n  (a)and\nend"
+  expect changed("<do a\nand b end", :joined, overlapping_markers) == "<do a and b end"
 }
 
 test "a change that would still be read differently is refused" {
-  expect changed("[\n=[a]]\n", :joined, fusing) fails :would_change_tokens
+  expect changed("[\n=[a]]\n", :joined, overlapping_markers) fails :would_change_tokens
 }
 
 test "white space separates the items of a list that has no separator" {

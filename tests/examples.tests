@@ -1,41 +1,14 @@
 // Calls as a user writes them, in the notation of the README's example.
 import splitjoin {
-  BlockComment, Brackets, Indent, Interpolation, Notation, Quotes, Shape, Syntax, join, split,
-  toggle,
+  BlockComment, Indent, Interpolation, Notation, Quotes, Shape, Syntax, join, split, toggle,
 }
-
-const declared = Notation {
-  brackets: [
-    Brackets {
-      open: "(",
-      close: ")",
-      trailing: :when_split,
-      is_lone_trailing_meaningful: true,
-      item_separators_after: ["lambda"],
-    },
-    Brackets { open: "[", close: "]", trailing: :when_split },
-  ],
-  strings: [Quotes { open: `"`, close: `"` }],
-  line_comments: ["#"],
-}
-
-const dollar_braces = Interpolation { open: "$\{", close: "}" }
-
-// A notation with block comments, for the other files of examples.
-pub const c_like = Notation {
-  brackets: [Brackets { open: "(", close: ")" }, Brackets { open: "\{", close: "}" }],
-  strings: [
-    Quotes { open: `"`, close: `"`, interpolation: dollar_braces },
-    Quotes { open: "`", close: "`", reach: :many_lines, interpolation: dollar_braces },
-  ],
-  block_comments: [BlockComment { open: "/*", close: "*/" }],
-}
+import ./support/notations { python_formats, readme_notation }
 
 // Changes the list at the ^, and marks the new cursor in the same way. With no shape, it toggles.
 pub fn changed(
   marked: Str,
   shape: Shape?,
-  notation: Notation = declared,
+  notation: Notation = readme_notation,
   indent: Indent = "  ",
 ) -> Text {
   syntax = Syntax(notation)
@@ -70,35 +43,31 @@ test "a toggle joins a half-wrapped list unless two items share a line" {
 }
 
 test "a block comment's lines move with its item" {
-  notation = Notation { ..declared, block_comments: [BlockComment { open: "/*", close: "*/" }] }
+  notation = Notation {
+    ..readme_notation,
+    block_comments: [BlockComment { open: "/*", close: "*/" }],
+  }
+
   expect changed("f(^a /* one\n     two */, b)", :split, notation)
     == "f(\n  ^a /* one\n       two */,\n  b,\n)"
 }
 
-const python = Notation {
-  brackets: [
-    Brackets { open: "(", close: ")", trailing: :when_split, trailing_barred_by: ["for"] },
-    Brackets { open: "[", close: "]", trailing: :when_split, trailing_barred_by: ["for"] },
-    Brackets { open: "\{", close: "}", trailing: :when_split, trailing_barred_by: ["for"] },
-  ],
-  strings: [
-    Quotes { open: `"`, close: `"`, interpolation: Interpolation { open: "\{", close: "}" } },
-  ],
-  line_comments: ["#"],
-}
-
 test "a marker that bars a comma may be in any item, but not in a part of a word" {
-  expect changed("[^k for k, v in ps]", none, python) == "[\n  ^k for k,\n  v in ps\n]"
-  expect changed("[^format, waitfor]", none, python) == "[\n  ^format,\n  waitfor,\n]"
+  expect changed("[^k for k, v in ps]", none, python_formats) == "[\n  ^k for k,\n  v in ps\n]"
+  expect changed("[^format, waitfor]", none, python_formats) == "[\n  ^format,\n  waitfor,\n]"
 }
 
 test "the # in a format is no comment" {
-  expect changed(`f(^"{n:#x}", b)`, none, python) == "f(\n  ^\"\{n:#x}\",\n  b,\n)"
+  expect changed(`f(^"{n:#x}", b)`, none, python_formats) == "f(\n  ^\"\{n:#x}\",\n  b,\n)"
 }
 
 test "a line comment leaves a one-line string unclosed" {
   hole = Interpolation { open: "\{", close: "}", has_line_comments: true }
-  notation = Notation { ..python, strings: [Quotes { open: `"`, close: `"`, interpolation: hole }] }
+  notation = Notation {
+    ..python_formats,
+    strings: [Quotes { open: `"`, close: `"`, interpolation: hole }],
+  }
+
   text = each(`f(^"{n:#x}", b)`, "f(^\"\{n # x\n}\", b)", "f(^\"\{n # x\r\n}\", b)")
   expect changed(text, none, notation) fails :unclosed(2)
 }

@@ -1,31 +1,6 @@
 // Fits as a user writes them, in a notation like Python's and one like JavaScript's.
-import splitjoin { BlockComment, Brackets, Edit, Indent, Notation, Quotes, Syntax, fit }
-
-fn wrapping(open: Str, close: Str) -> Brackets {
-  Brackets {
-    open,
-    close,
-    trailing: :when_split,
-    is_lone_trailing_meaningful: open == "(",
-    trailing_barred_by: ["for"],
-    is_break_only_space: true,
-  }
-}
-
-pub const python = Notation {
-  brackets: [wrapping("(", ")"), wrapping("[", "]"), wrapping("\{", "}")],
-  strings: [Quotes { open: `"`, close: `"` }],
-  line_comments: ["#"],
-}
-
-const script = Notation {
-  brackets: [
-    Brackets { open: "(", close: ")" },
-    Brackets { open: "\{", close: "}", is_padded: true },
-  ],
-  strings: [Quotes { open: "`", close: "`", reach: :many_lines }],
-  line_comments: ["//"],
-}
+import splitjoin { BlockComment, Edit, Indent, Notation, Quotes, Syntax, fit }
+import ./support/notations { js_blocks, python_wrapped, wrapped_pair }
 
 // Fits the list at the ^, and marks the new cursor in the same way. A second fit has to do nothing.
 pub fn fitted(
@@ -48,158 +23,168 @@ pub fn fitted(
 }
 
 test "with no width a fit joins all the way down, and a meaningful comma stays" {
-  expect fitted(python, "f(\n  ^a +\n    b,\n  [\n    1,\n    2,\n  ],\n  (\n    c,\n  ),\n)")
-    == "f(^a + b, [1, 2], (c,))"
+  expect fitted(
+    python_wrapped,
+    "f(\n  ^a +\n    b,\n  [\n    1,\n    2,\n  ],\n  (\n    c,\n  ),\n)",
+  ) == "f(^a + b, [1, 2], (c,))"
 }
 
 test "a line comment splits the lists around it and no others, and a blank line stays" {
-  expect fitted(python, "f(^a,\n\n  [1, # one\n  2], (\n  b,\n  c,\n))")
+  expect fitted(python_wrapped, "f(^a,\n\n  [1, # one\n  2], (\n  b,\n  c,\n))")
     == "f(\n  ^a,\n\n  [\n    1, # one\n    2,\n  ],\n  (b, c),\n)"
 }
 
 test "a break that may end a statement stays, and so does one in a string" {
-  expect fitted(script, "f(^a, \{\n  x()\n  y()\n}, \{\n  k: 1\n})")
+  expect fitted(js_blocks, "f(^a, \{\n  x()\n  y()\n}, \{\n  k: 1\n})")
     == "f(\n  ^a,\n  \{\n    x()\n    y()\n  },\n  \{ k: 1 }\n)"
-  expect fitted(script, "f(^a, g(`p\n q`))") == "f(\n  ^a,\n  g(\n    `p\n q`\n  )\n)"
+  expect fitted(js_blocks, "f(^a, g(`p\n q`))") == "f(\n  ^a,\n  g(\n    `p\n q`\n  )\n)"
 }
 
 test "the innermost list around a break decides whether it's only space" {
-  mixed = Notation { ..script, brackets: [wrapping("(", ")"), script.brackets[1]] }
+  mixed = Notation { ..js_blocks, brackets: [wrapped_pair("(", ")"), js_blocks.brackets[1]] }
   expect fitted(mixed, "\{^g(a +\n b)}") == "\{ ^g(a + b) }"
   expect fitted(mixed, "f^(\{a\n b})") == "f^(\n  \{\n    a\n     b\n  }\n)"
 }
 
 test "a fit leaves the lists around the chosen one, and beside it, as they are" {
-  expect fitted(python, "f(\n  [\n    ^a,\n  ], [\n  b\n])") == "f(\n  [^a], [\n  b\n])"
+  expect fitted(python_wrapped, "f(\n  [\n    ^a,\n  ], [\n  b\n])") == "f(\n  [^a], [\n  b\n])"
 }
 
 test "a nested list lines up with the line that it now opens on" {
-  expect fitted(script, "f(^g(a,\n      b) + \{\n        x\n        y\n      })")
+  expect fitted(js_blocks, "f(^g(a,\n      b) + \{\n        x\n        y\n      })")
     == "f(\n  ^g(a, b) + \{\n    x\n    y\n  }\n)"
 }
 
 test "a label moves with its nested list, and an #ifdef doesn't" {
-  expect fitted(script, "f(\n ^g(\{\n   x\n label:\n#if\n   y\n }))")
+  expect fitted(js_blocks, "f(\n ^g(\{\n   x\n label:\n#if\n   y\n }))")
     == "f(\n  ^g(\n    \{\n      x\n    label:\n#if\n      y\n    }\n  )\n)"
 }
 
 test "a nested list's lines have a say in how far its item's move, as in a split" {
-  expect fitted(script, "f(^a,\n      g(\n  x)\n      .h())") == "f(\n  ^a,\n  g(x)\n      .h()\n)"
+  expect fitted(js_blocks, "f(^a,\n      g(\n  x)\n      .h())")
+    == "f(\n  ^a,\n  g(x)\n      .h()\n)"
 }
 
 test "a cursor in a break that becomes a space stays in its list" {
-  expect fitted(python, "f(a + \n ^ [b])") == "f(a +^ [b])"
-  expect fitted(python, "f(\n ^ [a])") == "f^([a])"
+  expect fitted(python_wrapped, "f(a + \n ^ [b])") == "f(a +^ [b])"
+  expect fitted(python_wrapped, "f(\n ^ [a])") == "f^([a])"
 }
 
 test "the edit gives the chosen list's shape, even if no text changes" {
-  expect fit(Syntax(python), "f(a)", 1)
+  expect fit(Syntax(python_wrapped), "f(a)", 1)
     == Edit { start: 1, end: 4, replacement: "(a)", shape: :joined, cursor: 1 }
-  expect fit(Syntax(python), "f( # x\n)", 1).shape is :split
+  expect fit(Syntax(python_wrapped), "f( # x\n)", 1).shape is :split
 }
 
 test "a fit refuses as a split does" {
-  expect fit(Syntax(python), "(é)", each(-1, 2, 5)) fails :bad_cursor
-  expect fitted(python, "^f(a)") fails :no_list
-  expect fitted(python, "f(^a, [b") fails :unclosed(5)
-  expect fitted(python, "f(^a, [b, c)", 80) fails :mismatched(10)
+  expect fit(Syntax(python_wrapped), "(é)", each(-1, 2, 5)) fails :bad_cursor
+  expect fitted(python_wrapped, "^f(a)") fails :no_list
+  expect fitted(python_wrapped, "f(^a, [b") fails :unclosed(5)
+  expect fitted(python_wrapped, "f(^a, [b, c)", 80) fails :mismatched(10)
 }
 
 test "a fit is refused if a nested list would be read differently" {
-  lua = Notation { ..python, strings: [Quotes { open: "[=[", close: "]=]" }] }
+  lua = Notation { ..python_wrapped, strings: [Quotes { open: "[=[", close: "]=]" }] }
   expect fitted(lua, "f(^a, [\n=[b]])") fails :would_change_tokens
 }
 
 test "the whole line counts, but for its comment" {
   text = "x = f(^a, b) + 1  # a long note"
-  expect fitted(python, text, 15) == text
-  expect fitted(python, text, 14) == "x = f(\n  ^a,\n  b,\n) + 1  # a long note"
+  expect fitted(python_wrapped, text, 15) == text
+  expect fitted(python_wrapped, text, 14) == "x = f(\n  ^a,\n  b,\n) + 1  # a long note"
 }
 
 test "a nested list is split only if its line needs it, and the added comma counts" {
-  expect fitted(python, "f(^a, [10, 20, 30])", 15) == "f(\n  ^a,\n  [10, 20, 30],\n)"
-  expect fitted(python, "f(^a, [10, 20, 30])", 14)
+  expect fitted(python_wrapped, "f(^a, [10, 20, 30])", 15) == "f(\n  ^a,\n  [10, 20, 30],\n)"
+  expect fitted(python_wrapped, "f(^a, [10, 20, 30])", 14)
     == "f(\n  ^a,\n  [\n    10,\n    20,\n    30,\n  ],\n)"
 }
 
 test "the widest list goes first, then the first of a tie, and never one with no item" {
-  expect fitted(python, "f(^x[0].g(aa, bb).h())", 14)
+  expect fitted(python_wrapped, "f(^x[0].g(aa, bb).h())", 14)
     == "f(\n  ^x[0].g(\n    aa,\n    bb,\n  ).h()\n)"
-  expect fitted(python, "[^g(a, b) + h(c, d)]", 14) == "[\n  ^g(\n    a,\n    b,\n  ) + h(c, d),\n]"
-  expect fitted(python, "f(^g(), [a])", each(0, -1, Int.min_value()))
+  expect fitted(python_wrapped, "[^g(a, b) + h(c, d)]", 14)
+    == "[\n  ^g(\n    a,\n    b,\n  ) + h(c, d),\n]"
+  expect fitted(python_wrapped, "f(^g(), [a])", each(0, -1, Int.min_value()))
     == "f(\n  ^g(),\n  [\n    a,\n  ],\n)"
 }
 
 test "a chosen list with no item is joined at any width" {
-  expect fitted(python, "f^(\n)", 0) == "f^()"
-  expect fitted(python, "^[\n,\n]", 0) == "^[,]"
+  expect fitted(python_wrapped, "f^(\n)", 0) == "f^()"
+  expect fitted(python_wrapped, "^[\n,\n]", 0) == "^[,]"
 }
 
 test "a split item keeps its break and lines up, and a barred list gains no comma" {
   text = "x = [^k\n     for k in ks]"
-  expect fitted(python, text, 19) == "x = [^k for k in ks]"
-  expect fitted(python, text, 12) == "x = [\n  ^k\n  for k in ks\n]"
+  expect fitted(python_wrapped, text, 19) == "x = [^k for k in ks]"
+  expect fitted(python_wrapped, text, 12) == "x = [\n  ^k\n  for k in ks\n]"
 }
 
 test "a tab is four columns, and any other character is one" {
   text = each("\tf(^\"é\", b)", "\tf(^\"界\", b)")
-  expect fitted(python, text, 13, indent: "\t") == text
-  expect fit(Syntax(python), "\tf(a)", 2, width: 8).shape is :joined
-  expect fit(Syntax(python), "\tf(a)", 2, width: 7).shape is :split
-  expect fitted(python, "\tf(^\"é\", b)", 12, indent: "\t") == "\tf(\n\t\t^\"é\",\n\t\tb,\n\t)"
+  expect fitted(python_wrapped, text, 13, indent: "\t") == text
+  expect fit(Syntax(python_wrapped), "\tf(a)", 2, width: 8).shape is :joined
+  expect fit(Syntax(python_wrapped), "\tf(a)", 2, width: 7).shape is :split
+  expect fitted(python_wrapped, "\tf(^\"é\", b)", 12, indent: "\t")
+    == "\tf(\n\t\t^\"é\",\n\t\tb,\n\t)"
 }
 
 test "a tab can be given any other width" {
-  expect fitted(python, "\tf(^a)", 12, tab_width: 8) == "\tf(^a)"
-  expect fitted(python, "\tf(^a)", 11, tab_width: 8) == "\tf(\n\t  ^a\n\t)"
-  expect fitted(python, "\tf(^a)", 4, tab_width: 0) == "\tf(^a)"
+  expect fitted(python_wrapped, "\tf(^a)", 12, tab_width: 8) == "\tf(^a)"
+  expect fitted(python_wrapped, "\tf(^a)", 11, tab_width: 8) == "\tf(\n\t  ^a\n\t)"
+  expect fitted(python_wrapped, "\tf(^a)", 4, tab_width: 0) == "\tf(^a)"
   tabs = "\t".repeat(1000)
-  expect fitted(python, "f(^a){tabs}b", Int.max_value(), tab_width: 1 << 56) == "f(\n  ^a\n){tabs}b"
+  expect fitted(python_wrapped, "f(^a){tabs}b", Int.max_value(), tab_width: 1 << 56)
+    == "f(\n  ^a\n){tabs}b"
 }
 
 test "white space at the end of a line doesn't count, even in a string" {
   text = each("f(^a) \t\r\nx", "f(^a)  ")
-  expect fitted(python, text, 4) == text
-  expect fitted(script, "f(^a)`  \n long line`", 5) == "f(^a)`  \n long line`"
+  expect fitted(python_wrapped, text, 4) == text
+  expect fitted(js_blocks, "f(^a)`  \n long line`", 5) == "f(^a)`  \n long line`"
 }
 
 test "a comment marker in a string after the list counts, and so does a block comment" {
-  expect fitted(python, `f(^a) + "#"`, 9) == "f(\n  ^a\n) + \"#\""
-  commented = Notation { ..script, block_comments: [BlockComment { open: "/*", close: "*/" }] }
+  expect fitted(python_wrapped, `f(^a) + "#"`, 9) == "f(\n  ^a\n) + \"#\""
+  commented = Notation { ..js_blocks, block_comments: [BlockComment { open: "/*", close: "*/" }] }
   expect fitted(commented, "f(^a) /* // */", 12) == "f(\n  ^a\n) /* // */"
 }
 
 test "a line that begins in a string is measured from its own start" {
-  expect fitted(script, "    x = `long line\n` + f(^a)", 8) == "    x = `long line\n` + f(^a)"
-  expect fitted(script, "    x = `\n` + f(^a)", 7) == "    x = `\n` + f(\n      ^a\n    )"
+  expect fitted(js_blocks, "    x = `long line\n` + f(^a)", 8) == "    x = `long line\n` + f(^a)"
+  expect fitted(js_blocks, "    x = `\n` + f(^a)", 7) == "    x = `\n` + f(\n      ^a\n    )"
 }
 
 test "a list shares its line with the brackets of a split one" {
   text = "f(^g(a) + h(b // x\n) + k(c))"
-  expect fitted(script, text, 11) == "f(\n  ^g(a) + h(\n    b // x\n  ) + k(c)\n)"
-  expect fitted(script, text, 10) == "f(\n  ^g(\n    a\n  ) + h(\n    b // x\n  ) + k(c)\n)"
-  expect fitted(script, text, 9)
+  expect fitted(js_blocks, text, 11) == "f(\n  ^g(a) + h(\n    b // x\n  ) + k(c)\n)"
+  expect fitted(js_blocks, text, 10) == "f(\n  ^g(\n    a\n  ) + h(\n    b // x\n  ) + k(c)\n)"
+  expect fitted(js_blocks, text, 9)
     == "f(\n  ^g(\n    a\n  ) + h(\n    b // x\n  ) + k(\n    c\n  )\n)"
 }
 
 test "a second fit chooses the same lists, though a split has parted two brackets that touched" {
-  doubled = Notation { ..python, brackets: python.brackets + [wrapping("[[", "]]")] }
+  doubled = Notation {
+    ..python_wrapped,
+    brackets: python_wrapped.brackets + [wrapped_pair("[[", "]]")],
+  }
+
   expect fitted(doubled, "f(^x[y[1]])", 10) == "f(^x[y[1]])"
   expect fitted(doubled, "f(^g(aaaa) + x[y[1]].size)", 14)
     == "f(\n  ^g(aaaa) + x[\n    y[1],\n  ].size\n)"
 }
 
 test "nested lists end their lines as the chosen one does" {
-  expect fitted(python, "f(\r\n^g(\na))", 0) == "f(\r\n  ^g(\r\n    a\r\n  )\r\n)"
+  expect fitted(python_wrapped, "f(\r\n^g(\na))", 0) == "f(\r\n  ^g(\r\n    a\r\n  )\r\n)"
 }
 
 test "a fit is refused if its new shape would change what's a comment after the list" {
   slash = Quotes { open: "/", close: "/", only_after: ["a)"] }
-  notation = Notation { ..python, strings: [slash] }
+  notation = Notation { ..python_wrapped, strings: [slash] }
   expect fitted(notation, "f(^a) /#/", 7) fails :would_change_tokens
 }
 
 test "the README's fit gives what it shows" {
-  expect fitted(python, "x = f^([10,\n  20], g(a +\n    b, c))", 20)
+  expect fitted(python_wrapped, "x = f^([10,\n  20], g(a +\n    b, c))", 20)
     == "x = f^(\n  [10, 20],\n  g(a + b, c),\n)"
 }

@@ -3,7 +3,7 @@
 import random
 import splitjoin { BlockComment, Brackets, Notation, Quotes, Syntax, toggle }
 
-const declared = Notation {
+const printed_notation = Notation {
   brackets: [
     Brackets { open: "(", close: ")", trailing: :when_split, is_lone_trailing_meaningful: true },
     Brackets { open: "[", close: "]", trailing: :when_split },
@@ -93,7 +93,7 @@ fn printed_file(tree: Node, chosen: Int, is_switched: Bool) -> Text {
 }
 
 test "switching any list of a tree agrees with the printer" (seed: u32) {
-  syntax = Syntax(declared)
+  syntax = Syntax(printed_notation)
   var rng = random.new(seed), count = 0
   tree = random_list(edit rng, 3, edit count)
   for chosen in 0..count {

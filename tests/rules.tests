@@ -5,7 +5,7 @@ import splitjoin {
   BlockComment, Brackets, Edit, Notation, Quotes, Syntax, Trailing, join, split, toggle,
 }
 
-fn declared(trailing: Trailing) -> Syntax {
+fn one_byte_syntax(trailing: Trailing) -> Syntax {
   Syntax(Notation {
     brackets: [
       Brackets { open: "(", close: ")", trailing, is_lone_trailing_meaningful: true },
@@ -83,7 +83,7 @@ fn expect_rules(text: Str, cursor: Int, change: Edit, trailing: Trailing) {
   }
 
   // The cursor is in the same list, which the same command now leaves alone.
-  syntax = declared(trailing)
+  syntax = one_byte_syntax(trailing)
   again = match change.shape {
     :split => split(syntax, after, change.cursor)
     :joined => join(syntax, after, change.cursor)
@@ -109,7 +109,7 @@ fn is_between_lines_of_items(text: Str, at: Int) -> Bool {
 }
 
 fn expect_rules_everywhere(text: Str, trailing: Trailing) {
-  syntax = declared(trailing)
+  syntax = one_byte_syntax(trailing)
   for cursor in 0..text.size {
     if not text.is_boundary(cursor) { continue }
     expect_rules(text, cursor, split(syntax, text, cursor), trailing)
@@ -168,7 +168,7 @@ test "the rules hold for every short list" {
 }
 
 test "broken text is changed by the rules or refused" (seed: u32, trailing: Trailing) {
-  syntax = declared(trailing)
+  syntax = one_byte_syntax(trailing)
   var rng = random.new(seed), text = ""
   for _ in 0..rng.below(24) { text.push("(([<>])),,'#\{}a \n"[rng.below(17)]) }
   for cursor in 0..=text.size {

@@ -1,36 +1,10 @@
 // Changes lists in a notation like JavaScript's, where a / may divide or begin a literal.
 import random { Rng }
-import splitjoin { BlockComment, Brackets, InnerPair, Interpolation, Notation, Quotes }
-import ./examples { changed }
+import ./support/notations { js_regexes }
 import ./support/random_text { pick }
+import ./examples { changed }
 
-const script = Notation {
-  brackets: [
-    Brackets { open: "(", close: ")" },
-    Brackets { open: "\{", close: "}" },
-    Brackets { open: "[", close: "]", trailing: :when_split, trailing_barred_by: ["..."] },
-  ],
-  strings: [
-    Quotes { open: `"`, close: `"` },
-    Quotes { open: "'", close: "'" },
-    Quotes {
-      open: "`",
-      close: "`",
-      reach: :many_lines,
-      interpolation: Interpolation { open: "$\{", close: "}", has_line_comments: true },
-    },
-    Quotes {
-      open: "/",
-      close: "/",
-      only_after: ["(", "[", "\{", ",", ";", "=", ":", "?", "!", "&", "|", "=>", "return"],
-      inner_pair: InnerPair { open: "[", close: "]" },
-    },
-  ],
-  line_comments: ["//"],
-  block_comments: [BlockComment { open: "/*", close: "*/" }],
-}
-
-fn toggled(marked: Str) -> Text { changed(marked, none, script) }
+fn toggled(marked: Str) -> Text { changed(marked, none, js_regexes) }
 
 test "a regular expression comes through whole, in both directions" {
   expect toggled("s.split(^/,/, 2)") == "s.split(\n  ^/,/,\n  2\n)"

@@ -1,15 +1,11 @@
 // Checks that an item's lines keep their places relative to each other, however it's indented.
 import random { Rng }
-import splitjoin { BlockComment, Brackets, Notation, Syntax, fit, join, split }
-import ./examples { c_like, changed }
-import ./fitting { fitted }
+import splitjoin { Notation, Syntax, fit, join, split }
 import ./support/indentation_model { Later, edge_of, moved_lines }
+import ./support/notations { c_minimal, c_templates }
 import ./support/random_text { pick }
-
-const declared = Notation {
-  brackets: [Brackets { open: "(", close: ")" }, Brackets { open: "[", close: "]" }],
-  block_comments: [BlockComment { open: "/*", close: "*/" }],
-}
+import ./examples { changed }
+import ./fitting { fitted }
 
 // How far each line that begins with x or ] is to the right of the first such line.
 fn nesting(text: Str) -> List<Int> {
@@ -22,7 +18,7 @@ fn nesting(text: Str) -> List<Int> {
 }
 
 test "an item's later lines all move by the same distance" (seed: u32) {
-  syntax = Syntax(declared)
+  syntax = Syntax(c_minimal)
   var rng = random.new(seed)
   for _ in 0..20 {
     margin = pick(edit rng, ["", "  ", "\t"])
@@ -40,35 +36,35 @@ test "an item's later lines all move by the same distance" (seed: u32) {
 test "a line that's indented by a tab moves with its item, and moves back" {
   one_line = "(\n  f(^a, \{\n    if (x)\n\ty()\n  }))"
   lines = "(\n  f(\n    ^a,\n    \{\n      if (x)\n\t  y()\n    }\n  ))"
-  expect changed(one_line, none, c_like) == lines
-  expect fitted(c_like, one_line) == lines
-  expect changed(lines, none, c_like) == one_line
+  expect changed(one_line, none, c_templates) == lines
+  expect fitted(c_templates, one_line) == lines
+  expect changed(lines, none, c_templates) == one_line
 }
 
 test "so does one that's indented by spaces, in an item that's indented by tabs" {
-  expect changed("\tf(^a, \{\n        x()\n\t})", none, c_like, indent: "\t")
+  expect changed("\tf(^a, \{\n        x()\n\t})", none, c_templates, indent: "\t")
     == "\tf(\n\t\t^a,\n\t\t\{\n        \tx()\n\t\t}\n\t)"
 }
 
 test "such a line stays if it hasn't the white space to lose, and doesn't hold the others back" {
-  expect changed("f(\n    ^a,\n    \{\n#if A\n\ty()\n    }\n)", none, c_like)
+  expect changed("f(\n    ^a,\n    \{\n#if A\n\ty()\n    }\n)", none, c_templates)
     == "f(^a, \{\n#if A\n\ty()\n})"
 }
 
 test "it also stays if it's blank, or follows an escaped line break" {
-  expect changed("  f(^a \\\n\tb\n\t\n\tc)", none, Notation { ..c_like, escapes: [`\`] })
+  expect changed("  f(^a \\\n\tb\n\t\n\tc)", none, Notation { ..c_templates, escapes: [`\`] })
     == "  f(\n    ^a \\\n\tb\n\t\n\t  c\n  )"
 }
 
 test "in a fit it moves by what its item does in all, and not in two steps" {
-  expect fitted(c_like, "  f^(\{\n      if (x)\n\ty()\n  })")
+  expect fitted(c_templates, "  f^(\{\n      if (x)\n\ty()\n  })")
     == "  f^(\n    \{\n      if (x)\n\ty()\n    }\n  )"
 }
 
 test "an item that begins on such a line moves as far as that line does" {
-  expect changed("f(\n    ^a +\n\tb, \{\n\t    x\n\t}\n)", :joined, c_like)
+  expect changed("f(\n    ^a +\n\tb, \{\n\t    x\n\t}\n)", :joined, c_templates)
     == "f(^a +\n\tb, \{\n\t    x\n\t})"
-  expect changed("f(\n  ^a +\n\t  b, \{\n\t    x\n\t  }\n)", :joined, c_like)
+  expect changed("f(\n  ^a +\n\t  b, \{\n\t    x\n\t  }\n)", :joined, c_templates)
     == "f(^a +\n\tb, \{\n\t  x\n\t})"
 }
 
@@ -80,10 +76,10 @@ test "GNU code keeps its nesting on the screen, and a join puts it back" (seed: 
   margin = 1 + rng.below(20)
   depths = List.filled_by(4, _ => margin + 1 + rng.below(20))
   text = "{gnu(margin)}(^do{depths.map(depth => "\n{gnu(depth)}x").join("")}, b)"
-  for lines in [changed(text, :split, declared), fitted(declared, text)] {
+  for lines in [changed(text, :split, c_minimal), fitted(c_minimal, text)] {
     shown = lines.replace("\t", " ".repeat(8)).lines().filter_map(line => line.find('x'))
     expect shown == depths.map(depth => depth + 2)
-    expect changed(lines, :joined, declared) == text
+    expect changed(lines, :joined, c_minimal) == text
   }
 }
 
@@ -92,7 +88,7 @@ fn random_indentation(edit rng: Rng) -> Text {
 }
 
 test "an item's lines move as the README says, however tabs and spaces are mixed" (seed: u32) {
-  syntax = Syntax(declared)
+  syntax = Syntax(c_minimal)
   var rng = random.new(seed)
   for _ in 0..20 {
     margin = random_indentation(edit rng)

@@ -4,8 +4,9 @@ import random { Rng }
 import splitjoin {
   BlockComment, Brackets, InnerPair, Interpolation, Notation, Quotes, Reach, Syntax, toggle,
 }
-import ./examples { c_like, changed }
+import ./support/notations { c_templates }
 import ./support/random_text { pick }
+import ./examples { changed }
 
 fn with_strings(quotes: Quotes) -> Notation {
   Notation { brackets: [Brackets { open: "(", close: ")" }], strings: [quotes] }
@@ -107,22 +108,22 @@ test "any string that's written as declared is one item, and doesn't change" (se
 }
 
 test "an open block comment doesn't carry a one-line string into a later string" {
-  expect changed("x = \"$\{a /* c}\"\ny = `**/\n(^a, b)`", none, c_like) fails :no_list
+  expect changed("x = \"$\{a /* c}\"\ny = `**/\n(^a, b)`", none, c_templates) fails :no_list
 }
 
 test "nor does it hide the lists below it" {
   above = each("x = \"$\{a /* c}\"", "x = \"$\{a /* b")
-  expect changed("{above}\nf(^a, b)", none, c_like) == "{above}\nf(\n  ^a,\n  b\n)"
+  expect changed("{above}\nf(^a, b)", none, c_templates) == "{above}\nf(\n  ^a,\n  b\n)"
 }
 
 test "an interpolated block comment may run over a line only if its string may" {
-  expect changed("f(^\"$\{a /* c\n*/}\", b)", none, c_like) fails :unclosed(2)
-  expect changed("f(^`$\{a /* }\n*/}`, \"$\{b /* } */}\")", none, c_like)
+  expect changed("f(^\"$\{a /* c\n*/}\", b)", none, c_templates) fails :unclosed(2)
+  expect changed("f(^`$\{a /* }\n*/}`, \"$\{b /* } */}\")", none, c_templates)
     == "f(\n  ^`$\{a /* }\n*/}`,\n  \"$\{b /* } */}\"\n)"
 }
 
 test "whatever is left open in a one-line string, the next line is read afresh" (seed: u32) {
-  var rng = random.new(seed), notation = c_like
+  var rng = random.new(seed), notation = c_templates
   notation.line_comments = ["//"]
   notation.block_comments.push(BlockComment { open: "#|", close: "|#", nests: true })
   notation.strings.push(Quotes { open: "'", close: "'", reach: :one_character })
