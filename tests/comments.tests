@@ -1,20 +1,19 @@
 // Block comments that a join could part from their items, and markers of theirs that it could make.
 import random
 import splitjoin { Shape }
+import ./support/calls { changed, fitted }
 import ./support/notations { c_templates, ml_comments }
-import ./examples { changed }
-import ./fitting { fitted }
 
 test "a block comment that ends its item's line stops a join" {
   shape = each(none, some(Shape.joined))
   fields = "\{\n  ^width, /* in mm */\n  weight\n}"
-  expect changed(fields, shape, c_templates) fails :comment_in_the_way(11)
+  expect changed(c_templates, fields, shape) fails :comment_in_the_way(11)
   expect changed(
+    c_templates,
     "(^`a\n`, /* x\n y */\r\n /* z */ b)",
     shape,
-    c_templates,
   ) fails :comment_in_the_way(7)
-  expect changed("(^a\n, /* x */ /* y */\nb)", shape, c_templates) fails :comment_in_the_way(5)
+  expect changed(c_templates, "(^a\n, /* x */ /* y */\nb)", shape) fails :comment_in_the_way(5)
 }
 
 test "a fit splits the list that has such a comment, and those around it" {
@@ -24,18 +23,18 @@ test "a fit splits the list that has such a comment, and those around it" {
 
 test "a comment before its item's comma, on its own line or after the last item stops nothing" {
   text = "\{\n  ^a /* x */,\n  /* y */\n  b /* z */\n}"
-  expect changed(text, none, c_templates) == "\{^a /* x */, /* y */ b /* z */}"
+  expect changed(c_templates, text, none) == "\{^a /* x */, /* y */ b /* z */}"
   expect fitted(c_templates, text) == "\{^a /* x */, /* y */ b /* z */}"
 }
 
 test "nor does one after the opening bracket, before a separator or in a nested list" {
-  expect changed("( /* x */\n^a /* y */\n, /* z */\n, b)", :joined, c_templates)
+  expect changed(c_templates, "( /* x */\n^a /* y */\n, /* z */\n, b)", :joined)
     == "(/* x */ ^a /* y */, /* z */, b)"
-  expect changed("(\n^f(a, /* x */\nb)\n)", :joined, c_templates) == "(^f(a, /* x */\nb))"
+  expect changed(c_templates, "(\n^f(a, /* x */\nb)\n)", :joined) == "(^f(a, /* x */\nb))"
 }
 
 test "a line break inside a comment isn't one that follows it" {
-  expect changed("(^a, /* x */ /* y\n*/ b\n)", :joined, c_templates) == "(^a, /* x */ /* y\n*/ b)"
+  expect changed(c_templates, "(^a, /* x */ /* y\n*/ b\n)", :joined) == "(^a, /* x */ /* y\n*/ b)"
 }
 
 test "a comment stays on its item's line through a join and a split, or two fits" (seed: u32) {
@@ -53,9 +52,9 @@ test "a comment stays on its item's line through a join and a split, or two fits
   }
 
   text.add("\n}")
-  joined = changed(text, :joined, c_templates) catch :comment_in_the_way(_) { text }
+  joined = changed(c_templates, text, :joined) catch :comment_in_the_way(_) { text }
   nested = fitted(c_templates, "^({text[1..]})")
-  for after in [changed(joined, :split, c_templates), fitted(c_templates, nested, 0)] {
+  for after in [changed(c_templates, joined, :split), fitted(c_templates, nested, 0)] {
     lines = after.lines()
     for number, line in lines {
       // A comment on a line of its own describes the next.
@@ -67,12 +66,12 @@ test "a comment stays on its item's line through a join and a split, or two fits
 
 test "two tokens keep a space if they would make a comment's closing marker" {
   expect fitted(ml_comments, "f (^fold ( * ) 1 xs, y)") == "f (^fold ( * ) 1 xs, y)"
-  expect changed("foldl (\n  ^op *\n) 1 xs", none, ml_comments) == "foldl (^op * ) 1 xs"
+  expect changed(ml_comments, "foldl (\n  ^op *\n) 1 xs", none) == "foldl (^op * ) 1 xs"
 }
 
 test "two brackets may still touch, and so may two tokens that did" {
-  expect changed("x[\n  ^y[1]\n]", none, ml_comments) == "x[^y[1]]"
-  expect changed("(\n  ^op *)", :joined, ml_comments) == "(^op *)"
+  expect changed(ml_comments, "x[\n  ^y[1]\n]", none) == "x[^y[1]]"
+  expect changed(ml_comments, "(\n  ^op *)", :joined) == "(^op *)"
 }
 
 test "a fit ranks a list by the spaces that a second fit would give it" {

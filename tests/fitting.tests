@@ -1,26 +1,7 @@
 // Fits as a user writes them, in a notation like Python's and one like JavaScript's.
-import splitjoin { BlockComment, Edit, Indent, Notation, Quotes, Syntax, fit }
+import splitjoin { BlockComment, Edit, Notation, Quotes, Syntax, fit }
+import ./support/calls { fitted }
 import ./support/notations { js_blocks, python_wrapped, wrapped_pair }
-
-// Fits the list at the ^, and marks the new cursor in the same way. A second fit has to do nothing.
-pub fn fitted(
-  notation: Notation,
-  marked: Str,
-  width: Int? = none,
-  indent: Indent = "  ",
-  tab_width: Size = 4,
-  trailing_holds_open: Bool = false,
-) -> Text {
-  syntax = Syntax(notation)
-  text = marked.replace("^", "")
-  change =
-    fit(syntax, text, marked.bytes.find_or_end('^'), indent, width, tab_width, trailing_holds_open)
-  var after = change.apply(text)
-  expect fit(syntax, after, change.cursor, indent, width, tab_width, trailing_holds_open)
-    == Edit { ..change, end: change.start + change.replacement.size }
-  after.insert(change.cursor, "^")
-  after
-}
 
 test "with no width a fit joins all the way down, and a meaningful comma stays" {
   expect fitted(

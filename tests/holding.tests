@@ -1,7 +1,7 @@
 // Fits in which a trailing separator holds its list open.
 import splitjoin { BlockComment, Brackets, Notation, Syntax, fit }
+import ./support/calls { fitted }
 import ./support/notations { each_trailing, js_semicolons, python_wrapped }
-import ./fitting { fitted }
 
 fn held(notation: Notation, marked: Str, width: Int? = none) -> Text {
   fitted(notation, marked, width, trailing_holds_open: true)

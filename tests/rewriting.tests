@@ -1,7 +1,8 @@
 // Checks the rules in NOTES.md in rich and random notations, by reading the text before and after a
 // change with a plain reader.
 import random
-import splitjoin { Edit, Notation, Shape, Syntax, Trailing, join, split, toggle }
+import splitjoin { Edit, Notation, Shape, Syntax, Trailing }
+import ./support/calls { reshaped }
 import ./support/list_checks { Found, expect_seams, expect_shape, has_fragile_token }
 import ./support/plain_reader { read_text }
 import ./support/random_text { random_notation, random_text, rich_notation, with_context }
@@ -54,14 +55,6 @@ fn expect_rules_at(notation: Notation, text: Str, cursors: [Int], may_refuse: Bo
       expect change.shape == shape
       expect_rules(notation, before, cursor, change)
     }
-  }
-}
-
-fn reshaped(syntax: Syntax, text: Str, cursor: Int, wanted: Shape?) -> Edit {
-  match wanted {
-    some(:split) => split(syntax, text, cursor)
-    some(:joined) => join(syntax, text, cursor)
-    none => toggle(syntax, text, cursor)
   }
 }
 

@@ -1,50 +1,51 @@
 // Changes lists in a notation like JavaScript's, where a / may divide or begin a literal.
 import random { Rng }
+import ./support/calls { changed }
 import ./support/notations { js_regexes }
 import ./support/random_text { pick }
-import ./examples { changed }
-
-fn toggled(marked: Str) -> Text { changed(marked, none, js_regexes) }
 
 test "a regular expression comes through whole, in both directions" {
-  expect toggled("s.split(^/,/, 2)") == "s.split(\n  ^/,/,\n  2\n)"
-  expect toggled("s.split(\n  ^/,/,\n  2\n)") == "s.split(^/,/, 2)"
+  expect changed(js_regexes, "s.split(^/,/, 2)", none) == "s.split(\n  ^/,/,\n  2\n)"
+  expect changed(js_regexes, "s.split(\n  ^/,/,\n  2\n)", none) == "s.split(^/,/, 2)"
 }
 
 test "a regular expression may have an inner pair, an escape and a comment before it" {
-  expect toggled(`f(^/[/'(]/g, /* x */ /\/,/)`) == "f(\n  ^/[/'(]/g,\n  /* x */ /\\/,/\n)"
+  expect changed(js_regexes, `f(^/[/'(]/g, /* x */ /\/,/)`, none)
+    == "f(\n  ^/[/'(]/g,\n  /* x */ /\\/,/\n)"
 }
 
 test "a division is code" {
-  expect toggled("f(^a / b, noreturn / 2, (c) / d)")
+  expect changed(js_regexes, "f(^a / b, noreturn / 2, (c) / d)", none)
     == "f(\n  ^a / b,\n  noreturn / 2,\n  (c) / d\n)"
 }
 
 test "a regular expression hides no list and holds none" {
-  expect toggled("t = /`/\nf(^a, b)") == "t = /`/\nf(\n  ^a,\n  b\n)"
-  expect toggled("f(^`$\{s.split(/'/)}`, b)") == "f(\n  ^`$\{s.split(/'/)}`,\n  b\n)"
-  expect toggled(`t = /\d{1^,3}/`) fails :no_list
+  expect changed(js_regexes, "t = /`/\nf(^a, b)", none) == "t = /`/\nf(\n  ^a,\n  b\n)"
+  expect changed(js_regexes, "f(^`$\{s.split(/'/)}`, b)", none)
+    == "f(\n  ^`$\{s.split(/'/)}`,\n  b\n)"
+  expect changed(js_regexes, `t = /\d{1^,3}/`, none) fails :no_list
 }
 
 test "only the list's own code bars its comma, and a join still removes one" {
-  expect toggled("[^a, ...rest] = x") == "[\n  ^a,\n  ...rest\n] = x"
-  expect toggled(`[^a, f(...b), "..."]`) == "[\n  ^a,\n  f(...b),\n  \"...\",\n]"
-  expect toggled("[\n  ^...a,\n  b,\n]") == "[^...a, b]"
+  expect changed(js_regexes, "[^a, ...rest] = x", none) == "[\n  ^a,\n  ...rest\n] = x"
+  expect changed(js_regexes, `[^a, f(...b), "..."]`, none) == "[\n  ^a,\n  f(...b),\n  \"...\",\n]"
+  expect changed(js_regexes, "[\n  ^...a,\n  b,\n]", none) == "[^...a, b]"
 }
 
 test "a split leaves a barred list the comma that it has" {
-  expect toggled("[^...a, b,]") == "[\n  ^...a,\n  b,\n]"
+  expect changed(js_regexes, "[^...a, b,]", none) == "[\n  ^...a,\n  b,\n]"
 }
 
 test "a quote in an interpolated line comment hides no list" {
-  expect toggled("x = `$\{a // don't\n}`\nf(^a, b)") == "x = `$\{a // don't\n}`\nf(\n  ^a,\n  b\n)"
+  expect changed(js_regexes, "x = `$\{a // don't\n}`\nf(^a, b)", none)
+    == "x = `$\{a // don't\n}`\nf(\n  ^a,\n  b\n)"
 }
 
 test "an interpolated line comment closes nothing, and doesn't stop a join" {
   one_line = "f(^`$\{a // }\n + `p, q`}`, b)"
   lines = "f(\n  ^`$\{a // }\n + `p, q`}`,\n  b\n)"
-  expect toggled(one_line) == lines
-  expect toggled(lines) == one_line
+  expect changed(js_regexes, one_line, none) == lines
+  expect changed(js_regexes, lines, none) == one_line
 }
 
 // The rest writes code by its grammar, so it knows what each / is without reading it.
@@ -101,8 +102,10 @@ test "any code is one item, doesn't change, and hides no list below it" (seed: u
     one_line = "{above}\nf^({first}, {second})"
     lines = "{above}\nf^(\n  {first},\n  {second}\n)"
     for ending in ["\n", "\r\n"] {
-      expect toggled(one_line.replace("\n", ending)) == lines.replace("\n", ending)
-      expect toggled(lines.replace("\n", ending)) == one_line.replace("\n", ending)
+      expect changed(js_regexes, one_line.replace("\n", ending), none)
+        == lines.replace("\n", ending)
+      expect changed(js_regexes, lines.replace("\n", ending), none)
+        == one_line.replace("\n", ending)
     }
   }
 }

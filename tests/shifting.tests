@@ -1,11 +1,10 @@
 // Checks that an item's lines keep their places relative to each other, however it's indented.
 import random { Rng }
 import splitjoin { Notation, Syntax, fit, join, split }
+import ./support/calls { changed, fitted }
 import ./support/indentation_model { Later, edge_of, moved_lines }
 import ./support/notations { c_minimal, c_templates }
 import ./support/random_text { pick }
-import ./examples { changed }
-import ./fitting { fitted }
 
 // How far each line that begins with x or ] is to the right of the first such line.
 fn nesting(text: Str) -> List<Int> {
@@ -36,23 +35,23 @@ test "an item's later lines all move by the same distance" (seed: u32) {
 test "a line that's indented by a tab moves with its item, and moves back" {
   one_line = "(\n  f(^a, \{\n    if (x)\n\ty()\n  }))"
   lines = "(\n  f(\n    ^a,\n    \{\n      if (x)\n\t  y()\n    }\n  ))"
-  expect changed(one_line, none, c_templates) == lines
+  expect changed(c_templates, one_line, none) == lines
   expect fitted(c_templates, one_line) == lines
-  expect changed(lines, none, c_templates) == one_line
+  expect changed(c_templates, lines, none) == one_line
 }
 
 test "so does one that's indented by spaces, in an item that's indented by tabs" {
-  expect changed("\tf(^a, \{\n        x()\n\t})", none, c_templates, indent: "\t")
+  expect changed(c_templates, "\tf(^a, \{\n        x()\n\t})", none, indent: "\t")
     == "\tf(\n\t\t^a,\n\t\t\{\n        \tx()\n\t\t}\n\t)"
 }
 
 test "such a line stays if it hasn't the white space to lose, and doesn't hold the others back" {
-  expect changed("f(\n    ^a,\n    \{\n#if A\n\ty()\n    }\n)", none, c_templates)
+  expect changed(c_templates, "f(\n    ^a,\n    \{\n#if A\n\ty()\n    }\n)", none)
     == "f(^a, \{\n#if A\n\ty()\n})"
 }
 
 test "it also stays if it's blank, or follows an escaped line break" {
-  expect changed("  f(^a \\\n\tb\n\t\n\tc)", none, Notation { ..c_templates, escapes: [`\`] })
+  expect changed(Notation { ..c_templates, escapes: [`\`] }, "  f(^a \\\n\tb\n\t\n\tc)", none)
     == "  f(\n    ^a \\\n\tb\n\t\n\t  c\n  )"
 }
 
@@ -62,9 +61,9 @@ test "in a fit it moves by what its item does in all, and not in two steps" {
 }
 
 test "an item that begins on such a line moves as far as that line does" {
-  expect changed("f(\n    ^a +\n\tb, \{\n\t    x\n\t}\n)", :joined, c_templates)
+  expect changed(c_templates, "f(\n    ^a +\n\tb, \{\n\t    x\n\t}\n)", :joined)
     == "f(^a +\n\tb, \{\n\t    x\n\t})"
-  expect changed("f(\n  ^a +\n\t  b, \{\n\t    x\n\t  }\n)", :joined, c_templates)
+  expect changed(c_templates, "f(\n  ^a +\n\t  b, \{\n\t    x\n\t  }\n)", :joined)
     == "f(^a +\n\tb, \{\n\t  x\n\t})"
 }
 
@@ -76,10 +75,10 @@ test "GNU code keeps its nesting on the screen, and a join puts it back" (seed: 
   margin = 1 + rng.below(20)
   depths = List.filled_by(4, _ => margin + 1 + rng.below(20))
   text = "{gnu(margin)}(^do{depths.map(depth => "\n{gnu(depth)}x").join("")}, b)"
-  for lines in [changed(text, :split, c_minimal), fitted(c_minimal, text)] {
+  for lines in [changed(c_minimal, text, :split), fitted(c_minimal, text)] {
     shown = lines.replace("\t", " ".repeat(8)).lines().filter_map(line => line.find('x'))
     expect shown == depths.map(depth => depth + 2)
-    expect changed(lines, :joined, c_minimal) == text
+    expect changed(c_minimal, lines, :joined) == text
   }
 }
 

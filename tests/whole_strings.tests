@@ -4,9 +4,9 @@ import random { Rng }
 import splitjoin {
   BlockComment, Brackets, InnerPair, Interpolation, Notation, Quotes, Reach, Syntax, toggle,
 }
+import ./support/calls { changed }
 import ./support/notations { c_templates }
 import ./support/random_text { pick }
-import ./examples { changed }
 
 fn with_strings(quotes: Quotes) -> Notation {
   Notation { brackets: [Brackets { open: "(", close: ")" }], strings: [quotes] }
@@ -108,17 +108,17 @@ test "any string that's written as declared is one item, and doesn't change" (se
 }
 
 test "an open block comment doesn't carry a one-line string into a later string" {
-  expect changed("x = \"$\{a /* c}\"\ny = `**/\n(^a, b)`", none, c_templates) fails :no_list
+  expect changed(c_templates, "x = \"$\{a /* c}\"\ny = `**/\n(^a, b)`", none) fails :no_list
 }
 
 test "nor does it hide the lists below it" {
   above = each("x = \"$\{a /* c}\"", "x = \"$\{a /* b")
-  expect changed("{above}\nf(^a, b)", none, c_templates) == "{above}\nf(\n  ^a,\n  b\n)"
+  expect changed(c_templates, "{above}\nf(^a, b)", none) == "{above}\nf(\n  ^a,\n  b\n)"
 }
 
 test "an interpolated block comment may run over a line only if its string may" {
-  expect changed("f(^\"$\{a /* c\n*/}\", b)", none, c_templates) fails :unclosed(2)
-  expect changed("f(^`$\{a /* }\n*/}`, \"$\{b /* } */}\")", none, c_templates)
+  expect changed(c_templates, "f(^\"$\{a /* c\n*/}\", b)", none) fails :unclosed(2)
+  expect changed(c_templates, "f(^`$\{a /* }\n*/}`, \"$\{b /* } */}\")", none)
     == "f(\n  ^`$\{a /* }\n*/}`,\n  \"$\{b /* } */}\"\n)"
 }
 
@@ -155,8 +155,8 @@ test "whatever is left open in a one-line string, the next line is read afresh" 
     above = line + pick(edit rng, ["\n", "\r\n"])
     below =
       "\n`{List.filled_by(rng.below(4), _ => pick(edit rng, ["*/", "|#", "}", "\""])).join("")}"
-    expect changed("{above}f(^a){below}`", none, notation) == "{above}f(\n  ^a\n){below}`"
-    expect changed("{above}{below}(^a)`", none, notation) fails :no_list
-    expect changed("^({above}{below}`)", none, notation) fails :unclosed(5)
+    expect changed(notation, "{above}f(^a){below}`", none) == "{above}f(\n  ^a\n){below}`"
+    expect changed(notation, "{above}{below}(^a)`", none) fails :no_list
+    expect changed(notation, "^({above}{below}`)", none) fails :unclosed(5)
   }
 }
