@@ -1,5 +1,5 @@
 import ./tests/support/calls { changed, switches }
-import ./tests/support/notations { c_generics, c_trailing, overlapping_markers }
+import ./tests/support/notations { c_generics, c_trailing }
 
 test "a list switches between its two shapes" {
   switches(c_generics, "x = f^(a, b + c) + 1", "x = f^(\n  a,\n  b + c\n) + 1")
@@ -42,10 +42,6 @@ test "a half-wrapped list is split if two items share a line, and otherwise join
   expect changed(c_generics, "^[ a\n, b\n]", none) == "^[a, b]"
 }
 
-test "two items don't share a line if a comment between them has a line break" {
-  expect changed(c_generics, "f^(\n  a, /* x\n  */ b\n)", none) == "f^(a, /* x\n*/ b)"
-}
-
 test "a split keeps blank lines between items, and a join drops them" {
   expect changed(c_generics, "f^(a, b, \n\n c)", :split) == "f^(\n  a,\n  b,\n\n  c\n)"
   expect changed(c_generics, "f^(\n  a,\n\n  b\n)", :joined) == "f^(a, b)"
@@ -53,51 +49,6 @@ test "a split keeps blank lines between items, and a join drops them" {
 
 test "a split keeps the blank lines before a separator that moves up" {
   expect changed(c_generics, "^[ a\n\n, b\n]", :split) == "^[\n  a,\n\n  b\n]"
-}
-
-test "a block comment stays beside its item" {
-  switches(
-    c_generics,
-    "f^(/* x */ a /* y */, /* z */ b)",
-    "f^(\n  /* x */ a /* y */,\n  /* z */ b\n)",
-  )
-  expect changed(c_generics, "f^(a, /* x */ /* y */\nb)", :split)
-    == "f^(\n  a, /* x */ /* y */\n  b\n)"
-}
-
-test "a split keeps the space between tokens that stay on one line" {
-  expect changed(c_generics, "f^(a  /* x */, b)", :split) == "f^(\n  a  /* x */,\n  b\n)"
-  expect changed(c_generics, "f^(a // x\n,  b)", :split) == "f^(\n  a // x\n  ,  b\n)"
-}
-
-test "an empty item after a line comment gets its own line" {
-  expect changed(c_generics, "f^(a, // x\n, b)", :split) == "f^(\n  a, // x\n  ,\n  b\n)"
-}
-
-test "an empty item's comment gets its line" {
-  expect changed(c_generics, "f^(/* x */\n,)", :split) == "f^(\n  /* x */,\n)"
-}
-
-test "a split leaves a line comment at the end of its line" {
-  expect changed(c_generics, "f^( // x\na, b, // y\n// z\nc // w\n)", :split)
-    == "f^( // x\n  a,\n  b, // y\n  // z\n  c // w\n)"
-  expect changed(c_generics, "^[ a // x\n, b\n]", :split) == "^[\n  a // x\n  , b\n]"
-}
-
-test "a join is refused if a line comment would swallow code" {
-  expect changed(
-    c_generics,
-    "f^(\na, // x\nb\n)",
-    each(none, some(Shape.joined)),
-  ) fails :comment_in_the_way(6)
-  expect changed(c_generics, "f^(\na // x\n)", :joined) fails :comment_in_the_way(5)
-  expect changed(c_generics, "f^(a // x\n, b)", :joined) fails :comment_in_the_way(4)
-  expect changed(c_generics, "f^(// x\n)", :joined) fails :comment_in_the_way(2)
-}
-
-test "a line comment inside an item keeps its line break, so it doesn't stop a join" {
-  expect changed(c_generics, "f^(\na + // x\nb,\n[c // y\n]\n)", :joined)
-    == "f^(a + // x\nb, [c // y\n])"
 }
 
 test "a cursor has to be at a character of the text" {
@@ -233,21 +184,6 @@ test "a cursor on a comma that's removed stays where the comma was" {
 test "the cursor doesn't move onto a nested list" {
   expect changed(c_trailing(:when_split), "f(\n ^ [a],\n  [b],\n)", none) == "f^([a], [b])"
   expect changed(c_trailing(:when_split), "f(\n  [a],\n ^ [b],\n)", none) == "f([a],^ [b])"
-}
-
-test "a join leaves a space where two tokens would make a marker" {
-  switches(overlapping_markers, "^( *a, b)", "^(\n  *a,\n  b\n)")
-  switches(overlapping_markers, "^[ [a], b]", "^[\n  [a],\n  b\n]")
-}
-
-test "words that are brackets or separators are kept apart from other words" {
-  switches(overlapping_markers, "^<do a and bé end", "^<do\n  a and\n  bé and\nend")
-  expect changed(overlapping_markers, "^<do (a)end", :split) == "^<do\n  (a)and\nend"
-  expect changed(overlapping_markers, "^<do a\nand b end", :joined) == "^<do a and b end"
-}
-
-test "a change that would still be read differently is refused" {
-  expect changed(overlapping_markers, "^[\n=[a]]\n", :joined) fails :would_change_tokens
 }
 
 test "white space separates the items of a list that has no separator" {

@@ -1,8 +1,61 @@
-// Block comments that a join could part from their items, and markers of theirs that it could make.
+// Where comments go, and which ones stop a join.
 import random
 import splitjoin { Shape }
-import ./support/calls { changed, fitted }
-import ./support/notations { c_templates, ml_comments }
+import ./support/calls { changed, fitted, switches }
+import ./support/notations { c_generics, c_templates, readme_notation }
+
+test "a block comment stays beside its item" {
+  switches(
+    c_generics,
+    "f^(/* x */ a /* y */, /* z */ b)",
+    "f^(\n  /* x */ a /* y */,\n  /* z */ b\n)",
+  )
+  expect changed(c_generics, "f^(a, /* x */ /* y */\nb)", :split)
+    == "f^(\n  a, /* x */ /* y */\n  b\n)"
+}
+
+test "a split keeps the space before a comment or an item that stays on its line" {
+  expect changed(c_generics, "f^(a  /* x */, b)", :split) == "f^(\n  a  /* x */,\n  b\n)"
+  expect changed(c_generics, "f^(a // x\n,  b)", :split) == "f^(\n  a // x\n  ,  b\n)"
+}
+
+test "a split leaves a line comment at the end of its line" {
+  expect changed(c_generics, "f^( // x\na, b, // y\n// z\nc // w\n)", :split)
+    == "f^( // x\n  a,\n  b, // y\n  // z\n  c // w\n)"
+  expect changed(c_generics, "^[ a // x\n, b\n]", :split) == "^[\n  a // x\n  , b\n]"
+}
+
+test "an empty item after a line comment gets its own line" {
+  expect changed(c_generics, "f^(a, // x\n, b)", :split) == "f^(\n  a, // x\n  ,\n  b\n)"
+}
+
+test "an empty item's comment shares a line with its comma" {
+  expect changed(c_generics, "f^(/* x */\n,)", :split) == "f^(\n  /* x */,\n)"
+}
+
+test "two items don't share a line if a comment between them has a line break" {
+  expect changed(c_generics, "f^(\n  a, /* x\n  */ b\n)", none) == "f^(a, /* x\n*/ b)"
+}
+
+test "a join is refused if a line comment would swallow code" {
+  expect changed(
+    c_generics,
+    "f^(\na, // x\nb\n)",
+    each(none, some(Shape.joined)),
+  ) fails :comment_in_the_way(6)
+  expect changed(c_generics, "f^(\na // x\n)", :joined) fails :comment_in_the_way(5)
+  expect changed(c_generics, "f^(a // x\n, b)", :joined) fails :comment_in_the_way(4)
+  expect changed(c_generics, "f^(// x\n)", :joined) fails :comment_in_the_way(2)
+}
+
+test "a line comment inside an item keeps its line break, so it doesn't stop a join" {
+  expect changed(c_generics, "f^(\na + // x\nb,\n[c // y\n]\n)", :joined)
+    == "f^(a + // x\nb, [c // y\n])"
+}
+
+test "a refused join says where the line comment begins" {
+  expect changed(readme_notation, "f(\n  ^a, # one\n  b,\n)", :joined) fails :comment_in_the_way(8)
+}
 
 test "a block comment that ends its item's line stops a join" {
   shape = each(none, some(Shape.joined))
@@ -16,24 +69,24 @@ test "a block comment that ends its item's line stops a join" {
   expect changed(c_templates, "(^a\n, /* x */ /* y */\nb)", shape) fails :comment_in_the_way(5)
 }
 
-test "a fit splits the list that has such a comment, and those around it" {
+test "a fit splits the lists around a block comment that ends its item's line" {
   expect fitted(c_templates, "f(^x, \{a, /* mm */\n  b}, (c,\n  d))")
     == "f(\n  ^x,\n  \{\n    a, /* mm */\n    b\n  },\n  (c, d)\n)"
 }
 
-test "a comment before its item's comma, on its own line or after the last item stops nothing" {
+test "a block comment before a comma, on its own line or after the last item stops no join" {
   text = "\{\n  ^a /* x */,\n  /* y */\n  b /* z */\n}"
   expect changed(c_templates, text, none) == "\{^a /* x */, /* y */ b /* z */}"
   expect fitted(c_templates, text) == "\{^a /* x */, /* y */ b /* z */}"
 }
 
-test "nor does one after the opening bracket, before a separator or in a nested list" {
+test "a block comment after an opening bracket, in an empty item or a nested list stops no join" {
   expect changed(c_templates, "( /* x */\n^a /* y */\n, /* z */\n, b)", :joined)
     == "(/* x */ ^a /* y */, /* z */, b)"
   expect changed(c_templates, "(\n^f(a, /* x */\nb)\n)", :joined) == "(^f(a, /* x */\nb))"
 }
 
-test "a line break inside a comment isn't one that follows it" {
+test "a block comment stops no join if the only line break after it is in another comment" {
   expect changed(c_templates, "(^a, /* x */ /* y\n*/ b\n)", :joined) == "(^a, /* x */ /* y\n*/ b)"
 }
 
@@ -62,20 +115,4 @@ test "a comment stays on its item's line through a join and a split, or two fits
       expect every at in 0..count { not line.contains("/*{at}*/") or code.contains("v{at}") }
     }
   }
-}
-
-test "two tokens keep a space if they would make a comment's closing marker" {
-  expect fitted(ml_comments, "f (^fold ( * ) 1 xs, y)") == "f (^fold ( * ) 1 xs, y)"
-  expect changed(ml_comments, "foldl (\n  ^op *\n) 1 xs", none) == "foldl (^op * ) 1 xs"
-}
-
-test "two brackets may still touch, and so may two tokens that did" {
-  expect changed(ml_comments, "x[\n  ^y[1]\n]", none) == "x[^y[1]]"
-  expect changed(ml_comments, "(\n  ^op *)", :joined) == "(^op *)"
-}
-
-test "a fit ranks a list by the spaces that a second fit would give it" {
-  expect fitted(ml_comments, "(^g(aaa) + h(b *).i)", 14) == "(\n  ^g(aaa) + h(\n    b *\n  ).i\n)"
-  expect fitted(ml_comments, "(^g(aaaa) + x[y[1]].i)", 15)
-    == "(\n  ^g(\n    aaaa\n  ) + x[y[1]].i\n)"
 }

@@ -7,10 +7,6 @@ test "the README's split list toggles back" {
   expect changed(readme_notation, "point = (\n  ^x,\n  [y, z],\n)", none) == "point = (^x, [y, z])"
 }
 
-test "a caller can tell which refusal it got, and where" {
-  expect changed(readme_notation, "f(\n  ^a, # one\n  b,\n)", :joined) fails :comment_in_the_way(8)
-}
-
 test "a join leaves the lists inside its items in their shapes" {
   expect changed(readme_notation, "f(\n  ^a,\n  [\n    b,\n  ],\n)", :joined) == "f(^a, [\n  b,\n])"
 }

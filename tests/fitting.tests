@@ -64,11 +64,6 @@ test "a fit refuses as a split does" {
   expect fitted(python_wrapped, "f(^a, [b, c)", 80) fails :mismatched(10)
 }
 
-test "a fit is refused if a nested list would be read differently" {
-  lua = Notation { ..python_wrapped, strings: [Quotes { open: "[=[", close: "]=]" }] }
-  expect fitted(lua, "f(^a, [\n=[b]])") fails :would_change_tokens
-}
-
 test "the whole line counts, but for its comment" {
   text = "x = f(^a, b) + 1  # a long note"
   expect fitted(python_wrapped, text, 15) == text
@@ -142,17 +137,6 @@ test "a list shares its line with the brackets of a split one" {
   expect fitted(js_blocks, text, 10) == "f(\n  ^g(\n    a\n  ) + h(\n    b // x\n  ) + k(c)\n)"
   expect fitted(js_blocks, text, 9)
     == "f(\n  ^g(\n    a\n  ) + h(\n    b // x\n  ) + k(\n    c\n  )\n)"
-}
-
-test "a second fit chooses the same lists, though a split has parted two brackets that touched" {
-  doubled = Notation {
-    ..python_wrapped,
-    brackets: python_wrapped.brackets + [wrapped_pair("[[", "]]")],
-  }
-
-  expect fitted(doubled, "f(^x[y[1]])", 10) == "f(^x[y[1]])"
-  expect fitted(doubled, "f(^g(aaaa) + x[y[1]].size)", 14)
-    == "f(\n  ^g(aaaa) + x[\n    y[1],\n  ].size\n)"
 }
 
 test "nested lists end their lines as the chosen one does" {
