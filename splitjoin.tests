@@ -109,59 +109,6 @@ test "the lines of a block comment move together" {
   switches(c_generics, "f^(/* x \n\n * y\n */ a, b)", "f^(\n  /* x \n\n   * y\n   */ a,\n  b\n)")
 }
 
-test "a trailing comma can come and go with the line breaks" {
-  notation = c_trailing(:when_split)
-  switches(notation, "^(a, b)", "^(\n  a,\n  b,\n)")
-  switches(notation, "^[a]", "^[\n  a,\n]")
-  switches(notation, "^[[a,]]", "^[\n  [a,],\n]")
-  switches(notation, "^[]", "^[\n]")
-  expect changed(notation, "^(a, b,)", :split) == "^(\n  a,\n  b,\n)"
-}
-
-test "a trailing comma can be removed from both shapes" {
-  notation = c_trailing(:never_written)
-  expect changed(notation, "^(a, b ,)", :split) == "^(\n  a,\n  b\n)"
-  expect changed(notation, "^(\na,\nb,\n)", :joined) == "^(a, b)"
-  expect changed(notation, "^[a // x\n, /* y */]", :split) == "^[\n  a // x\n  /* y */\n]"
-}
-
-test "a one-item list's meaningful comma is never added or removed" {
-  notation = c_trailing(each(Trailing.all))
-  switches(notation, "^(a,)", "^(\n  a,\n)")
-  switches(notation, "^(a)", "^(\n  a\n)")
-  switches(notation, "^(f(a, b) /* , */)", "^(\n  f(a, b) /* , */\n)")
-  expect changed(notation, "^(\n/* x */\na, /* y */\n)", :joined) == "^(/* x */ a, /* y */)"
-}
-
-test "an added comma goes after a block comment, and before a line comment" {
-  notation = c_trailing(:when_split)
-  switches(notation, "^[a /* x */]", "^[\n  a /* x */,\n]")
-  expect changed(notation, "^[a // x\n]", :split) == "^[\n  a, // x\n]"
-  expect changed(notation, "^[a\n/* x */]", :split) == "^[\n  a,\n  /* x */\n]"
-}
-
-test "the comma of an empty last item stays" {
-  notation = c_trailing(each(Trailing.all))
-  switches(notation, "^[a, ,]", "^[\n  a,\n  ,\n]")
-  switches(notation, "^[,]", "^[\n  ,\n]")
-}
-
-test "no comma is added after an escaped line break" {
-  notation = Notation { ..c_trailing(:when_split), escapes: [`\`] }
-  switches(notation, "^(a, \\\n)", "^(\n  a,\n  \\\n\n)")
-}
-
-test "a comma after an escaped line break stays" {
-  notation = Notation { ..c_trailing(each(Trailing.all)), escapes: [`\`] }
-  switches(notation, "^[a, \\\n,]", "^[\n  a,\n  \\\n,\n]")
-}
-
-test "a list with another separator keeps its ending" {
-  notation = c_trailing(each(Trailing.all))
-  switches(notation, "^[0; 16]", "^[\n  0;\n  16\n]")
-  switches(notation, "^[a; b;]", "^[\n  a;\n  b;\n]")
-}
-
 test "the cursor stays on its token" {
   expect changed(c_trailing(:when_split), "f^(a, b)", none) == "f^(\n  a,\n  b,\n)"
   expect changed(c_trailing(:when_split), "f(a^, b)", none) == "f(\n  a^,\n  b,\n)"

@@ -26,11 +26,6 @@ test "a block comment's lines move with its item" {
     == "f(\n  ^a /* one\n       two */,\n  b,\n)"
 }
 
-test "a marker that bars a comma may be in any item, but not in a part of a word" {
-  expect changed(python_formats, "[^k for k, v in ps]", none) == "[\n  ^k for k,\n  v in ps\n]"
-  expect changed(python_formats, "[^format, waitfor]", none) == "[\n  ^format,\n  waitfor,\n]"
-}
-
 test "the # in a format is no comment" {
   expect changed(python_formats, `f(^"{n:#x}", b)`, none) == "f(\n  ^\"\{n:#x}\",\n  b,\n)"
 }

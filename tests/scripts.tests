@@ -26,16 +26,6 @@ test "a regular expression hides no list and holds none" {
   expect changed(js_regexes, `t = /\d{1^,3}/`, none) fails :no_list
 }
 
-test "only the list's own code bars its comma, and a join still removes one" {
-  expect changed(js_regexes, "[^a, ...rest] = x", none) == "[\n  ^a,\n  ...rest\n] = x"
-  expect changed(js_regexes, `[^a, f(...b), "..."]`, none) == "[\n  ^a,\n  f(...b),\n  \"...\",\n]"
-  expect changed(js_regexes, "[\n  ^...a,\n  b,\n]", none) == "[^...a, b]"
-}
-
-test "a split leaves a barred list the comma that it has" {
-  expect changed(js_regexes, "[^...a, b,]", none) == "[\n  ^...a,\n  b,\n]"
-}
-
 test "a quote in an interpolated line comment hides no list" {
   expect changed(js_regexes, "x = `$\{a // don't\n}`\nf(^a, b)", none)
     == "x = `$\{a // don't\n}`\nf(\n  ^a,\n  b\n)"

@@ -1,7 +1,7 @@
 // Fits in which a trailing separator holds its list open.
 import splitjoin { BlockComment, Brackets, Notation, Syntax, fit }
 import ./support/calls { fitted }
-import ./support/notations { each_trailing, js_semicolons, python_wrapped }
+import ./support/notations { each_trailing, js_semicolons, python_lambdas, python_wrapped }
 
 fn held(notation: Notation, marked: Str, width: Int? = none) -> Text {
   fitted(notation, marked, width, trailing_holds_open: true)
@@ -108,4 +108,9 @@ test "a list that's chosen again is measured with its brackets touching as they 
 test "the README's held list gives what it shows" {
   expect held(python_wrapped, "f(^a, [1, 2,], (b,\n  c))")
     == "f(\n  ^a,\n  [\n    1,\n    2,\n  ],\n  (b, c),\n)"
+}
+
+test "the comma after a lambda that looks like two items holds its list open" {
+  expect fitted(python_lambdas(), "(^lambda a, b: c,)", trailing_holds_open: true)
+    == "(\n  ^lambda a,\n  b: c,\n)"
 }
