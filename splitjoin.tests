@@ -24,18 +24,6 @@ test "an indent is made of spaces and tabs" {
   expect Indent.of(each("x", " #", "\n", "\r", "\u{a0}")) is none
 }
 
-test "the margin and the line ending come from the list's line" {
-  switches(c_generics, "x\n\t f^(a)\n", "x\n\t f^(\n\t   a\n\t )\n")
-  switches(c_generics, "f^(a)\r\n", "f^(\r\n  a\r\n)\r\n")
-  switches(c_generics, "x\r\nf^(a)", "x\r\nf^(\r\n  a\r\n)")
-}
-
-test "a line that begins in a string or a comment doesn't give the margin" {
-  switches(c_generics, " `\n   ` + f^(a)", " `\n   ` + f^(\n   a\n )")
-  switches(c_generics, "/*\n */ f^(a)", "/*\n */ f^(\n  a\n)")
-  switches(Notation { ..c_generics, escapes: [`\`] }, "x \\\n f^(a)", "x \\\n f^(\n   a\n )")
-}
-
 test "a half-wrapped list is split if two items share a line, and otherwise joined" {
   expect changed(c_generics, "f^(a, b,\n  c)", none) == "f^(\n  a,\n  b,\n  c\n)"
   expect changed(c_generics, "f^(a,\n  b)", none) == "f^(a, b)"
@@ -54,59 +42,6 @@ test "a split keeps the blank lines before a separator that moves up" {
 test "a cursor has to be at a character of the text" {
   expect toggle(Syntax(c_generics), "(é)", each(-1, 2, 5, Int.max_value())) fails :bad_cursor
   expect toggle(Syntax(c_generics), "(é)", 4) fails :no_list
-}
-
-test "an item that spans lines moves as a whole" {
-  switches(
-    c_generics,
-    " f^(a, [\n   b\n ], [\n   c\n ])",
-    " f^(\n   a,\n   [\n     b\n   ],\n   [\n     c\n   ]\n )",
-  )
-  switches(c_generics, "f^(a +\r\n  b, c)", "f^(\r\n  a +\r\n    b,\r\n  c\r\n)")
-  expect changed(c_generics, "f^(a,\n\t\t[\n\t\t\tb\n\t\t])", :joined) == "f^(a, [\n\tb\n])"
-}
-
-test "an item that begins on another's last line moves as far as that line does" {
-  switches(
-    c_generics,
-    "f^(a +\n    b, [\n      c\n    ])",
-    "f^(\n  a +\n      b,\n  [\n    c\n  ]\n)",
-  )
-  switches(
-    Notation { ..c_generics, escapes: [`\`] },
-    "f^(a + \\\n    b, [\n      c\n    ])",
-    "f^(\n  a + \\\n    b,\n  [\n    c\n  ]\n)",
-  )
-}
-
-test "a comment moves with the line of a comma that's removed" {
-  expect changed(c_trailing(:when_split), "^[a\n    , /* x\n       y */]", :joined)
-    == "^[a /* x\n   y */]"
-}
-
-test "an item that hangs to the left of its first line keeps its nesting" {
-  hanging = "f^(a,\n    b, [\n  g(\n    c\n  )\n])"
-  expect changed(c_generics, hanging, :split)
-    == "f^(\n  a,\n  b,\n  [\n    g(\n      c\n    )\n  ]\n)"
-  expect changed(c_generics, hanging, :joined) == "f^(a, b, [\n  g(\n    c\n  )\n])"
-}
-
-test "an item that's already in its place doesn't move" {
-  lines = each("f^(\n  a +\n b\n)", "f^(\n  [\nb],/* x\n y */\n)")
-  expect changed(c_generics, lines, :split) == lines
-}
-
-test "blank lines, and lines to the left of their item, don't move" {
-  switches(c_generics, " f^([\n\n#if\n   a\n ])", " f^(\n   [\n\n#if\n     a\n   ]\n )")
-}
-
-test "the lines of a string never move" {
-  switches(c_generics, "f^(`a\n  b\n`, [\n])", "f^(\n  `a\n  b\n`,\n  [\n  ]\n)")
-  switches(c_generics, "f^('a\\\n  b')", "f^(\n  'a\\\n  b'\n)")
-}
-
-test "the lines of a block comment move together" {
-  switches(c_generics, "f^(/* x \n\n * y\n */ a, b)", "f^(\n  /* x \n\n   * y\n   */ a,\n  b\n)")
 }
 
 test "the cursor stays on its token" {

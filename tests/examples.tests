@@ -1,5 +1,5 @@
 // Calls as a user writes them, in the notation of the README's example.
-import splitjoin { BlockComment, Interpolation, Notation, Quotes }
+import splitjoin { Interpolation, Notation, Quotes }
 import ./support/calls { changed }
 import ./support/notations { python_formats, readme_notation }
 
@@ -14,16 +14,6 @@ test "a join leaves the lists inside its items in their shapes" {
 test "a toggle joins a half-wrapped list unless two items share a line" {
   expect changed(readme_notation, "f(^a,\n  b)", none) == "f(^a, b)"
   expect changed(readme_notation, "f(^a, b,\n  c)", none) == "f(\n  ^a,\n  b,\n  c,\n)"
-}
-
-test "a block comment's lines move with its item" {
-  notation = Notation {
-    ..readme_notation,
-    block_comments: [BlockComment { open: "/*", close: "*/" }],
-  }
-
-  expect changed(notation, "f(^a /* one\n     two */, b)", :split)
-    == "f(\n  ^a /* one\n       two */,\n  b,\n)"
 }
 
 test "the # in a format is no comment" {

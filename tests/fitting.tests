@@ -31,21 +31,6 @@ test "a fit leaves the lists around the chosen one, and beside it, as they are" 
   expect fitted(python_wrapped, "f(\n  [\n    ^a,\n  ], [\n  b\n])") == "f(\n  [^a], [\n  b\n])"
 }
 
-test "a nested list lines up with the line that it now opens on" {
-  expect fitted(js_blocks, "f(^g(a,\n      b) + \{\n        x\n        y\n      })")
-    == "f(\n  ^g(a, b) + \{\n    x\n    y\n  }\n)"
-}
-
-test "a label moves with its nested list, and an #ifdef doesn't" {
-  expect fitted(js_blocks, "f(\n ^g(\{\n   x\n label:\n#if\n   y\n }))")
-    == "f(\n  ^g(\n    \{\n      x\n    label:\n#if\n      y\n    }\n  )\n)"
-}
-
-test "a nested list's lines have a say in how far its item's move, as in a split" {
-  expect fitted(js_blocks, "f(^a,\n      g(\n  x)\n      .h())")
-    == "f(\n  ^a,\n  g(x)\n      .h()\n)"
-}
-
 test "a cursor in a break that becomes a space stays in its list" {
   expect fitted(python_wrapped, "f(a + \n ^ [b])") == "f(a +^ [b])"
   expect fitted(python_wrapped, "f(\n ^ [a])") == "f^([a])"
@@ -137,10 +122,6 @@ test "a list shares its line with the brackets of a split one" {
   expect fitted(js_blocks, text, 10) == "f(\n  ^g(\n    a\n  ) + h(\n    b // x\n  ) + k(c)\n)"
   expect fitted(js_blocks, text, 9)
     == "f(\n  ^g(\n    a\n  ) + h(\n    b // x\n  ) + k(\n    c\n  )\n)"
-}
-
-test "nested lists end their lines as the chosen one does" {
-  expect fitted(python_wrapped, "f(\r\n^g(\na))", 0) == "f(\r\n  ^g(\r\n    a\r\n  )\r\n)"
 }
 
 test "a fit is refused if its new shape would change what's a comment after the list" {

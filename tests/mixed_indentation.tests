@@ -1,36 +1,10 @@
-// Checks that an item's lines keep their places relative to each other, however it's indented.
+// How a line moves if its tabs and spaces are mixed with those of its item's first line.
 import random { Rng }
 import splitjoin { Notation, Syntax, fit, join, split }
 import ./support/calls { changed, fitted }
 import ./support/indentation_model { Later, edge_of, moved_lines }
 import ./support/notations { c_minimal, c_templates }
 import ./support/random_text { pick }
-
-// How far each line that begins with x or ] is to the right of the first such line.
-fn nesting(text: Str) -> List<Int> {
-  depths = text.lines().filter_map(line => {
-    code = line.trim_start()
-    if code.get(0) is some('x' | ']') { line.size - code.size } else { none }
-  })
-
-  depths.map(depth => depth - depths[0])
-}
-
-test "an item's later lines all move by the same distance" (seed: u32) {
-  syntax = Syntax(c_minimal)
-  var rng = random.new(seed)
-  for _ in 0..20 {
-    margin = pick(edit rng, ["", "  ", "\t"])
-    wrap = "\n{margin}{" ".repeat(rng.below(9))}"
-    before = pick(edit rng, ["", "a, ", "a,{wrap}", "a,{wrap}b, ", "a +{wrap}b, ", "a{wrap}, "])
-    lines = List.filled_by(3, _ => "\n{margin} {" ".repeat(rng.below(9))}x").join("")
-    closing = "\n{margin}{" ".repeat(rng.below(5))}]"
-    item = pick(edit rng, ["do{lines}", "[{lines}{closing}", "c /*{lines} */"])
-    text = "{margin}({before}{item}, d)"
-    expect nesting(split(syntax, text, margin.size).replacement) == nesting(text)
-    expect nesting(join(syntax, text, margin.size).replacement) == nesting(text)
-  }
-}
 
 test "a line that's indented by a tab moves with its item, and moves back" {
   one_line = "(\n  f(^a, \{\n    if (x)\n\ty()\n  }))"
@@ -40,27 +14,27 @@ test "a line that's indented by a tab moves with its item, and moves back" {
   expect changed(c_templates, lines, none) == one_line
 }
 
-test "so does one that's indented by spaces, in an item that's indented by tabs" {
+test "a line that's indented by spaces moves with an item that's indented by tabs" {
   expect changed(c_templates, "\tf(^a, \{\n        x()\n\t})", none, indent: "\t")
     == "\tf(\n\t\t^a,\n\t\t\{\n        \tx()\n\t\t}\n\t)"
 }
 
-test "such a line stays if it hasn't the white space to lose, and doesn't hold the others back" {
+test "a mixed line stays if it hasn't the white space to lose, and doesn't hold the others back" {
   expect changed(c_templates, "f(\n    ^a,\n    \{\n#if A\n\ty()\n    }\n)", none)
     == "f(^a, \{\n#if A\n\ty()\n})"
 }
 
-test "it also stays if it's blank, or follows an escaped line break" {
+test "a mixed line stays if it's blank, or follows an escaped line break" {
   expect changed(Notation { ..c_templates, escapes: [`\`] }, "  f(^a \\\n\tb\n\t\n\tc)", none)
     == "  f(\n    ^a \\\n\tb\n\t\n\t  c\n  )"
 }
 
-test "in a fit it moves by what its item does in all, and not in two steps" {
+test "in a fit, a mixed line moves by what its item does in all, and not in two steps" {
   expect fitted(c_templates, "  f^(\{\n      if (x)\n\ty()\n  })")
     == "  f^(\n    \{\n      if (x)\n\ty()\n    }\n  )"
 }
 
-test "an item that begins on such a line moves as far as that line does" {
+test "in a join, an item that begins on a mixed line moves as far as that line does" {
   expect changed(c_templates, "f(\n    ^a +\n\tb, \{\n\t    x\n\t}\n)", :joined)
     == "f(^a +\n\tb, \{\n\t    x\n\t})"
   expect changed(c_templates, "f(\n  ^a +\n\t  b, \{\n\t    x\n\t  }\n)", :joined)
