@@ -1,6 +1,6 @@
 // Where comments go, and which ones stop a join.
 import random
-import splitjoin { Shape }
+import splitjoin { BlockComment, Brackets, Notation, Shape }
 import ./support/calls { changed, fitted, switches }
 import ./support/notations { c_generics, c_templates, readme_notation }
 
@@ -115,4 +115,15 @@ test "a comment stays on its item's line through a join and a split, or two fits
       expect every at in 0..count { not line.contains("/*{at}*/") or code.contains("v{at}") }
     }
   }
+}
+
+test "the longer of two markers wins inside a block comment" {
+  (open, close) = each(("#[", "#"), ("#", "#]"))
+  notation = Notation {
+    brackets: [Brackets { open: "(", close: ")" }],
+    block_comments: [BlockComment { open, close, nests: true }],
+  }
+
+  item = "a {open} {open} x {close} y,z {close}"
+  switches(notation, "^({item}, b)", "^(\n  {item},\n  b\n)")
 }

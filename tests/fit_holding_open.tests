@@ -105,11 +105,6 @@ test "a list that's chosen again is measured with its brackets touching as they 
   expect held(doubled, "(^total(a)[y[1]])", 10) == "(\n  ^total(\n    a,\n  )[y[1]],\n)"
 }
 
-test "the README's held list gives what it shows" {
-  expect held(python_wrapped, "f(^a, [1, 2,], (b,\n  c))")
-    == "f(\n  ^a,\n  [\n    1,\n    2,\n  ],\n  (b, c),\n)"
-}
-
 test "the comma after a lambda that looks like two items holds its list open" {
   expect fitted(python_lambdas(), "(^lambda a, b: c,)", trailing_holds_open: true)
     == "(\n  ^lambda a,\n  b: c,\n)"

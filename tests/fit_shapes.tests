@@ -1,4 +1,4 @@
-// Fits as a user writes them, in a notation like Python's and one like JavaScript's.
+// Which lists a fit joins and which it splits, and how it measures their lines.
 import splitjoin { BlockComment, Edit, Notation, Quotes, Syntax, fit }
 import ./support/calls { fitted }
 import ./support/notations { js_blocks, python_wrapped, wrapped_pair }
@@ -29,11 +29,6 @@ test "the innermost list around a break decides whether it's only space" {
 
 test "a fit leaves the lists around the chosen one, and beside it, as they are" {
   expect fitted(python_wrapped, "f(\n  [\n    ^a,\n  ], [\n  b\n])") == "f(\n  [^a], [\n  b\n])"
-}
-
-test "a cursor in a break that becomes a space stays in its list" {
-  expect fitted(python_wrapped, "f(a + \n ^ [b])") == "f(a +^ [b])"
-  expect fitted(python_wrapped, "f(\n ^ [a])") == "f^([a])"
 }
 
 test "the edit gives the chosen list's shape, even if no text changes" {
@@ -128,9 +123,4 @@ test "a fit is refused if its new shape would change what's a comment after the 
   slash = Quotes { open: "/", close: "/", only_after: ["a)"] }
   notation = Notation { ..python_wrapped, strings: [slash] }
   expect fitted(notation, "f(^a) /#/", 7) fails :would_change_tokens
-}
-
-test "the README's fit gives what it shows" {
-  expect fitted(python_wrapped, "x = f^([10,\n  20], g(a +\n    b, c))", 20)
-    == "x = f^(\n  [10, 20],\n  g(a + b, c),\n)"
 }

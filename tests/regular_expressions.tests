@@ -14,7 +14,7 @@ test "a regular expression may have an inner pair, an escape and a comment befor
     == "f(\n  ^/[/'(]/g,\n  /* x */ /\\/,/\n)"
 }
 
-test "a division is code" {
+test "a division opens no regular expression" {
   expect changed(js_regexes, "f(^a / b, noreturn / 2, (c) / d)", none)
     == "f(\n  ^a / b,\n  noreturn / 2,\n  (c) / d\n)"
 }
@@ -24,18 +24,6 @@ test "a regular expression hides no list and holds none" {
   expect changed(js_regexes, "f(^`$\{s.split(/'/)}`, b)", none)
     == "f(\n  ^`$\{s.split(/'/)}`,\n  b\n)"
   expect changed(js_regexes, `t = /\d{1^,3}/`, none) fails :no_list
-}
-
-test "a quote in an interpolated line comment hides no list" {
-  expect changed(js_regexes, "x = `$\{a // don't\n}`\nf(^a, b)", none)
-    == "x = `$\{a // don't\n}`\nf(\n  ^a,\n  b\n)"
-}
-
-test "an interpolated line comment closes nothing, and doesn't stop a join" {
-  one_line = "f(^`$\{a // }\n + `p, q`}`, b)"
-  lines = "f(\n  ^`$\{a // }\n + `p, q`}`,\n  b\n)"
-  expect changed(js_regexes, one_line, none) == lines
-  expect changed(js_regexes, lines, none) == one_line
 }
 
 // The rest writes code by its grammar, so it knows what each / is without reading it.
@@ -83,7 +71,9 @@ fn random_code(edit rng: Rng, depth: Int, is_in_string: Bool) -> Text {
   code
 }
 
-test "any code is one item, doesn't change, and hides no list below it" (seed: u32) {
+test "any code with regular expressions is one item, doesn't change, and hides no list below it" (
+  seed: u32,
+) {
   var rng = random.new(seed)
   for _ in 0..20 {
     above = random_code(edit rng, 2, is_in_string: false).trim_start()

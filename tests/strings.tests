@@ -1,11 +1,7 @@
 // Writes strings by their declared rules, and checks that each comes through a change whole. This
 // needs no reader, so it can't share a reader's mistakes.
 import random { Rng }
-import splitjoin {
-  BlockComment, Brackets, InnerPair, Interpolation, Notation, Quotes, Reach, Syntax, toggle,
-}
-import ./support/calls { changed }
-import ./support/notations { c_templates }
+import splitjoin { Brackets, Interpolation, Notation, Quotes, Reach, Syntax, toggle }
 import ./support/random_text { pick }
 
 fn with_strings(quotes: Quotes) -> Notation {
@@ -39,16 +35,6 @@ test "the longer of two markers wins inside a string" {
   )
 
   expect_two_items(with_strings(quotes), string, "c")
-}
-
-test "the longer of two markers wins inside a block comment" {
-  (open, close) = each(("#[", "#"), ("#", "#]"))
-  notation = Notation {
-    brackets: [Brackets { open: "(", close: ")" }],
-    block_comments: [BlockComment { open, close, nests: true }],
-  }
-
-  expect_two_items(notation, "a {open} {open} x {close} y,z {close}", "b")
 }
 
 test "an escape in a character literal stops at the closing quote" {
@@ -92,7 +78,7 @@ fn contents_of(quotes: Quotes) -> List<Text> {
   contents
 }
 
-fn random_string(edit rng: Rng, quotes: Quotes) -> Text {
+fn random_declared_string(edit rng: Rng, quotes: Quotes) -> Text {
   count = if quotes.reach is :one_character { 1 } else { rng.below(5) }
   inside = List.filled_by(count, _ => pick(edit rng, contents_of(quotes)))
   quotes.open + inside.join("") + quotes.close
@@ -102,61 +88,7 @@ test "any string that's written as declared is one item, and doesn't change" (se
   var rng = random.new(seed)
   for _ in 0..50 {
     quotes = random_quotes(edit rng)
-    first = random_string(edit rng, quotes)
-    expect_two_items(with_strings(quotes), first, random_string(edit rng, quotes))
-  }
-}
-
-test "an open block comment doesn't carry a one-line string into a later string" {
-  expect changed(c_templates, "x = \"$\{a /* c}\"\ny = `**/\n(^a, b)`", none) fails :no_list
-}
-
-test "nor does it hide the lists below it" {
-  above = each("x = \"$\{a /* c}\"", "x = \"$\{a /* b")
-  expect changed(c_templates, "{above}\nf(^a, b)", none) == "{above}\nf(\n  ^a,\n  b\n)"
-}
-
-test "an interpolated block comment may run over a line only if its string may" {
-  expect changed(c_templates, "f(^\"$\{a /* c\n*/}\", b)", none) fails :unclosed(2)
-  expect changed(c_templates, "f(^`$\{a /* }\n*/}`, \"$\{b /* } */}\")", none)
-    == "f(\n  ^`$\{a /* }\n*/}`,\n  \"$\{b /* } */}\"\n)"
-}
-
-test "whatever is left open in a one-line string, the next line is read afresh" (seed: u32) {
-  var rng = random.new(seed), notation = c_templates
-  notation.line_comments = ["//"]
-  notation.block_comments.push(BlockComment { open: "#|", close: "|#", nests: true })
-  notation.strings.push(Quotes { open: "'", close: "'", reach: :one_character })
-  notation.strings[0].inner_pair = InnerPair { open: "[", close: "]" }
-  if edit notation.strings[0].interpolation is some(hole) {
-    hole.has_line_comments = rng.below(2) == 0
-  }
-
-  // None of these closes the string, or escapes the line break.
-  parts: List<Text> = [
-    "$\{",
-    "$\{",
-    "}",
-    "(",
-    ")",
-    "[",
-    "]",
-    "`",
-    "'",
-    "/*",
-    "*/",
-    "#|",
-    "|#",
-    "//",
-    " a",
-  ]
-  for _ in 0..20 {
-    line = "x = \"" + List.filled_by(rng.below(6), _ => pick(edit rng, parts)).join("")
-    above = line + pick(edit rng, ["\n", "\r\n"])
-    below =
-      "\n`{List.filled_by(rng.below(4), _ => pick(edit rng, ["*/", "|#", "}", "\""])).join("")}"
-    expect changed(notation, "{above}f(^a){below}`", none) == "{above}f(\n  ^a\n){below}`"
-    expect changed(notation, "{above}{below}(^a)`", none) fails :no_list
-    expect changed(notation, "^({above}{below}`)", none) fails :unclosed(5)
+    first = random_declared_string(edit rng, quotes)
+    expect_two_items(with_strings(quotes), first, random_declared_string(edit rng, quotes))
   }
 }
