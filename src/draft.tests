@@ -5,7 +5,7 @@ import ./nesting { levels_of }
 import ./notation { Brackets, BlockComment, Notation, Quotes, Trailing }
 import ./outline { find_list }
 
-const sample = Notation {
+const drafted_notation = Notation {
   brackets: [
     Brackets { open: "(", close: ")", trailing: :when_split, is_break_only_space: true },
     Brackets { open: "[", close: "]" },
@@ -17,7 +17,12 @@ const sample = Notation {
 }
 
 // Drafts the list that begins a text, or gives none if it can't be joined.
-fn drafted(text: Str, shape: Shape, margin: Str = "", notation: Notation = sample) -> Text? {
+fn drafted(
+  text: Str,
+  shape: Shape,
+  margin: Str = "",
+  notation: Notation = drafted_notation,
+) -> Text? {
   syntax = Syntax(notation)
   list = find_list(syntax, text, 0)
   source = Source(syntax, text, list, "  ")

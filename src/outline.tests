@@ -1,6 +1,6 @@
 import ./notation { BlockComment, Notation, Quotes }
 
-const sample = Notation {
+const outlined_notation = Notation {
   brackets: [Brackets { open: "(", close: ")" }, Brackets { open: "[", close: "]" }],
   strings: [Quotes { open: "'", close: "'" }],
   line_comments: ["#"],
@@ -9,7 +9,7 @@ const sample = Notation {
 
 // Shows the list at the ^, with each piece's role and without white space.
 fn outlined(marked: Str) -> Text {
-  syntax = Syntax(sample)
+  syntax = Syntax(outlined_notation)
   text = marked.replace("^", "")
   list = find_list(syntax, text, marked.bytes.find_or_end('^'))
   var shown = ""
@@ -52,7 +52,7 @@ test "mistakes inside the list are refused" {
 
 // Whether the list at the cursor of a text reads as the one that the original text begins with.
 fn reads_like(original: Str, text: Str, cursor: Size) -> Bool {
-  syntax = Syntax(sample)
+  syntax = Syntax(outlined_notation)
   reads_as(syntax, text, cursor, 0, find_list(syntax, original, 0).pieces)
 }
 

@@ -1,6 +1,6 @@
 import ./notation { Interpolation, Notation }
 
-const sample = Notation {
+const scanned_notation = Notation {
   brackets: [
     Brackets { open: "(", close: ")" },
     Brackets { open: "[", close: "]", separators: [";"] },
@@ -23,7 +23,7 @@ const sample = Notation {
 }
 
 // Lists the tokens, each with its kind unless it's code or a string.
-fn tokens(text: Str, declared: Notation = sample) -> Text {
+fn tokens(text: Str, declared: Notation = scanned_notation) -> Text {
   syntax = Syntax(declared)
   var scanner = Scanner(syntax, text, 0), shown = List<Text>()
   while scanner.next() is some(token) {
@@ -76,7 +76,7 @@ test "a quote that doesn't hold one character is just code" {
 }
 
 const interpolating = Notation {
-  ..sample,
+  ..scanned_notation,
   strings: [
     Quotes { open: "$", close: "$", interpolation: Interpolation { open: `\(`, close: ")" } },
     Quotes { open: "'", close: "'", reach: :one_character },
@@ -128,7 +128,7 @@ test "strings can be nested to any depth" {
 }
 
 const contextual = Notation {
-  ..sample,
+  ..scanned_notation,
   strings: [
     Quotes {
       open: "$",

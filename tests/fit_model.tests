@@ -411,7 +411,9 @@ test "a fit agrees with a slow one where a trailing separator holds its list ope
   }
 }
 
-test "choosing again changes only the answers that a second fit would change" (seed: u32) {
+test "choosing a fit's shapes again changes only the answers that a second fit would change" (
+  seed: u32,
+) {
   set_time_limit(120s)
   var rng = random.new(seed)
   var notation = with_mixed_trailing(edit rng, rich_notation(:keep))

@@ -66,7 +66,7 @@ fn expect_same_parts(before: Found, after: Found, shape: Shape, cursor: Int, new
 }
 
 // Only if `may_refuse` is true can a fit say that the new shape would be read differently.
-fn expect_rules(
+fn expect_fit_keeps_rules(
   edit rng: Rng,
   notation: Notation,
   text: Str,
@@ -108,11 +108,16 @@ fn expect_rules(
     == Edit { ..change, end: after[0].list.end }
 }
 
-fn expect_rules_in(edit rng: Rng, notation: Notation, is_rich: Bool, holds_open: Bool = false) {
+fn expect_fits_keep_rules_in(
+  edit rng: Rng,
+  notation: Notation,
+  is_rich: Bool,
+  holds_open: Bool = false,
+) {
   for text in [random_text(edit rng, notation), random_chains(edit rng, notation, 2)] {
     may_refuse = not is_rich or has_fragile_token(notation, text)
     for cursor in [0, rng.below(text.size)] {
-      expect_rules(edit rng, notation, text, cursor, may_refuse, holds_open)
+      expect_fit_keeps_rules(edit rng, notation, text, cursor, may_refuse, holds_open)
     }
   }
 }
@@ -125,7 +130,7 @@ test "a fit keeps the rules in a notation with every kind of marker" (
   var rng = random.new(seed)
   for _ in 0..4 {
     notation = with_loose_breaks(edit rng, rich_notation(trailing))
-    expect_rules_in(edit rng, notation, is_rich: true)
+    expect_fits_keep_rules_in(edit rng, notation, is_rich: true)
   }
 }
 
@@ -139,7 +144,7 @@ test "a fit keeps the rules in random notations, and where context matters" (
     for plain in [rich_notation(trailing), random_notation(edit rng, trailing)] {
       loose = with_loose_breaks(edit rng, plain)
       for notation in [loose, with_context(edit rng, loose)] {
-        expect_rules_in(edit rng, notation, is_rich: false)
+        expect_fits_keep_rules_in(edit rng, notation, is_rich: false)
       }
     }
   }
@@ -152,9 +157,9 @@ test "a fit keeps the rules where a trailing separator holds its list open" (see
     for at, plain in [rich_notation(:keep), random_notation(edit rng, :keep)] {
       mixed = with_mixed_trailing(edit rng, plain)
       notation = with_loose_breaks(edit rng, mixed)
-      expect_rules_in(edit rng, notation, is_rich: at == 0, holds_open: true)
+      expect_fits_keep_rules_in(edit rng, notation, is_rich: at == 0, holds_open: true)
       in_context = with_context(edit rng, notation)
-      expect_rules_in(edit rng, in_context, is_rich: false, holds_open: true)
+      expect_fits_keep_rules_in(edit rng, in_context, is_rich: false, holds_open: true)
     }
   }
 }
@@ -162,7 +167,7 @@ test "a fit keeps the rules where a trailing separator holds its list open" (see
 type Answer = changed(Edit) | refused(Refusal)
 
 // What toggle, split and join make of a cursor.
-fn old_answers(notation: Notation, text: Str, cursor: Int) -> List<Answer> {
+fn answers_without_fit(notation: Notation, text: Str, cursor: Int) -> List<Answer> {
   syntax = Syntax(notation)
   [
     Answer.changed(toggle(syntax, text, cursor)) catch refusal { Answer.refused(refusal) },
@@ -177,6 +182,6 @@ test "only a fit uses the declaration that a line break is space" (seed: u32, tr
   loose = with_loose_breaks(edit rng, notation)
   text = random_text(edit rng, notation)
   for cursor in 0..=text.size {
-    expect old_answers(loose, text, cursor) == old_answers(notation, text, cursor)
+    expect answers_without_fit(loose, text, cursor) == answers_without_fit(notation, text, cursor)
   }
 }

@@ -28,7 +28,7 @@ fn random_leaf(edit rng: random.Rng) -> Node {
   }
 }
 
-fn random_list(edit rng: random.Rng, depth: Int, edit count: Int) -> Node {
+fn random_tree(edit rng: random.Rng, depth: Int, edit count: Int) -> Node {
   id = count
   count += 1
   style = Style.all[rng.below(4)]
@@ -36,7 +36,7 @@ fn random_list(edit rng: random.Rng, depth: Int, edit count: Int) -> Node {
   for _ in 0..if style is :group { 1 } else { rng.below(4) } {
     is_list = depth > 0 and rng.below(2) == 0
     items.push(
-      if is_list { random_list(edit rng, depth - 1, edit count) } else { random_leaf(edit rng) }
+      if is_list { random_tree(edit rng, depth - 1, edit count) } else { random_leaf(edit rng) }
     )
   }
 
@@ -95,7 +95,7 @@ fn printed_file(tree: Node, chosen: Int, is_switched: Bool) -> Text {
 test "switching any list of a tree agrees with the printer" (seed: u32) {
   syntax = Syntax(printed_notation)
   var rng = random.new(seed), count = 0
-  tree = random_list(edit rng, 3, edit count)
+  tree = random_tree(edit rng, 3, edit count)
   for chosen in 0..count {
     before = printed_file(tree, chosen, false)
     switched = printed_file(tree, chosen, true)

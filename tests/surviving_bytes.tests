@@ -1,5 +1,5 @@
-// Checks the package's rules on badly laid out text, with a plain reader that shares no code with
-// it.
+// Checks that each byte of code, a string or a comment survives a split or a join, in badly laid
+// out text. It has its own reader for one small notation, which shares no code with any other.
 import random
 import splitjoin {
   BlockComment, Brackets, Edit, Notation, Quotes, Syntax, Trailing, join, split, toggle,
@@ -67,7 +67,7 @@ fn without_free_comma(marks: [Mark], start: Int, end: Int, trailing: Trailing) -
   marks.filter(mark => not (is_free and mark.at == code[last].at))
 }
 
-fn expect_rules(text: Str, cursor: Int, change: Edit, trailing: Trailing) {
+fn expect_bytes_survive(text: Str, cursor: Int, change: Edit, trailing: Trailing) {
   after = change.apply(text)
   new_end = change.start + change.replacement.size
   expect change.start <= cursor < change.end and change.start <= change.cursor < new_end
@@ -108,17 +108,17 @@ fn is_between_lines_of_items(text: Str, at: Int) -> Bool {
     and text[at..after.at].has('\n')
 }
 
-fn expect_rules_everywhere(text: Str, trailing: Trailing) {
+fn expect_bytes_survive_everywhere(text: Str, trailing: Trailing) {
   syntax = one_byte_syntax(trailing)
   for cursor in 0..text.size {
     if not text.is_boundary(cursor) { continue }
-    expect_rules(text, cursor, split(syntax, text, cursor), trailing)
+    expect_bytes_survive(text, cursor, split(syntax, text, cursor), trailing)
     joined = join(syntax, text, cursor) catch :comment_in_the_way(at) {
       expect text[at] == '#' or is_between_lines_of_items(text, at)
       continue
     }
 
-    expect_rules(text, cursor, joined, trailing)
+    expect_bytes_survive(text, cursor, joined, trailing)
   }
 }
 
@@ -138,36 +138,43 @@ const fragments: List<Text> = [
   "\{ '\n  ]}",
 ]
 
-fn random_list(edit rng: random.Rng, depth: Int) -> Text {
+fn random_untidy_list(edit rng: random.Rng, depth: Int) -> Text {
   (open, close) = [("(", ")"), ("[", "]"), ("<", ">")][rng.below(3)]
   var text = Text(open)
   for _ in 0..rng.below(8) {
     is_list = depth > 0 and rng.below(6) == 0
     text.add(
-      if is_list { random_list(edit rng, depth - 1) } else { fragments[rng.below(fragments.size)] }
+      if is_list {
+        random_untidy_list(edit rng, depth - 1)
+      } else {
+        fragments[rng.below(fragments.size)]
+      }
     )
   }
 
   text + close
 }
 
-test "the rules hold at every cursor of a random list" (seed: u32, trailing: Trailing) {
+test "every byte survives a change at any cursor of a random list" (seed: u32, trailing: Trailing) {
   var rng = random.new(seed)
-  expect_rules_everywhere(random_list(edit rng, 2), trailing)
+  expect_bytes_survive_everywhere(random_untidy_list(edit rng, 2), trailing)
 }
 
-test "the rules hold for every short list" {
+test "every byte survives a change to any short list" {
   set_time_limit(120s)
   parts = ["", "a", ",", " ", "\n", "#\n", "\{}"]
   for trailing in [Trailing.when_split, :never_written] {
     for code in 0..parts.size.pow(4) {
       inside = [0, 1, 2, 3].map(digit => parts[code / parts.size.pow(digit) % parts.size]).join("")
-      expect_rules_everywhere("({inside})", trailing)
+      expect_bytes_survive_everywhere("({inside})", trailing)
     }
   }
 }
 
-test "broken text is changed by the rules or refused" (seed: u32, trailing: Trailing) {
+test "every byte of broken text survives a toggle, or the toggle is refused" (
+  seed: u32,
+  trailing: Trailing,
+) {
   syntax = one_byte_syntax(trailing)
   var rng = random.new(seed), text = ""
   for _ in 0..rng.below(24) { text.push("(([<>])),,'#\{}a \n"[rng.below(17)]) }
@@ -177,6 +184,6 @@ test "broken text is changed by the rules or refused" (seed: u32, trailing: Trai
       continue
     }
 
-    expect_rules(text, cursor, change, trailing)
+    expect_bytes_survive(text, cursor, change, trailing)
   }
 }

@@ -1,5 +1,5 @@
-// Checks the rules in NOTES.md in rich and random notations, by reading the text before and after a
-// change with a plain reader.
+// Checks the rules in NOTES.md of a split, a join and a toggle, by reading the text before and
+// after it with a plain reader.
 import random
 import splitjoin { Edit, Notation, Shape, Syntax, Trailing }
 import ./support/calls { reshaped }
@@ -7,7 +7,7 @@ import ./support/list_checks { Found, expect_seams, expect_shape, has_fragile_to
 import ./support/plain_reader { read_text }
 import ./support/random_text { random_notation, random_text, rich_notation, with_context }
 
-fn expect_rules(notation: Notation, before: Found, cursor: Int, change: Edit) {
+fn expect_change_keeps_rules(notation: Notation, before: Found, cursor: Int, change: Edit) {
   // The cursor is in the same list, and nothing outside that has changed.
   text = change.apply(before.text)
   reading = read_text(notation, text)
@@ -33,7 +33,7 @@ fn expect_rules(notation: Notation, before: Found, cursor: Int, change: Edit) {
 
 // Tries all three commands at each cursor that's in a list. Only if `may_refuse` is true can one
 // say that the new shape would be read differently.
-fn expect_rules_at(notation: Notation, text: Str, cursors: [Int], may_refuse: Bool) {
+fn expect_changes_keep_rules_at(notation: Notation, text: Str, cursors: [Int], may_refuse: Bool) {
   syntax = Syntax(notation)
   reading = read_text(notation, text)
   for cursor in cursors.filter(at => text.is_boundary(at)) {
@@ -53,7 +53,7 @@ fn expect_rules_at(notation: Notation, text: Str, cursors: [Int], may_refuse: Bo
       }
 
       expect change.shape == shape
-      expect_rules(notation, before, cursor, change)
+      expect_change_keeps_rules(notation, before, cursor, change)
     }
   }
 }
@@ -62,46 +62,49 @@ fn random_cursors(edit rng: random.Rng, text: Str) -> List<Int> {
   List.filled_by(4, _ => rng.below(text.size))
 }
 
-test "the rules hold in a notation with every kind of marker" (seed: u32, trailing: Trailing) {
+test "a split and a join keep the rules in a notation with every kind of marker" (
+  seed: u32,
+  trailing: Trailing,
+) {
   set_time_limit(120s)
   var rng = random.new(seed)
   notation = rich_notation(trailing)
   for _ in 0..8 {
     text = random_text(edit rng, notation)
     may_refuse = has_fragile_token(notation, text)
-    expect_rules_at(notation, text, random_cursors(edit rng, text), may_refuse)
+    expect_changes_keep_rules_at(notation, text, random_cursors(edit rng, text), may_refuse)
   }
 }
 
-test "the rules hold in random notations" (seed: u32, trailing: Trailing) {
+test "a split and a join keep the rules in random notations" (seed: u32, trailing: Trailing) {
   set_time_limit(120s)
   var rng = random.new(seed)
   for _ in 0..8 {
     notation = random_notation(edit rng, trailing)
     text = random_text(edit rng, notation)
-    expect_rules_at(notation, text, random_cursors(edit rng, text), may_refuse: true)
+    expect_changes_keep_rules_at(notation, text, random_cursors(edit rng, text), may_refuse: true)
   }
 }
 
-test "the rules hold where context matters" (seed: u32, trailing: Trailing) {
+test "a split and a join keep the rules where context matters" (seed: u32, trailing: Trailing) {
   set_time_limit(120s)
   var rng = random.new(seed)
   for _ in 0..8 {
     for plain in [rich_notation(trailing), random_notation(edit rng, trailing)] {
       notation = with_context(edit rng, plain)
       text = random_text(edit rng, notation)
-      expect_rules_at(notation, text, random_cursors(edit rng, text), may_refuse: true)
+      expect_changes_keep_rules_at(notation, text, random_cursors(edit rng, text), may_refuse: true)
     }
   }
 }
 
-test "the rules hold for every short ending of a list" {
+test "a split and a join keep the rules for every short ending of a list" {
   set_time_limit(120s)
   notation = rich_notation(each(Trailing.when_split, :never_written))
   (open, close) = each(("(", ")"), ("[", "]"), ("do ", "end"), ("[x,", "]"))
   parts = ["", "x ", ",", "::", " and ", "\n", "\\\n", "rem\n", "/*\n*/"]
   for code in 0..parts.size.pow(3) {
     inside = [0, 1, 2].map(digit => parts[code / parts.size.pow(digit) % parts.size]).join("")
-    expect_rules_at(notation, open + inside + close, [0], may_refuse: false)
+    expect_changes_keep_rules_at(notation, open + inside + close, [0], may_refuse: false)
   }
 }
