@@ -2,7 +2,7 @@
 import random
 import splitjoin { BlockComment, Brackets, Notation, Shape }
 import ./support/calls { changed, fitted, switches }
-import ./support/notations { c_generics, c_templates, readme_notation }
+import ./support/notations { c_full, c_generics, c_templates, readme_notation }
 
 test "a block comment stays beside its item" {
   switches(
@@ -126,4 +126,16 @@ test "the longer of two markers wins inside a block comment" {
 
   item = "a {open} {open} x {close} y,z {close}"
   switches(notation, "^({item}, b)", "^(\n  {item},\n  b\n)")
+}
+
+test "a join is refused at the first comment in its way, of either kind" {
+  fields = each("\{\n  ^a, /* x */\n  b, // y\n  c\n}", "\{\n  ^a, // y\n  b, /* x */\n  c\n}")
+  expect changed(c_full, fields, :joined) fails :comment_in_the_way(7)
+  expect changed(c_full, "(^a, /* x */ // y\nb)", :joined) fails :comment_in_the_way(4)
+}
+
+test "a fit joins a nested list over a comment in an item, but not over one after its comma" {
+  expect fitted(c_full, "f(^x, (a + /* p */\n  b, c))") == "f(^x, (a + /* p */ b, c))"
+  expect fitted(c_full, "f(^x, (a, /* p */\n  b, c))")
+    == "f(\n  ^x,\n  (\n    a, /* p */\n    b,\n    c\n  )\n)"
 }

@@ -1,7 +1,7 @@
 // Which lists a fit joins and which it splits, and how it measures their lines.
 import splitjoin { BlockComment, Edit, Notation, Quotes, Syntax, fit }
 import ./support/calls { fitted }
-import ./support/notations { js_blocks, python_wrapped, wrapped_pair }
+import ./support/notations { js_blocks, lisp_minimal, python_wrapped, wrapped_pair }
 
 test "with no width a fit joins all the way down, and a meaningful comma stays" {
   expect fitted(
@@ -123,4 +123,9 @@ test "a fit is refused if its new shape would change what's a comment after the 
   slash = Quotes { open: "/", close: "/", only_after: ["a)"] }
   notation = Notation { ..python_wrapped, strings: [slash] }
   expect fitted(notation, "f(^a) /#/", 7) fails :would_change_tokens
+}
+
+test "tokens that touch are one item in a nested list too" {
+  expect fitted(lisp_minimal, "(^let ((a 1) '(b 2)) x)", 12)
+    == "(\n  ^let\n  (\n    (a 1)\n    '(b 2)\n  )\n  x\n)"
 }

@@ -2,7 +2,7 @@
 import random
 import splitjoin { BlockComment, InnerPair, Interpolation, Notation, Quotes }
 import ./support/calls { changed }
-import ./support/notations { c_templates, js_regexes, python_formats }
+import ./support/notations { c_full, c_templates, js_regexes, python_formats }
 import ./support/random_text { pick }
 
 test "the # in a format is no comment" {
@@ -84,4 +84,10 @@ test "whatever is left open in a one-line string, the next line is read afresh" 
     expect changed(notation, "{above}{below}(^a)`", none) fails :no_list
     expect changed(notation, "^({above}{below}`)", none) fails :unclosed(5)
   }
+}
+
+test "the outermost string's reach decides whether a one-line one goes on after a line comment" {
+  string = "`$\{\"$\{a // }\"\n}\"}`"
+  expect changed(c_full, "f(^{string}, b)", none) == "f(\n  ^{string},\n  b\n)"
+  expect changed(c_full, "f(^\"$\{a // }\"\n}\", b)", none) fails :unclosed(2)
 }

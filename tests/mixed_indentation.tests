@@ -3,7 +3,7 @@ import random { Rng }
 import splitjoin { Notation, Syntax, fit, join, split }
 import ./support/calls { changed, fitted }
 import ./support/indentation_model { Later, edge_of, moved_lines }
-import ./support/notations { c_minimal, c_templates }
+import ./support/notations { c_full, c_minimal, c_templates }
 import ./support/random_text { pick }
 
 test "a line that's indented by a tab moves with its item, and moves back" {
@@ -82,4 +82,22 @@ test "an item's lines move as the README says, however tabs and spaces are mixed
     expect split(syntax, text, margin.size, indent).replacement == "(\n{to}do{moved}\n{margin})"
     expect fit(syntax, text, margin.size, indent).replacement == "(\n{to}do{moved}\n{margin})"
   }
+}
+
+test "where an item's tab becomes spaces, a mixed line makes the same swap at its end, or stays" {
+  text = "\{^\n\tdo\n\t\tx\n \ty\n    z\n}"
+  lines = "\{^\n  do\n  \tx\n   y\n    z\n}"
+  expect changed(c_full, text, :split) == lines
+  expect fitted(c_full, text) == lines
+}
+
+test "in a fit, a label that's mixed with its nested list's own line moves with that list" {
+  expect fitted(c_full, "f(\n\t^g(\{\n    x\n  l:\n    y\n\t}))", indent: "\t")
+    == "f(\n\t^g(\n\t\t\{\n\t\t\tx\n  \tl:\n\t\t\ty\n\t\t}\n\t)\n)"
+}
+
+// This is the open question in NOTES.md.
+test "in a join, a mixed line that begins with an earlier item's left edge changes at that edge" {
+  expect changed(c_full, "  (\n    ^a +\nb, c +\n\td, e +\n    \tx\n  )", :joined)
+    == "  (^a +\nb, c +\n\td, e +\n  \tx)"
 }

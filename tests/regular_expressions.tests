@@ -1,7 +1,7 @@
 // Changes lists in a notation like JavaScript's, where a / may divide or begin a literal.
 import random { Rng }
 import ./support/calls { changed }
-import ./support/notations { js_regexes }
+import ./support/notations { c_full, js_regexes }
 import ./support/random_text { pick }
 
 test "a regular expression comes through whole, in both directions" {
@@ -88,4 +88,9 @@ test "any code with regular expressions is one item, doesn't change, and hides n
         == one_line.replace("\n", ending)
     }
   }
+}
+
+test "a quote may follow a string's closing quote, but an escaped line break isn't passed over" {
+  expect changed(c_full, "f(^\"s\" /,/, x = \\\n/,/)", none)
+    == "f(\n  ^\"s\" /,/,\n  x = \\\n/,\n  /\n)"
 }

@@ -1,7 +1,7 @@
 // When the separator after a list's last item comes, goes or stays.
 import splitjoin { Notation, Trailing }
 import ./support/calls { changed, fitted, switches }
-import ./support/notations { c_trailing, js_regexes, python_formats, python_lambdas }
+import ./support/notations { c_full, c_trailing, js_regexes, python_formats, python_lambdas }
 
 test "a trailing comma can come and go with the line breaks" {
   notation = c_trailing(:when_split)
@@ -94,4 +94,9 @@ test "a lambda keeps no comma in a list whose lone one isn't meaningful" {
 
 test "two items keep their trailing comma if the first is a lambda" {
   expect changed(python_lambdas(), "(^lambda a: a, b,)", :joined) == "(^lambda a: a, b,)"
+}
+
+test "a barring marker counts after an escape, but not across white space" {
+  expect changed(c_full, `[^a, \...b]`, none) == "[\n  ^a,\n  \\...b\n]"
+  expect changed(c_full, "[^a, .. .b]", none) == "[\n  ^a,\n  .. .b,\n]"
 }

@@ -175,3 +175,26 @@ pub const each_trailing = Notation {
     Brackets { open: "<", close: ">" },
   ],
 }
+
+const commented_code = Interpolation { ..dollar_braces, has_line_comments: true }
+
+// It has both kinds of comment, an escape, strings that hold code, and a quote that depends on what
+// it follows.
+pub const c_full = Notation {
+  brackets: [
+    Brackets { open: "(", close: ")", is_break_only_space: true },
+    Brackets { open: "\{", close: "}" },
+    Brackets { open: "[", close: "]", trailing: :when_split, trailing_barred_by: ["..."] },
+  ],
+  strings: [
+    Quotes { open: `"`, close: `"`, interpolation: commented_code },
+    Quotes { open: "`", close: "`", reach: :many_lines, interpolation: commented_code },
+    Quotes { open: "/", close: "/", only_after: [`"`, "="] },
+  ],
+  line_comments: ["//"],
+  block_comments: [BlockComment { open: "/*", close: "*/" }],
+  escapes: [`\`],
+}
+
+// White space separates its items.
+pub const lisp_minimal = Notation { brackets: [Brackets { open: "(", close: ")", separators: [] }] }
