@@ -4,7 +4,7 @@ import ./layout { Gap, Shape, comment_in_the_way, has_comment_in_the_way, lay_ou
 import ./nesting { Level, is_later_comment_line, is_whole }
 import ./notation { Brackets, Syntax }
 import ./outline { Outline, Piece, are_in_order }
-import ./trailing { is_barred, is_settled_from, may_be_lone_item, settle_trailing_separator }
+import ./trailing { is_settled_from, respects_markers, settle_trailing_separator }
 import ./writer {
   Shift, Style, began_line, begins_run, blank_lines_before, indentation_after, indentation_at,
   last_line, left_edge, run_end, style_at, will_begin_line, write_new_line, write_shifted,
@@ -159,10 +159,7 @@ pub spec fn is_draft_of(draft: Draft, level: Level, text: [u8]) -> Bool {
     and are_well_spaced(pieces, spaces, level.pair, shape)
     and not (shape is :joined and has_comment_in_the_way(level.pieces))
     and if is_whole(level) {
-      are_in_order(pieces)
-        and (not may_be_lone_item(text, level.pieces, level.pair)
-          or identical(pieces, level.pieces))
-        and (not is_barred(text, level.pieces, level.pair) or pieces.size <= level.pieces.size)
+      are_in_order(pieces) and respects_markers(pieces, level.pieces, level.pair, text)
     }
 }
 

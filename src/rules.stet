@@ -10,7 +10,7 @@ import ./notation { Syntax, is_blank }
 import ./outline { Outline, Piece, find_list, has_same_tokens, is_list_in }
 import ./refusal { Refusal }
 import ./scanner { opens_at }
-import ./trailing { is_barred, is_settled_from, may_be_lone_item }
+import ./trailing { is_settled_from, respects_markers }
 import ./writer { end_of, holds_at, is_shifted }
 
 // A list's tokens after a change, and where each begins in the replacement. A piece's own `start`,
@@ -34,16 +34,10 @@ pub spec fn keeps_rules(
     and covers_just(list, text, cursor, change)
     and any rewrite: Rewrite {
       is_faithful(rewrite, list, cursor, change)
-        and respects_markers(rewrite, list, text)
+        // Rules 4 and 9.
+        and respects_markers(rewrite.pieces, list.pieces, list.pair, text)
         and reads_back(syntax, text, change, rewrite)
     }
-}
-
-// Rules 4 and 9. A list that may be one item with a meaningful ending has just the tokens that it
-// had, and one that's barred from a trailing separator gains none.
-pub spec fn respects_markers(rewrite: Rewrite, list: Outline, text: [u8]) -> Bool {
-  (not may_be_lone_item(text, list.pieces, list.pair) or identical(rewrite.pieces, list.pieces))
-    and (not is_barred(text, list.pieces, list.pair) or rewrite.pieces.size <= list.pieces.size)
 }
 
 // Rules 3 and 6. Each refusal has its reason. The last is the one that nothing here limits.

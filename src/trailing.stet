@@ -19,23 +19,13 @@ pub fn settle_trailing_separator(
 ) {
   from pair
 
-  // A one-item list's meaningful separator is never added or removed.
-  claim if pair.is_lone_trailing_meaningful
-      and (old pieces).count(piece => piece.role is :item) == 1 {
-    identical(pieces, old pieces)
-  }
+  // Only the trailing separator comes or goes, and only as the notation asks.
+  claim is_settled_from(pieces, old pieces, pair, shape)
 
-  // Nor is it where a marker may have given that item separators of its own.
+  // A meaningful one stays as it is where a marker may have given an item separators of its own.
   claim if are_in_order(old pieces) and may_be_lone_item(text, old pieces, pair) {
     identical(pieces, old pieces)
   }
-
-  // Nothing but a separator ever comes or goes, and only one.
-  claim identical(without_separators(pieces), without_separators(old pieces))
-  claim (old pieces).size - 1 <= pieces.size <= (old pieces).size + 1
-
-  // That's the trailing one, and it comes or goes only as the notation asks.
-  claim is_settled_from(pieces, old pieces, pair, shape)
 
   // A list that's barred from one doesn't gain it.
   claim if are_in_order(old pieces)
@@ -153,13 +143,20 @@ fn added_separator(text: [u8], at: Size, line_start: Size) -> Piece {
   Piece { role: :separator, kind: :separator, space: "", text, start: at, end: at, line_start }
 }
 
-pub spec fn is_barred(text: [u8], pieces: [Piece], pair: Brackets) -> Bool {
+// A list that may be one item with a meaningful ending has just the tokens that it had, and one
+// that's barred from a trailing separator gains none.
+pub spec fn respects_markers(after: [Piece], before: [Piece], pair: Brackets, text: [u8]) -> Bool {
+  (not may_be_lone_item(text, before, pair) or identical(after, before))
+    and (not is_barred(text, before, pair) or after.size <= before.size)
+}
+
+spec fn is_barred(text: [u8], pieces: [Piece], pair: Brackets) -> Bool {
   is_marked(text, pieces, pieces.size, pair.trailing_barred_by)
 }
 
 // Whether a lone trailing separator is meaningful, and a marker before the list's first separator
 // may make that and the later ones a part of its first item.
-pub spec fn may_be_lone_item(text: [u8], pieces: [Piece], pair: Brackets) -> Bool {
+spec fn may_be_lone_item(text: [u8], pieces: [Piece], pair: Brackets) -> Bool {
   pair.is_lone_trailing_meaningful
     and pieces.find_where(piece => piece.role is :separator) is some(first)
     and is_marked(text, pieces, first, pair.item_separators_after)
@@ -184,10 +181,6 @@ spec fn has_marker(text: [u8], start: Size, end: Size, markers: [Text]) -> Bool 
   any marker in markers {
     any at in start..=end { at + marker.size <= end and stands_at(text, at, marker) }
   }
-}
-
-spec fn without_separators(pieces: [Piece]) -> [Piece] {
-  pieces.filter(piece => piece.role is not :separator)
 }
 
 // Whether two lists are the same, or differ by a trailing separator that's allowed to come or go.

@@ -68,12 +68,7 @@ pub fn write_list(text: [u8], pieces: [Piece], gaps: [Gap], style: Style) -> Wri
     result.starts[at - 1] + pieces[at - 1].text.size <= result.starts[at]
   }
 
-  // Apart from those tokens, it writes only white space.
-  claim if is_blank_style(style) and pieces.all(piece => is_blank(piece.space)) {
-    visible(result.bytes) == pieces.flat_map(piece => visible(piece.text))
-  }
-
-  // That white space is what the gaps ask for, and none follows the last token.
+  // Between them is just the white space that the gaps ask for, and nothing follows the last.
   claim result.bytes.size == end_of(pieces, result.starts, pieces.size)
   claim if is_blank_style(style)
       and style.line_ending.has('\n')
@@ -194,7 +189,6 @@ pub fn left_edge(text: [u8], later: [Piece], first_line: [u8], margin: [u8]) -> 
 }
 
 pub fn write_new_line(edit out: List<u8>, piece: Piece, blank_lines: Size, style: Style) {
-  claim if is_blank_style(style) { visible(out) == visible(old out) }
   claim (old out).is_prefix_of(out)
   claim if is_blank_style(style) and style.line_ending.has('\n') {
     fills_gap(out, old out.size, out.size, piece, :new_line)
@@ -212,7 +206,6 @@ pub fn write_new_line(edit out: List<u8>, piece: Piece, blank_lines: Size, style
 
 // Blank lines don't move. Nor does a line that's further left than its item, such as an #ifdef.
 pub fn write_shifted(edit out: List<u8>, space: [u8], shift: Shift) {
-  claim if is_blank(shift.to) and is_blank(space) { visible(out) == visible(old out) }
   claim (old out).is_prefix_of(out)
   claim if is_blank(shift.to) and is_blank(space) { is_shifted(out[old out.size..], space) }
   claim if space.has('\n') { out[old out.size..].has('\n') } else { out[old out.size..] == space }
@@ -270,8 +263,6 @@ spec fn fills_gap(bytes: [u8], start: Int, end: Int, piece: Piece, gap: Gap) -> 
 pub spec fn is_shifted(after: [u8], before: [u8]) -> Bool {
   is_blank(after) and if before.has('\n') { after.has('\n') } else { after == before }
 }
-
-spec fn visible(bytes: [u8]) -> [u8] { bytes.filter(byte => byte is not ' ' | '\t' | '\r' | '\n') }
 
 spec fn is_blank_style(style: Style) -> Bool {
   is_blank(style.margin) and is_blank(style.step) and is_blank(style.line_ending)
