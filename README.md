@@ -167,7 +167,7 @@ The proved rules hold for any notation, text and cursor, and src/rules.stet has 
 - With `trailing_holds_open`, a list that's held open keeps its separator, unless its pair is `:never_written`. That it comes out split, along with the lists around it, is only tested.
 - A list that was read is refused only with `would_change_tokens`.
 
-**Checked on every call:** the changed text is scanned again. The call is refused with `would_change_tokens` unless the new cursor is in a list that starts at the same place and has the tokens that were written, in the same items. It's proved that no edit is returned without passing that check. A fit checks each nested list too, and the white space that it planned, and what's proved of its changed text rests on that check. A few other checks would panic, and only a bug in the package could fail them: that the list reaches as far as the cursor, that the replacement is UTF-8, that a list being joined has no line comment between its items, that a fit chooses its shapes at most three times, and that some indexes are in range.
+**Checked on every call:** the changed text is scanned again. The call is refused with `would_change_tokens` unless the new cursor is in a list that starts at the same place and has the tokens that were written, in the same items. It's proved that no edit is returned without passing that check. A fit checks each nested list too, and the white space that it planned, and what's proved of its changed text rests on that check. A few other checks would panic, and only a bug in the package could fail them: that the list reaches as far as the cursor, that the replacement is UTF-8, that a fit chooses its shapes at most three times, and that some indexes are in range.
 
 **Only tested:**
 - Scanning, choosing the list, finding its items, and the positions in refusals. These are compared with a separate plain reader, on random and broken text, in random notations and in one that has every kind of marker.

@@ -132,6 +132,8 @@ pub fn split_draft(source: Source, level: Level, margin: [u8]) -> Draft {
 }
 
 fn laid_out(source: Source, level: Level, shape: Shape) -> (List<Piece>, List<Gap>) {
+  proved require shape is :split or not has_comment_in_the_way(level.pieces)
+
   var pieces = copy level.pieces
   settle_trailing_separator(source.text, edit pieces, level.pair, shape)
   gaps = lay_out(source.syntax, pieces, level.pair, shape)

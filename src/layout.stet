@@ -58,8 +58,11 @@ fn ends_item_line(pieces: [Piece], at: Size) -> Bool {
   false
 }
 
-// Returns the gap before each piece. A list that's to be joined has no comment in the way.
+// Returns the gap before each piece.
 pub fn lay_out(syntax: Syntax, pieces: [Piece], pair: Brackets, shape: Shape) -> List<Gap> {
+  // No list is joined over a line comment. Each caller has to prove that it has ruled that out.
+  proved require shape is :split or every piece in pieces { piece.role is not :line_comment }
+
   // What follows a line comment is never put on the comment's line.
   claim result.size == pieces.size and every at in 1..pieces.size {
     if pieces[at - 1].role is :line_comment {
@@ -113,7 +116,6 @@ fn must_stay_apart(syntax: Syntax, previous: Piece, piece: Piece) -> Bool {
 
 fn joined_gap(previous: Piece, piece: Piece, pair: Brackets) -> Gap {
   match (previous.role, piece.role) {
-    (:line_comment, _) => panic("a list with a line comment isn't joined")
     (:opener, :closer) => :nothing
     (:opener, _) | (_, :closer) => if pair.is_padded { :one_space } else { :nothing }
     (:separator, _) => :one_space
