@@ -1,6 +1,6 @@
 // Carries the cursor from a list to its rewritten form.
 
-import ./outline { Piece }
+import ./piece { Piece }
 import ./writer { Written }
 
 // Takes a position in the original text, and returns one in the written list.

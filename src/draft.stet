@@ -1,33 +1,25 @@
 // Writes one level of a fit in either shape, apart from the lists inside it.
 
 import ./layout { Gap, Shape, comment_in_the_way, has_comment_in_the_way, lay_out }
-import ./nesting { Level, is_later_comment_line, is_whole }
+import ./nesting { Level, is_whole }
 import ./notation { Brackets, Syntax }
-import ./outline { Outline, Piece, are_in_order }
+import ./outline { Outline, are_in_order }
+import ./piece { Piece, began_code_line, follows_break_in_comment, will_begin_code_line }
 import ./trailing { is_settled_from, respects_markers, settle_trailing_separator }
 import ./writer {
-  Shift, Style, began_line, begins_run, blank_lines_before, indentation_after, indentation_at,
-  last_line, left_edge, run_end, style_at, will_begin_line, write_new_line, write_shifted,
+  Shift, Style, begins_run, blank_lines_before, indentation_after, indentation_at, last_line,
+  left_edge, run_end, style_at, write_new_line, write_shifted,
 }
 
 // A level's pieces in its new shape, and the white space that now goes before each.
 pub data Draft { shape: Shape, pieces: List<Piece>, spaces: List<List<u8>> }
-
-// If a piece now begins a line of code, returns that line's indentation.
-pub fn Draft.indentation_before(self, at: Size) -> [u8]? {
-  require at > 0
-
-  follows_break = @spaces[at].has('\n') and not is_later_comment_line(@pieces, at)
-  is_first = follows_break or @pieces[at - 1].text.ends_with("\n")
-  if is_first { indentation_after(@spaces[at]) } else { none }
-}
 
 // What all the levels of a fit share. `style` is the chosen list's, and `line_starters` are its
 // pieces that follow a line break, at any depth.
 pub data Source { syntax: read Syntax, text: [u8], style: Style, line_starters: List<Piece> }
 
 pub fn Source.new(syntax: Syntax, text: [u8], list: Outline, indent: [u8]) -> Source {
-  line_starters = list.pieces.filter(piece => piece.starts_line())
+  line_starters = list.pieces.filter(piece => piece.follows_break())
   Source { syntax, text, style: style_at(text, list.line_start, indent), line_starters }
 }
 
@@ -36,17 +28,19 @@ pub fn needs_lines(level: Level) -> Bool {
   comment_in_the_way(level.pieces) is not none
     or level.pieces.any(piece => piece.kind is :line_comment or piece.text.has('\n'))
     or any at in 0..level.pieces.size {
-      is_break_in_item(level.pieces[at]) and not is_only_space(level, level.pieces, at)
+      follows_break_in_item(level.pieces[at]) and not is_only_space(level, level.pieces, at)
     }
 }
 
-fn is_break_in_item(piece: Piece) -> Bool { piece.role is :continued and piece.starts_line() }
+fn follows_break_in_item(piece: Piece) -> Bool {
+  piece.role is :continued and piece.follows_break()
+}
 
 // Whether there's a line break before a piece that's inside an item, and declared to be only space.
 fn is_only_space(level: Level, pieces: [Piece], at: Size) -> Bool {
   level.pair.is_break_only_space
-    and is_break_in_item(pieces[at])
-    and not is_later_comment_line(pieces, at)
+    and follows_break_in_item(pieces[at])
+    and not follows_break_in_comment(pieces, at)
 }
 
 pub fn joined_draft(source: Source, level: Level) -> Draft {
@@ -56,7 +50,7 @@ pub fn joined_draft(source: Source, level: Level) -> Draft {
 
   (pieces, gaps) = laid_out(source, level, :joined)
   prove every piece in pieces {
-    level.pair.is_break_only_space or not is_break_in_item(piece)
+    level.pair.is_break_only_space or not follows_break_in_item(piece)
   }
 
   var spaces = List<List<u8>>()
@@ -64,7 +58,7 @@ pub fn joined_draft(source: Source, level: Level) -> Draft {
     invariant are_well_spaced(pieces[..at], spaces, level.pair, :joined)
 
     spaces.push(match gaps[at] {
-      :kept if not piece.starts_line() => piece.space
+      :kept if not piece.follows_break() => piece.space
       :nothing => ""
       _ => " "
     })
@@ -92,7 +86,7 @@ pub fn split_draft(source: Source, level: Level, margin: [u8]) -> Draft {
     invariant are_well_spaced(pieces[..at], spaces, level.pair, :split)
 
     if piece.role is not :continued { blank_lines += blank_lines_before(piece) }
-    if began_line(pieces, at) { old_line = indentation_at(source.text, piece.line_start) }
+    if began_code_line(pieces, at) { old_line = indentation_at(source.text, piece.line_start) }
     if is_only_space(level, pieces, at) {
       shift = Shift(shift.first_line, old_line, margin + style.step)
     }
@@ -107,11 +101,8 @@ pub fn split_draft(source: Source, level: Level, margin: [u8]) -> Draft {
       :new_line => write_new_line(edit space, piece, replace(edit blank_lines, 0), style)
     }
 
-    // The only closing bracket that's continued is a nested list's, which ends at its own margin.
-    if will_begin_line(pieces, gaps, at) and piece.kind is not :closer {
-      new_line = copy indentation_after(space)
-    }
-
+    begins_line = will_begin_code_line(pieces, at, space)
+    if begins_line { new_line = copy indentation_after(space) }
     if begins_run(pieces, gaps, at) {
       was_in_place = if gaps[at] is :new_line {
         old_line == old_margin + style.step
@@ -119,7 +110,7 @@ pub fn split_draft(source: Source, level: Level, margin: [u8]) -> Draft {
         old_line == new_line
       }
 
-      stays = began_line(pieces, at) and will_begin_line(pieces, gaps, at) and was_in_place
+      stays = began_code_line(pieces, at) and begins_line and was_in_place
       later = source.lines_between(piece.end, pieces[run_end(pieces, gaps, at) - 1].end)
       edge = if stays { old_line } else { left_edge(source.text, later, old_line, old_margin) }
       shift = Shift(old_line, edge, new_line)

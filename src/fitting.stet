@@ -7,7 +7,9 @@ import ./draft { Draft, Source, is_draft_of, joined_draft, needs_lines, split_dr
 import ./measure { Columns, Ruler, columns_of }
 import ./nesting { Level }
 import ./notation { Syntax }
+import ./piece { will_begin_code_line }
 import ./trailing { has_holding_separator, is_held_open }
+import ./writer { indentation_after }
 
 // What lines are measured against. `before` and `after` share their lines with the chosen list.
 pub data Page { width: Int?, tab_width: Size, before: [u8], after: [u8] }
@@ -185,8 +187,9 @@ fn Fitter.fit_lines(edit self, draft: Draft, inner: [Size]) {
   var inner_count = 0
   for at in 1..draft.pieces.size {
     piece = draft.pieces[at]
-    @add_text(draft.spaces[at])
-    if draft.indentation_before(at) is some(indentation) { @margin = indentation }
+    space = draft.spaces[at]
+    @add_text(space)
+    if will_begin_code_line(draft.pieces, at, space) { @margin = indentation_after(space) }
     match piece.kind {
       :opener => {
         @add_list(inner[inner_count])

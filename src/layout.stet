@@ -1,7 +1,7 @@
 // Decides what goes before each token of a list, in either shape.
 
 import ./notation { Brackets, Syntax }
-import ./outline { Piece }
+import ./piece { Piece }
 
 pub type Shape = split | joined
 
@@ -14,7 +14,7 @@ pub fn shape_of(pieces: [Piece]) -> Shape {
   for at, piece in pieces {
     invariant line_has_item == last_line_has_item(pieces, at)
 
-    if piece.starts_line() {
+    if piece.follows_break() {
       line_has_item = false
       if piece.role is not :continued { shape = :split }
     }
@@ -44,14 +44,14 @@ fn ends_item_line(pieces: [Piece], at: Size) -> Bool {
 
   claim result == is_remark(pieces, at)
 
-  if at == 0 or pieces[at].role is not :block_comment or pieces[at].starts_line() { return false }
+  if at == 0 or pieces[at].role is not :block_comment or pieces[at].follows_break() { return false }
   if pieces[at - 1].role is not :separator and not pieces[at - 1].is_item_code() { return false }
   var has_break = false
   for next in at + 1..pieces.size {
     invariant has_break == has_own_break(pieces, at + 1, next)
 
     role = pieces[next].role
-    if role is not :continued and pieces[next].starts_line() { has_break = true }
+    if role is not :continued and pieces[next].follows_break() { has_break = true }
     if role is :item | :separator | :opener | :closer { return role is :item and has_break }
   }
 
@@ -134,7 +134,7 @@ fn split_gap(pieces: [Piece], at: Size, pair: Brackets) -> Gap {
     // An empty item gets a line too.
     (:opener | :separator, :separator) => :new_line
     (_, :separator) => gap_before_separator(piece)
-    _ if piece.starts_line() => :new_line
+    _ if piece.follows_break() => :new_line
     _ if previous.kind is :block_comment or is_end_of_line_comment(pieces, at) => :kept
     // A separator that a line comment keeps from its own item leads the next one.
     (:separator, _) if ends_with_commented_item(pieces[..at - 1]) => :kept
@@ -151,7 +151,7 @@ fn ends_with_commented_item(pieces: [Piece]) -> Bool {
 
 // The space in `a | b` is its author's style, so it's kept.
 fn gap_before_separator(separator: Piece) -> Gap {
-  if separator.starts_line() { :nothing } else { :kept }
+  if separator.follows_break() { :nothing } else { :kept }
 }
 
 // A comment with only comments after it on its line is about what came before it, and stays there.
@@ -161,7 +161,7 @@ fn is_end_of_line_comment(pieces: [Piece], at: Size) -> Bool {
   if not pieces[at].is_comment() { return false }
   for offset, piece in pieces[at..] {
     // A separator moves up to the line before it, so its line break doesn't count.
-    if offset > 0 and piece.role is not :continued | :separator and piece.starts_line() {
+    if offset > 0 and piece.role is not :continued | :separator and piece.follows_break() {
       return true
     }
 

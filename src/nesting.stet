@@ -1,9 +1,8 @@
 // Takes a list apart into itself and the lists that are nested in it, so that each can be reshaped.
 
 import ./notation { Brackets, Syntax }
-import ./outline {
-  Outline, Piece, Role, are_in_order, depth, is_list_in, is_ready_to_write, own_role,
-}
+import ./outline { Outline, are_in_order, depth, is_list_in, is_ready_to_write, own_role }
+import ./piece { Piece, Role, follows_break_in_comment }
 
 // One list's own pieces, in the roles that they have in it. A list inside it is there only as its
 // two brackets, with no space between them. `inner` says where those lists are among the levels.
@@ -66,7 +65,7 @@ fn give_roles(edit pieces: List<Piece>, pair: Brackets) {
   // How many pieces there are up to the latest code of the item that's being read.
   var item_end: Size? = none
   for at in 1..pieces.size {
-    if is_later_comment_line(pieces, at) {
+    if follows_break_in_comment(pieces, at) {
       pieces[at].role = :continued
       continue
     }
@@ -87,11 +86,6 @@ fn give_roles(edit pieces: List<Piece>, pair: Brackets) {
     if role is :item | :continued { item_end = at + 1 }
     if role is :separator { item_end = none }
   }
-}
-
-// Whether the line break before a piece is inside a block comment, and so begins no line of code.
-pub fn is_later_comment_line(pieces: [Piece], at: Size) -> Bool {
-  at > 0 and pieces[at].starts_line() and pieces[at].line_start == pieces[at - 1].line_start
 }
 
 // A level's pieces are in the order of the text, and close every bracket that they open.

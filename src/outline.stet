@@ -1,48 +1,9 @@
 // Finds the list at a cursor, and says what part each of its tokens plays in it.
 
 import ./notation { Brackets, Syntax, is_blank, is_white, white_space }
+import ./piece { Piece, Role }
 import ./refusal { Refusal }
 import ./scanner { Kind, OpenBracket, Scanner, Token, ends_line, opens_at }
-
-pub type Role =
-  | opener
-  // The first token of an item.
-  | item
-  | separator
-  // These two are comments between items. One that's inside an item is `continued`.
-  | line_comment
-  | block_comment
-  // Any later token of an item, including all those of its nested lists, or a later line of a block
-  // comment.
-  | continued
-  | closer
-
-// A token, and the white space before it. That space belongs to the list, which may rewrite it,
-// unless the role is `continued`. `line_start` is where the token's line of code begins.
-pub data Piece {
-  role: Role,
-  kind: Kind,
-  space: [u8],
-  text: [u8],
-  start: Size,
-  end: Size,
-  line_start: Size,
-}
-
-pub fn Piece.starts_line(self) -> Bool { @space.has('\n') }
-
-// A separator that's being added takes up none of the original text.
-pub fn Piece.is_added(self) -> Bool { @start == @end }
-
-pub fn Piece.is_comment(self) -> Bool { @kind is :line_comment | :block_comment }
-
-fn Piece.is_bracket(self) -> Bool { @kind is :opener | :closer }
-
-pub fn Piece.would_fuse_with(self, next: Piece, syntax: Syntax) -> Bool {
-  syntax.would_fuse(@text, next.text, are_brackets: @is_bracket() and next.is_bracket())
-}
-
-pub fn Piece.is_item_code(self) -> Bool { @role is :item | :continued and not @is_comment() }
 
 // A list's pieces, from its opening bracket to its closing one.
 pub data Outline {

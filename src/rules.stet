@@ -7,7 +7,8 @@ import ./fitting { are_held_open }
 import ./layout { Shape, has_comment_in_the_way, is_split }
 import ./nesting { Level, levels_of }
 import ./notation { Syntax, is_blank }
-import ./outline { Outline, Piece, find_list, has_same_tokens, is_list_in }
+import ./outline { Outline, find_list, has_same_tokens, is_list_in }
+import ./piece { Piece }
 import ./refusal { Refusal }
 import ./scanner { opens_at }
 import ./trailing { is_settled_from, respects_markers }

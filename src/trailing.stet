@@ -2,7 +2,8 @@
 
 import ./layout { Shape }
 import ./notation { Brackets, Trailing, ends_with_any, stands_at }
-import ./outline { Piece, are_in_order, are_in_sequence, depth, is_ready_to_write }
+import ./outline { are_in_order, are_in_sequence, depth, is_ready_to_write }
+import ./piece { Piece }
 
 table wants_separator(trailing: Trailing, shape: Shape) -> Bool? {
   :keep          | _       => none
@@ -122,7 +123,7 @@ fn has_marker_before(text: [u8], pieces: [Piece], stop: Size, markers: [Text]) -
 // In [a,,] the last separator is all that shows the empty item. An escaped line break is no item
 // either, so a separator after one may do the same.
 fn can_precede_trailing(piece: Piece) -> Bool {
-  piece.is_item_code() and not piece.text.ends_with("\n")
+  piece.is_item_code() and not piece.is_escaped_break()
 }
 
 // Returns the last piece before a position that isn't a comment.
@@ -135,7 +136,7 @@ fn code_before(pieces: [Piece], end: Size) -> Size {
 fn end_of_attached_comments(pieces: [Piece], from: Size) -> Size {
   from
     + (pieces[from..].find_where(piece => {
-      piece.kind is not :block_comment or (piece.role is not :continued and piece.starts_line())
+      piece.kind is not :block_comment or (piece.role is not :continued and piece.follows_break())
     }) else panic("a list ends with its closing bracket"))
 }
 

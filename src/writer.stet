@@ -2,7 +2,7 @@
 
 import ./layout { Gap }
 import ./notation { is_blank }
-import ./outline { Piece }
+import ./piece { Piece, began_code_line, will_begin_code_line }
 
 const indentation = ascii_set(" \t")
 
@@ -108,10 +108,11 @@ pub fn write_list(text: [u8], pieces: [Piece], gaps: [Gap], style: Style) -> Wri
       :new_line => write_new_line(edit out, piece, replace(edit blank_lines, 0), style)
     }
 
-    if began_line(pieces, at) { old_line = indentation_at(text, piece.line_start) }
-    if will_begin_line(pieces, gaps, at) { new_line = copy indentation_after(out[gap_start..]) }
+    if began_code_line(pieces, at) { old_line = indentation_at(text, piece.line_start) }
+    begins_line = will_begin_code_line(pieces, at, out[gap_start..])
+    if begins_line { new_line = copy indentation_after(out[gap_start..]) }
     if begins_run(pieces, gaps, at) {
-      stays = began_line(pieces, at) and will_begin_line(pieces, gaps, at) and old_line == new_line
+      stays = began_code_line(pieces, at) and begins_line and old_line == new_line
       later = pieces[at + 1..run_end(pieces, gaps, at)]
       edge = if stays { old_line } else { left_edge(text, later, old_line, style.margin) }
       shift = Shift(old_line, edge, new_line)
@@ -132,24 +133,13 @@ pub fn blank_lines_before(piece: Piece) -> Size {
   max(piece.space.count(byte => byte == '\n') - 1, 0)
 }
 
-// Whether a piece was the first on its line of code. The opening bracket's line doesn't count.
-pub fn began_line(pieces: [Piece], at: Size) -> Bool {
-  at > 0 and pieces[at].line_start != pieces[at - 1].line_start
-}
-
-// The same of the new shape, which keeps the line breaks inside items, and the escaped ones.
-pub fn will_begin_line(pieces: [Piece], gaps: [Gap], at: Size) -> Bool {
-  if gaps[at] is :new_line { return true }
-  began_line(pieces, at) and (pieces[at].role is :continued or pieces[at - 1].text.ends_with("\n"))
-}
-
 // After an escaped line break, a gap is all indentation.
 pub fn indentation_after(gap: [u8]) -> [u8] { indentation_at(last_line(gap) else gap, 0) }
 
 // A run is the pieces that move together. The next one begins where the list has a line break of
 // its own, in either its old shape or its new one.
 pub fn begins_run(pieces: [Piece], gaps: [Gap], at: Size) -> Bool {
-  pieces[at].role is not :continued and (began_line(pieces, at) or gaps[at] is :new_line)
+  pieces[at].role is not :continued and (began_code_line(pieces, at) or gaps[at] is :new_line)
 }
 
 // Returns where the run that begins with a piece ends.
