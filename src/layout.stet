@@ -42,7 +42,7 @@ pub fn comment_in_the_way(pieces: [Piece]) -> Size? {
 fn ends_item_line(pieces: [Piece], at: Size) -> Bool {
   require at < pieces.size
 
-  claim result == is_remark(pieces, at)
+  claim result == ends_item_line_spec(pieces, at)
 
   if at == 0 or pieces[at].role is not :block_comment or pieces[at].follows_break() { return false }
   if pieces[at - 1].role is not :separator and not pieces[at - 1].is_item_code() { return false }
@@ -172,12 +172,14 @@ fn is_end_of_line_comment(pieces: [Piece], at: Size) -> Bool {
 }
 
 pub spec fn has_comment_in_the_way(pieces: [Piece]) -> Bool {
-  any at, piece in pieces { piece.role is :line_comment or is_remark(pieces, at) }
+  any at, piece in pieces {
+    piece.role is :line_comment or ends_item_line_spec(pieces, at)
+  }
 }
 
-// A remark is a block comment that begins on the line where an item or a separator ends, and has a
-// line break between it and the next item, with nothing else but comments and their later lines.
-spec fn is_remark(pieces: [Piece], at: Int) -> Bool {
+// A block comment ends its item's line if it begins on the line where an item or a separator ends,
+// and has a line break between it and the next item, with nothing else there but comments.
+spec fn ends_item_line_spec(pieces: [Piece], at: Int) -> Bool {
   0 < at < pieces.size
     and pieces[at].role is :block_comment
     and not pieces[at].space.has('\n')

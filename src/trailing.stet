@@ -24,7 +24,7 @@ pub fn settle_trailing_separator(
   claim is_settled_from(pieces, old pieces, pair, shape)
 
   // A meaningful one stays as it is where a marker may have given an item separators of its own.
-  claim if are_in_order(old pieces) and may_be_lone_item(text, old pieces, pair) {
+  claim if are_in_order(old pieces) and has_ending_kept_by_marker(text, old pieces, pair) {
     identical(pieces, old pieces)
   }
 
@@ -144,10 +144,10 @@ fn added_separator(text: [u8], at: Size, line_start: Size) -> Piece {
   Piece { role: :separator, kind: :separator, space: "", text, start: at, end: at, line_start }
 }
 
-// A list that may be one item with a meaningful ending has just the tokens that it had, and one
-// that's barred from a trailing separator gains none.
+// A list whose ending is kept by a marker has just the tokens that it had, and one that's barred
+// from a trailing separator gains none.
 pub spec fn respects_markers(after: [Piece], before: [Piece], pair: Brackets, text: [u8]) -> Bool {
-  (not may_be_lone_item(text, before, pair) or identical(after, before))
+  (not has_ending_kept_by_marker(text, before, pair) or identical(after, before))
     and (not is_barred(text, before, pair) or after.size <= before.size)
 }
 
@@ -157,7 +157,7 @@ spec fn is_barred(text: [u8], pieces: [Piece], pair: Brackets) -> Bool {
 
 // Whether a lone trailing separator is meaningful, and a marker before the list's first separator
 // may make that and the later ones a part of its first item.
-spec fn may_be_lone_item(text: [u8], pieces: [Piece], pair: Brackets) -> Bool {
+spec fn has_ending_kept_by_marker(text: [u8], pieces: [Piece], pair: Brackets) -> Bool {
   pair.is_lone_trailing_meaningful
     and pieces.find_where(piece => piece.role is :separator) is some(first)
     and is_marked(text, pieces, first, pair.item_separators_after)
