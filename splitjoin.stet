@@ -18,8 +18,9 @@ import ./src/refusal
 import ./src/rules {
   Rewrite, has_reason, is_faithful, is_refitted, keeps_fit_rules, keeps_rules, reads_back,
 }
+import ./src/style { style_at }
 import ./src/trailing { settle_trailing_separator }
-import ./src/writer { style_at, write_list }
+import ./src/writer { write_list }
 
 pub type Notation = notation.Notation
 pub type Brackets = notation.Brackets

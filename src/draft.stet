@@ -1,15 +1,15 @@
 // Writes one level of a fit in either shape, apart from the lists inside it.
 
 import ./layout { Gap, Shape, comment_in_the_way, has_comment_in_the_way, lay_out }
+import ./mover {
+  Shift, begins_run, blank_lines_before, left_edge, run_end, write_new_line, write_shifted,
+}
 import ./nesting { Level, is_whole }
 import ./notation { Brackets, Syntax }
 import ./outline { Outline, are_in_order }
 import ./piece { Piece, began_code_line, follows_break_in_comment, will_begin_code_line }
+import ./style { Style, indentation_after, indentation_at, last_line, style_at }
 import ./trailing { is_settled_from, respects_markers, settle_trailing_separator }
-import ./writer {
-  Shift, Style, begins_run, blank_lines_before, indentation_after, indentation_at, last_line,
-  left_edge, run_end, style_at, write_new_line, write_shifted,
-}
 
 // A level's pieces in its new shape, and the white space that now goes before each.
 pub data Draft { shape: Shape, pieces: List<Piece>, spaces: List<List<u8>> }

@@ -8,8 +8,8 @@ import ./measure { Columns, Ruler, columns_of }
 import ./nesting { Level }
 import ./notation { Syntax }
 import ./piece { will_begin_code_line }
+import ./style { indentation_after }
 import ./trailing { has_holding_separator, is_held_open }
-import ./writer { indentation_after }
 
 // What lines are measured against. `before` and `after` share their lines with the chosen list.
 pub data Page { width: Int?, tab_width: Size, before: [u8], after: [u8] }

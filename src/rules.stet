@@ -5,6 +5,7 @@ import ./assembly { is_as_drafted }
 import ./draft { Draft, is_draft_of }
 import ./fitting { are_held_open }
 import ./layout { Shape, has_comment_in_the_way, is_split }
+import ./mover { is_shifted }
 import ./nesting { Level, levels_of }
 import ./notation { Syntax, is_blank }
 import ./outline { Outline, find_list, has_same_tokens, is_list_in }
@@ -12,7 +13,7 @@ import ./piece { Piece }
 import ./refusal { Refusal }
 import ./scanner { opens_at }
 import ./trailing { is_settled_from, respects_markers }
-import ./writer { end_of, holds_at, is_shifted }
+import ./writer { end_of, holds_at }
 
 // A list's tokens after a change, and where each begins in the replacement. A piece's own `start`,
 // `end` and `space` are still those that it had in the original text.
