@@ -1,7 +1,7 @@
 # Notes
 
 ## Open question
-Should a join follow README.md's rule for mixed tabs and spaces without exception? Today it has one. An item that begins on another's later line moves with that one. If the earlier item's left edge is mixed with this item's first line, the lines that begin with that edge change at the edge, and not at the end of their indentation. With ⏎ for a line break, ⇥ for a tab and · for a space, a join of `··(⏎····a +⏎b, c +⏎⇥d, e +⏎····⇥x⏎··)` leaves `x` after `··⇥`, where the rule would leave it after `····⇥`. This is kept, since no answer was to change. Dropping it takes one line of `Mover.begin_joined_item`.
+Should a join follow README.md's rule for mixed tabs and spaces without exception? Today it has one. An item that begins on another's later line moves with that one. If the earlier item's left edge is mixed with this item's first line, the lines that begin with that edge change at the edge, and not at the end of their indentation. With ⏎ for a line break, ⇥ for a tab and · for a space, a join of `··(⏎····a +⏎b, c +⏎⇥d, e +⏎····⇥x⏎··)` leaves `x` after `··⇥`, where the rule would leave it after `····⇥`. This is kept, since no answer was to change. Dropping it takes one line of `Mover.enter_joined_item`.
 
 ## Rules that must always hold
 1. My items keep their order and contents, and nothing inside a string that I declared ever changes. Only the space between tokens does, and the trailing comma.

@@ -1,13 +1,10 @@
 // Writes a list's tokens with the gaps that were chosen for them.
 
 import ./layout { Gap }
-import ./mover {
-  Shift, are_mixed, begins_run, blank_lines_before, fills_gap, is_first_item_on_line, left_edge,
-  run_end, write_new_line, write_shifted,
-}
+import ./mover { Mover, fills_gap }
 import ./notation { is_blank }
-import ./piece { Piece, began_code_line, will_begin_code_line }
-import ./style { Style, indentation_after, indentation_at, is_blank_style }
+import ./piece { Piece }
+import ./style { Style, is_blank_style }
 
 // `starts` says where each piece's token is in `bytes`.
 pub data Written { bytes: List<u8>, starts: List<Size> }
@@ -43,39 +40,9 @@ pub fn write_list(text: [u8], pieces: [Piece], gaps: [Gap], style: Style) -> Wri
   }
 
   var out = List<u8>(), starts = List<Size>()
-  var shift = Shift(style.margin, style.margin, style.margin)
-
-  // The indentation of the line of code that a piece was on, and of the one that it's now on.
-  var old_line = style.margin, new_line = copy style.margin
-
-  // Blank lines between items are kept. Those before a separator that moves up are written after
-  // it.
-  var blank_lines: Size = 0
+  var mover = Mover(text, pieces, gaps, style)
   for at, piece in pieces {
-    if piece.role is not :continued { blank_lines += blank_lines_before(piece) }
-
-    gap_start = out.size
-    match gaps[at] {
-      :kept => write_shifted(edit out, piece.space, shift)
-      :nothing => {}
-      :one_space => out.push(' ')
-      :new_line => write_new_line(edit out, piece, replace(edit blank_lines, 0), style)
-    }
-
-    if began_code_line(pieces, at) { old_line = indentation_at(text, piece.line_start) }
-    begins_line = will_begin_code_line(pieces, at, out[gap_start..])
-    if begins_line { new_line = copy indentation_after(out[gap_start..]) }
-    if begins_run(pieces, gaps, at) {
-      stays = began_code_line(pieces, at) and begins_line and old_line == new_line
-      later = pieces[at + 1..run_end(pieces, gaps, at)]
-      edge = if stays { old_line } else { left_edge(text, later, old_line, style.margin) }
-      shift = Shift(old_line, edge, new_line)
-    } else if is_first_item_on_line(pieces, at) {
-      // An item that begins on another's later line moves as far as that line did.
-      if are_mixed(old_line, shift.first_line) { shift = Shift(old_line, old_line, new_line) }
-      shift.first_line = old_line
-    }
-
+    mover.write_gap(edit out, at)
     starts.push(out.size)
     out.extend(piece.text)
   }
