@@ -1,8 +1,9 @@
 // Takes a list apart into itself and the lists that are nested in it, so that each can be reshaped.
 
 import ./notation { Brackets, Syntax }
-import ./outline { Outline, are_in_order, depth, is_list_in, is_ready_to_write, own_role }
-import ./piece { Piece, Role, follows_break_in_comment }
+import ./outline { Outline, are_in_order, is_list_in, is_ready_to_write }
+import ./piece { Piece, Role, depth, follows_break_in_comment }
+import ./roles { next_role }
 
 // One list's own pieces, in the roles that they have in it. A list inside it is there only as its
 // two brackets, with no space between them. `inner` says where those lists are among the levels.
@@ -62,29 +63,16 @@ fn give_roles(edit pieces: List<Piece>, pair: Brackets) {
 
   claim depth(pieces) == depth(old pieces)
 
-  // How many pieces there are up to the latest code of the item that's being read.
-  var item_end: Size? = none
   for at in 1..pieces.size {
-    if follows_break_in_comment(pieces, at) {
-      pieces[at].role = :continued
-      continue
-    }
-
-    touches_item = item_end == at and pieces[at].space.is_empty()
-    role: Role = if pieces[at].kind is :closer and at < pieces.size - 1 {
+    Piece { kind, space, .. } = pieces[at]
+    ends_nested_list = kind is :closer and at < pieces.size - 1
+    role: Role = if ends_nested_list or follows_break_in_comment(pieces, at) {
       :continued
     } else {
-      own_role(pieces[at].kind, pair, item_end is not none, touches_item)
-    }
-
-    // The comments since the item's last code turn out to be inside it.
-    if role is :continued and item_end is some(end) {
-      for edit comment in pieces[end..at] { comment.role = :continued }
+      next_role(edit pieces[..at], kind, space, pair)
     }
 
     pieces[at].role = role
-    if role is :item | :continued { item_end = at + 1 }
-    if role is :separator { item_end = none }
   }
 }
 

@@ -1,9 +1,10 @@
 // Finds the list at a cursor, and says what part each of its tokens plays in it.
 
 import ./notation { Brackets, Syntax, is_blank, is_white, white_space }
-import ./piece { Piece, Role }
+import ./piece { Piece, Role, depth }
 import ./refusal { Refusal }
-import ./scanner { Kind, OpenBracket, Scanner, Token, ends_line, opens_at }
+import ./roles { next_role }
+import ./scanner { OpenBracket, Scanner, Token, ends_line, opens_at }
 
 // A list's pieces, from its opening bracket to its closing one.
 pub data Outline {
@@ -68,29 +69,22 @@ fn read_list(syntax: Syntax, text: [u8], bracket: OpenBracket) -> Outline fails 
   var scanner = Scanner(syntax, text, start, line_start, code_before), pieces = List<Piece>()
   opener = scanner.next() else panic("a list begins with its opening bracket")
   pieces.push(piece_of(text, start, opener, :opener))
-
-  // How many pieces there were after the latest code of the item that's being read.
-  var item_end: Size? = none
   loop {
     decreases text.size - scanner.at
     invariant scanner.text == text and scanner.open.size > 0
     invariant identical(scanner.open[0].pair, pair)
     invariant begins_list(text, pieces, pair) and pieces[0].start == start
-    invariant can_go_on(pieces, scanner, item_end)
+    invariant can_go_on(pieces, scanner)
 
     space_start = scanner.at
     is_nested = scanner.open.size > 1
     token = scanner.next() else fail :unclosed(scanner.open[scanner.open.size - 1].start)
-    touches_item = item_end == pieces.size and token.start == space_start
     role: Role = match token.kind {
       :unclosed => fail :unclosed(token.start)
       :mismatched => fail :mismatched(token.start)
       _ if is_nested => :continued
-      _ => own_role(token.kind, pair, item_end is not none, touches_item)
+      _ => next_role(edit pieces, token.kind, text[space_start..token.start], pair)
     }
-
-    // The comments since the item's last code turn out to be inside it.
-    if role is :continued and item_end is some(end) { take_into_item(edit pieces, end) }
 
     if token.kind is :block_comment {
       push_comment_lines(edit pieces, text, space_start, token, role)
@@ -98,39 +92,10 @@ fn read_list(syntax: Syntax, text: [u8], bracket: OpenBracket) -> Outline fails 
       pieces.push(piece_of(text, space_start, token, role))
     }
 
-    if role is :item | :continued { item_end = pieces.size }
-    if role is :separator { item_end = none }
     if role is :closer {
       return Outline { pair, line_start, start, end: token.end, pieces }
     }
   }
-}
-
-// The role of a token that's in no nested list. `is_in_item` is whether there has been an item's
-// code since the last separator.
-pub fn own_role(kind: Kind, pair: Brackets, is_in_item: Bool, touches_item: Bool) -> Role {
-  continues_item = if pair.separators.is_empty() { touches_item } else { is_in_item }
-  match kind {
-    :code | :string | :opener => if continues_item { :continued } else { :item }
-    :separator => :separator
-    :line_comment => :line_comment
-    :block_comment => :block_comment
-    :closer => :closer
-    :unclosed | :mismatched => panic("a list with a mistake in it is refused")
-  }
-}
-
-fn take_into_item(edit pieces: List<Piece>, first: Size) {
-  require first <= pieces.size
-
-  claim pieces.size == (old pieces).size
-  claim every at, piece in old pieces {
-    identical(pieces[at], if at < first { piece } else { Piece { ..piece, role: :continued } })
-  }
-
-  claim every count in 0..=pieces.size { depth(pieces[..count]) == depth((old pieces)[..count]) }
-
-  for edit comment in pieces[first..] { comment.role = :continued }
 }
 
 // Each line of a block comment is a piece, so that its indentation is space and can be shifted. A
@@ -209,27 +174,17 @@ spec fn begins_list(text: [u8], pieces: [Piece], pair: Brackets) -> Bool {
 }
 
 // What read_list has to know of the pieces so far, to add the scanner's next token to them.
-spec fn can_go_on(pieces: [Piece], scanner: Scanner, item_end: Size?) -> Bool {
+spec fn can_go_on(pieces: [Piece], scanner: Scanner) -> Bool {
   last = pieces.last() else return false
   is_nested = scanner.open.size > 1
   if last.end != scanner.at or depth(pieces) != scanner.open.size { return false }
-  if is_nested and item_end != pieces.size { return false }
-  if item_end is some(end) {
-    if not (0 < end <= pieces.size and pieces[end - 1].role is :item | :continued) { return false }
-    if last.role is :separator { return false }
+  if is_nested and last.role is not :item | :continued { return false }
+  if not every piece in pieces { piece.role is not :separator or piece.kind is :separator } {
+    return false
   }
 
   if last.kind is not :line_comment { return last.role is not :line_comment }
   ends_line(scanner.text, scanner.at) and (last.role is :line_comment or is_nested)
-}
-
-// How many brackets these pieces leave open.
-pub spec fn depth(pieces: [Piece]) -> Int {
-  pieces.sum(piece => match piece.kind {
-    :opener => 1
-    :closer => -1
-    _ => 0
-  })
 }
 
 // The pieces are the text's own, in its order, and only white space lies between them.

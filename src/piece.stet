@@ -46,6 +46,12 @@ pub fn Piece.would_fuse_with(self, next: Piece, syntax: Syntax) -> Bool {
 
 pub fn Piece.is_item_code(self) -> Bool { @role is :item | :continued and not @is_comment() }
 
+// Returns the last piece before a position that isn't a comment.
+pub fn code_before(pieces: [Piece], end: Size) -> Size {
+  pieces[..end].find_last_where(piece => not piece.is_comment())
+    else panic("a list begins with its opening bracket")
+}
+
 // No other token ends with a line break.
 pub fn Piece.is_escaped_break(self) -> Bool { @text.ends_with("\n") }
 
@@ -65,4 +71,13 @@ pub fn began_code_line(pieces: [Piece], at: Size) -> Bool {
 pub fn will_begin_code_line(pieces: [Piece], at: Size, space: [u8]) -> Bool {
   if space.has('\n') { return not follows_break_in_comment(pieces, at) }
   at > 0 and pieces[at - 1].is_escaped_break()
+}
+
+// How many brackets these pieces leave open.
+pub spec fn depth(pieces: [Piece]) -> Int {
+  pieces.sum(piece => match piece.kind {
+    :opener => 1
+    :closer => -1
+    _ => 0
+  })
 }

@@ -2,8 +2,8 @@
 
 import ./layout { Shape }
 import ./notation { Brackets, Trailing, ends_with_any, stands_at }
-import ./outline { are_in_order, are_in_sequence, depth, is_ready_to_write }
-import ./piece { Piece }
+import ./outline { are_in_order, are_in_sequence, is_ready_to_write }
+import ./piece { Piece, code_before, depth }
 
 table wants_separator(trailing: Trailing, shape: Shape) -> Bool? {
   :keep          | _       => none
@@ -124,12 +124,6 @@ fn has_marker_before(text: [u8], pieces: [Piece], stop: Size, markers: [Text]) -
 // either, so a separator after one may do the same.
 fn can_precede_trailing(piece: Piece) -> Bool {
   piece.is_item_code() and not piece.is_escaped_break()
-}
-
-// Returns the last piece before a position that isn't a comment.
-fn code_before(pieces: [Piece], end: Size) -> Size {
-  pieces[..end].find_last_where(piece => not piece.is_comment())
-    else panic("a list begins with its opening bracket")
 }
 
 // A separator goes after the block comments on its item's line, and before any line comment.
