@@ -250,13 +250,25 @@ pub fn stands_at(text: [u8], at: Size, marker: [u8]) -> Bool {
     and not is_inside_word(text, at + marker.size)
 }
 
+// Whether a marker stands at a position, and its rival isn't a longer one that does too.
+pub fn wins_at(text: [u8], at: Size, marker: Str, rival: Str) -> Bool {
+  stands_at(text, at, marker) and not (rival.size > marker.size and stands_at(text, at, rival))
+}
+
 // Whether one of these markers ends at `end`, and begins no earlier than `start`.
 pub fn ends_with_any(text: [u8], start: Size, end: Size, markers: [Text]) -> Bool {
   markers.any(marker => marker.size <= end - start and stands_at(text, end - marker.size, marker))
 }
 
-pub fn is_at(text: [u8], at: Int, part: [u8]) -> Bool {
+fn is_at(text: [u8], at: Int, part: [u8]) -> Bool {
   0 <= at <= text.size and text[at..].starts_with(part)
+}
+
+// CR LF counts as one character, so that an escape covers all of a line ending.
+pub fn character_end(text: [u8], at: Size) -> Size {
+  if is_at(text, at, "\r\n") { return at + 2 }
+  (_, size) = text.decode_char(at) else return at
+  at + size
 }
 
 fn is_inside_word(text: [u8], at: Int) -> Bool {

@@ -1,10 +1,11 @@
 // Finds the list at a cursor, and says what part each of its tokens plays in it.
 
+import ./comment_end { ends_line }
 import ./notation { Brackets, Syntax, is_blank, is_white, white_space }
 import ./piece { Piece, Role, depth }
 import ./refusal { Refusal }
 import ./roles { next_role }
-import ./scanner { OpenBracket, Scanner, Token, ends_line, opens_at }
+import ./scanner { OpenBracket, Scanner, Token, opens_at }
 
 // A list's pieces, from its opening bracket to its closing one.
 pub data Outline {

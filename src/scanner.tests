@@ -1,4 +1,4 @@
-import ./notation { Interpolation, Notation }
+import ./notation { BlockComment, InnerPair, Interpolation, Notation, Quotes }
 
 const scanned_notation = Notation {
   brackets: [
