@@ -26,18 +26,14 @@ pub fn needs_lines(level: Level) -> Bool {
   comment_in_the_way(level.pieces) is not none
     or level.pieces.any(piece => piece.kind is :line_comment or piece.text.has('\n'))
     or any at in 0..level.pieces.size {
-      follows_break_in_item(level.pieces[at]) and not is_only_space(level, level.pieces, at)
+      level.pieces[at].continues_after_break() and not is_only_space(level, level.pieces, at)
     }
-}
-
-fn follows_break_in_item(piece: Piece) -> Bool {
-  piece.role is :continued and piece.follows_break()
 }
 
 // Whether there's a line break before a piece that's inside an item, and declared to be only space.
 fn is_only_space(level: Level, pieces: [Piece], at: Size) -> Bool {
   level.pair.is_break_only_space
-    and follows_break_in_item(pieces[at])
+    and pieces[at].continues_after_break()
     and not follows_break_in_comment(pieces, at)
 }
 
@@ -48,7 +44,7 @@ pub fn joined_draft(source: Source, level: Level) -> Draft {
 
   (pieces, gaps) = laid_out(source, level, :joined)
   prove every piece in pieces {
-    level.pair.is_break_only_space or not follows_break_in_item(piece)
+    level.pair.is_break_only_space or not piece.continues_after_break()
   }
 
   var spaces = List<List<u8>>()

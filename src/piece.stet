@@ -57,6 +57,9 @@ pub fn Piece.is_escaped_break(self) -> Bool { @text.ends_with("\n") }
 
 pub fn Piece.follows_break(self) -> Bool { @space.has('\n') }
 
+// Whether the break before a piece is inside an item or a block comment, and so isn't the list's.
+pub fn Piece.continues_after_break(self) -> Bool { @role is :continued and @follows_break() }
+
 // Whether a piece is a later line of a block comment.
 pub fn follows_break_in_comment(pieces: [Piece], at: Size) -> Bool {
   at > 0 and pieces[at].follows_break() and not began_code_line(pieces, at)
