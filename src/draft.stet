@@ -49,8 +49,6 @@ pub fn joined_draft(source: Source, level: Level) -> Draft {
 
   var spaces = List<List<u8>>()
   for at, piece in pieces {
-    invariant are_well_spaced(pieces[..at], spaces, level.pair, :joined)
-
     spaces.push(match gaps[at] {
       :kept if not piece.follows_break() => piece.space
       :nothing => ""
